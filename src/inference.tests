@@ -1,0 +1,85 @@
+// With few pages and properties, generated facts often meet.
+type SmallPage = Int where 0 <= it < 5
+type SmallProperty = Int where 0 <= it < 3
+
+fn triple_of(subject: Term, property: Term, value: Term) -> Triple {
+  Triple { subject, property, value }
+}
+
+fn rules_of(pairs: [(SmallProperty, SmallProperty)], transitive: [SmallProperty]) -> Rules {
+  var rules = Rules { inverses: Map(), transitive: Set() }
+  for (a, b) in pairs {
+    rules.inverses.get_or_insert(a, []).push(b)
+    rules.inverses.get_or_insert(b, []).push(a)
+  }
+
+  for property in transitive { rules.transitive.add(property) }
+  rules
+}
+
+// Applies every rule to every fact and every pair of facts, until nothing is new.
+fn slow_closure(
+  stated: [Triple],
+  pairs: [(SmallProperty, SmallProperty)],
+  transitive: [SmallProperty],
+) -> Set<Triple> {
+  var all = Set.of(stated)
+  loop {
+    before = all.keys()
+    for a in before {
+      for (p, q) in pairs {
+        if a.property == p { all.add(triple_of(a.value, q, a.subject)) }
+        if a.property == q { all.add(triple_of(a.value, p, a.subject)) }
+      }
+
+      if not transitive.any(p => p == a.property) { continue }
+      for b in before {
+        if a.property == b.property and a.value == b.subject {
+          all.add(triple_of(a.subject, a.property, b.value))
+        }
+      }
+    }
+
+    if all.size == before.size { return all }
+  }
+}
+
+fn stated_support(facts: [Fact], goal: Size) -> List<Triple> {
+  support(facts, goal).filter(at => facts[at].reason is :stated).map(at => facts[at].triple)
+}
+
+test "finds just what the slow closure finds, and each fact follows from its support alone" (
+  marked: List<(SmallPage, SmallProperty, SmallPage)>,
+  pairs: List<(SmallProperty, SmallProperty)>,
+  transitive: List<SmallProperty>,
+) {
+  stated = marked.map(((subject, property, value)) => triple_of(subject, property, value))
+  facts = derive(stated, rules_of(pairs, transitive))
+  expected = slow_closure(stated, pairs, transitive)
+  expect facts.size == expected.size
+  expect Set.of(facts.map(fact => fact.triple)) == expected
+  for at, fact in facts {
+    expect (fact.reason is :stated) == stated.has(fact.triple)
+    expect slow_closure(stated_support(facts, at), pairs, transitive).has(fact.triple)
+  }
+}
+
+test "a chain can be stated half one way and half the other" {
+  stated = [triple_of(0, 0, 1), triple_of(2, 1, 1)]
+  facts = derive(stated, rules_of([(0, 1)], [0]))
+  at = facts.find_where(fact => fact.triple == triple_of(2, 1, 0)) else panic("it's derived")
+  expect stated_support(facts, at) == stated
+}
+
+test "a fact's support is its shortest chain" {
+  long_way = [triple_of(0, 0, 1), triple_of(1, 0, 2), triple_of(2, 0, 4)]
+  short_way = [triple_of(0, 0, 3), triple_of(3, 0, 4)]
+  facts = derive(long_way[..] + short_way[..], rules_of([], [0]))
+  at = facts.find_where(fact => fact.triple == triple_of(0, 0, 4)) else panic("it's derived")
+  expect stated_support(facts, at) == short_way
+}
+
+test "a ring ends, with every page linked to every page" {
+  ring = List.filled_by(40, i => triple_of(i, 0, (i + 1) % 40))
+  expect derive(ring, rules_of([], [0])).size == 40 * 40
+}
