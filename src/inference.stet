@@ -15,17 +15,64 @@ pub type Reason = stated | inverse(Size) | chain(Size, Size)
 
 pub data Fact { triple: Triple, reason: Reason }
 
+// Whether the fact's reason is a good one, if it may only use the first `count` facts.
+spec fn follows(fact: Fact, facts: [Fact], count: Int, stated: [Triple], rules: Rules) -> Bool {
+  it = fact.triple
+  match fact.reason {
+    :stated => stated.has(it)
+    :inverse(source) => source < count <= facts.size
+      and facts[source].triple.subject == it.value
+      and facts[source].triple.value == it.subject
+      and rules.inverses.get(facts[source].triple.property) is some(inverses)
+      and inverses.has(it.property)
+    :chain(first, second) => first < count <= facts.size
+      and second < count
+      and rules.transitive.has(it.property)
+      and facts[first].triple.property == it.property
+      and facts[second].triple.property == it.property
+      and facts[first].triple.subject == it.subject
+      and facts[first].triple.value == facts[second].triple.subject
+      and facts[second].triple.value == it.value
+  }
+}
+
+// Each fact is stated or follows from earlier ones, so no fact rests on itself.
+spec fn is_grounded(facts: [Fact], stated: [Triple], rules: Rules) -> Bool {
+  every at, fact in facts { follows(fact, facts, at, stated, rules) }
+}
+
 // The facts so far, in the order they were found.
-type Found { facts: List<Fact> = [], known: Set<Triple> = Set() }
+type Found { stated: [Triple], rules: read Rules, facts: List<Fact>, known: Set<Triple> }
+  claim is_grounded(@facts, @stated, @rules)
+  claim every triple in @known {
+    any fact in @facts { fact.triple == triple }
+  }
+
+// Whether `after` has all that `before` has, in the same places.
+spec fn extends(after: Found, before: Found) -> Bool {
+  after.stated == before.stated
+    and identical(after.rules, before.rules)
+    and after.facts.size >= before.facts.size
+    and (every at, fact in before.facts { after.facts[at] == fact })
+    and (every triple in before.known { after.known.has(triple) })
+}
 
 fn Found.add(edit self, triple: Triple, reason: Reason) {
+  proved require follows(Fact { triple, reason }, @facts, @facts.size, @stated, @rules)
+  claim extends(self, old self) and @known.has(triple)
+
   if @known.add(triple) { @facts.push(Fact { triple, reason }) }
 }
 
-fn Found.add_inverses(edit self, at: Size, rules: Rules) {
+fn Found.add_inverses(edit self, at: Size) {
+  require at < @facts.size
+  claim extends(self, old self)
+
   triple = @facts[at].triple
-  inverses = rules.inverses.get(triple.property) else return
+  inverses = @rules.inverses.get(triple.property) else return
   for property in inverses {
+    invariant extends(self, old self)
+
     @add(Triple { subject: triple.value, property, value: triple.subject }, :inverse(at))
   }
 }
@@ -33,10 +80,25 @@ fn Found.add_inverses(edit self, at: Size, rules: Rules) {
 // The positions of the facts that chains are made of, by their subject and property.
 type Links = Map<(Term, Term), List<Size>>
 
-fn index_links(facts: [Fact], rules: Rules) -> Links {
+spec fn are_links_of(links: Links, found: Found) -> Bool {
+  every key, positions in links {
+    every at in positions {
+      at < found.facts.size
+        and found.facts[at].triple.subject == key.0
+        and found.facts[at].triple.property == key.1
+        and found.rules.transitive.has(key.1)
+    }
+  }
+}
+
+fn Found.index_links(self) -> Links {
+  claim are_links_of(result, self)
+
   var links: Links = Map()
-  for at, fact in facts {
-    if rules.transitive.has(fact.triple.property) {
+  for at, fact in @facts {
+    invariant are_links_of(links, self)
+
+    if @rules.transitive.has(fact.triple.property) {
       links.get_or_insert((fact.triple.subject, fact.triple.property), []).push(at)
     }
   }
@@ -45,42 +107,81 @@ fn index_links(facts: [Fact], rules: Rules) -> Links {
 }
 
 fn Found.add_chains(edit self, at: Size, links: Links) {
+  require at < @facts.size
+  proved require are_links_of(links, self)
+  claim extends(self, old self)
+
   triple = @facts[at].triple
   onward = links.get((triple.value, triple.property)) else return
   for link in onward {
+    invariant extends(self, old self)
+
     @add(Triple { ..triple, value: @facts[link].triple.value }, :chain(at, link))
   }
 }
 
 // Returns the stated facts and all that follows from them, each once.
 pub fn derive(stated: [Triple], rules: Rules) -> List<Fact> {
-  var found = Found {}
-  for triple in stated { found.add(triple, :stated) }
+  claim is_grounded(result, stated, rules)
+  claim every triple in stated {
+    any fact in result { fact.triple == triple }
+  }
 
+  var found = Found { stated, rules, facts: [], known: Set() }
+  for done, triple in stated {
+    invariant found.stated == stated and identical(found.rules, rules)
+    invariant every earlier in stated[..done] { found.known.has(earlier) }
+
+    found.add(triple, :stated)
+  }
+
+  spec as_stated = found
   var at: Size = 0
   while at < found.facts.size {
-    found.add_inverses(at, rules)
+    invariant extends(found, as_stated)
+
+    found.add_inverses(at)
     at += 1
   }
 
   // A chain only ever grows by one of the facts so far. Joining two long chains would find nothing
   // more, and would take cubic time. Going breadth first gives each fact its shortest chain.
-  links = index_links(found.facts, rules)
+  links = found.index_links()
   at = 0
   while at < found.facts.size {
+    invariant extends(found, as_stated) and are_links_of(links, found)
+
     found.add_chains(at, links)
-    found.add_inverses(at, rules)
+    found.add_inverses(at)
     at += 1
   }
 
   found.facts
 }
 
+spec fn has_premises(steps: [Size], reason: Reason) -> Bool {
+  match reason {
+    :stated => true
+    :inverse(source) => steps.has(source)
+    :chain(first, second) => steps.has(first) and steps.has(second)
+  }
+}
+
 // Returns the positions of a fact and of all the facts that it rests on, from the start of its
 // chain to the end.
 pub fn support(facts: [Fact], goal: Size) -> List<Size> {
+  claim result.has(goal)
+  claim every step in result {
+    step < facts.size and has_premises(result, facts[step].reason)
+  }
+
   var steps = List<Size>(), waiting: List<Size> = [goal]
   while waiting.pop() is some(at) {
+    invariant steps.has(goal) or waiting.has(goal)
+    invariant every step in steps {
+      step < facts.size and has_premises(steps + waiting, facts[step].reason)
+    }
+
     steps.push(at)
     match facts[at].reason {
       :stated => {}
