@@ -1,0 +1,72 @@
+// Gives each page name one spelling, by MediaWiki's rules.
+import html
+import unicode
+
+const property_prefix = "Property:"
+const forbidden = ascii_set("<>[]\{}|")
+
+// Decodes `&amp;` and the like. Unlike in HTML, the semicolon is needed, so `a&copy=1` stays.
+fn decode_entities(written: Str) -> Text {
+  var text = ""
+  for at, part in written.split('&').list() {
+    if at == 0 {
+      text.add(part)
+      continue
+    }
+
+    (name, after) = part.cut(';')
+    if after is some(rest) and (name.starts_with("#") or html.entity(name) is not none) {
+      text.add(html.unescape("&{name};") + rest)
+    } else {
+      text.add("&{part}")
+    }
+  }
+
+  text
+}
+
+// Removes the differences that a reader of the wiki couldn't see: entities, runs of spaces, how an
+// accent is encoded, and the direction marks that come along with pasted text.
+pub fn tidy(written: Str) -> Text {
+  visible = decode_entities(written).replace("\u{200e}", "").replace("\u{200f}", "")
+  unicode.nfc(unicode.words(visible).join(" "))
+}
+
+fn capitalize(name: Str) -> Text {
+  var rest = name
+  first = rest.next_char() else return ""
+  "{unicode.upper_char(first)}{rest}"
+}
+
+// Returns the title that a link names, or none if no page could have it.
+pub fn parse(written: Str) -> Text? {
+  spaced = tidy(written.replace("_", " "))
+  name = spaced.trim_prefix(":").trim()
+  if name.is_empty() or name.has_controls() or name.find_in(forbidden) is not none { return none }
+
+  (namespace, after) = name.cut(':')
+  if after is some(rest) and namespace.trim().equals_no_case_ascii("property") {
+    if rest.is_blank() { return none }
+    return "{property_prefix}{capitalize(rest.trim())}"
+  }
+
+  capitalize(name)
+}
+
+// Returns the title of a property's page. The prefix may be written or left out.
+pub fn parse_property(written: Str) -> Text? {
+  title = try parse(written)
+  if is_property(title) { title } else { "{property_prefix}{title}" }
+}
+
+pub fn is_property(title: Str) -> Bool { title.starts_with(property_prefix) }
+
+pub fn property_name(title: Str) -> Str { title.trim_prefix(property_prefix) }
+
+// `stem` is a file's path in the wiki, without its extension. Not every system allows a colon in a
+// file's name, so the folder Property/ also stands for the prefix.
+pub fn of_file(stem: Str) -> Text? {
+  (folder, name) = stem.cut('/')
+  if name is some(rest) and folder.equals_no_case_ascii("property") { return parse_property(rest) }
+  parse(stem)
+}
