@@ -1,0 +1,229 @@
+// Tells a page's prose from its code and comments. Only prose can assert anything.
+
+pub type Kind =
+  | prose
+  | code       // Shown as it's written, inside a sentence.
+  | delimiter  // The tags or backticks around that.
+  | block      // Code that stands between sentences.
+  | comment
+
+// Something that's opened and never closed. It hides the rest of the page.
+pub data Unclosed { at: Size, opener: Text }
+
+// `kinds` has one item for each byte of the page.
+pub data Layout { kinds: List<Kind>, unclosed: Unclosed? }
+
+// An element that `can_nest` has markup inside it. The others end at their first closing tag.
+table Element     | kind: Kind | can_nest: Bool {
+  nowiki          | :code      | false
+  math            | :code      | false
+  code            | :code      | true
+  pre             | :block     | false
+  source          | :block     | false
+  syntaxhighlight | :block     | false
+  includeonly     | :block     | true
+}
+
+// The conditions of these look like marks, but they ask and don't tell.
+const queries: List<Text> = ["#ask:", "#show:", "#concept:"]
+const blanks = ascii_set(" \t\r\n")
+const angle_brackets = ascii_set("<>")
+
+// A stretch that isn't prose. Its contents are `from..to`, with its delimiters on either side.
+data Region { kind: Kind, from: Size, to: Size, end: Size, is_closed: Bool = true }
+
+fn rest_of_page(text: [u8], kind: Kind, from: Size) -> Region {
+  Region { kind, from, to: text.size, end: text.size, is_closed: false }
+}
+
+type TagShape = opening | closing | empty
+data Tag { element: Element, shape: TagShape, end: Size }
+
+fn tag_at(text: [u8], at: Size) -> Tag? {
+  rest = try text[at..].strip_prefix("<")
+  is_closing = rest.starts_with("/")
+  name = if is_closing { rest[1..] } else { rest }
+  element = try Element.all.first_where(element => name.starts_with_no_case_ascii(element.name))
+  after = name[element.name.size..]
+  size = try after.find_in(angle_brackets)
+  if after[size] != '>' or not (blanks.has(after[0]) or after[0] is '>' | '/') { return none }
+
+  shape: TagShape = if is_closing {
+    :closing
+  } else if after[..size].ends_with("/") {
+    :empty
+  } else {
+    :opening
+  }
+
+  Tag { element, shape, end: text.size - after.size + size + 1 }
+}
+
+fn comment_at(text: [u8], at: Size) -> Region? {
+  if not text[at..].starts_with("<!--") { return none }
+  from = at + 4
+  size = text[from..].find_bytes("-->") else return rest_of_page(text, :comment, from)
+  Region { kind: :comment, from, to: from + size, end: from + size + 3 }
+}
+
+// A comment or an element inside which nothing counts as markup.
+fn verbatim_at(text: [u8], at: Size) -> Region? {
+  opening = tag_at(text, at) else return comment_at(text, at)
+  element = opening.element
+  if element.can_nest or opening.shape is :closing { return none }
+  from = opening.end
+  if opening.shape is :empty { return Region { kind: :code, from, to: from, end: from } }
+
+  for to in from..text.size {
+    if tag_at(text, to) is some(tag) and tag.element == element and tag.shape is :closing {
+      return Region { kind: element.kind, from, to, end: tag.end }
+    }
+  }
+
+  rest_of_page(text, element.kind, from)
+}
+
+// A delimiter that goes one level in or out.
+data Step { change: Int, end: Size }
+
+// Reads on from just inside an opening delimiter to the one that matches it.
+fn nested(text: [u8], kind: Kind, from: Size, step_at: fn(Size) -> Step?) -> Region {
+  var at = from, depth = 1
+  while at < text.size {
+    if verbatim_at(text, at) is some(inner) {
+      at = inner.end
+    } else if step_at(at) is some(step) {
+      depth += step.change
+      if depth == 0 { return Region { kind, from, to: at, end: step.end } }
+      at = step.end
+    } else {
+      at += 1
+    }
+  }
+
+  rest_of_page(text, kind, from)
+}
+
+fn element_at(text: [u8], at: Size) -> Region? {
+  opening = try tag_at(text, at)
+  if not opening.element.can_nest or opening.shape is not :opening { return none }
+  nested(text, opening.element.kind, opening.end, inner => {
+    tag = try tag_at(text, inner)
+    if tag.element != opening.element or tag.shape is :empty { return none }
+    Step { change: if tag.shape is :opening { 1 } else { -1 }, end: tag.end }
+  })
+}
+
+fn braces_at(text: [u8], at: Size) -> Step? {
+  if text[at..].starts_with("\{\{") { return Step { change: 1, end: at + 2 } }
+  if text[at..].starts_with("}}") { return Step { change: -1, end: at + 2 } }
+  none
+}
+
+fn query_at(text: [u8], at: Size) -> Region? {
+  name = (try text[at..].strip_prefix("\{\{")).trim_start()
+  if not queries.any(query => name.starts_with_no_case_ascii(query)) { return none }
+  nested(text, :code, at + 2, inner => braces_at(text, inner))
+}
+
+// Markdown's `code`. Backticks with no match on their line are plain text.
+fn backticks_at(text: [u8], at: Size) -> Region? {
+  if text[at] != '`' or (at > 0 and text[at - 1] == '`') { return none }
+  from = text.skip(at, "`")
+  var to = from
+  while to < text.size and text[to] != '\n' {
+    end = text.skip(to, "`")
+    if end - to == from - at { return Region { kind: :code, from, to, end } }
+    to = max(end, to + 1)
+  }
+
+  none
+}
+
+fn line_at(text: [u8], at: Size) -> [u8] { text[at..at + text[at..].find_or_end('\n')] }
+
+// Markdown's fenced block. `at` is the start of a line.
+fn fence_at(text: [u8], at: Size) -> Region? {
+  first = line_at(text, at)
+  opener = first.trim()
+  width = opener.skip(0, "`")
+  if width < 3 or opener[width..].has('`') { return none }
+
+  from = at + first.size
+  var to = from + 1
+  while to < text.size {
+    line = line_at(text, to)
+    closer = line.trim()
+    if closer.size >= width and closer.all(byte => byte == '`') {
+      return Region { kind: :block, from, to, end: to + line.size }
+    }
+
+    to += line.size + 1
+  }
+
+  rest_of_page(text, :block, from)
+}
+
+fn region_at(text: [u8], at: Size) -> Region? {
+  match text[at] {
+    '<' => verbatim_at(text, at) else element_at(text, at)
+    '{' => query_at(text, at)
+    '`' => backticks_at(text, at)
+    else => none
+  }
+}
+
+// An indented line is a code block, unless it's part of a template's or a table's syntax.
+fn is_preformatted(line: [u8], is_in_braces: Bool) -> Bool {
+  rest = line.trim_start()
+  continues_braces = is_in_braces and (rest.starts_with("|") or rest.starts_with("}}"))
+  line.first() is some(' ' | '\t') and not continues_braces
+}
+
+// Where a template or a table begins or ends.
+fn template_or_table_at(text: [u8], at: Size) -> Step? {
+  if text[at..].starts_with("\{|") { return Step { change: 1, end: at + 2 } }
+  if text[at..].starts_with("|}") and not text[at..].starts_with("|}}") {
+    return Step { change: -1, end: at + 2 }
+  }
+
+  braces_at(text, at)
+}
+
+fn Layout.add(edit self, text: [u8], region: Region) {
+  at = @kinds.size
+  if not region.is_closed {
+    @unclosed = Unclosed { at, opener: text[at..region.from].trim().utf8_lossy() }
+  }
+
+  edge: Kind = if region.kind is :code { :delimiter } else { region.kind }
+  @kinds.grow_to(region.from, edge)
+  @kinds.grow_to(region.to, region.kind)
+  @kinds.grow_to(region.end, edge)
+}
+
+pub fn lay_out(text: [u8]) -> Layout {
+  var layout = Layout { kinds: [], unclosed: none }
+  var is_indented = false, open_braces = 0
+  while layout.kinds.size < text.size {
+    at = layout.kinds.size
+    starts_line = at == 0 or text[at - 1] == '\n'
+    if starts_line {
+      is_indented = is_preformatted(line_at(text, at), open_braces > 0)
+    }
+
+    fence = if starts_line { fence_at(text, at) } else { none }
+    if (fence else region_at(text, at)) is some(region) {
+      layout.add(text, if is_indented { Region { ..region, kind: :block } } else { region })
+    } else if is_indented {
+      layout.kinds.push(:block)
+    } else if template_or_table_at(text, at) is some(step) {
+      open_braces = max(open_braces + step.change, 0)  // A stray closer is only text.
+      layout.kinds.grow_to(step.end, :prose)
+    } else {
+      layout.kinds.push(:prose)
+    }
+  }
+
+  layout
+}

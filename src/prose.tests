@@ -1,0 +1,59 @@
+// The prose alone, with each run of whitespace as one space.
+fn prose_of(page: Str) -> Text {
+  var kept = List<u8>()
+  for at, kind in lay_out(page).kinds {
+    if kind is :prose { kept.push(page[at]) }
+  }
+
+  kept.utf8_lossy().words().list().join(" ")
+}
+
+test "each kind of example is left out" {
+  example = each(
+    "<!-- x\n\nx -->",
+    "<nowiki>x</nowiki>",
+    "<NoWiki>x</NOWIKI >",
+    "<nowiki />",
+    "<pre class=\"a\">\nx\n</pre>",
+    "<syntaxhighlight lang=\"text\">x</syntaxhighlight>",
+    "<source>x</source>",
+    "<math>x</math>",
+    "<includeonly>x</includeonly>",
+    "<code>x <code>x</code> x</code>",
+    "<code><nowiki></code> x</nowiki> x</code>",
+    "<nowiki><!--</nowiki>",
+    "<!-- <nowiki> -->",
+    "`x`",
+    "``x ` x``",
+    "\n```wiki\nx\n\n<!--\n```\n",
+    "\r\n````\r\n```\r\nx\r\n````\r\n",
+    "\n x\n\tx\n",
+    "\n x <!--\nx -->\n",
+    "\n \{\{Box\n | x\n }}\n",
+    "\{\{#ask: x \{\{x}}\n|x}}",
+    "\{\{ #Show: x }}",
+  )
+  expect prose_of("a {example} b".replace("\n b", "\nb")) == "a b"
+}
+
+test "what only resembles an example is prose" {
+  page =
+    each("<precise> a", "a < code > b", "a ` b\nc ` d", "a </pre> b", "a --> b", "<code", "\{\{a}}")
+  expect prose_of(page) == page.replace("\n", " ")
+}
+
+test "a template's arguments and a table's cells may be indented" {
+  expect prose_of("\{\{Box\n | a\n }}\n | x") == "\{\{Box | a }}"
+  expect prose_of("\{|\n | a\n |}\n | x") == "\{| | a |}"
+}
+
+test "what's never closed hides the rest, and is noted" {
+  opener = each("<!--", "<nowiki>", "<code>", "<pre lang=a>", "```", "\{\{")
+  page = "a\n{opener}\n#ask: x"
+  expect prose_of(page) == "a"
+  expect lay_out(page).unclosed == Unclosed { at: 2, opener }
+}
+
+test "every byte of any page gets one kind" (page: List<u8>) {
+  expect lay_out(page).kinds.size == page.size
+}
