@@ -1,0 +1,114 @@
+// Finds the `[[links]]` in a page's prose, and those among them that mark a fact.
+import ./prose { Kind }
+
+// A mark is `[[Property::Value]]` or `[[Property::Value|label]]`. These are offsets in the page.
+pub data Mark { open: Size, separator: Size, value_end: Size, close: Size }
+
+pub data Links {
+  marks: List<Mark> = [],
+  spans: List<(Size, Size)> = [],  // Where each link opens and closes, marks included.
+  unclosed: List<Size> = [],       // Where a mark opens and doesn't close.
+}
+
+// A link whose end hasn't been reached yet.
+data Pending { open: Size, separator: Size? = none, bar: Size? = none }
+
+spec fn is_prose(text: [u8], kinds: [Kind], at: Int, byte: u8) -> Bool {
+  0 <= at < min(text.size, kinds.size) and text[at] == byte and kinds[at] is :prose
+}
+
+// The mark's brackets and colons are really there, in order, and none is in code or a comment.
+spec fn is_marked_in_prose(mark: Mark, text: [u8], kinds: [Kind]) -> Bool {
+  is_prose(text, kinds, mark.open, '[')
+    and is_prose(text, kinds, mark.open + 1, '[')
+    and is_prose(text, kinds, mark.separator, ':')
+    and is_prose(text, kinds, mark.separator + 1, ':')
+    and is_prose(text, kinds, mark.close, ']')
+    and is_prose(text, kinds, mark.close + 1, ']')
+    and mark.open + 2 <= mark.separator
+    and mark.separator + 2 <= mark.value_end <= mark.close
+}
+
+spec fn is_open_in_prose(link: Pending, text: [u8], kinds: [Kind], read_to: Int) -> Bool {
+  is_prose(text, kinds, link.open, '[')
+    and is_prose(text, kinds, link.open + 1, '[')
+    and link.open + 2 <= read_to
+    and (if link.bar is some(bar) { bar < read_to })
+    and if link.separator is some(separator) {
+      is_prose(text, kinds, separator, ':')
+        and is_prose(text, kinds, separator + 1, ':')
+        and link.open + 2 <= separator < read_to
+        and if link.bar is some(bar) { separator + 2 <= bar }
+    }
+}
+
+// Whether the prose has this byte twice here.
+fn is_pair(text: [u8], kinds: [Kind], at: Size, byte: u8) -> Bool {
+  at + 1 < text.size
+    and text[at] == byte
+    and text[at + 1] == byte
+    and kinds[at] is :prose
+    and kinds[at + 1] is :prose
+}
+
+// Whether a blank line follows the line break at `at`, or a code block is there.
+fn ends_paragraph(text: [u8], kinds: [Kind], at: Size) -> Bool {
+  kinds[at] is :block
+    or (kinds[at] is :prose
+      and (text[at..].starts_with("\n\n") or text[at..].starts_with("\n\r\n")))
+}
+
+fn Links.abandon(edit self, edit pending: List<Pending>) {
+  for link in pending {
+    if link.separator is not none { @unclosed.push(link.open) }
+  }
+
+  pending.clear()
+}
+
+// A link may run over several lines, and may be in another's label, as in a picture's caption.
+pub fn find(text: [u8], kinds: [Kind]) -> Links {
+  require kinds.size == text.size
+  claim every mark in result.marks { is_marked_in_prose(mark, text, kinds) }
+
+  var links = Links {}, pending = List<Pending>(), at: Size = 0
+  while at < text.size {
+    invariant every mark in links.marks { is_marked_in_prose(mark, text, kinds) }
+    invariant every link in pending { is_open_in_prose(link, text, kinds, at) }
+
+    if is_pair(text, kinds, at, '[') and not is_pair(text, kinds, at + 1, '[') {
+      pending.push(Pending { open: at })
+      at += 2
+    } else if is_pair(text, kinds, at, ']') and pending.pop() is some(link) {
+      links.spans.push((link.open, at))
+      if link.separator is some(separator) {
+        links.marks.push(Mark {
+          open: link.open,
+          separator,
+          value_end: link.bar else at,
+          close: at,
+        })
+      }
+
+      at += 2
+    } else {
+      if ends_paragraph(text, kinds, at) { links.abandon(edit pending) }
+      if pending.size > 0 { pending[pending.size - 1].note(text, kinds, at) }
+      at += 1
+    }
+  }
+
+  links.abandon(edit pending)
+  links
+}
+
+// Only the first `::` separates, so a value can be an IPv6 address. One in a label separates
+// nothing, and nor does one in `[[:a link that starts with a colon]]`.
+fn Pending.note(edit self, text: [u8], kinds: [Kind], at: Size) {
+  if @bar is not none or kinds[at] is not :prose { return }
+  if text[at] == '|' {
+    @bar = at
+  } else if @separator is none and is_pair(text, kinds, at, ':') and text[@open + 2] != ':' {
+    @separator = at
+  }
+}
