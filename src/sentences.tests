@@ -1,0 +1,25 @@
+import ./links
+import ./prose
+
+fn split(page: Str) -> List<Text> {
+  kinds = prose.lay_out(page).kinds
+  ends = boundaries(page, kinds, links.find(page, kinds).spans)
+  parts: List<Text> = List.filled_by(ends.size - 1, i => "{page[ends[i]..ends[i + 1]].trim()}")
+  parts.filter(part => not part.is_empty())
+}
+
+expect split("One. Two!\nThree (\"so?\") Four") == ["One.", "Two!", "Three (\"so?\")", "Four"]
+expect split("One\nline on.\n\ntwo\r\n\r\nthree") == ["One\nline on.", "two", "three"]
+expect split("== A ==\nList:\n* b\n* c\nd") == ["== A ==", "List:", "* b", "* c", "d"]
+expect split("a\n code\nb<pre>c</pre>d") == ["a", "code", "b", "<pre>c</pre>", "d"]
+expect split("One.<!-- c -->Two.") == ["One.", "<!-- c -->Two."]
+
+test "what doesn't end a sentence" {
+  page = each(
+    "Ask Dr. Rao, e.g. Monday.",
+    "It's at 10.0.0.1 etc. and up.",
+    "In [[Located in::Bldg 4. East\n* wing]] now.",
+    "Run <code>a. B</code> <!-- So. --> Now.",
+  )
+  expect split(page) == [page]
+}
