@@ -1,0 +1,123 @@
+// Reads one page: its redirect, and its marks with their sentences.
+import unicode
+import ./links
+import ./prose { Kind }
+import ./sentences
+import ./titles
+
+pub data Place { file: Text, line: Int }
+
+Place is Ordered
+
+// The marks in one sentence share its text.
+pub data Source { place: Place, sentence: Frozen<Text> }
+
+// Something on a page that couldn't be used as it's written.
+pub data Warning { place: Place, message: Text }
+
+// `property` is a title. `value` is as it's written, since its meaning depends on the property's
+// type.
+pub data Annotation { property: Text, value: Text, source: Source }
+
+pub data Redirect { target: Text, place: Place }
+
+pub data Page {
+  title: Text,
+  redirect: Redirect?,
+  annotations: List<Annotation>,
+  warnings: List<Warning>,
+}
+
+// A page's text, with what's known about each byte.
+data Sheet { file: Str, text: [u8], kinds: [Kind], line_breaks: List<Size> }
+
+fn Sheet.place(self, at: Size) -> Place {
+  Place { file: @file, line: @line_breaks.partition_point(line_break => line_break < at) + 1 }
+}
+
+fn Sheet.excerpt(self, from: Size, to: Size, keep: fn(Kind) -> Bool) -> Text {
+  var kept = List<u8>()
+  for at in from..to {
+    if keep(@kinds[at]) { kept.push(@text[at]) }
+  }
+
+  kept.into_text() else panic("markup is ASCII, so it never cuts a character")
+}
+
+// What a reader would see.
+fn Sheet.shown(self, from: Size, to: Size) -> Text {
+  @excerpt(from, to, kind => kind is :prose | :code)
+}
+
+// What an editor would see, on one line and without comments.
+fn Sheet.quote(self, from: Size, to: Size) -> Text {
+  unicode.words(@excerpt(from, to, kind => kind is not :comment)).join(" ")
+}
+
+fn Page.warn(edit self, take place: Place, take message: Text) {
+  @warnings.push(Warning { place, message })
+}
+
+// A redirect has to come first on its page, apart from comments.
+fn Page.read_redirect(edit self, sheet: Sheet, spans: [(Size, Size)]) {
+  (open, close) = spans.first() else return
+  if sheet.kinds[..open].any(kind => kind is not :prose | :comment) { return }
+  if not sheet.shown(0, open).trim().trim_suffix(":").trim().equals_no_case_ascii("#redirect") {
+    return
+  }
+
+  place = sheet.place(open)
+  link = sheet.shown(open + 2, close)
+  if titles.parse(link.cut('|').0.cut('#').0) is some(target) {
+    @redirect = Redirect { target, place }
+  } else {
+    @warn(place, "the redirect is ignored, since \"{link}\" can't be a page's name")
+  }
+}
+
+fn Page.read_marks(edit self, sheet: Sheet, marks: [links.Mark], boundaries: [Size]) {
+  var quotes = Map<Size, Frozen<Text>>()
+  for mark in marks.sorted_by(mark => mark.open) {
+    place = sheet.place(mark.open)
+    name = sheet.shown(mark.open + 2, mark.separator)
+    property = titles.parse_property(name) else {
+      @warn(place, "a mark is ignored, since \"{name}\" can't be a property's name")
+      continue
+    }
+
+    next = boundaries.partition_point(boundary => boundary <= mark.open)
+    sentence = quotes.get_or_insert_by(
+      next,
+      () => Frozen.of(sheet.quote(boundaries[next - 1], boundaries[next])),
+    )
+    value = sheet.shown(mark.separator + 2, mark.value_end)
+    @annotations.push(Annotation { property, value, source: Source { place, sentence } })
+  }
+}
+
+pub fn parse(title: Str, file: Str, contents: Str) -> Page {
+  text = contents.trim_prefix("\u{feff}").bytes
+  layout = prose.lay_out(text)
+  found = links.find(text, layout.kinds)
+  var line_breaks = List<Size>()
+  for at, byte in text {
+    if byte == '\n' { line_breaks.push(at) }
+  }
+
+  sheet = Sheet { file, text, kinds: layout.kinds, line_breaks }
+  var page = Page { title, redirect: none, annotations: [], warnings: [] }
+  page.read_redirect(sheet, found.spans)
+  page.read_marks(sheet, found.marks, sentences.boundaries(text, layout.kinds, found.spans))
+  for at in found.unclosed {
+    page.warn(sheet.place(at), "a mark is ignored, since it has no closing ]]")
+  }
+
+  if layout.unclosed is some(unclosed) {
+    page.warn(
+      sheet.place(unclosed.at),
+      "the rest of the page is ignored, since {unclosed.opener} is never closed",
+    )
+  }
+
+  page
+}

@@ -1,0 +1,103 @@
+fn page_of(text: Str) -> Page { parse("A", "A.wiki", text) }
+
+fn annotations_of(text: Str) -> List<Text> {
+  page_of(text).annotations
+    .map(it => "{it.source.place.line} {it.property}={it.value} | {it.source.sentence.value}")
+}
+
+fn warnings_of(text: Str) -> List<Text> {
+  page_of(text).warnings.map(warning => "{warning.place.line} {warning.message}")
+}
+
+test "each mark has its line and its sentence" {
+  text = "Intro. It runs <!-- a\nb --> on\n[[runs_on::Atlas<!-- c -->|it]] as [[User::<code>www</code>]]. End."
+  sentence = "It runs on [[runs_on::Atlas|it]] as [[User::<code>www</code>]]."
+  expect annotations_of(text)
+    == ["3 Property:Runs on=Atlas | {sentence}", "3 Property:User=www | {sentence}"]
+}
+
+test "the ways to write a redirect" {
+  text = each(
+    "#REDIRECT [[B]]",
+    "\u{feff}\n#redirect:[[b#Part|c]]\n[[Category:C]]",
+    "<!-- c -->\n#Redirect [[B]]",
+  )
+  expect page_of(text).redirect?.target == "B"
+}
+
+test "what isn't a redirect" {
+  text = each(
+    "See\n#REDIRECT [[B]]",
+    "<!-- #REDIRECT [[B]] -->",
+    " #REDIRECT [[B]]",
+    "`#REDIRECT` [[B]]",
+    "#REDIRECT to [[B]]",
+  )
+  expect page_of(text).redirect is none
+}
+
+test "what can't be used gets a warning" {
+  expect warnings_of("#REDIRECT [[#Top]]\n[[::x]] [[ ::x]]\n[[P::v\n\n<!--") == [
+    "1 the redirect is ignored, since \"#Top\" can't be a page's name",
+    "2 a mark is ignored, since \" \" can't be a property's name",
+    "3 a mark is ignored, since it has no closing ]]",
+    "5 the rest of the page is ignored, since <!-- is never closed",
+  ]
+}
+
+const pieces: List<Text> = [
+  "[[",
+  "]]",
+  "::",
+  "|",
+  "[[P::v]]",
+  "é",
+  ". ",
+  "\n",
+  " ",
+  "* ",
+  "<!--",
+  "-->",
+  "<nowiki>",
+  "</nowiki>",
+  "<code>",
+  "</code>",
+  "<pre>",
+  "</pre>",
+  "`",
+  "```",
+  "\{\{",
+  "}}",
+  "\{\{#ask:",
+  "#REDIRECT",
+  "\r",
+]
+
+fn jumble(choices: [u8]) -> Text {
+  choices.map(choice => pieces[Int(choice) % pieces.size]).join("")
+}
+
+test "in any jumble of markup, a mark's sentence holds a whole mark" (choices: List<u8>) {
+  for annotation in page_of(jumble(choices)).annotations {
+    sentence = annotation.source.sentence.value
+    expect sentence.contains("[[") and sentence.contains("::") and sentence.contains("]]")
+  }
+}
+
+table Wrapper | open: Str  | close: Str {
+  comment     | "<!--"     | "-->"
+  nowiki      | "<nowiki>" | "</nowiki>"
+  pre         | "<pre>"    | "</pre>"
+  fence       | "\n````\n" | "\n````\n"
+}
+
+test "no example asserts anything, or hides what's around it" (
+  wrapper: Wrapper,
+  choices: List<u8>,
+) {
+  example = "[[P::v]]" + jumble(choices)
+  if example.contains(wrapper.close.trim()) { return }  // That would be the example's end.
+  page = page_of("[[Q::before]] {wrapper.open}{example}{wrapper.close}[[Q::after]]")
+  expect page.annotations.map(annotation => annotation.value) == ["before", "after"]
+  expect page.warnings.is_empty()
+}
