@@ -68,7 +68,7 @@ fn Page.read_redirect(edit self, sheet: Sheet, spans: [(Size, Size)]) {
 
   place = sheet.place(open)
   link = sheet.shown(open + 2, close)
-  if titles.parse(link.cut('|').0.cut('#').0) is some(target) {
+  if titles.parse(link.cut('|').0) is some(target) {
     @redirect = Redirect { target, place }
   } else {
     @warn(place, "the redirect is ignored, since \"{link}\" can't be a page's name")

@@ -19,7 +19,7 @@ test "each mark has its line and its sentence" {
 test "the ways to write a redirect" {
   text = each(
     "#REDIRECT [[B]]",
-    "\u{feff}\n#redirect:[[b#Part|c]]\n[[Category:C]]",
+    "\u{feff}\n#redirect:[[b|c]]\n[[Category:C]]",
     "<!-- c -->\n#Redirect [[B]]",
   )
   expect page_of(text).redirect?.target == "B"
@@ -37,8 +37,8 @@ test "what isn't a redirect" {
 }
 
 test "what can't be used gets a warning" {
-  expect warnings_of("#REDIRECT [[#Top]]\n[[::x]] [[ ::x]]\n[[P::v\n\n<!--") == [
-    "1 the redirect is ignored, since \"#Top\" can't be a page's name",
+  expect warnings_of("#REDIRECT [[a<b]]\n[[::x]] [[ ::x]]\n[[P::v\n\n<!--") == [
+    "1 the redirect is ignored, since \"a<b\" can't be a page's name",
     "2 a mark is ignored, since \" \" can't be a property's name",
     "3 a mark is ignored, since it has no closing ]]",
     "5 the rest of the page is ignored, since <!-- is never closed",

@@ -1,0 +1,36 @@
+import ./pages
+
+fn names_of(texts: [(Str, Str)]) -> (Names, List<Text>) {
+  var warnings = List<Warning>()
+  names = Names.of(texts.map(((title, text)) => pages.parse(title, title, text)), edit warnings)
+  (names, warnings.map(warning => "{warning.place.file}: {warning.message}"))
+}
+
+test "a double redirect reaches its page, which needn't exist" {
+  (names, warnings) = names_of([("B", "#REDIRECT [[C]]"), ("A", "#REDIRECT [[B]]")])
+  expect names.resolve("A") == "C" and warnings == []
+  expect names.route("A").map(((name, _)) => copy name) == ["A", "B"]
+  expect names.route("C").is_empty()
+  expect names.aliases()["C"] == ["A", "B"]
+}
+
+test "a # starts a section only if the page exists" {
+  (names, _) = names_of([("A", "#REDIRECT [[C#Top]]"), ("C", ""), ("C#2", ""), ("Rack", "")])
+  expect names.resolve("A#Disks") == "C"
+  for name in ["Rack #1", "C#", "C#2"] { expect names.resolve(name) == name }
+}
+
+test "a loop gets one warning, and its names are one value" {
+  (names, warnings) =
+    names_of([("A", "#REDIRECT [[B]]"), ("B", "#REDIRECT [[C]]"), ("C", "#REDIRECT [[B]]")])
+  expect names.resolve(each("A", "B", "C")) == "B"
+  expect names.route("C").size == 1
+  expect warnings
+    == ["B: the redirects from B go round in a loop, so that name stands for them all"]
+}
+
+test "a property can only redirect to a property" {
+  (names, warnings) = names_of([("Property:P", "#REDIRECT [[Q]]")])
+  expect names.resolve("Property:P") == "Property:P"
+  expect warnings == ["Property:P: the redirect is ignored, since Q isn't a property"]
+}
