@@ -1,0 +1,41 @@
+import ./pages { Place }
+
+fn schema_of(settings: [(Str, Setting)]) -> (Schema, List<Text>) {
+  source = Source { place: Place { file: "f", line: 1 }, sentence: Frozen.of("") }
+  var warnings = List<Warning>()
+  declarations = settings.map(((property, setting)) => Declaration { property, setting, source })
+  schema = Schema.of(declarations, edit warnings)
+  (schema, warnings.map(warning => copy warning.message))
+}
+
+expect Keyword.of("Property:Is Single valued") == :single_valued
+expect Keyword.of("Property:Runs on") is none
+
+test "an inverse is declared on one page and holds both ways" {
+  (schema, warnings) = schema_of([("P", :inverse_of("Q"))])
+  expect schema.inverses.keys() == [("P", "Q"), ("Q", "P")] and warnings == []
+}
+
+test "the first of two declarations counts" {
+  (schema, _) = schema_of([
+    ("P", :transitive(false)),
+    ("P", :transitive(true)),
+    ("P", :single_valued(true)),
+    ("P", :single_valued(false)),
+    ("P", :has_type(:date)),
+    ("P", :has_type(:text)),
+  ])
+  expect schema.transitive.is_empty() and schema.single_valued.has("P")
+  expect schema.type_of("P") == :date and schema.type_of("Q") == :page
+}
+
+test "only links between pages have inverses and chains, wherever the type is declared" {
+  rule: (Str, Setting) = each(
+    ("N", Setting.transitive(true)),
+    ("N", Setting.inverse_of("P")),
+    ("P", Setting.inverse_of("N")),
+  )
+  (schema, warnings) = schema_of([rule, ("N", :has_type(:number))])
+  expect schema.transitive.is_empty() and schema.inverses.is_empty()
+  expect warnings == ["a declaration is ignored, since the values of N aren't pages"]
+}
