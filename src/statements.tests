@@ -1,0 +1,50 @@
+import ./pages
+
+const property_pages: List<(Text, Text)> = [
+  ("Property:On", ""),
+  ("Property:Upon", "#REDIRECT [[Property:On]]"),
+  ("Property:Cores", "[[Has type::Number]]"),
+  ("Old", "#REDIRECT [[New]]\n[[On::Rack]]"),
+]
+
+// The statements and warnings from one page, in a wiki with the pages above.
+fn outcome(text: Str, title: Str = "A") -> List<Text> {
+  var all: List<Page> = [pages.parse(title, "here", text)]
+  for (other, contents) in property_pages { all.push(pages.parse(other, other, contents)) }
+
+  var warnings = List<Warning>()
+  (_, found) = collect(all, Names.of(all, edit warnings), edit warnings)
+  here = found.filter(it => it.source.place.file == "here")
+  here.map(it => "{it.subject} {it.property} {it.value}") + warnings.map(it => copy it.message)
+}
+
+expect outcome("[[upon::old]]") == ["A Property:On New"]
+expect outcome("#REDIRECT [[Old]] [[On::B]]") == ["New Property:On B"]
+expect outcome("[[Cores::1,024.0]]") == ["A Property:Cores 1024"]
+expect outcome("[[Inverse of::upon]]", "Property:P") == ["Property:P Property:Inverse of On"]
+expect outcome("[[is Transitive::Yes]]", "Property:P") == ["Property:P Property:Is transitive true"]
+
+test "a value of the wrong type is kept, and isn't taken for a page" {
+  expect outcome("[[Cores::Old]]")
+    == ["A Property:Cores Old", "\"Old\" isn't a number, so it's compared as it's written"]
+}
+
+test "a property with no page gets one warning" {
+  expect outcome("[[Onn::B]] [[Onn::C]]") == [
+    "A Property:Onn B",
+    "A Property:Onn C",
+    "Property:Onn has no page, so it's misspelled or nothing is declared of it",
+  ]
+}
+
+test "a mark that can't be used gets a warning" {
+  expect outcome("[[On:: ]] [[Cores::\{\{N}}]] [[On::a<b]]") == [
+    "a mark is ignored, since it has no value",
+    "a mark is ignored, since \"\{\{N}}\" needs a template",
+    "a mark is ignored, since \"a<b\" can't be a page's name",
+  ]
+  expect outcome("[[Has type::Text]]")
+    == ["a declaration is ignored, since Has type belongs on a property's page"]
+  expect outcome("[[Has type::Colour]]", "Property:P")
+    == ["a declaration is ignored, since Has type can't be \"Colour\""]
+}
