@@ -1,0 +1,49 @@
+// Words the results for people.
+import printf
+import unicode
+import ./contradictions
+import ./pages { Place }
+import ./titles
+import ./wiki { Wiki }
+
+// Anyone can edit a wiki, so its text mustn't be able to control the terminal.
+fn safe(text: Str) -> Text { printf.replace_control_chars(text) }
+
+fn locate(place: Place) -> Text { "{place.file}:{place.line}" }
+
+fn property_of(wiki: Wiki, at: Size) -> Str {
+  titles.property_name(wiki.text(wiki.facts[at].triple.property))
+}
+
+fn value_of(wiki: Wiki, at: Size) -> Str { wiki.text(wiki.facts[at].triple.value) }
+
+// The last step that led to a fact.
+fn origin(wiki: Wiki, at: Size) -> Text {
+  match wiki.facts[at].reason {
+    :stated => Set.of(wiki.statements_of(at).map(statement => locate(statement.source.place)))
+      .keys()
+      .join(", ")
+    :inverse(source) => "inverse of {property_of(wiki, source)}"
+    :chain(first, _) => "through {value_of(wiki, first)}"
+  }
+}
+
+// `aliases` has the names that redirect to the page.
+pub fn fact_box(wiki: Wiki, title: Str, aliases: [Text]) -> Text {
+  var box = "== {safe(title)} ==\n"
+  if not wiki.names.has_page(title) { box.add("  (no page yet)\n") }
+  if not aliases.is_empty() { box.add("  (also called {safe(aliases.join(", "))})\n") }
+
+  rows: List<List<Text>> = wiki.facts_of(title).map(at => {
+    is_disputed = wiki.contradictions.has(contradictions.slot_of(wiki.facts[at]))
+    flag = if is_disputed { "!" } else { " " }
+    ["{flag} {safe(property_of(wiki, at))}", safe(value_of(wiki, at)), safe(origin(wiki, at))]
+  })
+
+  box
+    + if rows.is_empty() {
+      "  (no facts)\n"
+    } else {
+      unicode.format_table(rows, [:left, :left, :left])
+    }
+}
