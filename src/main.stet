@@ -9,8 +9,14 @@ import ./wiki { Wiki }
 // Collects the facts that are marked in a folder of .wiki files, and infers what follows from them.
 type Command =
   | boxes(wiki: cli.File, pages: List<Text>)  // print the fact box of each page, or of those named
+  | check(wiki: cli.File, Check)  // report contradictions, and exit with 1 if there are any
+
+data Check {
+  strict: Bool,  // also exit with 1 if there's a warning
+}
 
 Command is cli.Cli
+Check is cli.Cli
 
 fn load(location: cli.File) -> Wiki { Wiki.of(folder.read_pages(location.path())) }
 
@@ -39,8 +45,23 @@ fn print_boxes(wiki: Wiki, names: [Text]) {
   )
 }
 
+fn print_check(wiki: Wiki) {
+  io.with_stdout(add => {
+    for slot in wiki.contradictions.keys().sorted() { add(report.contradiction(wiki, slot) + "\n") }
+    for warning in wiki.warnings { add(report.warning(warning)) }
+    add(report.summary(wiki))
+  })
+}
+
 fn run(command: Command) -> u8 {
   match command {
+    :check(location, options) => {
+      wiki = load(location)
+      print_check(wiki)
+      if not wiki.contradictions.is_empty() or (options.strict and not wiki.warnings.is_empty()) {
+        return 1
+      }
+    }
     :boxes(location, names) => print_boxes(load(location), names)
   }
 

@@ -77,6 +77,47 @@ test "a box flags each side of a contradiction" with scenarios {
   })
 }
 
+test "two names for one page, and a value in a comment, contradict nothing" with scenarios {
+  with_wiki(() => {
+    expect run_command("check w --strict")
+      == CommandResult { stdout: "8 facts (1 inferred), 0 contradictions, 0 warnings\n" }
+  })
+}
+
+test "a contradiction comes with the sentences behind both sides" with scenarios {
+  expected = """
+    Contradiction: Moodle has 2 values for Runs on
+      Runs on::Atlas
+        Moodle.wiki:1: It runs on [[Runs on::web01]].
+        Web01.wiki:1: (Web01 redirects to Atlas)
+      Runs on::Zeus (inferred)
+        Zeus.wiki:1: It has [[Hosts::Moodle]].
+        Property/Runs_on.wiki:1: See [[Inverse of::Hosts]].
+      Only one is allowed
+        Property/Runs_on.wiki:1: One host each [[Is single-valued::true]].
+
+    10 facts (2 inferred), 1 contradiction, 0 warnings
+
+    """
+  with_wiki(() => {
+    write_file("w/Zeus.wiki", "Old. It has [[Hosts::Moodle]].")
+    expect run_command("check w") == CommandResult { exit_code: 1, stdout: expected }
+  })
+}
+
+test "a warning only fails a strict check, and can't control the terminal" with scenarios {
+  expected = """
+    Warning: A.wiki:2: a mark is ignored, since "\u{fffd}[2J" can't be a page's name
+    8 facts (1 inferred), 0 contradictions, 1 warning
+
+    """
+  with_wiki(() => {
+    write_file("w/A.wiki", "\n[[In::\u{1b}[2J]]")
+    expect run_command("check w") == CommandResult { stdout: expected }
+    expect run_command("check w --strict") == CommandResult { exit_code: 1, stdout: expected }
+  })
+}
+
 test "a wiki that can't be read in full is refused" with scenarios {
   with_wiki(() => {
     write_file("empty/notes.txt", "")

@@ -1,8 +1,8 @@
 // Words the results for people.
 import printf
 import unicode
-import ./contradictions
-import ./pages { Place }
+import ./contradictions { Slot }
+import ./pages { Place, Source, Warning }
 import ./titles
 import ./wiki { Wiki }
 
@@ -46,4 +46,42 @@ pub fn fact_box(wiki: Wiki, title: Str, aliases: [Text]) -> Text {
     } else {
       unicode.format_table(rows, [:left, :left, :left])
     }
+}
+
+fn cite(source: Source) -> Text { safe("{locate(source.place)}: {source.sentence.value}") }
+
+// A fact as it would be marked, with all that it rests on below it.
+fn side(wiki: Wiki, at: Size) -> Text {
+  note = if wiki.facts[at].reason is :stated { "" } else { " (inferred)" }
+  var text = "  {safe(property_of(wiki, at))}::{safe(value_of(wiki, at))}{note}\n"
+  for source in wiki.evidence(at) { text.add("    {cite(source)}\n") }
+  text
+}
+
+pub fn contradiction(wiki: Wiki, slot: Slot) -> Text {
+  property = wiki.text(slot.1)
+  sides = wiki.contradictions[slot].sorted_by(at => wiki.facts[at].triple.value)
+  var text = safe(
+    "Contradiction: {wiki.text(slot.0)} has {sides.size} values for {titles.property_name(property)}"
+  ) + "\n"
+  for at in sides { text.add(side(wiki, at)) }
+
+  // A built-in property needs no sentence to make it single-valued.
+  if wiki.schema.single_valued.get(property) is some(source) {
+    text.add("  Only one is allowed\n    {cite(source)}\n")
+  }
+
+  text
+}
+
+pub fn warning(warning: Warning) -> Text {
+  safe("Warning: {locate(warning.place)}: {warning.message}") + "\n"
+}
+
+pub fn summary(wiki: Wiki) -> Text {
+  facts = wiki.facts.size.with_noun("fact", "facts")
+  inferred = wiki.facts.count(fact => fact.reason is not :stated).with_commas()
+  disputes = wiki.contradictions.size.with_noun("contradiction", "contradictions")
+  warnings = wiki.warnings.size.with_noun("warning", "warnings")
+  "{facts} ({inferred} inferred), {disputes}, {warnings}\n"
 }
