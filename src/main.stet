@@ -10,6 +10,8 @@ import ./wiki { Wiki }
 type Command =
   | boxes(wiki: cli.File, pages: List<Text>)  // print the fact box of each page, or of those named
   | check(wiki: cli.File, Check)  // report contradictions, and exit with 1 if there are any
+  // trace facts to their sentences
+  | why(wiki: cli.File, page: Text, property: Text?, value: Text?)
 
 data Check {
   strict: Bool,  // also exit with 1 if there's a warning
@@ -45,27 +47,47 @@ fn print_boxes(wiki: Wiki, names: [Text]) {
   )
 }
 
-fn print_check(wiki: Wiki) {
+fn print_check(wiki: Wiki, options: Check) -> u8 {
   io.with_stdout(add => {
     for slot in wiki.contradictions.keys().sorted() { add(report.contradiction(wiki, slot) + "\n") }
     for warning in wiki.warnings { add(report.warning(warning)) }
     add(report.summary(wiki))
   })
+
+  has_failed =
+    not wiki.contradictions.is_empty() or (options.strict and not wiki.warnings.is_empty())
+  if has_failed { 1 } else { 0 }
+}
+
+fn print_why(wiki: Wiki, name: Str, property: Text?, value: Text?) -> u8 {
+  title = find_page(wiki, name)
+  chosen = if property is some(written) {
+    wiki.facts_matching(title, written, value)
+  } else {
+    wiki.facts_of(title)
+  }
+
+  if chosen.is_empty() {
+    return io.report(1, "wikifacts: {system.unquoted_line(title)} has no such fact")
+  }
+
+  io.with_stdout(add => {
+    add(report.heading(title))
+    for at in chosen { add(report.explanation(wiki, at)) }
+  })
+
+  0
 }
 
 fn run(command: Command) -> u8 {
   match command {
-    :check(location, options) => {
-      wiki = load(location)
-      print_check(wiki)
-      if not wiki.contradictions.is_empty() or (options.strict and not wiki.warnings.is_empty()) {
-        return 1
-      }
+    :boxes(location, names) => {
+      print_boxes(load(location), names)
+      0
     }
-    :boxes(location, names) => print_boxes(load(location), names)
+    :check(location, options) => print_check(load(location), options)
+    :why(location, page, property, value) => print_why(load(location), page, property, value)
   }
-
-  0
 }
 
 fn main() -> u8 {

@@ -118,6 +118,26 @@ test "a warning only fails a strict check, and can't control the terminal" with 
   })
 }
 
+test "why traces a fact to its sentences" with scenarios {
+  expected = """
+    == Atlas ==
+      In::Hall (inferred)
+        Atlas.wiki:1: It's in [[In::Room 1]].
+        Room 1.wiki:1: Part of [[In::Hall]].
+        Property:In.wiki:1: It nests [[Is transitive::true]].
+
+    """
+  with_wiki(() => {
+    expect run_command("why w web01 in hall") == CommandResult { stdout: expected }
+    expect run_command("why w Atlas In").stdout
+      == expected + "  In::Room 1\n    Atlas.wiki:1: It's in [[In::Room 1]].\n"
+    expect run_command("why w Atlas").stdout.count("\n  Hosts::Moodle\n") == 1
+    expect run_command("why w Moodle runs_on Web01") == run_command("why w Moodle")
+    expect run_command("why w Moodle runs_on Zeus")
+      == CommandResult { exit_code: 1, stderr: "wikifacts: Moodle has no such fact\n" }
+  })
+}
+
 test "a wiki that can't be read in full is refused" with scenarios {
   with_wiki(() => {
     write_file("empty/notes.txt", "")

@@ -9,6 +9,8 @@ import ./wiki { Wiki }
 // Anyone can edit a wiki, so its text mustn't be able to control the terminal.
 fn safe(text: Str) -> Text { printf.replace_control_chars(text) }
 
+pub fn heading(title: Str) -> Text { "== {safe(title)} ==\n" }
+
 fn locate(place: Place) -> Text { "{place.file}:{place.line}" }
 
 fn property_of(wiki: Wiki, at: Size) -> Str {
@@ -30,7 +32,7 @@ fn origin(wiki: Wiki, at: Size) -> Text {
 
 // `aliases` has the names that redirect to the page.
 pub fn fact_box(wiki: Wiki, title: Str, aliases: [Text]) -> Text {
-  var box = "== {safe(title)} ==\n"
+  var box = heading(title)
   if not wiki.names.has_page(title) { box.add("  (no page yet)\n") }
   if not aliases.is_empty() { box.add("  (also called {safe(aliases.join(", "))})\n") }
 
@@ -51,7 +53,7 @@ pub fn fact_box(wiki: Wiki, title: Str, aliases: [Text]) -> Text {
 fn cite(source: Source) -> Text { safe("{locate(source.place)}: {source.sentence.value}") }
 
 // A fact as it would be marked, with all that it rests on below it.
-fn side(wiki: Wiki, at: Size) -> Text {
+pub fn explanation(wiki: Wiki, at: Size) -> Text {
   note = if wiki.facts[at].reason is :stated { "" } else { " (inferred)" }
   var text = "  {safe(property_of(wiki, at))}::{safe(value_of(wiki, at))}{note}\n"
   for source in wiki.evidence(at) { text.add("    {cite(source)}\n") }
@@ -64,7 +66,7 @@ pub fn contradiction(wiki: Wiki, slot: Slot) -> Text {
   var text = safe(
     "Contradiction: {wiki.text(slot.0)} has {sides.size} values for {titles.property_name(property)}"
   ) + "\n"
-  for at in sides { text.add(side(wiki, at)) }
+  for at in sides { text.add(explanation(wiki, at)) }
 
   // A built-in property needs no sentence to make it single-valued.
   if wiki.schema.single_valued.get(property) is some(source) {

@@ -5,6 +5,7 @@ import ./names { Names }
 import ./pages { Page, Source, Warning }
 import ./schema { Keyword, Schema }
 import ./statements { Statement }
+import ./titles
 
 pub type Wiki {
   pub readonly names: Names,
@@ -99,6 +100,20 @@ pub fn Wiki.text(self, term: Term) -> Str { @terms.texts.key_at(term) }
 pub fn Wiki.facts_of(self, title: Str) -> List<Size> {
   subject = @terms.texts.get(title) else return []
   @facts_by_subject[subject].sorted_by(at => (@facts[at].triple.property, @facts[at].triple.value))
+}
+
+// The facts about a title that `[[property::value]]` would state there, or with no value, all those
+// of the property.
+pub fn Wiki.facts_matching(self, title: Str, property: Str, value: Str?) -> List<Size> {
+  named = titles.parse_property(property) else return []
+  resolved = statements.resolve_property(named, @names)
+  found = @facts_of(title).filter(at => @text(@facts[at].triple.property) == resolved)
+  written = value else return found
+
+  value_type = @schema.type_of(resolved)
+  spelled = statements.spell(value_type, written) else titles.tidy(written)
+  wanted = if value_type is :page { @names.resolve(spelled) } else { spelled[..] }
+  found.filter(at => @text(@facts[at].triple.value) == wanted)
 }
 
 // Each page but a redirect has a fact box, and so does a name with no page, if it has facts.
