@@ -58,15 +58,14 @@ fn ends_paragraph(text: [u8], kinds: [Kind], at: Size) -> Bool {
       and (text[at..].starts_with("\n\n") or text[at..].starts_with("\n\r\n")))
 }
 
-fn Links.abandon(edit self, edit pending: List<Pending>) {
+fn Links.abandon(edit self, pending: [Pending]) {
   for link in pending {
     if link.separator is not none { @unclosed.push(link.open) }
   }
-
-  pending.clear()
 }
 
-// A link may run over several lines, and may be in another's label, as in a picture's caption.
+// A link may run over several lines, and may be in another's label, as in a picture's caption. One
+// that opens before the label breaks the outer link, as it does in MediaWiki.
 pub fn find(text: [u8], kinds: [Kind]) -> Links {
   require kinds.size == text.size
   claim every mark in result.marks { is_marked_in_prose(mark, text, kinds) }
@@ -77,6 +76,10 @@ pub fn find(text: [u8], kinds: [Kind]) -> Links {
     invariant every link in pending { is_open_in_prose(link, text, kinds, at) }
 
     if is_pair(text, kinds, at, '[') and not is_pair(text, kinds, at + 1, '[') {
+      if pending.last() is some(outer) and outer.bar is none {
+        links.abandon(pending.split_off(pending.size - 1))
+      }
+
       pending.push(Pending { open: at })
       at += 2
     } else if is_pair(text, kinds, at, ']') and pending.pop() is some(link) {
@@ -92,13 +95,13 @@ pub fn find(text: [u8], kinds: [Kind]) -> Links {
 
       at += 2
     } else {
-      if ends_paragraph(text, kinds, at) { links.abandon(edit pending) }
+      if ends_paragraph(text, kinds, at) { links.abandon(pending.split_off(0)) }
       if pending.size > 0 { pending[pending.size - 1].note(text, kinds, at) }
       at += 1
     }
   }
 
-  links.abandon(edit pending)
+  links.abandon(pending)
   links
 }
 

@@ -31,3 +31,8 @@ test "a mark that isn't closed in its paragraph is noted, and doesn't swallow th
   page = "a [[P::v] b" + each(" ", "\n\n]] ", "\r\n\r\n]] ", "\n code\n]] ") + "[[Q::w]]"
   expect marks_of(page) == ["Q=w"] and links_of(page).unclosed == [2]
 }
+
+test "a mark's value can't hold another link" {
+  page = "[[P::a [[Q::b [[R::c]] ]] ]]"
+  expect marks_of(page) == ["R=c"] and links_of(page).unclosed == [0, 7]
+}

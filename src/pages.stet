@@ -109,7 +109,10 @@ pub fn parse(title: Str, file: Str, contents: Str) -> Page {
   page.read_redirect(sheet, found.spans)
   page.read_marks(sheet, found.marks, sentences.boundaries(text, layout.kinds, found.spans))
   for at in found.unclosed {
-    page.warn(sheet.place(at), "a mark is ignored, since it has no closing ]]")
+    page.warn(
+      sheet.place(at),
+      "a mark is ignored, since it isn't closed before the next link or the paragraph's end",
+    )
   }
 
   if layout.unclosed is some(unclosed) {

@@ -40,7 +40,7 @@ test "what can't be used gets a warning" {
   expect warnings_of("#REDIRECT [[a<b]]\n[[::x]] [[ ::x]]\n[[P::v\n\n<!--") == [
     "1 the redirect is ignored, since \"a<b\" can't be a page's name",
     "2 a mark is ignored, since \" \" can't be a property's name",
-    "3 a mark is ignored, since it has no closing ]]",
+    "3 a mark is ignored, since it isn't closed before the next link or the paragraph's end",
     "5 the rest of the page is ignored, since <!-- is never closed",
   ]
 }
