@@ -1,0 +1,52 @@
+#!/bin/sh
+# Runs each command on a large wiki, a long chain, and pages that are meant to slow a parser down.
+set -eu
+
+new_wiki() {
+  mkdir -p "$1/Property"
+  echo '[[Is transitive::true]] [[Inverse of::Holds]]' > "$1/Property/In.wiki"
+  echo '[[Is single-valued::true]]' > "$1/Property/On.wiki"
+}
+
+expect_same() {
+  [ "$1" = "$2" ] || { echo "expected '$2', but got '$1'"; exit 1; }
+}
+
+repeat() { awk -v text="$1" -v count="$2" 'BEGIN { while (count-- > 0) printf "%s", text }'; }
+
+# Each of 20,000 pages is in one of 100 rooms, which are all in one building.
+new_wiki wide
+awk 'BEGIN {
+  for (i = 0; i < 20000; i++) {
+    file = "wide/S" i ".wiki"
+    print "It is in [[In::Room " i % 100 "]]. It runs on [[On::Host " i % 7 "]]." > file
+    if (i == 5) print "It also runs on [[On::Other]]." > file
+    close(file)
+  }
+  for (i = 0; i < 100; i++) { file = "wide/Room " i ".wiki"; print "[[In::Hall]]" > file; close(file) }
+}'
+code=0
+"$PROGRAM" check wide > out || code=$?
+expect_same "$code" 1
+expect_same "$(tail -n 1 out)" '100,204 facts (60,100 inferred), 1 contradiction, 0 warnings'
+expect_same "$("$PROGRAM" boxes wide | grep -c '^== ')" 20103
+
+# A chain of 1,000 links, which ends at the start of 1,000 redirects.
+new_wiki deep
+awk 'BEGIN {
+  for (i = 0; i < 2000; i++) {
+    file = "deep/S" i ".wiki"
+    print (i < 1000 ? "[[In::S" : "#REDIRECT [[S") (i + 1) "]]" > file
+    close(file)
+  }
+}'
+expect_same "$("$PROGRAM" check deep)" '1,001,003 facts (1,000,000 inferred), 0 contradictions, 0 warnings'
+"$PROGRAM" why deep S0 In S2000 > out
+expect_same "$(grep -c '\[\[In::' out)" 1000
+expect_same "$(grep -c 'redirects to' out)" 1000
+
+new_wiki odd
+for markup in '[[' '[[On::a ' '[[On::a]] ' '[[a|' '<code ' '<code>' '{{' '`a' '.<!---->' '&' '\n'; do
+  { repeat "$markup" 200000; repeat ']]' 200000; } > odd/A.wiki
+  timeout 30 "$PROGRAM" check odd > out
+done
