@@ -78,6 +78,9 @@ fn Page.read_redirect(edit self, sheet: Sheet, spans: [(Size, Size)]) {
 fn Page.read_marks(edit self, sheet: Sheet, marks: [links.Mark], boundaries: [Size]) {
   var quotes = Map<Size, Frozen<Text>>()
   for mark in marks.sorted_by(mark => mark.open) {
+    // `[[<nowiki/>Property::Value]]` is a common way to show a mark as an example.
+    if sheet.kinds[mark.open..mark.separator].has(:delimiter) { continue }
+
     place = sheet.place(mark.open)
     name = sheet.shown(mark.open + 2, mark.separator)
     property = titles.parse_property(name) else {

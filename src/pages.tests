@@ -16,6 +16,8 @@ test "each mark has its line and its sentence" {
     == ["3 Property:Runs on=Atlas | {sentence}", "3 Property:User=www | {sentence}"]
 }
 
+expect annotations_of("Write [[<nowiki/>P::v]] or [[<code>P</code>::v]].") == []
+
 test "the ways to write a redirect" {
   text = each(
     "#REDIRECT [[B]]",
