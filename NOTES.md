@@ -22,3 +22,31 @@ SPEC.md is a brief, so these were decided here. The owner may want otherwise.
 5. Two names that redirect to one page are the same value, and two different pages never are.
 6. The command never changes the wiki, and never gives a verdict on a wiki that it couldn't read in
    full.
+
+## Other rules
+- Titles follow MediaWiki: underscores, runs of spaces and the first letter's case don't matter, and
+  the case of other letters does. Text values keep their case and underscores.
+- A file in a subfolder is a subpage, so `Atlas/Backups.wiki` is the page Atlas/Backups.
+- Hidden folders, files that don't end in `.wiki`, and names that start with `._` or `.#` are passed over.
+- A symbolic link, an unreadable page, two files for one title, or no page at all stops the run.
+- `Atlas#Disks` means Atlas if that page exists. Otherwise, as in `Rack #1` or `C#`, the # is part of the name.
+- Marks on a redirect's page are facts about its target.
+- A loop of redirects gets a warning, and its names count as one value.
+- A property may redirect to another property. Its redirect to any other page is ignored, with a warning.
+- A name with no page gets a fact box if facts about it are inferred.
+- A property with no page holds pages, and gets one warning, unless it's declared as an inverse.
+- Only a mark's first `::` separates, so a value can be an IPv6 address. A mark has one value, even with commas.
+- A mark may span lines but not paragraphs, and its value can't hold a link or a template. Otherwise it's
+  ignored, with a warning.
+- A mark with code or `<nowiki/>` in its property's name is an example. Code in its value is just text.
+- Marks in a template's arguments count, even on an indented line that starts with `|`. `#set` isn't read.
+- A comment, tag, fence or query that's never closed hides the rest of its page, with a warning.
+- A value that isn't of its property's type gets a warning, and is compared as it's written.
+- Numbers have no units or exponents. `9/1/2027` isn't a date, since it's ambiguous.
+- The types String, Code, URL, Email and Telephone number mean Text.
+- A declaration is ignored, with a warning, if it's not on a property's page, has an unknown value, or
+  gives an inverse or a chain to a property whose values aren't pages.
+- Declarations that disagree are a contradiction, and the first counts until that's mended.
+- A ring of transitive links relates each of its pages to itself, which is no contradiction in itself.
+- A stated fact is cited with every sentence that states it. An inferred one is cited with one shortest chain.
+- Control characters from the wiki are printed as U+FFFD.

@@ -1,0 +1,1 @@
+To say where a service runs, write <code>[[Runs on::Some server]]</code> in a sentence.

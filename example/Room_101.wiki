@@ -1,0 +1,1 @@
+This machine room is in the [[Located in::Turing Building]].

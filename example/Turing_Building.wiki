@@ -1,0 +1,1 @@
+It is the oldest building on [[Located in::North Campus]].
