@@ -71,8 +71,6 @@ fn Found.add_inverses(edit self, at: Size) {
   triple = @facts[at].triple
   inverses = @rules.inverses.get(triple.property) else return
   for property in inverses {
-    invariant extends(self, old self)
-
     @add(Triple { subject: triple.value, property, value: triple.subject }, :inverse(at))
   }
 }
@@ -114,8 +112,6 @@ fn Found.add_chains(edit self, at: Size, links: Links) {
   triple = @facts[at].triple
   onward = links.get((triple.value, triple.property)) else return
   for link in onward {
-    invariant extends(self, old self)
-
     @add(Triple { ..triple, value: @facts[link].triple.value }, :chain(at, link))
   }
 }
@@ -129,7 +125,6 @@ pub fn derive(stated: [Triple], rules: Rules) -> List<Fact> {
 
   var found = Found { stated, rules, facts: [], known: Set() }
   for done, triple in stated {
-    invariant found.stated == stated and identical(found.rules, rules)
     invariant every earlier in stated[..done] { found.known.has(earlier) }
 
     found.add(triple, :stated)

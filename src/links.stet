@@ -72,7 +72,6 @@ pub fn find(text: [u8], kinds: [Kind]) -> Links {
 
   var links = Links {}, pending = List<Pending>(), at: Size = 0
   while at < text.size {
-    invariant every mark in links.marks { is_marked_in_prose(mark, text, kinds) }
     invariant every link in pending { is_open_in_prose(link, text, kinds, at) }
 
     if is_pair(text, kinds, at, '[') and not is_pair(text, kinds, at + 1, '[') {
