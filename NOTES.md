@@ -28,7 +28,7 @@ SPEC.md is a brief, so these were decided here. The owner may want otherwise.
   the case of other letters does. Text values keep their case and underscores.
 - A file in a subfolder is a subpage, so `Atlas/Backups.wiki` is the page Atlas/Backups.
 - Hidden folders, files that don't end in `.wiki`, and names that start with `._` or `.#` are passed over.
-- A symbolic link, an unreadable page, two files for one title, or no page at all stops the run.
+- A symbolic link in the folder, an unreadable page, two files for one title, or no page at all stops the run.
 - `Atlas#Disks` means Atlas if that page exists. Otherwise, as in `Rack #1` or `C#`, the # is part of the name.
 - Marks on a redirect's page are facts about its target.
 - A loop of redirects gets a warning, and its names count as one value.

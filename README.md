@@ -52,14 +52,15 @@ Proved, for every input:
 - Given the facts and the single-valued properties, every side of every disagreement is found, and
   nothing else is (src/contradictions.stet).
 - A redirect that's followed stands for the same value as its target, even in a chain or a loop, and
-  a name that's no redirect stands for itself (src/redirects.stet).
+  following redirects changes no other name (src/redirects.stet).
 - No mark has its brackets or its `::` in text that was classed as code or a comment (src/links.stet).
 
 Only tested:
 - That inference finds all that follows. It's compared with slow models on generated wikis, which
   also test that the lines cited for a fact are enough to derive it again.
 - Classing text as code or a comment, finding every mark, redirect and sentence, spelling titles and
-  values, reading declarations, joining the proved steps together, and printing the results.
+  values, dropping a link's section, reading declarations, joining the proved steps together, and
+  printing the results.
 
 Checked at run time: the program can only read the folder that it's given, and can write no file.
 
