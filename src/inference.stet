@@ -1,4 +1,5 @@
 // Works out what follows from the stated facts, and keeps the reason for each new fact.
+part proofs/inference
 
 // The number that stands for a page, a property or a value.
 pub type Term = Size
@@ -37,16 +38,57 @@ spec fn follows(fact: Fact, facts: [Fact], count: Int, stated: [Triple], rules: 
 }
 
 // Each fact is stated or follows from earlier ones, so no fact rests on itself.
-spec fn is_grounded(facts: [Fact], stated: [Triple], rules: Rules) -> Bool {
+pub spec fn is_grounded(facts: [Fact], stated: [Triple], rules: Rules) -> Bool {
   every at, fact in facts { follows(fact, facts, at, stated, rules) }
+}
+
+pub spec fn has_triple(facts: [Fact], triple: Triple) -> Bool {
+  any fact in facts { fact.triple == triple }
+}
+
+pub spec fn has_no_repeats(facts: [Fact]) -> Bool {
+  every at, fact in facts {
+    every earlier in 0..at { facts[earlier].triple != fact.triple }
+  }
+}
+
+pub spec fn turned(triple: Triple, property: Term) -> Triple {
+  Triple { subject: triple.value, property, value: triple.subject }
+}
+
+pub spec fn are_inverses(rules: Rules, property: Term, other: Term) -> Bool {
+  rules.inverses.get(property) is some(others) and others.has(other)
+}
+
+// No rule would add anything to these facts.
+pub spec fn is_complete(facts: [Fact], rules: Rules) -> Bool {
+  (every fact in facts {
+    every other: Term {
+      if are_inverses(rules, fact.triple.property, other) {
+        has_triple(facts, turned(fact.triple, other))
+      }
+    }
+  })
+    and every first in facts {
+      every second in facts {
+        if do_chain(rules, first.triple, second.triple) {
+          has_triple(facts, Triple { ..first.triple, value: second.triple.value })
+        }
+      }
+    }
+}
+
+pub spec fn do_chain(rules: Rules, first: Triple, second: Triple) -> Bool {
+  rules.transitive.has(first.property)
+    and second.property == first.property
+    and second.subject == first.value
 }
 
 // The facts so far, in the order they were found.
 type Found { stated: [Triple], rules: read Rules, facts: List<Fact>, known: Set<Triple> }
-  claim is_grounded(@facts, @stated, @rules)
-  claim every triple in @known {
-    any fact in @facts { fact.triple == triple }
-  }
+  claim is_grounded(@facts, @stated, @rules) and has_no_repeats(@facts)
+  claim every triple in @known { has_triple(@facts, triple) }
+  claim every fact in @facts { @known.has(fact.triple) }
 
 // Whether `after` has all that `before` has, in the same places.
 spec fn extends(after: Found, before: Found) -> Bool {
@@ -67,6 +109,7 @@ fn Found.add(edit self, triple: Triple, reason: Reason) {
 fn Found.add_inverses(edit self, at: Size) {
   require at < @facts.size
   claim extends(self, old self)
+  claim has_inverses_of(@known, @facts[at].triple, @rules)
 
   triple = @facts[at].triple
   inverses = @rules.inverses.get(triple.property) else return
@@ -91,10 +134,12 @@ spec fn are_links_of(links: Links, found: Found) -> Bool {
 
 fn Found.index_links(self) -> Links {
   claim are_links_of(result, self)
+  claim has_links_of(result, @facts, @rules)
 
   var links: Links = Map()
   for at, fact in @facts {
     invariant are_links_of(links, self)
+    invariant has_links_of(links, @facts[..at], @rules)
 
     if @rules.transitive.has(fact.triple.property) {
       links.get_or_insert((fact.triple.subject, fact.triple.property), []).push(at)
@@ -108,6 +153,11 @@ fn Found.add_chains(edit self, at: Size, links: Links) {
   require at < @facts.size
   proved require are_links_of(links, self)
   claim extends(self, old self)
+  claim if links.get((@facts[at].triple.value, @facts[at].triple.property)) is some(onward) {
+    every link in onward {
+      @known.has(Triple { ..@facts[at].triple, value: @facts[link].triple.value })
+    }
+  }
 
   triple = @facts[at].triple
   onward = links.get((triple.value, triple.property)) else return
@@ -119,9 +169,9 @@ fn Found.add_chains(edit self, at: Size, links: Links) {
 // Returns the stated facts and all that follows from them, each once.
 pub fn derive(stated: [Triple], rules: Rules) -> List<Fact> {
   claim is_grounded(result, stated, rules)
-  claim every triple in stated {
-    any fact in result { fact.triple == triple }
-  }
+  claim every triple in stated { has_triple(result, triple) }
+  claim is_complete(result, rules)
+  claim has_no_repeats(result)
 
   var found = Found { stated, rules, facts: [], known: Set() }
   for done, triple in stated {
@@ -133,7 +183,10 @@ pub fn derive(stated: [Triple], rules: Rules) -> List<Fact> {
   spec as_stated = found
   var at: Size = 0
   while at < found.facts.size {
-    invariant extends(found, as_stated)
+    invariant extends(found, as_stated) and at <= found.facts.size
+    invariant every done in 0..at {
+      has_inverses_of(found.known, found.facts[done].triple, rules)
+    }
 
     found.add_inverses(at)
     at += 1
@@ -142,15 +195,35 @@ pub fn derive(stated: [Triple], rules: Rules) -> List<Fact> {
   // A chain only ever grows by one of the facts so far. Joining two long chains would find nothing
   // more, and would take cubic time. Going breadth first gives each fact its shortest chain.
   links = found.index_links()
+  spec base = found
   at = 0
   while at < found.facts.size {
-    invariant extends(found, as_stated) and are_links_of(links, found)
+    invariant extends(found, base) and are_links_of(links, found) and at <= found.facts.size
+    invariant every done in 0..at {
+      has_inverses_of(found.known, found.facts[done].triple, rules)
+    }
+
+    invariant every done in 0..at {
+      has_chains_of(found.known, found.facts[done].triple, base.known, rules)
+    }
 
     found.add_chains(at, links)
+    prove every position, link in base.facts {
+      if do_chain(rules, found.facts[at].triple, link.triple) {
+        found.known.has(Triple { ..found.facts[at].triple, value: link.triple.value })
+      }
+    } by {
+      prove links.get((link.triple.subject, link.triple.property)) is some(onward)
+        and onward.has(position)
+      prove found.facts[position] == link
+    }
+
+    prove has_chains_of(found.known, found.facts[at].triple, base.known, rules)
     found.add_inverses(at)
     at += 1
   }
 
+  proof one_link_at_a_time_is_enough(found, base.known)
   found.facts
 }
 
