@@ -1,5 +1,5 @@
 // Finds the pages that have several values for a property that allows only one.
-import ./inference { Fact, Term }
+import ./inference { Fact, Term, has_no_repeats }
 
 // A subject and a property.
 pub type Slot = (Term, Term)
@@ -13,29 +13,62 @@ spec fn disagree(a: Fact, b: Fact, single_valued: Set<Term>) -> Bool {
     and a.triple.value != b.triple.value
 }
 
-// Returns the positions of all the facts in each slot whose facts disagree.
-pub fn find(facts: [Fact], single_valued: Set<Term>) -> Map<Slot, List<Size>> {
-  // Both sides of every disagreement are there.
-  claim every at, fact in facts {
+// The positions of the facts in each slot whose facts disagree.
+pub type Disputes = Map<Slot, List<Size>>
+
+pub spec fn has_every_side(found: Disputes, facts: [Fact], single_valued: Set<Term>) -> Bool {
+  every at, fact in facts {
     every other in facts {
       if disagree(fact, other, single_valued) {
-        result.get(slot_of(fact)) is some(sides) and sides.has(at)
+        found.get(slot_of(fact)) is some(sides) and sides.has(at)
       }
     }
   }
+}
 
-  // Nothing else is.
-  claim every slot, sides in result {
-    every at in sides {
+pub spec fn has_only_sides(found: Disputes, facts: [Fact], single_valued: Set<Term>) -> Bool {
+  every slot, sides in found {
+    not sides.is_empty() and every at in sides {
       at < facts.size
         and slot_of(facts[at]) == slot
         and any other in facts { disagree(facts[at], other, single_valued) }
     }
   }
+}
+
+// A report counts the sides, so no value may be there twice.
+pub spec fn has_each_value_once(found: Disputes, facts: [Fact]) -> Bool {
+  every _, sides in found {
+    every later, at in sides {
+      at < facts.size and every earlier in sides[..later] {
+        earlier < at and facts[earlier].triple.value != facts[at].triple.value
+      }
+    }
+  }
+}
+
+pub fn find(facts: [Fact], single_valued: Set<Term>) -> Disputes {
+  claim has_every_side(result, facts, single_valued)
+  claim has_only_sides(result, facts, single_valued)
+  claim if has_no_repeats(facts) { has_each_value_once(result, facts) }
 
   disputed = disputed_slots(facts, single_valued)
   var found = Map<Slot, List<Size>>()
   for at, fact in facts {
+    invariant every slot, sides in found {
+      disputed.has(slot)
+        and not sides.is_empty()
+        and every side in sides { side < at and slot_of(facts[side]) == slot }
+    }
+
+    invariant every done in 0..at {
+      if disputed.has(slot_of(facts[done])) {
+        found.get(slot_of(facts[done])) is some(sides) and sides.has(done)
+      }
+    }
+
+    invariant if has_no_repeats(facts) { has_each_value_once(found, facts) }
+
     if disputed.has(slot_of(fact)) { found.get_or_insert(slot_of(fact), []).push(at) }
   }
 
