@@ -42,6 +42,60 @@ spec fn is_open_in_prose(link: Pending, text: [u8], kinds: [Kind], read_to: Int)
     }
 }
 
+spec fn is_twice_in_prose(text: [u8], kinds: [Kind], at: Int, byte: u8) -> Bool {
+  is_prose(text, kinds, at, byte) and is_prose(text, kinds, at + 1, byte)
+}
+
+// In a longer run of brackets, the last two open the link.
+spec fn opens_link(text: [u8], kinds: [Kind], at: Int) -> Bool {
+  is_twice_in_prose(text, kinds, at, '[') and not is_prose(text, kinds, at + 2, '[')
+}
+
+// Whether a link's brackets, a code block or a blank line is here.
+spec fn interrupts(text: [u8], kinds: [Kind], at: Int) -> Bool {
+  opens_link(text, kinds, at)
+    or is_twice_in_prose(text, kinds, at, ']')
+    or kinds.get(at) is some(:block)
+    or (is_prose(text, kinds, at, '\n')
+      and (text.get(at + 1) == '\n' or (text.get(at + 1) == '\r' and text.get(at + 2) == '\n')))
+}
+
+// Whether the prose has `[[Name::` here.
+spec fn starts_mark(text: [u8], kinds: [Kind], open: Int, separator: Int) -> Bool {
+  opens_link(text, kinds, open)
+    and open + 2 <= separator
+    and is_twice_in_prose(text, kinds, separator, ':')
+    and text[open + 2] != ':'
+    and every at in open + 2..separator {
+      not interrupts(text, kinds, at)
+        and not is_prose(text, kinds, at, '|')
+        and not is_twice_in_prose(text, kinds, at, ':')
+    }
+}
+
+// Whether the prose has this whole mark in one paragraph, with no other link inside it.
+spec fn is_well_formed(mark: Mark, text: [u8], kinds: [Kind]) -> Bool {
+  starts_mark(text, kinds, mark.open, mark.separator)
+    and mark.separator + 2 <= mark.value_end <= mark.close
+    and is_twice_in_prose(text, kinds, mark.close, ']')
+    and (mark.value_end == mark.close or is_prose(text, kinds, mark.value_end, '|'))
+    and (every at in mark.separator..mark.value_end { not is_prose(text, kinds, at, '|') })
+    and (every at in mark.separator..mark.close { not interrupts(text, kinds, at) })
+}
+
+spec fn Links.accounts_for(self, open: Int) -> Bool {
+  @unclosed.has(open) or any mark in @marks { mark.open == open }
+}
+
+// How far a mark has been read, once the text before `at` has been.
+spec fn is_reading(pending: [Pending], open: Int, separator: Int, value_end: Int, at: Int) -> Bool {
+  pending.last() is some(link)
+    and link.open == open
+    and open + 2 <= at
+    and (if separator < at { link.separator == separator } else { link.separator is none })
+    and (if value_end < at { link.bar == value_end } else { link.bar is none })
+}
+
 // Whether the prose has this byte twice here.
 fn is_pair(text: [u8], kinds: [Kind], at: Size, byte: u8) -> Bool {
   at + 1 < text.size
@@ -59,6 +113,10 @@ fn ends_paragraph(text: [u8], kinds: [Kind], at: Size) -> Bool {
 }
 
 fn Links.abandon(edit self, pending: [Pending]) {
+  claim @marks == old @marks
+  claim every open in old @unclosed { @unclosed.has(open) }
+  claim every link in pending { link.separator is none or @unclosed.has(link.open) }
+
   for link in pending {
     if link.separator is not none { @unclosed.push(link.open) }
   }
@@ -70,9 +128,43 @@ pub fn find(text: [u8], kinds: [Kind]) -> Links {
   require kinds.size == text.size
   claim every mark in result.marks { is_marked_in_prose(mark, text, kinds) }
 
+  // Every mark that's written properly is found, whatever is around it.
+  claim every mark: Mark {
+    if is_well_formed(mark, text, kinds) { result.marks.has(mark) }
+  }
+
+  // However it goes on, whatever starts like a mark is either found or noted as unclosed.
+  claim every open: Size {
+    every separator: Size {
+      if starts_mark(text, kinds, open, separator) { result.accounts_for(open) }
+    }
+  }
+
   var links = Links {}, pending = List<Pending>(), at: Size = 0
   while at < text.size {
     invariant every link in pending { is_open_in_prose(link, text, kinds, at) }
+    invariant every mark: Mark {
+      if is_well_formed(mark, text, kinds) and mark.open < at {
+        if mark.close < at {
+          links.marks.has(mark)
+        } else {
+          is_reading(pending, mark.open, mark.separator, mark.value_end, at)
+        }
+      }
+    }
+
+    invariant every open: Size {
+      every separator: Size {
+        if starts_mark(text, kinds, open, separator) and open < at {
+          if separator < at {
+            links.accounts_for(open)
+              or any link in pending { link.open == open and link.separator is not none }
+          } else {
+            is_reading(pending, open, separator, separator, at)
+          }
+        }
+      }
+    }
 
     if is_pair(text, kinds, at, '[') and not is_pair(text, kinds, at + 1, '[') {
       if pending.last() is some(outer) and outer.bar is none {
