@@ -120,10 +120,33 @@ fn braces_at(text: [u8], at: Size) -> Step? {
   none
 }
 
+// The size of each run of opening braces that's still open. A template takes two braces, and a
+// parameter three, so `}}}}}}` may close either three things or two.
+type Braces { runs: List<Int> = [] }
+
+fn Braces.step(edit self, text: [u8], at: Size) -> Step? {
+  if text[at..].starts_with("\{\{") {
+    end = text.skip(at, "\{")
+    @runs.push(end - at)
+    return Step { change: 1, end }
+  }
+
+  if not text[at..].starts_with("}}") { return none }
+  run = try @runs.pop()
+  size = if run >= 3 and text[at..].starts_with("}}}") { 3 } else { 2 }
+  if run - size < 2 { return Step { change: -1, end: at + size } }
+  @runs.push(run - size)
+  Step { change: 0, end: at + size }
+}
+
 fn query_at(text: [u8], at: Size) -> Region? {
-  name = (try text[at..].strip_prefix("\{\{")).trim_start()
-  if not queries.any(query => name.starts_with_no_case_ascii(query)) { return none }
-  nested(text, :code, at + 2, inner => braces_at(text, inner))
+  if not text[at..].starts_with("\{\{") { return none }
+  var name = text.skip(at + 2, blanks)
+  while comment_at(text, name) is some(comment) { name = text.skip(comment.end, blanks) }
+  if not queries.any(query => text[name..].starts_with_no_case_ascii(query)) { return none }
+
+  var braces = Braces { runs: [2] }
+  nested(text, :code, at + 2, inner => braces.step(text, inner))
 }
 
 // Markdown's `code`. Backticks with no match on their line are plain text.

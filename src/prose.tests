@@ -32,6 +32,9 @@ test "each kind of example is left out" {
     "\n \{\{Box\n | x\n }}\n",
     "\{\{#ask: x \{\{x}}\n|x}}",
     "\{\{ #Show: x }}",
+    "\{\{<!-- x -->\n#ask: x}}",
+    "\{\{#ask: \{\{\{x|\{\{\{x}}}}}} x}}",
+    "\{\{#ask: \{\{x|\{x}}} \{\{x|\{x}}} x}}",
   )
   expect prose_of("a {example} b".replace("\n b", "\nb")) == "a b"
 }
