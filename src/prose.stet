@@ -114,12 +114,6 @@ fn element_at(text: [u8], at: Size) -> Region? {
   })
 }
 
-fn braces_at(text: [u8], at: Size) -> Step? {
-  if text[at..].starts_with("\{\{") { return Step { change: 1, end: at + 2 } }
-  if text[at..].starts_with("}}") { return Step { change: -1, end: at + 2 } }
-  none
-}
-
 // The size of each run of opening braces that's still open. A template takes two braces, and a
 // parameter three, so `}}}}}}` may close either three things or two.
 type Braces { runs: List<Int> = [] }
@@ -196,23 +190,6 @@ fn region_at(text: [u8], at: Size) -> Region? {
   }
 }
 
-// An indented line is a code block, unless it's part of a template's or a table's syntax.
-fn is_preformatted(line: [u8], is_in_braces: Bool) -> Bool {
-  rest = line.trim_start()
-  continues_braces = is_in_braces and (rest.starts_with("|") or rest.starts_with("}}"))
-  line.first() is some(' ' | '\t') and not continues_braces
-}
-
-// Where a template or a table begins or ends.
-fn template_or_table_at(text: [u8], at: Size) -> Step? {
-  if text[at..].starts_with("\{|") { return Step { change: 1, end: at + 2 } }
-  if text[at..].starts_with("|}") and not text[at..].starts_with("|}}") {
-    return Step { change: -1, end: at + 2 }
-  }
-
-  braces_at(text, at)
-}
-
 fn Layout.add(edit self, text: [u8], region: Region) {
   at = @kinds.size
   if not region.is_closed {
@@ -225,27 +202,90 @@ fn Layout.add(edit self, text: [u8], region: Region) {
   @kinds.grow_to(region.end, edge)
 }
 
-pub fn lay_out(text: [u8]) -> Layout {
+// Classes all but the indented lines. Where two regions overlap, the one that opens first counts.
+fn find_regions(text: [u8]) -> Layout {
   var layout = Layout { kinds: [], unclosed: none }
-  var is_indented = false, open_braces = 0
   while layout.kinds.size < text.size {
     at = layout.kinds.size
-    starts_line = at == 0 or text[at - 1] == '\n'
-    if starts_line {
-      is_indented = is_preformatted(line_at(text, at), open_braces > 0)
-    }
-
-    fence = if starts_line { fence_at(text, at) } else { none }
+    fence = if at == 0 or text[at - 1] == '\n' { fence_at(text, at) } else { none }
     if (fence else region_at(text, at)) is some(region) {
-      layout.add(text, if is_indented { Region { ..region, kind: :block } } else { region })
-    } else if is_indented {
-      layout.kinds.push(:block)
-    } else if template_or_table_at(text, at) is some(step) {
-      open_braces = max(open_braces + step.change, 0)  // A stray closer is only text.
-      layout.kinds.grow_to(step.end, :prose)
+      layout.add(text, region)
     } else {
       layout.kinds.push(:prose)
     }
+  }
+
+  layout
+}
+
+// The page with spaces for its comments and letters for its code, so only the prose has any markup.
+fn outline_of(text: [u8], kinds: [Kind]) -> List<u8> {
+  List.filled_by(text.size, at => match kinds[at] {
+    :prose => text[at]
+    :comment => ' '
+    :code | :delimiter | :block => 'x'
+  })
+}
+
+// Returns where each template opens and closes. Braces that are never closed are only text.
+fn templates(outline: [u8]) -> List<(Size, Size)> {
+  var found = List<(Size, Size)>(), opens = List<Size>(), braces = Braces {}, at: Size = 0
+  while at < outline.size {
+    step = braces.step(outline, at) else Step { change: 0, end: at + 1 }
+    if step.change > 0 { opens.push(at) }
+    if step.change < 0 and opens.pop() is some(open) { found.push((open, at)) }
+    at = step.end
+  }
+
+  found
+}
+
+// Returns where each table opens and closes. One that's never closed ends with the page.
+fn tables(outline: [u8]) -> List<(Size, Size)> {
+  var found = List<(Size, Size)>(), opens = List<Size>(), at: Size = 0
+  for line in outline.split('\n') {
+    start = line.trim_start()
+    if start[start.skip(0, ":")..].trim_start().starts_with("\{|") { opens.push(at) }
+    if start.starts_with("|}") and not start.starts_with("|}}") and opens.pop() is some(open) {
+      found.push((open, at))
+    }
+
+    at += line.size + 1
+  }
+
+  found + opens.map(open => (open, outline.size))
+}
+
+// Whether a line starts with an argument or a cell, or with a template's end.
+fn continues_enclosure(line: [u8]) -> Bool {
+  rest = line.trim_start()
+  rest.starts_with("|") or rest.starts_with("}}")
+}
+
+// An indented line is a code block, unless it's part of the syntax of a template or a table. One
+// that opens on a line of code is only an example of that syntax.
+fn class_indented_lines(text: [u8], edit kinds: [Kind]) {
+  outline = outline_of(text, kinds)
+  enclosures = (templates(outline) + tables(outline)).sorted()
+  var at: Size = 0, next: Size = 0, enclosed_until = -1
+  while at < text.size {
+    line = line_at(outline, at)
+    end = min(at + line.size + 1, text.size)
+    is_code = text[at] is ' ' | '\t' and not (at <= enclosed_until and continues_enclosure(line))
+    while enclosures.get(next) is some((open, close)) and open < end {
+      if not is_code { enclosed_until = max(enclosed_until, close) }
+      next += 1
+    }
+
+    if is_code { kinds[at..end].fill(:block) }
+    at = end
+  }
+}
+
+pub fn lay_out(text: [u8]) -> Layout {
+  var layout = find_regions(text)
+  if text.first() is some(' ' | '\t') or text.contains("\n ") or text.contains("\n\t") {
+    class_indented_lines(text, edit layout.kinds)
   }
 
   layout

@@ -50,6 +50,26 @@ test "a template's arguments and a table's cells may be indented" {
   expect prose_of("\{|\n | a\n |}\n | x") == "\{| | a |}"
 }
 
+test "a template inside another doesn't end it, even if it opens on an indented line" {
+  expect prose_of("\{\{Box\n  \{\{Inner\n  | a\n  }}\n <!-- x --> | b\n}}")
+    == "\{\{Box | a }} | b }}"
+}
+
+test "a table may follow colons, hold another, and be left open" {
+  expect prose_of(": \{|\n \{|\n |}\n | a") == ": \{| |} | a"
+}
+
+test "an indented example of a template is code, whatever braces came before it" {
+  before = each(
+    "\{\{Note|on two\n lines}}",
+    "\{\{\{|a}}}",
+    "A template opens with \{\{.",
+    "A table opens with \{|.",
+    "\{\{a|`}}`}} `\{\{`",
+  )
+  expect not prose_of("{before}\n \{\{Box\n | x\n }}").has('x')
+}
+
 test "what's never closed hides the rest, and is noted" {
   opener = each("<!--", "<nowiki>", "<code>", "<pre lang=a>", "```", "\{\{")
   page = "a\n{opener}\n#ask: x"
