@@ -44,9 +44,14 @@ fn Sheet.excerpt(self, from: Size, to: Size, keep: fn(Kind) -> Bool) -> Text {
   kept.into_text() else panic("markup is ASCII, so it never cuts a character")
 }
 
-// What a reader would see.
+// What a reader would see. Templates and queries are left as they're written.
 fn Sheet.shown(self, from: Size, to: Size) -> Text {
-  @excerpt(from, to, kind => kind is :prose | :code)
+  @excerpt(from, to, kind => kind is :prose | :code | :query)
+}
+
+// Braces in code are only text.
+fn Sheet.has_template(self, from: Size, to: Size) -> Bool {
+  @excerpt(from, to, kind => kind is :prose | :query).contains("\{\{")
 }
 
 // What an editor would see, on one line and without comments.
@@ -88,12 +93,17 @@ fn Page.read_marks(edit self, sheet: Sheet, marks: [links.Mark], boundaries: [Si
       continue
     }
 
+    value = sheet.shown(mark.separator + 2, mark.value_end)
+    if sheet.has_template(mark.separator + 2, mark.value_end) {
+      @warn(place, "a mark is ignored, since \"{titles.tidy(value)}\" needs a template")
+      continue
+    }
+
     next = boundaries.partition_point(boundary => boundary <= mark.open)
     sentence = quotes.get_or_insert_by(
       next,
       () => Frozen.of(sheet.quote(boundaries[next - 1], boundaries[next])),
     )
-    value = sheet.shown(mark.separator + 2, mark.value_end)
     @annotations.push(Annotation { property, value, source: Source { place, sentence } })
   }
 }

@@ -5,6 +5,7 @@ pub type Kind =
   | code       // Shown as it's written, inside a sentence.
   | delimiter  // The tags or backticks around that.
   | block      // Code that stands between sentences.
+  | query      // Stands for a text that only the wiki's server can work out.
   | comment
 
 // Something that's opened and never closed. It hides the rest of the page.
@@ -140,7 +141,7 @@ fn query_at(text: [u8], at: Size) -> Region? {
   if not queries.any(query => text[name..].starts_with_no_case_ascii(query)) { return none }
 
   var braces = Braces { runs: [2] }
-  nested(text, :code, at + 2, inner => braces.step(text, inner))
+  nested(text, :query, at + 2, inner => braces.step(text, inner))
 }
 
 // Markdown's `code`. Backticks with no match on their line are plain text.
@@ -223,7 +224,7 @@ fn outline_of(text: [u8], kinds: [Kind]) -> List<u8> {
   List.filled_by(text.size, at => match kinds[at] {
     :prose => text[at]
     :comment => ' '
-    :code | :delimiter | :block => 'x'
+    :code | :delimiter | :block | :query => 'x'
   })
 }
 

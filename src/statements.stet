@@ -97,10 +97,6 @@ fn Collector.add_fact(edit self, page: Page, mark: Annotation, value_type: Type)
     return @warn(mark, "a mark is ignored, since it has no value")
   }
 
-  if text.contains("\{\{") {
-    return @warn(mark, "a mark is ignored, since \"{text}\" needs a template")
-  }
-
   match spell(value_type, mark.value) {
     some(title) if value_type is :page => @state(page, mark, @names.resolve(title), title)
     some(value) => @state(page, mark, value)

@@ -12,7 +12,7 @@ fn outcome(text: Str, title: Str = "A") -> List<Text> {
   var all: List<Page> = [pages.parse(title, "here", text)]
   for (other, contents) in property_pages { all.push(pages.parse(other, other, contents)) }
 
-  var warnings = List<Warning>()
+  var warnings = all.flat_map(page => copy page.warnings)
   (_, found) = collect(all, Names.of(all, edit warnings), edit warnings)
   here = found.filter(it => it.source.place.file == "here")
   here.map(it => "{it.subject} {it.property} {it.value}") + warnings.map(it => copy it.message)
@@ -37,10 +37,18 @@ test "a property with no page gets one warning" {
   ]
 }
 
+test "a query is no value, and braces in code are only text" {
+  expect outcome("[[Cores::\{\{#show: B|?Cores}}]]")
+    == ["a mark is ignored, since \"\{\{#show: B|?Cores}}\" needs a template"]
+  expect outcome("[[\{\{#show:B}}::C]]")
+    == ["a mark is ignored, since \"\{\{#show:B}}\" can't be a property's name"]
+  expect outcome("[[Cores::<nowiki>\{\{N}}</nowiki>]]")[0] == "A Property:Cores \{\{N}}"
+}
+
 test "a mark that can't be used gets a warning" {
   expect outcome("[[On:: ]] [[Cores::\{\{N}}]] [[On::a<b]]") == [
-    "a mark is ignored, since it has no value",
     "a mark is ignored, since \"\{\{N}}\" needs a template",
+    "a mark is ignored, since it has no value",
     "a mark is ignored, since \"a<b\" can't be a page's name",
   ]
   expect outcome("[[Has type::Text]]")
