@@ -63,10 +63,10 @@ fn Page.warn(edit self, take place: Place, take message: Text) {
   @warnings.push(Warning { place, message })
 }
 
-// A redirect has to come first on its page, apart from comments.
+// A redirect has to come first on its page, apart from comments and blank lines.
 fn Page.read_redirect(edit self, sheet: Sheet, spans: [(Size, Size)]) {
   (open, close) = spans.first() else return
-  if sheet.kinds[..open].any(kind => kind is not :prose | :comment) { return }
+  if not sheet.excerpt(0, open, kind => kind is not :prose | :comment).is_blank() { return }
   if not sheet.shown(0, open).trim().trim_suffix(":").trim().equals_no_case_ascii("#redirect") {
     return
   }

@@ -23,6 +23,7 @@ test "the ways to write a redirect" {
     "#REDIRECT [[B]]",
     "\u{feff}\n#redirect:[[b|c]]\n[[Category:C]]",
     "<!-- c -->\n#Redirect [[B]]",
+    " \n\t<!-- c -->\n#REDIRECT [[B]]",
   )
   expect page_of(text).redirect?.target == "B"
 }

@@ -278,7 +278,12 @@ fn class_indented_lines(text: [u8], edit kinds: [Kind]) {
       next += 1
     }
 
-    if is_code { kinds[at..end].fill(:block) }
+    if is_code {
+      for edit kind in kinds[at..end] {
+        if kind is not :comment { kind = :block }
+      }
+    }
+
     at = end
   }
 }
