@@ -1,4 +1,5 @@
 // Tells a page's prose from its code and comments. Only prose can assert anything.
+part proofs/prose
 
 pub type Kind =
   | prose
@@ -41,6 +42,18 @@ type TagShape = opening | closing | empty
 data Tag { element: Element, shape: TagShape, end: Size }
 
 fn tag_at(text: [u8], at: Size) -> Tag? {
+  require at < text.size
+  claim if result is some(tag) { at < tag.end <= text.size and text[at] == '<' }
+  claim if result is some(tag) and tag.shape is :closing {
+    starts_closing_tag(text, at, tag.element)
+  }
+
+  claim every element: Element {
+    if is_opening_tag(text, at, element) {
+      result is some(tag) and tag.element == element and tag.shape is :opening
+    }
+  }
+
   rest = try text[at..].strip_prefix("<")
   is_closing = rest.starts_with("/")
   name = if is_closing { rest[1..] } else { rest }
@@ -61,6 +74,11 @@ fn tag_at(text: [u8], at: Size) -> Tag? {
 }
 
 fn comment_at(text: [u8], at: Size) -> Region? {
+  claim if result is some(region) { fits(region, text, at) }
+  claim every inside: Size {
+    if is_in_comment(text, at, inside) { result is some(region) and inside < region.end }
+  }
+
   if not text[at..].starts_with("<!--") { return none }
   from = at + 4
   size = text[from..].find_bytes("-->") else return rest_of_page(text, :comment, from)
@@ -69,6 +87,15 @@ fn comment_at(text: [u8], at: Size) -> Region? {
 
 // A comment or an element inside which nothing counts as markup.
 fn verbatim_at(text: [u8], at: Size) -> Region? {
+  claim if result is some(region) { fits(region, text, at) }
+  claim every element: Element {
+    every inside: Size {
+      if is_in_element(text, at, element, inside) and not element.can_nest {
+        result is some(region) and inside < region.end
+      }
+    }
+  }
+
   opening = tag_at(text, at) else return comment_at(text, at)
   element = opening.element
   if element.can_nest or opening.shape is :closing { return none }
@@ -91,6 +118,8 @@ data Step { change: Int, end: Size }
 fn nested(text: [u8], kind: Kind, from: Size, step_at: fn(Size) -> Step?) -> Region {
   var at = from, depth = 1
   while at < text.size {
+    invariant at >= from and depth > 0
+
     if verbatim_at(text, at) is some(inner) {
       at = inner.end
     } else if step_at(at) is some(step) {
@@ -106,6 +135,15 @@ fn nested(text: [u8], kind: Kind, from: Size, step_at: fn(Size) -> Step?) -> Reg
 }
 
 fn element_at(text: [u8], at: Size) -> Region? {
+  claim if result is some(region) { fits(region, text, at) }
+  claim every element: Element {
+    every inside: Size {
+      if is_in_element(text, at, element, inside) and element.can_nest {
+        result is some(region) and inside < region.end
+      }
+    }
+  }
+
   opening = try tag_at(text, at)
   if not opening.element.can_nest or opening.shape is not :opening { return none }
   nested(text, opening.element.kind, opening.end, inner => {
@@ -120,6 +158,10 @@ fn element_at(text: [u8], at: Size) -> Region? {
 type Braces { runs: List<Int> = [] }
 
 fn Braces.step(edit self, text: [u8], at: Size) -> Step? {
+  claim if result is some(step) {
+    at + 2 <= step.end <= text.size and (step.change > 0 or appears_at(text, "}}", at))
+  }
+
   if text[at..].starts_with("\{\{") {
     end = text.skip(at, "\{")
     @runs.push(end - at)
@@ -135,9 +177,20 @@ fn Braces.step(edit self, text: [u8], at: Size) -> Step? {
 }
 
 fn query_at(text: [u8], at: Size) -> Region? {
+  claim if result is some(region) { fits(region, text, at) }
+  claim every inside: Size {
+    if is_in_query(text, at, inside) { result is some(region) and inside < region.end }
+  }
+
   if not text[at..].starts_with("\{\{") { return none }
   var name = text.skip(at + 2, blanks)
-  while comment_at(text, name) is some(comment) { name = text.skip(comment.end, blanks) }
+  prove if is_query_name(text, at + 2) { text[at + 2] == '#' }
+  while comment_at(text, name) is some(comment) {
+    invariant if is_query_name(text, at + 2) { name == at + 2 }
+
+    name = text.skip(comment.end, blanks)
+  }
+
   if not queries.any(query => text[name..].starts_with_no_case_ascii(query)) { return none }
 
   var braces = Braces { runs: [2] }
@@ -146,6 +199,11 @@ fn query_at(text: [u8], at: Size) -> Region? {
 
 // Markdown's `code`. Backticks with no match on their line are plain text.
 fn backticks_at(text: [u8], at: Size) -> Region? {
+  claim if result is some(region) { fits(region, text, at) }
+  claim every inside: Size {
+    if is_in_backticks(text, at, inside) { result is some(region) and inside < region.end }
+  }
+
   if text[at] != '`' or (at > 0 and text[at - 1] == '`') { return none }
   from = text.skip(at, "`")
   var to = from
@@ -162,6 +220,14 @@ fn line_at(text: [u8], at: Size) -> [u8] { text[at..at + text[at..].find_or_end(
 
 // Markdown's fenced block. `at` is the start of a line.
 fn fence_at(text: [u8], at: Size) -> Region? {
+  claim if result is some(region) {
+    fits(region, text, at) and (text[at] == '`' or text[at].is_space())
+  }
+
+  claim every inside: Size {
+    if is_in_fence(text, at, inside) { result is some(region) and inside < region.end }
+  }
+
   first = line_at(text, at)
   opener = first.trim()
   width = opener.skip(0, "`")
@@ -173,6 +239,14 @@ fn fence_at(text: [u8], at: Size) -> Region? {
     line = line_at(text, to)
     closer = line.trim()
     if closer.size >= width and closer.all(byte => byte == '`') {
+      spec indent = line.size - line.trim_start().size
+      prove closer[0] == '`' and closer[1] == '`' and closer[2] == '`'
+      prove appears_at(text, "```", to + indent) and indent + 3 <= line.size
+      prove if appears_at(text, "```", at) { first.size >= 3 }
+      prove every inside: Size {
+        if is_in_fence(text, at, inside) { inside <= to + indent }
+      }
+
       return Region { kind: :block, from, to, end: to + line.size }
     }
 
@@ -183,6 +257,12 @@ fn fence_at(text: [u8], at: Size) -> Region? {
 }
 
 fn region_at(text: [u8], at: Size) -> Region? {
+  claim if result is some(region) { fits(region, text, at) and may_open_example(text, at) }
+  claim every inside: Size {
+    if is_in_example(text, at, inside) { result is some(region) and inside < region.end }
+  }
+
+  if (at == 0 or text[at - 1] == '\n') and fence_at(text, at) is some(fence) { return fence }
   match text[at] {
     '<' => verbatim_at(text, at) else element_at(text, at)
     '{' => query_at(text, at)
@@ -192,6 +272,12 @@ fn region_at(text: [u8], at: Size) -> Region? {
 }
 
 fn Layout.add(edit self, text: [u8], region: Region) {
+  proved require fits(region, text, @kinds.size)
+  claim @kinds.size == region.end
+  claim every at, kind in @kinds {
+    if at < old @kinds.size { kind == (old @kinds)[at] } else { kind is not :prose }
+  }
+
   at = @kinds.size
   if not region.is_closed {
     @unclosed = Unclosed { at, opener: text[at..region.from].trim().utf8_lossy() }
@@ -205,11 +291,16 @@ fn Layout.add(edit self, text: [u8], region: Region) {
 
 // Classes all but the indented lines. Where two regions overlap, the one that opens first counts.
 fn find_regions(text: [u8]) -> Layout {
+  claim result.kinds.size == text.size
+  claim hides_examples(text, result.kinds) and keeps_prose(text, result.kinds)
+
   var layout = Layout { kinds: [], unclosed: none }
   while layout.kinds.size < text.size {
+    invariant layout.kinds.size <= text.size
+    invariant hides_examples(text, layout.kinds) and keeps_prose(text, layout.kinds)
+
     at = layout.kinds.size
-    fence = if at == 0 or text[at - 1] == '\n' { fence_at(text, at) } else { none }
-    if (fence else region_at(text, at)) is some(region) {
+    if region_at(text, at) is some(region) {
       layout.add(text, region)
     } else {
       layout.kinds.push(:prose)
@@ -259,17 +350,44 @@ fn tables(outline: [u8]) -> List<(Size, Size)> {
 
 // Whether a line starts with an argument or a cell, or with a template's end.
 fn continues_enclosure(line: [u8]) -> Bool {
+  claim every first, byte in line {
+    if result and not byte.is_space() and byte is not '|' | '}' {
+      any earlier in line[..first] { earlier is '|' | '}' }
+    }
+  }
+
   rest = line.trim_start()
   rest.starts_with("|") or rest.starts_with("}}")
+}
+
+fn class_as_block(edit kinds: [Kind]) {
+  claim every at, kind in kinds {
+    if (old kinds)[at] is :comment { kind is :comment } else { kind is :block }
+  }
+
+  for edit kind in kinds {
+    if kind is not :comment { kind = :block }
+  }
 }
 
 // An indented line is a code block, unless it's part of the syntax of a template or a table. One
 // that opens on a line of code is only an example of that syntax.
 fn class_indented_lines(text: [u8], edit kinds: [Kind]) {
+  require kinds.size == text.size
+  claim every at, kind in kinds { kind == (old kinds)[at] or kind is :block }
+  claim if keeps_prose(text, old kinds) { keeps_prose(text, kinds) }
+  claim hides_indented_lines(text, old kinds, kinds, text.size)
+
   outline = outline_of(text, kinds)
   enclosures = (templates(outline) + tables(outline)).sorted()
   var at: Size = 0, next: Size = 0, enclosed_until = -1
   while at < text.size {
+    invariant at == 0 or at == text.size or outline[at - 1] == '\n'
+    invariant at <= text.size
+    invariant every i, kind in kinds { kind == (old kinds)[i] or (i < at and kind is :block) }
+    invariant if keeps_prose(text, old kinds) { keeps_prose(text, kinds[..at]) }
+    invariant hides_indented_lines(text, old kinds, kinds, at)
+
     line = line_at(outline, at)
     end = min(at + line.size + 1, text.size)
     is_code = text[at] is ' ' | '\t' and not (at <= enclosed_until and continues_enclosure(line))
@@ -278,9 +396,18 @@ fn class_indented_lines(text: [u8], edit kinds: [Kind]) {
       next += 1
     }
 
-    if is_code {
-      for edit kind in kinds[at..end] {
-        if kind is not :comment { kind = :block }
+    spec before = kinds
+    prove every start in at + 1..end { not starts_line(text, old kinds, start) }
+    prove every first: Size {
+      if is_indented(text, old kinds, at, first) { is_code }
+    }
+
+    if is_code { class_as_block(edit kinds[at..end]) }
+    prove every i, kind in kinds {
+      if is_code and at <= i < end and before[i] is not :comment {
+        kind is :block
+      } else {
+        kind == before[i]
       }
     }
 
@@ -289,7 +416,17 @@ fn class_indented_lines(text: [u8], edit kinds: [Kind]) {
 }
 
 pub fn lay_out(text: [u8]) -> Layout {
+  claim result.kinds.size == text.size
+  claim hides_examples(text, result.kinds) and keeps_prose(text, result.kinds)
+  claim hides_indented_lines(text, find_regions(text).kinds, result.kinds, text.size)
+
   var layout = find_regions(text)
+  prove every at in 1..text.size {
+    if text[at - 1] == '\n' and text[at] is ' ' | '\t' {
+      appears_at(text, "\n ", at - 1) or appears_at(text, "\n\t", at - 1)
+    }
+  }
+
   if text.first() is some(' ' | '\t') or text.contains("\n ") or text.contains("\n\t") {
     class_indented_lines(text, edit layout.kinds)
   }
