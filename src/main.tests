@@ -105,6 +105,30 @@ test "a contradiction comes with the sentences behind both sides" with scenarios
   })
 }
 
+test "a contradiction shows how its rule came to apply" with scenarios {
+  expected = """
+    Contradiction: A has 2 values for Cores
+      Cores::1000
+        A.wiki:1: [[Cores::1,000]]
+        Property/Cores.wiki:1: [[Has type::Number]]
+      Cores::8
+        A.wiki:3: [[Cores::8]]
+        Property/Cores.wiki:1: [[Has type::Number]]
+      Only one is allowed
+        Property/CPUs.wiki:2: [[Is single-valued::true]]
+        Property/CPUs.wiki:1: (Property:CPUs redirects to Property:Cores)
+
+    4 facts (0 inferred), 1 contradiction, 0 warnings
+
+    """
+  with_wiki(() => {
+    write_file("t/Property/Cores.wiki", "[[Has type::Number]]")
+    write_file("t/Property/CPUs.wiki", "#REDIRECT [[Property:Cores]]\n[[Is single-valued::true]]")
+    write_file("t/A.wiki", "[[Cores::1,000]]\n\n[[Cores::8]]")
+    expect run_command("check t") == CommandResult { exit_code: 1, stdout: expected }
+  })
+}
+
 test "a warning only fails a strict check, and can't control the terminal" with scenarios {
   expected = """
     Warning: A.wiki:2: a mark is ignored, since "\u{fffd}[2J" can't be a page's name

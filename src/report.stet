@@ -69,8 +69,9 @@ pub fn contradiction(wiki: Wiki, slot: Slot) -> Text {
   for at in sides { text.add(explanation(wiki, at)) }
 
   // A built-in property needs no sentence to make it single-valued.
-  if wiki.schema.single_valued.get(property) is some(source) {
-    text.add("  Only one is allowed\n    {cite(source)}\n")
+  if wiki.schema.single_valued.get(property) is some(declaration) {
+    text.add("  Only one is allowed\n")
+    for source in wiki.evidence_of_rule(declaration) { text.add("    {cite(source)}\n") }
   }
 
   text

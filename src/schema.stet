@@ -19,18 +19,20 @@ pub fn Keyword.of(title: Str) -> Keyword? {
 
 pub type Setting = has_type(Type) | inverse_of(Text) | transitive(Bool) | single_valued(Bool)
 
-pub data Declaration { property: Text, setting: Setting, source: Source }
+// `aliases` has the names in the mark, and that of its page, which stand for some other name.
+pub data Declaration { property: Text, setting: Setting, source: Source, aliases: List<Text> }
 
-// Each rule has the sentence that declares it. An inverse pair is there in both orders.
+// Each rule has the declaration that made it. An inverse pair is there in both orders.
 pub type Schema {
-  types: Map<Text, Type> = Map(),
-  pub readonly inverses: Map<(Text, Text), Source> = Map(),
-  pub readonly transitive: Map<Text, Source> = Map(),
-  pub readonly single_valued: Map<Text, Source> = Map(),
+  pub readonly types: Map<Text, Declaration> = Map(),
+  pub readonly inverses: Map<(Text, Text), Declaration> = Map(),
+  pub readonly transitive: Map<Text, Declaration> = Map(),
+  pub readonly single_valued: Map<Text, Declaration> = Map(),
 }
 
 pub fn Schema.type_of(self, property: Str) -> Type {
-  if Keyword.of(property) is not none { :text } else { @types.get(property) else :page }
+  if Keyword.of(property) is not none { return :text }
+  if @types.get(property)?.setting is some(:has_type(value_type)) { value_type } else { :page }
 }
 
 // Only a page can be the subject of a fact, so only links between pages can be turned round or
@@ -52,27 +54,27 @@ fn Schema.links_pages(
 pub fn Schema.of(declarations: [Declaration], edit warnings: List<Warning>) -> Schema {
   var schema = Schema {}
   for declaration in declarations {
-    if declaration.setting is :has_type(value_type) {
-      _ = schema.types.get_or_insert(declaration.property, value_type)
+    if declaration.setting is :has_type(_) {
+      _ = schema.types.get_or_insert(declaration.property, declaration)
     }
   }
 
   var decided = Set<(Text, Keyword)>()
   for declaration in declarations {
-    Declaration { property, setting, source } = declaration
+    Declaration { property, setting, source, .. } = declaration
     match setting {
       :has_type(_) => {}
       :inverse_of(other) => if schema.links_pages([property, other], source, edit warnings) {
-        _ = schema.inverses.get_or_insert((property, other), source)
-        _ = schema.inverses.get_or_insert((other, property), source)
+        _ = schema.inverses.get_or_insert((property, other), declaration)
+        _ = schema.inverses.get_or_insert((other, property), declaration)
       }
       :transitive(is_on) => if decided.add((property, :transitive))
           and is_on
           and schema.links_pages([property], source, edit warnings) {
-        schema.transitive[property] = source
+        schema.transitive[property] = declaration
       }
       :single_valued(is_on) => if decided.add((property, :single_valued)) and is_on {
-        schema.single_valued[property] = source
+        schema.single_valued[property] = declaration
       }
     }
   }

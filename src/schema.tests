@@ -3,7 +3,8 @@ import ./pages { Place }
 fn schema_of(settings: [(Str, Setting)]) -> (Schema, List<Text>) {
   source = Source { place: Place { file: "f", line: 1 }, sentence: Frozen.of("") }
   var warnings = List<Warning>()
-  declarations = settings.map(((property, setting)) => Declaration { property, setting, source })
+  declarations =
+    settings.map(((property, setting)) => Declaration { property, setting, source, aliases: [] })
   schema = Schema.of(declarations, edit warnings)
   (schema, warnings.map(warning => copy warning.message))
 }

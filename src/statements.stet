@@ -38,7 +38,14 @@ fn Collector.warn(edit self, mark: Annotation, take message: Text) {
   @warnings.push(Warning { place: mark.source.place, message })
 }
 
-// `linked` is the title that the value names, if it's a page.
+// `linked` is the title that the value names, if it's a page or a property.
+fn aliases_in(page: Page, mark: Annotation, linked: Text?, names: Names) -> List<Text> {
+  var used: List<Text> = [page.title, mark.property]
+  if linked is some(title) { used.push(title) }
+  used.retain(name => names.resolve(name) != name)
+  used
+}
+
 fn Collector.state(
   edit self,
   page: Page,
@@ -46,15 +53,12 @@ fn Collector.state(
   take value: Text,
   linked: Text? = none,
 ) {
-  var used: List<Text> = [page.title, mark.property]
-  if linked is some(title) { used.push(title) }
-  used.retain(name => @names.resolve(name) != name)
   @statements.push(Statement {
     subject: @names.resolve(page.title),
     property: resolve_property(mark.property, @names),
     value,
     source: mark.source,
-    aliases: used,
+    aliases: aliases_in(page, mark, linked, @names),
   })
 }
 
@@ -65,6 +69,14 @@ fn parse_setting(keyword: Keyword, written: Str, names: Names) -> Setting? {
     :inverse_of => :inverse_of(resolve_property(try titles.parse_property(written), names))
     :transitive => :transitive(try values.parse_boolean(text))
     :single_valued => :single_valued(try values.parse_boolean(text))
+  }
+}
+
+fn setting_text(setting: Setting) -> Text {
+  match setting {
+    :has_type(value_type) => "{value_type.name}"
+    :inverse_of(other) => "{titles.property_name(other)}"
+    :transitive(is_on) | :single_valued(is_on) => "{is_on}"
   }
 }
 
@@ -82,13 +94,14 @@ fn Collector.declare(edit self, page: Page, mark: Annotation, keyword: Keyword) 
     return none
   }
 
-  @state(page, mark, match setting {
-    :has_type(value_type) => "{value_type.name}"
-    :inverse_of(other) => "{titles.property_name(other)}"
-    :transitive(is_on) | :single_valued(is_on) => "{is_on}"
-  })
-
-  Declaration { property, setting, source: mark.source }
+  linked = if keyword is :inverse_of { titles.parse_property(mark.value) } else { none }
+  @state(page, mark, setting_text(setting), linked)
+  Declaration {
+    property,
+    setting,
+    source: mark.source,
+    aliases: aliases_in(page, mark, linked, @names),
+  }
 }
 
 fn Collector.add_fact(edit self, page: Page, mark: Annotation, value_type: Type) {

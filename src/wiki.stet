@@ -3,7 +3,7 @@ import ./contradictions { Slot }
 import ./inference { Fact, Rules, Term, Triple }
 import ./names { Names }
 import ./pages { Page, Source, Warning }
-import ./schema { Keyword, Schema }
+import ./schema { Declaration, Keyword, Schema }
 import ./statements { Statement }
 import ./titles
 
@@ -130,28 +130,51 @@ pub fn Wiki.statements_of(self, at: Size) -> [Statement] {
   if @statements.get(@facts[at].triple) is some(found) { found } else { [] }
 }
 
+fn Wiki.redirects_from(self, aliases: [Text]) -> List<Source> {
+  aliases.flat_map(alias => @names.route(alias)).map(((name, redirect)) => Source {
+    place: redirect.place,
+    sentence: Frozen.of("({name} redirects to {redirect.target})"),
+  })
+}
+
+fn without_repeats(sources: [Source]) -> List<Source> {
+  var seen = Set<Source>()
+  sources.filter(source => seen.add(source))
+}
+
+// A declaration's sentence, and then the redirects that were followed in it.
+pub fn Wiki.evidence_of_rule(self, declaration: Declaration) -> List<Source> {
+  without_repeats([declaration.source] + @redirects_from(declaration.aliases))
+}
+
+// The declaration that the last step to a fact relies on. A value is a page unless one says
+// otherwise.
+fn Wiki.rule_behind(self, at: Size) -> read Declaration? {
+  property = @text(@facts[at].triple.property)
+  match @facts[at].reason {
+    :inverse(source) => @schema.inverses[(property, @text(@facts[source].triple.property))]
+    :chain(_, _) => @schema.transitive[property]
+    :stated if Keyword.of(property) is none and @schema.type_of(property) is not :page =>
+      @schema.types[property]
+    :stated => none
+  }
+}
+
 // What a fact rests on: the marked sentences along its chain, then the declarations that were
-// applied to them, and then the redirects that were followed.
+// applied to them, and then the redirects that were followed in either.
 pub fn Wiki.evidence(self, goal: Size) -> List<Source> {
-  var marked = List<Source>(), declared = List<Source>(), followed = List<Source>()
+  var marked = List<Source>(), declared = List<Source>(), aliases = Set<Text>()
   for at in inference.support(@facts, goal) {
-    property = @text(@facts[at].triple.property)
-    match @facts[at].reason {
-      :inverse(source) =>
-        declared.push(@schema.inverses[(property, @text(@facts[source].triple.property))])
-      :chain(_, _) => declared.push(@schema.transitive[property])
-      :stated => for statement in @statements_of(at) {
-        marked.push(statement.source)
-        for (name, redirect) in statement.aliases.flat_map(alias => @names.route(alias)) {
-          followed.push(Source {
-            place: redirect.place,
-            sentence: Frozen.of("({name} redirects to {redirect.target})"),
-          })
-        }
-      }
+    for statement in @statements_of(at) {
+      marked.push(statement.source)
+      aliases.extend(statement.aliases)
+    }
+
+    if @rule_behind(at) is some(declaration) {
+      declared.push(declaration.source)
+      aliases.extend(declaration.aliases)
     }
   }
 
-  var seen = Set<Source>()
-  (marked + declared + followed).filter(source => seen.add(source))
+  without_repeats(marked + declared + @redirects_from(aliases.keys()))
 }

@@ -1,4 +1,5 @@
 import ./pages
+import ./values { Type }
 
 fn wiki_of(texts: [(Str, Str)]) -> Wiki {
   Wiki.of(texts.map(((title, text)) => pages.parse(title, title, text)))
@@ -33,6 +34,23 @@ test "a fact is traced through a redirect, an inverse and a chain" {
   ]
 }
 
+test "a trace has the redirects in its declarations, and the type that its value was read by" {
+  wiki = wiki_of([
+    ("Property:Old", "#REDIRECT [[Property:On]]\n\n[[Inverse of::Has]]"),
+    ("Property:Has", "#REDIRECT [[Property:Hosts]]"),
+    ("Property:Cores", "[[Has type::Number]]"),
+    ("A", "[[On::B]]\n\n[[Cores::1,024]]"),
+  ])
+  expect wiki.evidence(wiki.facts_of("B")[0]).map(source => source.sentence.value) == [
+    "[[On::B]]",
+    "[[Inverse of::Has]]",
+    "(Property:Old redirects to Property:On)",
+    "(Property:Has redirects to Property:Hosts)",
+  ]
+  expect wiki.evidence(wiki.facts_of("A")[0]).map(source => source.sentence.value)
+    == ["[[Cores::1,024]]", "[[Has type::Number]]"]
+}
+
 test "values are compared by what they mean" {
   (type_name, one, same, other) = each(
     ("Page", "B", "alias", "C"),
@@ -59,53 +77,150 @@ test "declarations that disagree are a contradiction" {
 
 // What follows compares whole generated wikis with a model that's written from SPEC.md's words.
 type Name = a | b | c | d | e
-type Relation = p | q | r
+type Relation = p | q | r | s
 type Voice = prose | comment | nowiki | indented
-type Link = (Name, Relation, Name)
+type Written = page(Name) | section(Name) | literal(Literal)
+
+// A subject, a property and a value.
+type Link = (Text, Text, Text)
+
+// Under any other type, a literal means just what it says.
+table Literal | text: Str    | of_type: Type | meaning: Str {
+  plain       | "1000"       | :number       | "1000"
+  grouped     | "1,000.0"    | :number       | "1000"
+  negative    | "-1000"      | :number       | "-1000"
+  iso         | "2027-01-09" | :date         | "2027-01-09"
+  worded      | "9 Jan 2027" | :date         | "2027-01-09"
+  swapped     | "1 Sep 2027" | :date         | "2027-09-01"
+  yes         | "Yes"        | :boolean      | "true"
+  is_true     | "True"       | :boolean      | "true"
+  no          | "No"         | :boolean      | "false"
+}
+
+fn Written.text(self) -> Text {
+  match self {
+    :page(name) => "{name.name}"
+    :section(name) => "{name.name}#Top"
+    :literal(literal) => "{literal.text}"
+  }
+}
+
+fn Name.title(self) -> Text { @name.upper_ascii() }
+
+fn Relation.title(self) -> Text { "Property:{@name.upper_ascii()}" }
+
+// With more of these, few wikis would have two properties left to infer anything with.
+type PropertyRedirects = List<(Relation, Relation)> where it.size <= 2
+type Types = List<(Relation, Type)> where it.size <= 2
 
 data Plan {
-  marks: List<(Link, Voice)>,
+  marks: List<((Name, Relation, Written), Voice)>,
   redirects: List<(Name, Name)>,
+  property_redirects: PropertyRedirects,
+  types: Types,
   inverses: List<(Relation, Relation)>,
   transitive: List<Relation>,
   single_valued: List<Relation>,
 }
 
 // A page's first redirect is the one that counts.
-fn Plan.target(self, name: Name) -> Name? { (try @redirects.first_where(pair => pair.0 == name)).1 }
+fn Plan.target(self, title: Str) -> Text? {
+  @redirects.first_where(pair => pair.0.title() == title).map(pair => pair.1.title())
+    else @property_redirects
+      .first_where(pair => pair.0.title() == title)
+      .map(pair => pair.1.title())
+}
 
-// Five steps reach the end of any chain of redirects, or else its loop, whose first name is taken.
-fn Plan.page(self, name: Name) -> Name {
-  var at = name
-  for _ in 0..5 { at = @target(at) else at }
-  var first = at
+// Any name in a loop of redirects may stand for the loop. The model takes the first.
+fn Plan.loop_name(self, title: Str) -> Text {
+  var at: Text = title, first: Text = title
   for _ in 0..5 {
-    at = @target(at) else at
-    if Int(at) < Int(first) { first = at }
+    at = @target(at) else break
+    if at < first { first = at }
+    if at == title { return first }
   }
 
-  first
+  title
+}
+
+// Five steps reach the end of any chain of redirects, or else its loop.
+fn Plan.page(self, title: Str) -> Text {
+  var at: Text = title
+  for _ in 0..5 { at = @target(at) else break }
+  @loop_name(at)
+}
+
+// The marks on a property's page, as a name and a value.
+fn Plan.marks_on(self, relation: Relation) -> List<(Text, Text)> {
+  var marks = List<(Text, Text)>()
+  for (one, other) in @inverses {
+    if one == relation { marks.push(("Inverse of", "{other.name}")) }
+  }
+
+  for (one, value_type) in @types {
+    if one == relation { marks.push(("Has type", "{value_type.name}")) }
+  }
+
+  marks.push(("Is transitive", "{@transitive.has(relation)}"))
+  marks.push(("Is single-valued", "{@single_valued.has(relation)}"))
+  marks
+}
+
+// In the order of the pages, with every redirect followed.
+fn Plan.declarations(self) -> List<Link> {
+  var found = List<Link>()
+  for relation in Relation.all {
+    for (name, written) in @marks_on(relation) {
+      value = if name == "Inverse of" { @page("Property:{written.upper_ascii()}") } else { written }
+      found.push((@page(relation.title()), "Property:{name}", value))
+    }
+  }
+
+  found
+}
+
+fn first_setting(declared: [Link], property: Str, name: Str) -> Text? {
+  declared
+    .first_where(link => link.0 == property and link.1 == "Property:{name}")
+    .map(link => copy link.2)
+}
+
+fn type_in(declared: [Link], property: Str) -> Text {
+  first_setting(declared, property, "Has type") else "page"
+}
+
+fn Plan.meaning(self, written: Written, type_name: Str) -> Text {
+  match written {
+    :page(name) | :section(name) if type_name == "page" => @page(name.title())
+    :literal(literal) if literal.of_type.name == type_name => "{literal.meaning}"
+    else => written.text()
+  }
 }
 
 fn Plan.model(self) -> Set<Link> {
-  var facts = Set<Link>()
-  for ((subject, relation, value), voice) in @marks {
-    if voice is :prose { facts.add((@page(subject), relation, @page(value))) }
+  declared = @declarations()
+  var facts = Set.of(declared)
+  for ((subject, relation, written), voice) in @marks {
+    property = @page(relation.title())
+    value = @meaning(written, type_in(declared, property))
+    if voice is :prose { facts.add((@page(subject.title()), property, value)) }
   }
 
+  linking = Relation.all.map(it => it.title()).filter(it => type_in(declared, it) == "page")
   loop {
     before = facts.keys()
-    for (subject, relation, value) in before {
-      for other in Relation.all {
-        if @inverses.has((relation, other)) or @inverses.has((other, relation)) {
+    for (subject, property, value) in before {
+      if not linking.has(property) { continue }
+      for other in linking {
+        if declared.has((property, "Property:Inverse of", other))
+            or declared.has((other, "Property:Inverse of", property)) {
           facts.add((value, other, subject))
         }
       }
 
-      for end in Name.all {
-        if @transitive.has(relation) and before.has((value, relation, end)) {
-          facts.add((subject, relation, end))
-        }
+      if first_setting(declared, property, "Is transitive") != "true" { continue }
+      for next in before {
+        if next.0 == value and next.1 == property { facts.add((subject, property, next.2)) }
       }
     }
 
@@ -115,17 +230,17 @@ fn Plan.model(self) -> Set<Link> {
 
 fn Plan.texts(self) -> Map<Text, Text> {
   var texts = Map<Text, Text>()
-  for name in Name.all {
-    texts[name.name.upper_ascii()] = if @target(name) is some(target) {
-      "#REDIRECT [[{target.name}]]\n"
+  for title in Name.all.map(it => it.title()) + Relation.all.map(it => it.title()) {
+    texts[title] = if @target(title) is some(target) {
+      "#REDIRECT [[{target.lower_ascii()}]]\n"
     } else {
       ""
     }
   }
 
-  for ((subject, relation, value), voice) in @marks {
-    mark = "[[{relation.name}::{value.name}]]"
-    texts[subject.name.upper_ascii()].add(match voice {
+  for ((subject, relation, written), voice) in @marks {
+    mark = "[[{relation.name}::{written.text()}]]"
+    texts[subject.title()].add(match voice {
       :prose => "It has {mark}.\n"
       :comment => "<!-- Example {mark}. -->\n"
       :nowiki => "<nowiki>Example {mark}.</nowiki>\n\n"
@@ -134,14 +249,9 @@ fn Plan.texts(self) -> Map<Text, Text> {
   }
 
   for relation in Relation.all {
-    var text = ""
-    for (one, other) in @inverses {
-      if one == relation { text.add("* [[Inverse of::{other.name}]]\n") }
+    for (name, value) in @marks_on(relation) {
+      texts[relation.title()].add("* [[{name}::{value}]]\n")
     }
-
-    text.add("* [[Is transitive::{@transitive.has(relation)}]]\n")
-    text.add("* [[Is single-valued::{@single_valued.has(relation)}]]\n")
-    texts["Property:{relation.name.upper_ascii()}"] = text
   }
 
   texts
@@ -151,48 +261,69 @@ fn wiki_of_texts(texts: Map<Text, Text>) -> Wiki {
   Wiki.of(texts.map((title, text) => pages.parse(title, title, text)))
 }
 
-// A fact in the model's terms, or none for a declaration.
-fn Wiki.link(self, at: Size, plan: Plan) -> Link? {
+fn Wiki.link(self, at: Size) -> Link {
   triple = @facts[at].triple
-  subject = try Name.from_name(@text(triple.subject).lower_ascii())
-  relation = try Relation.from_name(titles.property_name(@text(triple.property)).lower_ascii())
-  value = try Name.from_name(@text(triple.value).lower_ascii())
-  (plan.page(subject), relation, plan.page(value))
+  (@text(triple.subject), @text(triple.property), @text(triple.value))
+}
+
+// A fact as the model spells it. A redirect that wasn't followed stays as it is.
+fn Plan.respell(self, link: Link) -> Link {
+  value = if link.1 == "Property:Inverse of" { "Property:{link.2}" } else { copy link.2 }
+  (@loop_name(link.0), @loop_name(link.1), @loop_name(value))
 }
 
 test "the boxes and the contradictions match the model" (plan: Plan) {
   wiki = wiki_of_texts(plan.texts())
   expected = plan.model()
   shown =
-    wiki.box_titles().flat_map(title => wiki.facts_of(title)).filter_map(at => wiki.link(at, plan))
+    wiki.box_titles().flat_map(title => wiki.facts_of(title)).map(at => plan.respell(wiki.link(at)))
   expect Set.of(shown) == expected and shown.size == expected.size
 
-  disputed = expected.filter(((subject, relation, value)) => {
-    plan.single_valued.has(relation)
-      and Name.all.any(other => other != value and expected.has((subject, relation, other)))
+  declared = plan.declarations()
+  disputed = expected.filter(((subject, property, value)) => {
+    allows_one = first_setting(declared, property, "Is single-valued") == "true"
+      or property is "Property:Has type" | "Property:Is transitive" | "Property:Is single-valued"
+    allows_one
+      and expected.any(other => other.0 == subject and other.1 == property and other.2 != value)
   })
 
   sides = wiki.contradictions.values().flat_map(sides => copy sides)
-  expect Set.of(sides.filter_map(at => wiki.link(at, plan))) == disputed
+  expect Set.of(sides.map(at => plan.respell(wiki.link(at)))) == disputed
     and sides.size == disputed.size
 }
 
-test "a wiki with only the lines that are cited for a fact still has that fact" (
-  plan: Plan,
-  choice: u16,
-) {
-  texts = plan.texts()
-  wiki = wiki_of_texts(texts)
-  goal = Int(choice) % wiki.facts.size
-  link = wiki.link(goal, plan) else return
-
-  var cited = Map<Text, Text>()
-  for source in wiki.evidence(goal).sorted_by(source => source.place.line) {
+// The same pages, with all but the cited lines taken out.
+fn cut_down(texts: Map<Text, Text>, sources: [Source]) -> Wiki {
+  var cited = Map.of(texts.keys(), title => (copy title, copy ""))
+  for source in sources.sorted_by(source => source.place.line) {
     line = texts[source.place.file].lines()[source.place.line - 1]
     expect line == source.sentence.value or line.starts_with("#REDIRECT")
-    cited.get_or_insert(source.place.file, "").add("{line}\n")
+    cited[source.place.file].add("{line}\n")
   }
 
-  smaller = wiki_of_texts(cited)
-  expect List.filled_by(smaller.facts.size, at => smaller.link(at, plan)).has(link)
+  wiki_of_texts(cited)
+}
+
+test "a wiki with only the lines that are cited for a fact still has that fact" (plan: Plan) {
+  texts = plan.texts()
+  wiki = wiki_of_texts(texts)
+  for goal in 0..wiki.facts.size {
+    smaller = cut_down(texts, wiki.evidence(goal))
+    expect List.filled_by(smaller.facts.size, at => smaller.link(at)).has(wiki.link(goal))
+  }
+}
+
+test "a wiki with only the lines that are cited for a contradiction still has it" (plan: Plan) {
+  texts = plan.texts()
+  wiki = wiki_of_texts(texts)
+  for slot, sides in wiki.contradictions {
+    var sources = sides.flat_map(at => wiki.evidence(at))
+    if wiki.schema.single_valued.get(wiki.text(slot.1)) is some(declaration) {
+      sources.append(wiki.evidence_of_rule(declaration))
+    }
+
+    smaller = cut_down(texts, sources)
+    disputed = smaller.contradictions.values().flat_map(found => found.map(at => smaller.link(at)))
+    for at in sides { expect disputed.has(wiki.link(at)) }
+  }
 }
