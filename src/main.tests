@@ -157,6 +157,7 @@ test "why traces a fact to its sentences" with scenarios {
       == expected + "  In::Room 1\n    Atlas.wiki:1: It's in [[In::Room 1]].\n"
     expect run_command("why w Atlas").stdout.count("\n  Hosts::Moodle\n") == 1
     expect run_command("why w Moodle runs_on Web01") == run_command("why w Moodle")
+    expect run_command("why w Property:In is_transitive Yes") == run_command("why w Property:In")
     expect run_command("why w Moodle runs_on Zeus")
       == CommandResult { exit_code: 1, stderr: "wikifacts: Moodle has no such fact\n" }
   })

@@ -80,6 +80,18 @@ fn setting_text(setting: Setting) -> Text {
   }
 }
 
+// The value to look for, to find the fact that `[[property::written]]` would state.
+pub fn value_for(property: Str, written: Str, declared: Schema, names: Names) -> Text {
+  if Keyword.of(property) is some(keyword)
+      and parse_setting(keyword, written, names) is some(setting) {
+    return setting_text(setting)
+  }
+
+  value_type = declared.type_of(property)
+  spelled = spell(value_type, written) else titles.tidy(written)
+  if value_type is :page { names.resolve(spelled) } else { spelled }
+}
+
 // A declaration is also a fact about its property, so two that disagree are a contradiction.
 fn Collector.declare(edit self, page: Page, mark: Annotation, keyword: Keyword) -> Declaration? {
   property = @names.resolve(page.title)

@@ -110,9 +110,7 @@ pub fn Wiki.facts_matching(self, title: Str, property: Str, value: Str?) -> List
   found = @facts_of(title).filter(at => @text(@facts[at].triple.property) == resolved)
   written = value else return found
 
-  value_type = @schema.type_of(resolved)
-  spelled = statements.spell(value_type, written) else titles.tidy(written)
-  wanted = if value_type is :page { @names.resolve(spelled) } else { spelled[..] }
+  wanted = statements.value_for(resolved, written, @schema, @names)
   found.filter(at => @text(@facts[at].triple.value) == wanted)
 }
 

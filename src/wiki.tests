@@ -292,6 +292,17 @@ test "the boxes and the contradictions match the model" (plan: Plan) {
     and sides.size == disputed.size
 }
 
+test "each mark's fact can be asked for in the mark's own words, and cites that mark" (plan: Plan) {
+  all = plan.texts().map((title, text) => pages.parse(title, title, text))
+  wiki = Wiki.of(all)
+  for page in all {
+    for mark in page.annotations {
+      found = wiki.facts_matching(wiki.names.resolve(page.title), mark.property, mark.value)
+      expect found.size == 1 and wiki.evidence(found[0]).has(mark.source)
+    }
+  }
+}
+
 // The same pages, with all but the cited lines taken out.
 fn cut_down(texts: Map<Text, Text>, sources: [Source]) -> Wiki {
   var cited = Map.of(texts.keys(), title => (copy title, copy ""))
