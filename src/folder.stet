@@ -13,8 +13,13 @@ fn is_litter(name: Str) -> Bool { name.starts_with("._") or name.starts_with(".#
 
 // Returns the pages in the order of their files' names.
 pub fn read_pages(folder: Path) -> List<Page> {
+  claim if succeeds { pages.have_own_titles(result) }
+
   var found = List<Page>(), files_by_title = Map<Text, Text>()
   for entry in io.walk(folder, enter: below => not last_name(below).starts_with(".")) {
+    invariant pages.have_own_titles(found)
+      and every page in found { files_by_title.has(page.title) }
+
     file = entry.name
     if entry.stat.kind is :folder or is_litter(last_name(file)) { continue }
     if entry.stat.kind is :link {

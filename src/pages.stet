@@ -28,6 +28,12 @@ pub data Page {
   warnings: List<Warning>,
 }
 
+pub spec fn have_own_titles(all: [Page]) -> Bool {
+  every at, page in all {
+    every earlier in 0..at { all[earlier].title != page.title }
+  }
+}
+
 // A page's text, with what's known about each byte.
 data Sheet { file: Str, text: [u8], kinds: [Kind], line_breaks: List<Size> }
 
@@ -109,6 +115,8 @@ fn Page.read_marks(edit self, sheet: Sheet, marks: [links.Mark], boundaries: [Si
 }
 
 pub fn parse(title: Str, file: Str, contents: Str) -> Page {
+  claim result.title == title
+
   text = contents.trim_prefix("\u{feff}").bytes
   layout = prose.lay_out(text)
   found = links.find(text, layout.kinds)
