@@ -22,12 +22,73 @@ pub type Setting = has_type(Type) | inverse_of(Text) | transitive(Bool) | single
 // `aliases` has the names in the mark, and that of its page, which stand for some other name.
 pub data Declaration { property: Text, setting: Setting, source: Source, aliases: List<Text> }
 
+pub spec fn Setting.keyword(self) -> Keyword {
+  match self {
+    :has_type(_) => :has_type
+    :inverse_of(_) => :inverse_of
+    :transitive(_) => :transitive
+    :single_valued(_) => :single_valued
+  }
+}
+
+// Where declarations disagree, the first counts. They're reported as a contradiction elsewhere.
+spec fn first_of(declarations: [Declaration], property: Str, keyword: Keyword) -> Declaration? {
+  declarations.first_where(it => it.property == property and it.setting.keyword() == keyword)
+}
+
+// The declaration that makes a property transitive or single-valued, if the first one says so.
+spec fn switched_on(declarations: [Declaration], property: Str, keyword: Keyword) -> Declaration? {
+  first = try first_of(declarations, property, keyword)
+  if first.setting is :transitive(true) | :single_valued(true) { first } else { none }
+}
+
+spec fn pairs_up(declaration: Declaration, one: Str, other: Str) -> Bool {
+  declaration.setting is :inverse_of(named)
+    and ((declaration.property == one and named == other)
+      or (declaration.property == other and named == one))
+}
+
 // Each rule has the declaration that made it. An inverse pair is there in both orders.
 pub type Schema {
   pub readonly types: Map<Text, Declaration> = Map(),
   pub readonly inverses: Map<(Text, Text), Declaration> = Map(),
   pub readonly transitive: Map<Text, Declaration> = Map(),
   pub readonly single_valued: Map<Text, Declaration> = Map(),
+}
+
+// Whether the rules are just those that the declarations make.
+pub spec fn Schema.is_made_of(self, declarations: [Declaration]) -> Bool {
+  (every property: Text {
+    @types.get(property) == first_of(declarations, property, :has_type)
+  }) and @has_rules_of(declarations)
+}
+
+spec fn Schema.has_rules_of(self, declarations: [Declaration]) -> Bool {
+  (every property: Text {
+    @single_valued.get(property) == switched_on(declarations, property, :single_valued)
+  })
+    and (every property: Text {
+      @transitive.get(property)
+        == if @type_of(property) is :page {
+          switched_on(declarations, property, :transitive)
+        } else {
+          none
+        }
+    })
+    and (every (one, other), declaration in @inverses {
+      declarations.has(declaration)
+        and pairs_up(declaration, one, other)
+        and @type_of(one) is :page
+        and @type_of(other) is :page
+    })
+    and every declaration in declarations {
+      if declaration.setting is :inverse_of(other)
+          and @type_of(declaration.property) is :page
+          and @type_of(other) is :page {
+        @inverses.has((declaration.property, other))
+          and @inverses.has((other, declaration.property))
+      }
+    }
 }
 
 pub fn Schema.type_of(self, property: Str) -> Type {
@@ -43,6 +104,9 @@ fn Schema.links_pages(
   source: Source,
   edit warnings: List<Warning>,
 ) -> Bool {
+  claim result == every property in properties { @type_of(property) is :page }
+  claim (old warnings).is_prefix_of(warnings)
+
   other = properties.first_where(property => @type_of(property) is not :page) else return true
   message =
     "a declaration is ignored, since the values of {titles.property_name(other)} aren't pages"
@@ -50,17 +114,34 @@ fn Schema.links_pages(
   false
 }
 
-// Where declarations disagree, the first counts. They're reported as a contradiction elsewhere.
 pub fn Schema.of(declarations: [Declaration], edit warnings: List<Warning>) -> Schema {
+  claim result.is_made_of(declarations)
+  claim (old warnings).is_prefix_of(warnings)
+
   var schema = Schema {}
-  for declaration in declarations {
+  for done, declaration in declarations {
+    invariant every property: Text {
+      schema.types.get(property) == first_of(declarations[..done], property, :has_type)
+    }
+
     if declaration.setting is :has_type(_) {
       _ = schema.types.get_or_insert(declaration.property, declaration)
     }
   }
 
   var decided = Set<(Text, Keyword)>()
-  for declaration in declarations {
+  spec typed = schema
+  for done, declaration in declarations {
+    invariant identical(schema.types, typed.types) and (old warnings).is_prefix_of(warnings)
+    invariant every name: Text {
+      decided.has((name, :transitive))
+          == (first_of(declarations[..done], name, :transitive) is not none)
+        and decided.has((name, :single_valued))
+          == (first_of(declarations[..done], name, :single_valued) is not none)
+    }
+
+    invariant schema.has_rules_of(declarations[..done])
+
     Declaration { property, setting, source, .. } = declaration
     match setting {
       :has_type(_) => {}
