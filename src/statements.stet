@@ -1,4 +1,6 @@
 // Turns each mark into a statement, with its redirects followed and its value in one spelling.
+part proofs/statements
+
 import ./names { Names }
 import ./pages { Annotation, Page, Source, Warning }
 import ./schema { Declaration, Keyword, Schema, Setting }
@@ -27,12 +29,22 @@ pub fn spell(value_type: Type, written: Str) -> Text? {
 }
 
 // Returns the title that a property's facts are filed under.
-pub fn resolve_property(title: Str, names: Names) -> Text {
+pub fn resolve_property(title: Str, names: Names) -> Str {
+  claim Keyword.of(title) is not none
+    or Keyword.of(names.resolve(title)) is not none
+    or result == names.resolve(title)
+
   end = names.resolve(title)
   (Keyword.of(title) else Keyword.of(end))?.title else end
 }
 
-type Collector { names: read Names, statements: List<Statement>, warnings: List<Warning> }
+type Collector {
+  names: read Names,
+  declared: read Schema,
+  seen: Set<Text>,  // The properties that need no more warning about a missing page.
+  statements: List<Statement>,
+  warnings: List<Warning>,
+}
 
 fn Collector.warn(edit self, mark: Annotation, take message: Text) {
   @warnings.push(Warning { place: mark.source.place, message })
@@ -63,6 +75,11 @@ fn Collector.state(
 }
 
 fn parse_setting(keyword: Keyword, written: Str, names: Names) -> Setting? {
+  claim if result is some(setting) { setting.keyword() == keyword }
+  claim if result is some(:inverse_of(other)) {
+    titles.parse_property(written) is some(title) and other == resolve_property(title, names)
+  }
+
   text = titles.tidy(written)
   match keyword {
     :has_type => :has_type(try values.parse_type(text))
@@ -92,35 +109,80 @@ pub fn value_for(property: Str, written: Str, declared: Schema, names: Names) ->
   if value_type is :page { names.resolve(spelled) } else { spelled }
 }
 
-// A declaration is also a fact about its property, so two that disagree are a contradiction.
-fn Collector.declare(edit self, page: Page, mark: Annotation, keyword: Keyword) -> Declaration? {
-  property = @names.resolve(page.title)
-  name = titles.property_name(keyword.title)
-  if not titles.is_property(property) {
-    @warn(mark, "a declaration is ignored, since {name} belongs on a property's page")
-    return none
-  }
+fn linked_property(keyword: Keyword, mark: Annotation) -> Text? {
+  if keyword is :inverse_of { titles.parse_property(mark.value) } else { none }
+}
 
-  setting = parse_setting(keyword, mark.value, @names) else {
-    @warn(mark, "a declaration is ignored, since {name} can't be \"{titles.tidy(mark.value)}\"")
-    return none
-  }
+fn declaration_of(page: Page, mark: Annotation, names: Names) -> Declaration? {
+  claim if result is some(declaration) { is_declared_by(declaration, page, mark, names) }
+  claim (result is none) == (setting_in(page, mark, names) is none)
 
-  linked = if keyword is :inverse_of { titles.parse_property(mark.value) } else { none }
-  @state(page, mark, setting_text(setting), linked)
+  keyword = try Keyword.of(resolve_property(mark.property, names))
+  property = names.resolve(page.title)
+  if not titles.is_property(property) { return none }
   Declaration {
     property,
-    setting,
+    setting: try parse_setting(keyword, mark.value, names),
     source: mark.source,
-    aliases: aliases_in(page, mark, linked, @names),
+    aliases: aliases_in(page, mark, linked_property(keyword, mark), names),
   }
 }
 
-fn Collector.add_fact(edit self, page: Page, mark: Annotation, value_type: Type) {
-  text = titles.tidy(mark.value)
-  if text.is_empty() {
-    return @warn(mark, "a mark is ignored, since it has no value")
+// In the order of the pages, and then of their marks.
+pub fn declarations_in(all: [Page], names: Names) -> List<Declaration> {
+  claim every declaration in result {
+    any page in all {
+      any mark in page.annotations { is_declared_by(declaration, page, mark, names) }
+    }
   }
+
+  claim every page in all {
+    every mark in page.annotations {
+      setting_in(page, mark, names) is none
+        or any declaration in result { is_declared_by(declaration, page, mark, names) }
+    }
+  }
+
+  var found = List<Declaration>()
+  for page in all {
+    for mark in page.annotations {
+      if declaration_of(page, mark, names) is some(declaration) { found.push(declaration) }
+    }
+  }
+
+  found
+}
+
+// A declaration is also a fact about its property, so two that disagree are a contradiction.
+fn Collector.add_declaration(edit self, page: Page, mark: Annotation, keyword: Keyword) {
+  proved require Keyword.of(resolve_property(mark.property, @names)) == keyword
+  claim @has_added(old self, page, mark)
+
+  name = titles.property_name(keyword.title)
+  if not titles.is_property(@names.resolve(page.title)) {
+    return @warn(mark, "a declaration is ignored, since {name} belongs on a property's page")
+  }
+
+  setting = parse_setting(keyword, mark.value, @names) else return @warn(
+    mark,
+    "a declaration is ignored, since {name} can't be \"{titles.tidy(mark.value)}\"",
+  )
+
+  @state(page, mark, setting_text(setting), linked_property(keyword, mark))
+}
+
+fn visible_text(written: Str) -> Text? {
+  text = titles.tidy(written)
+  if text.is_empty() { none } else { text }
+}
+
+fn Collector.add_fact(edit self, page: Page, mark: Annotation, value_type: Type) {
+  proved require Keyword.of(resolve_property(mark.property, @names)) is none
+  proved require value_type == @declared.type_of(resolve_property(mark.property, @names))
+  claim @has_added(old self, page, mark)
+
+  text =
+    visible_text(mark.value) else return @warn(mark, "a mark is ignored, since it has no value")
 
   match spell(value_type, mark.value) {
     some(title) if value_type is :page => @state(page, mark, @names.resolve(title), title)
@@ -135,42 +197,63 @@ fn Collector.add_fact(edit self, page: Page, mark: Annotation, value_type: Type)
   }
 }
 
+fn Collector.add_mark(edit self, page: Page, mark: Annotation) {
+  claim @has_added(old self, page, mark)
+
+  property = resolve_property(mark.property, @names)
+  if Keyword.of(property) is some(keyword) { return @add_declaration(page, mark, keyword) }
+  if @seen.add(property) and not @names.has_page(property) {
+    @warn(mark, "{property} has no page, so it's misspelled or nothing is declared of it")
+  }
+
+  @add_fact(page, mark, @declared.type_of(property))
+}
+
 // Each mark becomes a statement, or gets a warning, or both.
 pub fn collect(
   all: [Page],
   names: Names,
+  declared: Schema,
   edit warnings: List<Warning>,
-) -> (Schema, List<Statement>) {
-  var collector = Collector { names, statements: [], warnings: [] }
-
-  // The declarations come first, since a value's meaning depends on its property's type.
-  var declarations = List<Declaration>()
-  for page in all {
-    for mark in page.annotations {
-      keyword = Keyword.of(resolve_property(mark.property, names)) else continue
-      if collector.declare(page, mark, keyword) is some(declaration) {
-        declarations.push(declaration)
-      }
+) -> List<Statement> {
+  claim every statement in result { is_marked_in(all, statement, declared, names) }
+  claim every page in all {
+    every mark in page.annotations {
+      is_accounted_for(page, mark, result, warnings, declared, names)
     }
   }
 
-  declared = Schema.of(declarations, edit warnings)
-  var seen = Set.of(declared.inverses.keys().map(pair => copy pair.0))
-  for page in all {
-    for mark in page.annotations {
-      property = resolve_property(mark.property, names)
-      if Keyword.of(property) is not none { continue }
-      if seen.add(property) and not names.has_page(property) {
-        collector.warn(
-          mark,
-          "{property} has no page, so it's misspelled or nothing is declared of it",
-        )
+  claim every warning in old warnings { warnings.has(warning) }
+
+  seen = Set.of(declared.inverses.keys().map(pair => copy pair.0))
+  var collector = Collector { names, declared, seen, statements: [], warnings: copy warnings }
+  for pages_done, page in all {
+    invariant collector.is_for(names, declared) and (old warnings).is_prefix_of(collector.warnings)
+    invariant every statement in collector.statements {
+      is_marked_in(all, statement, declared, names)
+    }
+
+    invariant every earlier in all[..pages_done] {
+      collector.accounts_for(earlier, earlier.annotations)
+    }
+
+    for marks_done, mark in page.annotations {
+      invariant collector.is_for(names, declared)
+        and (old warnings).is_prefix_of(collector.warnings)
+      invariant every statement in collector.statements {
+        is_marked_in(all, statement, declared, names)
       }
 
-      collector.add_fact(page, mark, declared.type_of(property))
+      invariant every earlier in all[..pages_done] {
+        collector.accounts_for(earlier, earlier.annotations)
+      }
+
+      invariant collector.accounts_for(page, page.annotations[..marks_done])
+
+      collector.add_mark(page, mark)
     }
   }
 
-  warnings.append(take collector.warnings)
-  (declared, take collector.statements)
+  warnings = take collector.warnings
+  take collector.statements
 }

@@ -13,7 +13,8 @@ fn outcome(text: Str, title: Str = "A") -> List<Text> {
   for (other, contents) in property_pages { all.push(pages.parse(other, other, contents)) }
 
   var warnings = all.flat_map(page => copy page.warnings)
-  (_, found) = collect(all, Names.of(all, edit warnings), edit warnings)
+  names = Names.of(all, edit warnings)
+  found = collect(all, names, Schema.of(declarations_in(all, names), edit warnings), edit warnings)
   here = found.filter(it => it.source.place.file == "here")
   here.map(it => "{it.subject} {it.property} {it.value}") + warnings.map(it => copy it.message)
 }

@@ -62,7 +62,8 @@ fn single_valued_of(declared: Schema, terms: Terms) -> Set<Term> {
 pub fn Wiki.of(all: [Page]) -> Wiki {
   var warnings = all.flat_map(page => copy page.warnings)
   known = Names.of(all, edit warnings)
-  (declared, stated) = statements.collect(all, known, edit warnings)
+  declared = Schema.of(statements.declarations_in(all, known), edit warnings)
+  stated = statements.collect(all, known, declared, edit warnings)
   warnings.sort_by(warning => (warning.place.file[..], warning.place.line))
 
   terms = Terms.of(all, stated, declared)
