@@ -1,8 +1,10 @@
 // Puts the steps together: from parsed pages to all their facts, and the sentences behind each.
-import ./contradictions { Slot }
+part proofs/wiki
+
+import ./contradictions { Disputes }
 import ./inference { Fact, Rules, Term, Triple }
 import ./names { Names }
-import ./pages { Page, Source, Warning }
+import ./pages { Annotation, Page, Source, Warning }
 import ./schema { Declaration, Keyword, Schema }
 import ./statements { Statement }
 import ./titles
@@ -11,15 +13,31 @@ pub type Wiki {
   pub readonly names: Names,
   pub readonly schema: Schema,
   pub readonly facts: List<Fact>,
-  pub readonly contradictions: Map<Slot, List<Size>>,
+  pub readonly contradictions: Disputes,
   pub readonly warnings: List<Warning>,
   terms: Terms,
+  rules: Rules,
+  single_valued: Set<Term>,
   statements: Map<Triple, List<Statement>>,
   facts_by_subject: List<List<Size>>,
 }
+  // The numbers stand for just what the statements and the schema say.
+  claim are_filed(@statements, @terms)
+  claim are_rules_of(@rules, @schema, @terms) and are_single_valued(@single_valued, @schema, @terms)
+
+  // The facts are the statements and all that follows from them, each once.
+  claim inference.is_grounded(@facts, @statements.keys(), @rules)
+  claim every triple, _ in @statements { inference.has_triple(@facts, triple) }
+  claim inference.is_complete(@facts, @rules) and inference.has_no_repeats(@facts)
+  claim @facts_by_subject.size == @terms.texts.size and is_index_of(@facts_by_subject, @facts)
+
+  claim contradictions.has_every_side(@contradictions, @facts, @single_valued)
+  claim contradictions.has_only_sides(@contradictions, @facts, @single_valued)
+  claim contradictions.has_each_value_once(@contradictions, @facts)
 
 // Every title and value. They're numbered in sorted order, so sorting terms sorts their texts.
 type Terms { texts: Map<Text, Term> }
+  claim every text, term in @texts { term < @texts.size and @texts.key_at(term) == text }
 
 fn Terms.of(all: [Page], stated: [Statement], declared: Schema) -> Terms {
   var texts = Set<Text>()
@@ -31,26 +49,63 @@ fn Terms.of(all: [Page], stated: [Statement], declared: Schema) -> Terms {
   }
 
   var numbers = Map<Text, Term>()
-  for term, text in texts.keys().sorted() { numbers[text] = term }
+  for text in texts.keys().sorted() { _ = numbers.get_or_insert(text, numbers.size) }
   Terms { texts: numbers }
 }
 
-fn Terms.number(self, text: Str) -> Term { @texts[text] }
+fn Terms.number(self, text: Str) -> Term {
+  claim @names(result, text)
+
+  @texts[text]
+}
+
+// The numbers of the properties that have a declaration here.
+fn Terms.of_properties(self, declared: Map<Text, Declaration>) -> Set<Term> {
+  claim @are_properties_of(result, declared)
+
+  var found = Set<Term>()
+  for property, _ in declared {
+    invariant every text, term in @texts {
+      found.has(term) == (declared.has(text) and not _rest.has(text))
+    }
+
+    found.add(@number(property))
+  }
+
+  found
+}
 
 fn rules_of(declared: Schema, terms: Terms) -> Rules {
+  claim are_rules_of(result, declared, terms)
+
   var inverses = Map<Term, List<Term>>()
   for (property, other), _ in declared.inverses {
+    invariant every one, others in inverses {
+      every two in others {
+        one < terms.texts.size
+          and two < terms.texts.size
+          and declared.inverses.has((terms.texts.key_at(one), terms.texts.key_at(two)))
+      }
+    }
+
+    invariant every pair, _ in declared.inverses {
+      _rest.has(pair)
+        or (terms.texts.get(pair.0) is some(one)
+          and terms.texts.get(pair.1) is some(two)
+          and inverses.get(one) is some(others)
+          and others.has(two))
+    }
+
     inverses.get_or_insert(terms.number(property), []).push(terms.number(other))
   }
 
-  Rules {
-    inverses,
-    transitive: Set.of(declared.transitive.map((property, _) => terms.number(property))),
-  }
+  Rules { inverses, transitive: terms.of_properties(declared.transitive) }
 }
 
 fn single_valued_of(declared: Schema, terms: Terms) -> Set<Term> {
-  var found = Set.of(declared.single_valued.map((property, _) => terms.number(property)))
+  claim are_single_valued(result, declared, terms)
+
+  var found = terms.of_properties(declared.single_valued)
   for keyword in Keyword.all {
     if keyword.is_single_valued { found.add(terms.number(keyword.title)) }
   }
@@ -58,17 +113,29 @@ fn single_valued_of(declared: Schema, terms: Terms) -> Set<Term> {
   found
 }
 
-// No two of the pages may have the same title.
-pub fn Wiki.of(all: [Page]) -> Wiki {
-  var warnings = all.flat_map(page => copy page.warnings)
-  known = Names.of(all, edit warnings)
-  declared = Schema.of(statements.declarations_in(all, known), edit warnings)
-  stated = statements.collect(all, known, declared, edit warnings)
-  warnings.sort_by(warning => (warning.place.file[..], warning.place.line))
+fn group_by_triple(take stated: List<Statement>, terms: Terms) -> Map<Triple, List<Statement>> {
+  claim are_filed(result, terms)
+  claim every _, group in result {
+    every statement in group { (old stated).has(statement) }
+  }
 
-  terms = Terms.of(all, stated, declared)
+  claim every statement in old stated {
+    any _, group in result { group.has(statement) }
+  }
+
   var by_triple = Map<Triple, List<Statement>>()
-  for statement in take stated {
+  for done, statement in take stated {
+    invariant are_filed(by_triple, terms)
+    invariant every _, group in by_triple {
+      every earlier in group { (old stated).has(earlier) }
+    }
+
+    invariant every earlier in (old stated)[..done] {
+      terms.triple_of(earlier) is some(key)
+        and by_triple.get(key) is some(group)
+        and group.has(earlier)
+    }
+
     triple = Triple {
       subject: terms.number(statement.subject),
       property: terms.number(statement.property),
@@ -78,10 +145,55 @@ pub fn Wiki.of(all: [Page]) -> Wiki {
     by_triple.get_or_insert(triple, []).push(statement)
   }
 
-  facts = inference.derive(by_triple.keys(), rules_of(declared, terms))
-  var facts_by_subject = List.filled(terms.texts.size, List<Size>())
-  for at, fact in facts { facts_by_subject[fact.triple.subject].push(at) }
-  disputes = contradictions.find(facts, single_valued_of(declared, terms))
+  by_triple
+}
+
+fn index_by_subject(facts: [Fact], term_count: Size) -> List<List<Size>> {
+  claim result.size == term_count and is_index_of(result, facts)
+
+  var index = List.filled(term_count, List<Size>())
+  for at, fact in facts {
+    invariant index.size == term_count and is_index_of(index, facts[..at])
+
+    index[fact.triple.subject].push(at)
+  }
+
+  index
+}
+
+// No two of the pages may have the same title.
+pub fn Wiki.of(all: [Page]) -> Wiki {
+  claim if pages.have_own_titles(all) { result.names.fits(all) }
+  claim result.schema.is_made_of(statements.declarations_in(all, result.names))
+
+  // Each statement is made by a mark. Each mark makes one, or else it's unusable and has a warning.
+  claim every _, group in result.statements {
+    every statement in group {
+      statements.is_marked_in(all, statement, result.schema, result.names)
+    }
+  }
+
+  claim every page in all {
+    every mark in page.annotations { result.accounts_for(page, mark) }
+  }
+
+  claim every page in all {
+    every warning in page.warnings { result.warnings.has(warning) }
+  }
+
+  var warnings = all.flat_map(page => copy page.warnings)
+  known = Names.of(all, edit warnings)
+  declared = Schema.of(statements.declarations_in(all, known), edit warnings)
+  stated = statements.collect(all, known, declared, edit warnings)
+  warnings.sort_by(warning => (warning.place.file[..], warning.place.line))
+
+  terms = Terms.of(all, stated, declared)
+  by_triple = group_by_triple(stated, terms)
+  rules = rules_of(declared, terms)
+  facts = inference.derive(by_triple.keys(), rules)
+  facts_by_subject = index_by_subject(facts, terms.texts.size)
+  single_valued = single_valued_of(declared, terms)
+  disputes = contradictions.find(facts, single_valued)
 
   Wiki {
     names: known,
@@ -90,6 +202,8 @@ pub fn Wiki.of(all: [Page]) -> Wiki {
     contradictions: disputes,
     warnings,
     terms,
+    rules,
+    single_valued,
     statements: by_triple,
     facts_by_subject,
   }
@@ -99,6 +213,9 @@ pub fn Wiki.text(self, term: Term) -> Str { @terms.texts.key_at(term) }
 
 // The positions of the facts about a title, sorted by property and value.
 pub fn Wiki.facts_of(self, title: Str) -> List<Size> {
+  claim every at in result { at < @facts.size }
+  claim every at, fact in @facts { result.has(at) == (@text(fact.triple.subject) == title) }
+
   subject = @terms.texts.get(title) else return []
   @facts_by_subject[subject].sorted_by(at => (@facts[at].triple.property, @facts[at].triple.value))
 }
@@ -122,7 +239,11 @@ pub fn Wiki.has_box(self, title: Str) -> Bool {
     or (@names.has_page(title) and @names.resolve(title) == title)
 }
 
-pub fn Wiki.box_titles(self) -> List<Text> { @terms.texts.keys().filter(title => @has_box(title)) }
+pub fn Wiki.box_titles(self) -> List<Text> {
+  claim every fact in @facts { result.has(@text(fact.triple.subject)) }
+
+  @terms.texts.keys().filter(title => @has_box(title))
+}
 
 // The marks that state a fact. An inferred fact has none.
 pub fn Wiki.statements_of(self, at: Size) -> [Statement] {
