@@ -86,10 +86,25 @@ fn Page.read_redirect(edit self, sheet: Sheet, spans: [(Size, Size)]) {
   }
 }
 
+// `[[<nowiki/>Property::Value]]` is a common way to show a mark as an example.
+spec fn is_meant(mark: links.Mark, kinds: [Kind]) -> Bool {
+  mark.open <= mark.separator <= kinds.size and not kinds[mark.open..mark.separator].has(:delimiter)
+}
+
 fn Page.read_marks(edit self, sheet: Sheet, marks: [links.Mark], boundaries: [Size]) {
+  claim @title == old @title and @warnings.size >= old @warnings.size
+  claim @annotations.size + @warnings.size
+    == old @annotations.size + old @warnings.size + marks.count(mark => is_meant(mark, sheet.kinds))
+
   var quotes = Map<Size, Frozen<Text>>()
-  for mark in marks.sorted_by(mark => mark.open) {
-    // `[[<nowiki/>Property::Value]]` is a common way to show a mark as an example.
+  in_order = marks.sorted_by(mark => mark.open)
+  for done, mark in in_order {
+    invariant @warnings.size >= old @warnings.size
+    invariant @annotations.size + @warnings.size
+      == old @annotations.size
+        + old @warnings.size
+        + in_order[..done].count(earlier => is_meant(earlier, sheet.kinds))
+
     if sheet.kinds[mark.open..mark.separator].has(:delimiter) { continue }
 
     place = sheet.place(mark.open)
@@ -114,10 +129,19 @@ fn Page.read_marks(edit self, sheet: Sheet, marks: [links.Mark], boundaries: [Si
   }
 }
 
+fn without_byte_order_mark(contents: Str) -> [u8] { contents.trim_prefix("\u{feff}").bytes }
+
 pub fn parse(title: Str, file: Str, contents: Str) -> Page {
   claim result.title == title
 
-  text = contents.trim_prefix("\u{feff}").bytes
+  // Only the marks in the prose are read, and there's a warning for each of them that isn't.
+  spec kinds = prose.lay_out(without_byte_order_mark(contents)).kinds
+  spec in_prose = links.find(without_byte_order_mark(contents), kinds)
+  spec meant = in_prose.marks.count(mark => is_meant(mark, kinds))
+  claim result.annotations.size <= meant
+  claim result.annotations.size + result.warnings.size >= meant + in_prose.unclosed.size
+
+  text = without_byte_order_mark(contents)
   layout = prose.lay_out(text)
   found = links.find(text, layout.kinds)
   var line_breaks = List<Size>()
@@ -129,7 +153,11 @@ pub fn parse(title: Str, file: Str, contents: Str) -> Page {
   var page = Page { title, redirect: none, annotations: [], warnings: [] }
   page.read_redirect(sheet, found.spans)
   page.read_marks(sheet, found.marks, sentences.boundaries(text, layout.kinds, found.spans))
-  for at in found.unclosed {
+  spec before = page
+  for done, at in found.unclosed {
+    invariant page.warnings.size == before.warnings.size + done
+      and page.annotations.size == before.annotations.size
+
     page.warn(
       sheet.place(at),
       "a mark is ignored, since it isn't closed before the next link or the paragraph's end",
