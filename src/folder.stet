@@ -15,10 +15,17 @@ fn is_litter(name: Str) -> Bool { name.starts_with("._") or name.starts_with(".#
 pub fn read_pages(folder: Path) -> List<Page> {
   claim if succeeds { pages.have_own_titles(result) }
 
+  // Every file that it tries to read becomes a page, or else the whole run fails.
+  claim if succeeds {
+    not (io.read_text failed _) and io.read_text.calls.size == result.size
+  }
+
   var found = List<Page>(), files_by_title = Map<Text, Text>()
   for entry in io.walk(folder, enter: below => not last_name(below).starts_with(".")) {
     invariant pages.have_own_titles(found)
       and every page in found { files_by_title.has(page.title) }
+
+    invariant io.read_text.calls.size == found.size
 
     file = entry.name
     if entry.stat.kind is :folder or is_litter(last_name(file)) { continue }

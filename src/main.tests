@@ -1,5 +1,5 @@
 // These tests run the real main on a simulated machine.
-import server/scenarios { CommandResult, run_command, start_command, write_file }
+import server/scenarios { CommandResult, main_host, run_command, start_command, write_file }
 
 fn with_wiki(scene: fn()) {
   scenarios.run(
@@ -174,6 +174,37 @@ test "a wiki that can't be read in full is refused" with scenarios {
     expect run_command("boxes latin") == refusal("\"latin/A.wiki\": it isn't UTF-8 text")
     write_file("w/room_1.wiki", "")
     expect run_command("boxes w") == refusal("Room 1.wiki and room_1.wiki are both the page Room 1")
+  })
+}
+
+test "a page or a folder that's denied stops the run" with scenarios {
+  path = each("w/Moodle.wiki", "w/Property")
+  with_wiki(() => {
+    main_host().edit_disk(disk => { disk.denied = [path] })
+    expect run_command(each("check w", "boxes w Atlas", "why w Atlas"))
+      == refusal("\"w\": access is denied")  // It's the listing that fails.
+  })
+}
+
+test "whichever disk call fails, there's the whole verdict or none, and nothing changes"
+    with scenarios {
+  with_wiki(() => {
+    write_file("w/Zeus.wiki", "It has [[Hosts::Moodle]].")
+    (files, changes) = main_host().edit_disk(disk => (copy disk.files, disk.changes_tried))
+    verdict = run_command("check w")
+    var refusals = 0
+    for calls_before in 0..1000 {
+      main_host().edit_disk(disk => { disk.failing_calls = [calls_before] })
+      result = run_command("check w")
+      expect result == verdict or (result.exit_code == 2 and result.stdout == "")
+      if result != verdict { refusals += 1 }
+
+      // It's past the last.
+      if main_host().edit_disk(disk => not disk.failing_calls.is_empty()) { break }
+    }
+
+    expect verdict.exit_code == 1 and refusals >= 8  // There are 8 pages to read.
+    expect main_host().edit_disk(disk => (copy disk.files, disk.changes_tried)) == (files, changes)
   })
 }
 

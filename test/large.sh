@@ -50,3 +50,9 @@ for markup in '[[' '[[On::a ' '[[On::a]] ' '[[a|' '<code ' '<code>' '{{' '`a' '.
   { repeat "$markup" 200000; repeat ']]' 200000; } > odd/A.wiki
   timeout 30 "$PROGRAM" check odd > out
 done
+
+# Braces are matched only on a page that has an indented line.
+for markup in '{' '{{a' '{{a}}' '{{<!---->' '{{#ask:' '\n{|' '\n {{\n |' '\n |}}'; do
+  { repeat "$markup" 200000; printf '\n a\n'; repeat '}' 200000; } > odd/A.wiki
+  timeout 30 "$PROGRAM" check odd > out
+done
