@@ -30,6 +30,7 @@ table Element     | kind: Kind | can_nest: Bool {
 const queries: List<Text> = ["#ask:", "#show:", "#concept:"]
 const blanks = ascii_set(" \t\r\n")
 const angle_brackets = ascii_set("<>")
+const curly_brackets = ascii_set("\{}")
 
 // A stretch that isn't prose. Its contents are `from..to`, with its delimiters on either side.
 data Region { kind: Kind, from: Size, to: Size, end: Size, is_closed: Bool = true }
@@ -322,7 +323,8 @@ fn outline_of(text: [u8], kinds: [Kind]) -> List<u8> {
 // Returns where each template opens and closes. Braces that are never closed are only text.
 fn templates(outline: [u8]) -> List<(Size, Size)> {
   var found = List<(Size, Size)>(), opens = List<Size>(), braces = Braces {}, at: Size = 0
-  while at < outline.size {
+  while outline[at..].find_in(curly_brackets) is some(distance) {
+    at += distance
     step = braces.step(outline, at) else Step { change: 0, end: at + 1 }
     if step.change > 0 { opens.push(at) }
     if step.change < 0 and opens.pop() is some(open) { found.push((open, at)) }
