@@ -129,6 +129,66 @@ test "a contradiction shows how its rule came to apply" with scenarios {
   })
 }
 
+test "every contradiction, side, sentence and warning is printed" with scenarios {
+  report = """
+    Contradiction: A has 3 values for On
+      On::X
+        A.wiki:1: * [[On::X]]
+        A.wiki:2: * [[On::x]]
+        A.wiki:3: * [[On::X|it]]
+        A.wiki:4: * [[on::X]]
+      On::Y
+        A.wiki:5: * [[On::Y]]
+      On::Z
+        A.wiki:6: * [[On::Z]]
+      Only one is allowed
+        Property/On.wiki:1: [[Is single-valued::true]]
+
+    Contradiction: Property:Note has 2 values for Has type
+      Has type::date
+        Property/Note.wiki:2: * [[Has type::Date]]
+      Has type::text
+        Property/Note.wiki:1: * [[Has type::Text]]
+
+    Warning: A.wiki:8: a mark is ignored, since it has no value
+    Warning: A.wiki:9: the rest of the page is ignored, since <!-- is never closed
+    7 facts (0 inferred), 2 contradictions, 2 warnings
+
+    """
+  box = """
+    == A ==
+      Note  a  A.wiki:7
+    ! On    X  A.wiki:1, A.wiki:2, A.wiki:3, A.wiki:4
+    ! On    Y  A.wiki:5
+    ! On    Z  A.wiki:6
+
+    """
+  marks = ["On::X", "On::x", "On::X|it", "on::X", "On::Y", "On::Z", "Note::a", "On::"]
+  with_wiki(() => {
+    write_file("t/Property/On.wiki", "[[Is single-valued::true]]")
+    write_file("t/Property/Note.wiki", "* [[Has type::Text]]\n* [[Has type::Date]]")
+    write_file("t/A.wiki", marks.map(mark => "* [[{mark}]]\n").join("") + "<!--")
+    expect run_command("check t") == CommandResult { exit_code: 1, stdout: report }
+    expect run_command("boxes t A") == CommandResult { stdout: box }
+  })
+}
+
+test "no command prints a control character from a value or a sentence" with scenarios {
+  with_wiki(() => {
+    write_file("t/Property/P.wiki", "[[Has type::Text]] \u{1b} [[Is single-valued::true]]")
+    write_file("t/A.wiki", "[[P::\u{1b}a]] [[P::\u{1b}b]]")
+    printed = run_command(each("check t", "boxes t", "why t A")).stdout
+    expect printed.contains("\u{fffd}a") and not printed.has('\u{1b}')
+  })
+}
+
+test "pages are read at any depth, but not from a hidden folder" with scenarios {
+  with_wiki(() => {
+    for file in ["A/B/C/D", "A/.old/E", "A/.#F"] { write_file("t/{file}.wiki", "") }
+    expect run_command("boxes t") == CommandResult { stdout: "== A/B/C/D ==\n  (no facts)\n" }
+  })
+}
+
 test "a warning only fails a strict check, and can't control the terminal" with scenarios {
   expected = """
     Warning: A.wiki:2: a mark is ignored, since "\u{fffd}[2J" can't be a page's name
