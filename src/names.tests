@@ -29,6 +29,8 @@ test "a loop gets one warning, and its names are one value" {
     == ["B: the redirects from B go round in a loop, so that name stands for them all"]
 }
 
+expect names_of([("P", "#REDIRECT [[Property:P]]")]).0.resolve("P") == "Property:P"
+
 test "a property can only redirect to a property" {
   (names, warnings) = names_of([("Property:P", "#REDIRECT [[Q]]")])
   expect names.resolve("Property:P") == "Property:P"

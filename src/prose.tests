@@ -32,6 +32,9 @@ test "each kind of example is left out" {
     "\n \{\{Box\n | x\n }}\n",
     "\{\{#ask: x \{\{x}}\n|x}}",
     "\{\{ #Show: x }}",
+    "\{\{#ask: \{\{\{\{\{x}}} x}} \{\{\{\{x}}}} x}}",
+    "<code>x <code/> x</code>",
+    "\n```x```\n",
     "\{\{<!-- x -->\n#ask: x}}",
     "\{\{#ask: \{\{\{x|\{\{\{x}}}}}} x}}",
     "\{\{#ask: \{\{x|\{x}}} \{\{x|\{x}}} x}}",
@@ -58,6 +61,8 @@ test "a template inside another doesn't end it, even if it opens on an indented 
 test "a table may follow colons, hold another, and be left open" {
   expect prose_of(": \{|\n \{|\n |}\n | a") == ": \{| |} | a"
 }
+
+expect prose_of("\{|\n | \{\{a\n |}}\n | b\n|}") == "\{| | \{\{a |}} | b |}"
 
 test "an indented example of a template is code, whatever braces came before it" {
   before = each(

@@ -4,6 +4,8 @@ const property_pages: List<(Text, Text)> = [
   ("Property:On", ""),
   ("Property:Upon", "#REDIRECT [[Property:On]]"),
   ("Property:Cores", "[[Has type::Number]]"),
+  ("Property:Nests", "#REDIRECT [[Property:Is Transitive]]"),
+  ("Property:Has type", "#REDIRECT [[Property:On]]"),
   ("Old", "#REDIRECT [[New]]\n[[On::Rack]]"),
 ]
 
@@ -24,6 +26,15 @@ expect outcome("#REDIRECT [[Old]] [[On::B]]") == ["New Property:On B"]
 expect outcome("[[Cores::1,024.0]]") == ["A Property:Cores 1024"]
 expect outcome("[[Inverse of::upon]]", "Property:P") == ["Property:P Property:Inverse of On"]
 expect outcome("[[is Transitive::Yes]]", "Property:P") == ["Property:P Property:Is transitive true"]
+
+test "a built-in property can have another name, but can't be redirected or have an inverse" {
+  expect outcome("[[Nests::yes]]", "Property:P") == ["Property:P Property:Is transitive true"]
+  expect outcome("[[Has type::Text]]", "Property:P") == ["Property:P Property:Has type text"]
+  expect outcome("[[Inverse of::Nests]]", "Property:P") == [
+    "Property:P Property:Inverse of Is transitive",
+    "a declaration is ignored, since the values of Is transitive aren't pages",
+  ]
+}
 
 test "a value of the wrong type is kept, and isn't taken for a page" {
   expect outcome("[[Cores::Old]]")

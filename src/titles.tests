@@ -1,6 +1,12 @@
 test "spellings of one title" {
-  written =
-    each("Main hall", "main_hall", " :main \n hall_", "Main&nbsp;hall\u{200e}", "&#77;ain hall")
+  written = each(
+    "Main hall",
+    "main_hall",
+    " :main \n hall_",
+    "Main&nbsp;hall\u{200e}",
+    "&#77;ain hall",
+    "\u{200f}Main hall",
+  )
   expect parse(written) == "Main hall"
 }
 

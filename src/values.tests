@@ -31,6 +31,15 @@ test "spellings of one date" {
 
 test "what isn't a date" {
   expect parse_date(
-    each("", "2027-02-29", "9/1/2027", "9 Jan 27", "32 May 2027", "May 2027", "1 2 2027")
+    each(
+      "",
+      "2027-02-29",
+      "9/1/2027",
+      "9 Jan 27",
+      "32 May 2027",
+      "May 2027",
+      "1 2 2027",
+      "1 Ju 2027",
+    )
   ) is none
 }
