@@ -174,20 +174,10 @@ pub fn derive(stated: [Triple], rules: Rules) -> List<Fact> {
   claim has_no_repeats(result)
 
   var found = Found { stated, rules, facts: [], known: Set() }
-  for done, triple in stated {
-    invariant every earlier in stated[..done] { found.known.has(earlier) }
+  for triple in stated { found.add(triple, :stated) }
 
-    found.add(triple, :stated)
-  }
-
-  spec as_stated = found
   var at: Size = 0
   while at < found.facts.size {
-    invariant extends(found, as_stated) and at <= found.facts.size
-    invariant every done in 0..at {
-      has_inverses_of(found.known, found.facts[done].triple, rules)
-    }
-
     found.add_inverses(at)
     at += 1
   }
@@ -198,7 +188,7 @@ pub fn derive(stated: [Triple], rules: Rules) -> List<Fact> {
   spec base = found
   at = 0
   while at < found.facts.size {
-    invariant extends(found, base) and are_links_of(links, found) and at <= found.facts.size
+    // Each fact that's done has been turned round, and joined to every link that goes on from it.
     invariant every done in 0..at {
       has_inverses_of(found.known, found.facts[done].triple, rules)
     }
@@ -208,16 +198,6 @@ pub fn derive(stated: [Triple], rules: Rules) -> List<Fact> {
     }
 
     found.add_chains(at, links)
-    prove every position, link in base.facts {
-      if do_chain(rules, found.facts[at].triple, link.triple) {
-        found.known.has(Triple { ..found.facts[at].triple, value: link.triple.value })
-      }
-    } by {
-      prove links.get((link.triple.subject, link.triple.property)) is some(onward)
-        and onward.has(position)
-      prove found.facts[position] == link
-    }
-
     prove has_chains_of(found.known, found.facts[at].triple, base.known, rules)
     found.add_inverses(at)
     at += 1

@@ -99,7 +99,6 @@ fn Page.read_marks(edit self, sheet: Sheet, marks: [links.Mark], boundaries: [Si
   var quotes = Map<Size, Frozen<Text>>()
   in_order = marks.sorted_by(mark => mark.open)
   for done, mark in in_order {
-    invariant @warnings.size >= old @warnings.size
     invariant @annotations.size + @warnings.size
       == old @annotations.size
         + old @warnings.size

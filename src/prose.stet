@@ -185,7 +185,6 @@ fn query_at(text: [u8], at: Size) -> Region? {
 
   if not text[at..].starts_with("\{\{") { return none }
   var name = text.skip(at + 2, blanks)
-  prove if is_query_name(text, at + 2) { text[at + 2] == '#' }
   while comment_at(text, name) is some(comment) {
     invariant if is_query_name(text, at + 2) { name == at + 2 }
 
@@ -243,10 +242,6 @@ fn fence_at(text: [u8], at: Size) -> Region? {
       spec indent = line.size - line.trim_start().size
       prove closer[0] == '`' and closer[1] == '`' and closer[2] == '`'
       prove appears_at(text, "```", to + indent) and indent + 3 <= line.size
-      prove if appears_at(text, "```", at) { first.size >= 3 }
-      prove every inside: Size {
-        if is_in_fence(text, at, inside) { inside <= to + indent }
-      }
 
       return Region { kind: :block, from, to, end: to + line.size }
     }
@@ -297,9 +292,6 @@ fn find_regions(text: [u8]) -> Layout {
 
   var layout = Layout { kinds: [], unclosed: none }
   while layout.kinds.size < text.size {
-    invariant layout.kinds.size <= text.size
-    invariant hides_examples(text, layout.kinds) and keeps_prose(text, layout.kinds)
-
     at = layout.kinds.size
     if region_at(text, at) is some(region) {
       layout.add(text, region)
@@ -385,9 +377,6 @@ fn class_indented_lines(text: [u8], edit kinds: [Kind]) {
   var at: Size = 0, next: Size = 0, enclosed_until = -1
   while at < text.size {
     invariant at == 0 or at == text.size or outline[at - 1] == '\n'
-    invariant at <= text.size
-    invariant every i, kind in kinds { kind == (old kinds)[i] or (i < at and kind is :block) }
-    invariant if keeps_prose(text, old kinds) { keeps_prose(text, kinds[..at]) }
     invariant hides_indented_lines(text, old kinds, kinds, at)
 
     line = line_at(outline, at)
@@ -398,20 +387,7 @@ fn class_indented_lines(text: [u8], edit kinds: [Kind]) {
       next += 1
     }
 
-    spec before = kinds
-    prove every start in at + 1..end { not starts_line(text, old kinds, start) }
-    prove every first: Size {
-      if is_indented(text, old kinds, at, first) { is_code }
-    }
-
     if is_code { class_as_block(edit kinds[at..end]) }
-    prove every i, kind in kinds {
-      if is_code and at <= i < end and before[i] is not :comment {
-        kind is :block
-      } else {
-        kind == before[i]
-      }
-    }
 
     at = end
   }

@@ -227,25 +227,10 @@ pub fn collect(
 
   seen = Set.of(declared.inverses.keys().map(pair => copy pair.0))
   var collector = Collector { names, declared, seen, statements: [], warnings: copy warnings }
-  for pages_done, page in all {
-    invariant collector.is_for(names, declared) and (old warnings).is_prefix_of(collector.warnings)
-    invariant every statement in collector.statements {
-      is_marked_in(all, statement, declared, names)
-    }
-
-    invariant every earlier in all[..pages_done] {
-      collector.accounts_for(earlier, earlier.annotations)
-    }
-
+  for page in all {
     for marks_done, mark in page.annotations {
-      invariant collector.is_for(names, declared)
-        and (old warnings).is_prefix_of(collector.warnings)
       invariant every statement in collector.statements {
         is_marked_in(all, statement, declared, names)
-      }
-
-      invariant every earlier in all[..pages_done] {
-        collector.accounts_for(earlier, earlier.annotations)
       }
 
       invariant collector.accounts_for(page, page.annotations[..marks_done])

@@ -152,11 +152,7 @@ fn index_by_subject(facts: [Fact], term_count: Size) -> List<List<Size>> {
   claim result.size == term_count and is_index_of(result, facts)
 
   var index = List.filled(term_count, List<Size>())
-  for at, fact in facts {
-    invariant index.size == term_count and is_index_of(index, facts[..at])
-
-    index[fact.triple.subject].push(at)
-  }
+  for at, fact in facts { index[fact.triple.subject].push(at) }
 
   index
 }

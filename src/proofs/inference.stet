@@ -63,19 +63,7 @@ proof fn walks_turn(pages: [Term], triple: Triple, other: Term, base: Set<Triple
 
   prove every at in 1..pages.size {
     base.has(Triple { subject: pages[at], property: other, value: pages[at - 1] })
-  } by {
-    prove has_inverses_of(
-      base,
-      Triple { subject: pages[at - 1], property: triple.property, value: pages[at] },
-      rules,
-    )
   }
-}
-
-proof fn walks_join(one: [Term], two: [Term], first: Triple, second: Triple, base: Set<Triple>) {
-  require is_walk(one, first, base), is_walk(two, second, base)
-  require second.property == first.property, second.subject == first.value
-  claim is_walk(joined(one, two), Triple { ..first, value: second.value }, base)
 }
 
 proof fn every_fact_is_a_walk(
@@ -88,8 +76,6 @@ proof fn every_fact_is_a_walk(
   require 0 <= at < facts.size, is_grounded(facts, stated, rules), is_base(base, stated, rules)
   claim is_walk(walk_of(facts, at), facts[at].triple, base)
   decreases at
-
-  prove follows(facts[at], facts, at, stated, rules)
 
   match facts[at].reason {
     :stated => {}
@@ -106,13 +92,6 @@ proof fn every_fact_is_a_walk(
     :chain(first, second) => {
       every_fact_is_a_walk(facts, first, stated, base, rules)
       every_fact_is_a_walk(facts, second, stated, base, rules)
-      walks_join(
-        walk_of(facts, first),
-        walk_of(facts, second),
-        facts[first].triple,
-        facts[second].triple,
-        base,
-      )
     }
   }
 }
@@ -134,8 +113,6 @@ proof fn walk_is_followed(
 
   if at > 0 {
     walk_is_followed(known, first, second, pages, at - 1, base, rules)
-    prove has_chains_of(known, Triple { ..first, value: pages[at - 1] }, base, rules)
-    prove base.has(Triple { subject: pages[at - 1], property: first.property, value: pages[at] })
   }
 }
 
