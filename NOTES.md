@@ -10,6 +10,9 @@ SPEC.md is a brief, so these were decided here. The owner may want otherwise.
   is on that campus. Chains that mix two properties can't be declared.
 - **May a property be both transitive and single-valued?** Yes, and inferred values count like
   stated ones, so any chain of two links is then a contradiction. Excusing them could hide a real one.
+- **Which counts where two kinds of example overlap?** The one that opens first, so a page can show
+  `<!--` between backticks. The price is that a stray backtick can pair with one inside a comment on the
+  same line. That comment then doesn't open, and a mark later in it is asserted, with no warning.
 
 ## Rules that must always hold
 1. No fact is made up. Each one is marked in a sentence, or follows from marked sentences by what
@@ -30,16 +33,19 @@ SPEC.md is a brief, so these were decided here. The owner may want otherwise.
 - Hidden folders, files that don't end in `.wiki`, and names that start with `._` or `.#` are passed over.
 - A symbolic link in the folder, an unreadable page, two files for one title, or no page at all stops the run.
 - `Atlas#Disks` means Atlas if that page exists. Otherwise, as in `Rack #1` or `C#`, the # is part of the name.
+- Only comments and blank lines may come before `#REDIRECT`.
 - Marks on a redirect's page are facts about its target.
 - A loop of redirects gets a warning, and its names count as one value.
 - A property may redirect to another property. Its redirect to any other page is ignored, with a warning.
 - A name with no page gets a fact box if facts about it are inferred.
 - A property with no page holds pages, and gets one warning, unless it's declared as an inverse.
 - Only a mark's first `::` separates, so a value can be an IPv6 address. A mark has one value, even with commas.
-- A mark may span lines but not paragraphs, and its value can't hold a link or a template. Otherwise it's
-  ignored, with a warning.
+- A mark may span lines but not paragraphs, and its value can't hold a link, a template or a query.
+  Otherwise it's ignored, with a warning.
 - A mark with code or `<nowiki/>` in its property's name is an example. Code in its value is just text.
-- Marks in a template's arguments count, even on an indented line that starts with `|`. `#set` isn't read.
+- Marks in a template's arguments or a table's cells count, even on an indented line that starts with `|`.
+  That line is code if the template or table only opens on a line of code. `#set` isn't read.
+- Braces that are never closed are no template. A table opens at a line's start, and may be left open.
 - A comment, tag, fence or query that's never closed hides the rest of its page, with a warning.
 - A value that isn't of its property's type gets a warning, and is compared as it's written.
 - Numbers have no units or exponents. `9/1/2027` isn't a date, since it's ambiguous.
@@ -49,4 +55,6 @@ SPEC.md is a brief, so these were decided here. The owner may want otherwise.
 - Declarations that disagree are a contradiction, and the first counts until that's mended.
 - A ring of transitive links relates each of its pages to itself, which is no contradiction in itself.
 - A stated fact is cited with every sentence that states it. An inferred one is cited with one shortest chain.
+- A trace also cites the declarations that were applied, the type of a value that isn't a page, and the
+  redirects that were followed in any of those marks.
 - Control characters from the wiki are printed as U+FFFD.

@@ -45,22 +45,48 @@ Nothing is asserted in a `<!-- comment -->`, in `<nowiki>`, `<code>`, `<pre>`, `
 in an `#ask`, `#show` or `#concept` query. NOTES.md has the finer rules.
 
 ## What's proved and what's tested
-Proved, for every input:
-- Inference keeps every stated fact, and each fact that it adds follows from earlier ones by an
-  inverse or a chain in the rules that it's given (src/inference.stet).
-- The steps that are gathered to trace a fact include all that each step rests on (the same file).
-- Given the facts and the single-valued properties, every side of every disagreement is found, and
-  nothing else is (src/contradictions.stet).
-- A redirect that's followed stands for the same value as its target, even in a chain or a loop, and
-  following redirects changes no other name (src/redirects.stet).
-- No mark has its brackets or its `::` in text that was classed as code or a comment (src/links.stet).
+The proofs are about every run that finishes. That no input makes it panic or hang is only tested.
+The terms that the claims use are defined beside them, or in src/proofs/.
 
-Only tested:
-- That inference finds all that follows. It's compared with slow models on generated wikis, which
-  also test that the lines cited for a fact are enough to derive it again.
-- Classing text as code or a comment, finding every mark, redirect and sentence, spelling titles and
-  values, dropping a link's section, reading declarations, joining the proved steps together, and
-  printing the results.
+**Reading a page** (src/prose.stet, links.stet and pages.stet). Proved:
+- If a comment, one of the tags above, a query, an unindented fence or a pair of single backticks opens
+  at the top of a page or just after prose, nothing in it is prose, up to the first thing that could
+  close it. Nor is anything on an indented line, unless that starts with `|`, `}` or a comment, or starts
+  inside another example. Prose only stops at `<`, `{`, a backtick, or whitespace that starts a line.
+- No mark has its brackets or its `::` outside the prose. Every mark that's written properly in the
+  prose, in one paragraph and with no link inside it, is found. Whatever else starts with `[[Name::`
+  there is either found or noted as unclosed.
+- A page passes on no more marks than were found, and has at least as many warnings as it drops marks.
+  Those with code in their property's name are examples, and don't count.
+
+Only tested: where an example ends, examples that nest or directly follow one another, and the indented
+lines of templates and tables. Those are compared with a model, on generated pages where they all
+overlap. Also only tested: cutting a mark's property, value, line and sentence out of the text,
+recognizing `#REDIRECT`, and the warning for an example that's never closed.
+
+**From the marks to the facts** (src/wiki.stet, and the modules that it joins). Proved:
+- A redirect is the same value as its target, even in a chain or a loop, and a name only stands for one
+  that its redirects lead to. Every other page is only itself, so two such pages are never one value.
+  A property's redirect to a page that's no property doesn't count.
+- Each stated fact comes from a mark, with the redirects followed in its subject, its property and, if
+  it's a page, its value. Each usable mark states a fact, and any other has a warning on its line.
+- The types, inverses, chains and limits to one value are just those that the marks on property pages
+  declare, with the first counting, and with inverses and chains only between pages. The only other
+  limits are on `Has type`, `Is transitive` and `Is single-valued` themselves.
+- The facts are just the stated ones and all that follows from them by those rules, each once.
+- Each fact's subject is among the pages that get a box, and a box is given just its own page's facts.
+- Every side of every disagreement is found, each value once, and nothing else is.
+- The steps that are gathered to trace a fact include all that each step rests on.
+
+Only tested: spelling titles and values, recognizing a declaration's name and reading its value, the
+value that's shown for a declaration, and dropping a link's section. The claims above use that same code,
+so they don't vouch for it. Also only tested: turning a trace's steps into sentences, the remaining
+warnings, printing and the exit codes. Generated wikis are compared with a model, and the lines that
+are cited for each of their facts and contradictions have to be enough to find it again.
+
+**Reading the folder** (src/folder.stet). Proved: no two pages have one title, and if a page's file can't
+be read, no pages are returned. Only tested: which files are pages, and that there's the whole verdict
+or none, whichever call to the disk fails.
 
 Checked at run time: the program can only read the folder that it's given, and can write no file.
 
