@@ -65,9 +65,9 @@ overlap. Also only tested: cutting a mark's property, value, line and sentence o
 recognizing `#REDIRECT`, and the warning for an example that's never closed.
 
 **From the marks to the facts** (src/wiki.stet, and the modules that it joins). Proved:
-- A redirect is the same value as its target, even in a chain or a loop, and a name only stands for one
-  that its redirects lead to. Every other page is only itself, so two such pages are never one value.
-  A property's redirect to a page that's no property doesn't count.
+- A redirect is the same value as its target, even in a chain or a loop. Every other page is only itself,
+  so two such pages are never one value. A property's redirect to a page that's no property doesn't
+  count. Given the list of redirects, even a loop ends only at a name that it leads to.
 - Each stated fact comes from a mark, with the redirects followed in its subject, its property and, if
   it's a page, its value. Each usable mark states a fact, and any other has a warning on its line.
 - The types, inverses, chains and limits to one value are just those that the marks on property pages
@@ -78,11 +78,12 @@ recognizing `#REDIRECT`, and the warning for an example that's never closed.
 - Every side of every disagreement is found, each value once, and nothing else is.
 - The steps that are gathered to trace a fact include all that each step rests on.
 
-Only tested: spelling titles and values, recognizing a declaration's name and reading its value, the
-value that's shown for a declaration, and dropping a link's section. The claims above use that same code,
-so they don't vouch for it. Also only tested: turning a trace's steps into sentences, the remaining
-warnings, printing and the exit codes. Generated wikis are compared with a model, and the lines that
-are cited for each of their facts and contradictions have to be enough to find it again.
+Only tested: spelling titles and values, recognizing a declaration's name and reading its value, looking
+up a property's type, and dropping a link's section. The claims above use that same code, so they don't
+vouch for it. Also only tested: the value that's shown for a declaration, turning a trace's steps into
+sentences, the remaining warnings, printing, and all of src/main.stet. Generated wikis are compared with
+a model, and the lines that are cited for each of their facts and contradictions have to be enough to
+find it again.
 
 **Reading the folder** (src/folder.stet). Proved: no two pages have one title, and if a page's file can't
 be read, no pages are returned. Only tested: which files are pages, and that there's the whole verdict
