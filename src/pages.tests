@@ -104,3 +104,9 @@ test "no example asserts anything, or hides what's around it" (
   expect page.annotations.map(annotation => annotation.value) == ["before", "after"]
   expect page.warnings.is_empty()
 }
+
+fn values_of(text: Str) -> List<Text> {
+  page_of(text).annotations.map(annotation => copy annotation.value)
+}
+
+expect values_of("It`s on [[P::new]]. <!-- It was `x` [[P::old]]. -->") == ["new"]
