@@ -110,3 +110,38 @@ fn values_of(text: Str) -> List<Text> {
 }
 
 expect values_of("It`s on [[P::new]]. <!-- It was `x` [[P::old]]. -->") == ["new"]
+
+// What the wiki itself hides, whatever backticks are around.
+table Markup  | opener: Str    | rest: Str  | closer: Str {
+  comment     | "<!--"         | ""         | "-->"
+  nowiki      | "<nowiki"      | ">"        | "</nowiki>"
+  pre         | "<pre"         | " lang=a>" | "</pre>"
+  code        | "<code"        | ">"        | "</code>"
+  includeonly | "<includeonly" | ">"        | "</includeonly>"
+  query       | "\{\{"         | "#ask: "   | " }}"
+}
+
+test "a stray backtick changes nothing, whatever the example after it holds" (
+  markup: Markup,
+  choices: List<u8>,
+) {
+  stray = each("It`s", "Press ` and", "``Quote''", "It`s <!-- a --> <b>")
+  inside = each("`", "``") + jumble(choices) + " [[P::example]]"
+  if inside.contains(markup.opener) { return }  // That can't be told from showing the first.
+  page = "[[Q::before]] {markup.opener}{markup.rest}{inside}{markup.closer} [[Q::after]]"
+  if values_of(page) != ["before", "after"] { return }  // The jumble ended the example.
+  expect values_of("{stray} {page}") == ["before", "after"]
+}
+
+test "an opener that's shown between backticks hides nothing" {
+  markup = each(Markup.all)
+  opener = "{markup.opener}{markup.rest}"
+  (shown, later) = each(
+    ("`{opener}`", "`{markup.closer}`"),
+    ("`{opener}`", "{markup.closer}"),
+    ("`cp {opener} b`", ""),
+    ("`cp {opener} b`", "{opener}[[P::example]]{markup.closer}"),
+    ("`cp {opener} b{markup.closer} [[P::example]]`", "{markup.closer}"),
+  )
+  expect values_of("Write {shown}. [[Q::v]] {later}") == ["v"]
+}
