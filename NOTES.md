@@ -11,8 +11,9 @@ SPEC.md is a brief, so these were decided here. The owner may want otherwise.
 - **May a property be both transitive and single-valued?** Yes, and inferred values count like
   stated ones, so any chain of two links is then a contradiction. Excusing them could hide a real one.
 - **Which counts where two kinds of example overlap?** The one that opens first, so a page can show
-  `<!--` between backticks. The price is that a stray backtick can pair with one inside a comment on the
-  same line. That comment then doesn't open, and a mark later in it is asserted, with no warning.
+  `<!--` between backticks. But a backtick doesn't pair with one inside a comment, tag or query that
+  opens further along its line. That markup has to be closed before another of its kind opens, and not
+  come directly after the backtick, or it's taken as being shown, and hides nothing.
 
 ## Rules that must always hold
 1. No fact is made up. Each one is marked in a sentence, or follows from marked sentences by what

@@ -51,7 +51,8 @@ The terms that the claims use are defined beside them, or in src/proofs/.
 **Reading a page** (src/prose.stet, links.stet and pages.stet). Proved:
 - If a comment, one of the tags above, a query, an unindented fence or a pair of single backticks opens
   at the top of a page or just after prose, nothing in it is prose, up to the first thing that could
-  close it. Nor is anything on an indented line, unless that starts with `|`, `}` or a comment, or starts
+  close it. That leaves out backticks that hold a `<` or `{` and don't start with one.
+- Nothing on an indented line is prose, unless the line starts with `|`, `}` or a comment, or starts
   inside another example. Prose only stops at `<`, `{`, a backtick, or whitespace that starts a line.
 - No mark has its brackets or its `::` outside the prose. Every mark that's written properly in the
   prose, in one paragraph and with no link inside it, is found. Whatever else starts with `[[Name::`

@@ -95,11 +95,31 @@ fn example_end(tokens: [Token], at: Int) -> Int? {
   at + 1 + try tokens[at + 1..].find(closer)
 }
 
+// Whether the token at `end` is in an example that opens after `from`, and has a closer of its own.
+fn is_taken(tokens: [Token], from: Int, end: Int) -> Bool {
+  var at = from + 1
+  while at < end {
+    if tokens[at] is :comment | :nowiki | :pre | :code | :include | :query {
+      close = example_end(tokens, at) else return false
+      is_reopened = tokens[at + 1..close].any(
+        token => token == tokens[at] or (token is :template and tokens[at] is :query)
+      )
+      if close > end { return not is_reopened }
+      at = close
+    }
+
+    at += 1
+  }
+
+  false
+}
+
 fn opens_example(tokens: [Token], at: Int) -> Bool {
   match tokens[at] {
     :comment | :nowiki | :pre | :code | :include | :query | :fence => true
-    :backtick | :two_backticks =>
-      example_end(tokens, at) is some(end) and not tokens[at..end].has(:newline)
+    :backtick | :two_backticks => example_end(tokens, at) is some(end)
+      and not tokens[at..end].has(:newline)
+      and not is_taken(tokens, at, end)
     else => false
   }
 }

@@ -29,6 +29,7 @@ table Element     | kind: Kind | can_nest: Bool {
 // The conditions of these look like marks, but they ask and don't tell.
 const queries: List<Text> = ["#ask:", "#show:", "#concept:"]
 const blanks = ascii_set(" \t\r\n")
+const after_tag_name = ascii_set(" \t\r\n>")
 const angle_brackets = ascii_set("<>")
 const curly_brackets = ascii_set("\{}")
 
@@ -197,6 +198,48 @@ fn query_at(text: [u8], at: Size) -> Region? {
   nested(text, :query, at + 2, inner => braces.step(text, inner))
 }
 
+// A comment, a tag or a query. Unlike backticks, these mean something to the wiki itself.
+fn markup_at(text: [u8], at: Size) -> Region? {
+  match text[at] {
+    '<' => verbatim_at(text, at) else element_at(text, at)
+    '{' => query_at(text, at)
+    else => none
+  }
+}
+
+// Whether the markup that opens at `at` is closed before `opener` comes again. If it isn't, any
+// closer belongs to that next one.
+fn has_own_closer(text: [u8], at: Size, opener: [u8]) -> Bool {
+  var next = at + 1
+  while next < text.size and not text[next..].starts_with_no_case_ascii(opener) { next += 1 }
+  markup_at(text[..next], at) is some(region) and region.is_closed
+}
+
+// Whether `to` is inside markup that opens after `from`, so that a backtick there is part of that.
+// Markup that comes first between two backticks is only being shown.
+fn ends_in_markup(text: [u8], from: Size, to: Size) -> Bool {
+  claim if result {
+    any at in from..to { text[at] is '<' | '{' }
+  }
+
+  if text[from] is '<' | '{' { return false }
+  var at = from
+  while at < to {
+    if markup_at(text[..to], at) is some(inner) {
+      if not inner.is_closed {
+        opener = text[at..inner.from]
+        return has_own_closer(text, at, opener[..opener.find_in_or_end(after_tag_name)])
+      }
+
+      at = inner.end
+    } else {
+      at += 1
+    }
+  }
+
+  false
+}
+
 // Markdown's `code`. Backticks with no match on their line are plain text.
 fn backticks_at(text: [u8], at: Size) -> Region? {
   claim if result is some(region) { fits(region, text, at) }
@@ -209,7 +252,11 @@ fn backticks_at(text: [u8], at: Size) -> Region? {
   var to = from
   while to < text.size and text[to] != '\n' {
     end = text.skip(to, "`")
-    if end - to == from - at { return Region { kind: :code, from, to, end } }
+    if end - to == from - at {
+      if ends_in_markup(text, from, to) { return none }
+      return Region { kind: :code, from, to, end }
+    }
+
     to = max(end, to + 1)
   }
 
@@ -259,12 +306,7 @@ fn region_at(text: [u8], at: Size) -> Region? {
   }
 
   if (at == 0 or text[at - 1] == '\n') and fence_at(text, at) is some(fence) { return fence }
-  match text[at] {
-    '<' => verbatim_at(text, at) else element_at(text, at)
-    '{' => query_at(text, at)
-    '`' => backticks_at(text, at)
-    else => none
-  }
+  if text[at] == '`' { backticks_at(text, at) } else { markup_at(text, at) }
 }
 
 fn Layout.add(edit self, text: [u8], region: Region) {

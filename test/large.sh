@@ -51,6 +51,12 @@ for markup in '[[' '[[On::a ' '[[On::a]] ' '[[a|' '<code ' '<code>' '{{' '`a' '.
   timeout 30 "$PROGRAM" check odd > out
 done
 
+# Each of these makes the parser look ahead for the closer of what's between the backticks.
+for markup in '`a <!--` ' '`a <pre>` ' '`a <code>` ' '`a {{#ask:` ' '`a {{<!--` '; do
+  repeat "$markup" 200000 > odd/A.wiki
+  timeout 30 "$PROGRAM" check odd > out
+done
+
 # Braces are matched only on a page that has an indented line.
 for markup in '{' '{{a' '{{a}}' '{{<!---->' '{{#ask:' '\n{|' '\n {{\n |' '\n |}}'; do
   { repeat "$markup" 200000; printf '\n a\n'; repeat '}' 200000; } > odd/A.wiki

@@ -45,14 +45,16 @@ spec fn is_in_query(text: [u8], open: Int, at: Int) -> Bool {
     and every close in open..at { not appears_at(text, "}}", close) }
 }
 
-// Here `at` is the closing backtick.
+// Here `at` is the closing backtick. Markup that opens part of the way along may take it.
 spec fn is_in_backticks(text: [u8], open: Int, at: Int) -> Bool {
   text.get(open) == '`'
     and text.get(open - 1) != '`'
     and open + 1 < at
     and text.get(at) == '`'
     and text.get(at + 1) != '`'
-    and every between in open + 1..at { text[between] is not '`' | '\n' }
+    and (every between in open + 1..at { text[between] is not '`' | '\n' })
+    and (text[open + 1] is '<' | '{'
+      or every between in open + 1..at { text[between] is not '<' | '{' })
 }
 
 spec fn is_in_fence(text: [u8], open: Int, at: Int) -> Bool {
