@@ -42,6 +42,10 @@ test "each kind of example is left out" {
   expect prose_of("a {example} b".replace("\n b", "\nb")) == "a b"
 }
 
+expect prose_of("a \{\{#tag:pre|x}} b") == "a b"
+expect prose_of("a <syntaxhighlight title=\"<Host>\">x</syntaxhighlight> b") == "a b"
+expect prose_of("1. ```\nx\n   ```\na\n2. ```\nx\n   ```\nb") == "1. a 2. b"
+
 test "what only resembles an example is prose" {
   page =
     each("<precise> a", "a < code > b", "a ` b\nc ` d", "a </pre> b", "a --> b", "<code", "\{\{a}}")
