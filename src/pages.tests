@@ -76,8 +76,8 @@ const pieces: List<Text> = [
   "\r",
 ]
 
-fn jumble(choices: [u8]) -> Text {
-  choices.map(choice => pieces[Int(choice) % pieces.size]).join("")
+fn jumble(choices: [u8], from: [Text] = pieces) -> Text {
+  choices.map(choice => from[Int(choice) % from.size]).join("")
 }
 
 test "in any jumble of markup, a mark's sentence holds a whole mark" (choices: List<u8>) {
@@ -103,6 +103,37 @@ test "no example asserts anything, or hides what's around it" (
   page = page_of("[[Q::before]] {wrapper.open}{example}{wrapper.close}[[Q::after]]")
   expect page.annotations.map(annotation => annotation.value) == ["before", "after"]
   expect page.warnings.is_empty()
+}
+
+const attribute_pieces: List<Text> = ["a", " ", "<", "<Host", "</pre", "<!--", "=", "\n", "`", "|"]
+const list_pieces: List<Text> = ["*", "#", ":", "- ", "+ ", "> ", "1. ", "12) ", "* "]
+
+// The ends of a code block, written in one of the ways that a wiki allows.
+type Spelling = attribute | tag_function | list_item | every_line
+
+fn Spelling.ends(self, name: Str, choices: [u8]) -> (Text, Text) {
+  attribute = jumble(choices, attribute_pieces)
+  lead = jumble(choices, list_pieces)
+  match self {
+    :attribute => {
+      quote = each("\"", "'")
+      ("<{name} lang=a title={quote}{attribute}{quote}>", "</{name}>")
+    }
+    :tag_function => ("\{\{{each("#tag:", " #Tag: ")}{name}{each("|", "\n|")}", "|lang=a}}")
+    :list_item => ("\n{lead}```{name}\n", "\n  ```\n")
+    :every_line => ("\n{lead}```\n{lead}", "\n{lead}```\n")
+  }
+}
+
+test "however its block is written, an example asserts nothing and hides nothing else" (
+  spelling: Spelling,
+  choices: List<u8>,
+) {
+  name = each("pre", "nowiki", "code", "source", "SyntaxHighlight", "math")
+  (open, close) = spelling.ends(name, choices)
+  block = "{open}[[P::example]]{close}"
+  page = "[[Q::before]] {block}[[Q::between]] {block}[[Q::after]]"
+  expect values_of(page) == ["before", "between", "after"] and warnings_of(page) == []
 }
 
 fn values_of(text: Str) -> List<Text> {
