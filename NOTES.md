@@ -47,6 +47,7 @@ SPEC.md is a brief, so these were decided here. The owner may want otherwise.
 - Marks in a template's arguments or a table's cells count, even on an indented line that starts with `|`.
   That line is code if the template or table only opens on a line of code. `#set` isn't read.
 - Braces that are never closed are no template. A table opens at a line's start, and may be left open.
+- `{{#tag:pre|…}}` hides what `<pre>` does, and so for the other tags. A fence may follow a list's markers.
 - A comment, tag, fence or query that's never closed hides the rest of its page, with a warning.
 - A value that isn't of its property's type gets a warning, and is compared as it's written.
 - Numbers have no units or exponents. `9/1/2027` isn't a date, since it's ambiguous.

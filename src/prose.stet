@@ -30,7 +30,7 @@ table Element     | kind: Kind | can_nest: Bool {
 const queries: List<Text> = ["#ask:", "#show:", "#concept:"]
 const blanks = ascii_set(" \t\r\n")
 const after_tag_name = ascii_set(" \t\r\n>")
-const angle_brackets = ascii_set("<>")
+const list_markers = ascii_set("*#:-+>0123456789.) \t")
 const curly_brackets = ascii_set("\{}")
 
 // A stretch that isn't prose. Its contents are `from..to`, with its delimiters on either side.
@@ -42,6 +42,29 @@ fn rest_of_page(text: [u8], kind: Kind, from: Size) -> Region {
 
 type TagShape = opening | closing | empty
 data Tag { element: Element, shape: TagShape, end: Size }
+
+// Finds a tag's `>`. A `<` before that shows that it's no tag, unless that's in a quoted value.
+fn find_tag_end(attributes: [u8]) -> Size? {
+  claim if result is some(end) { end < attributes.size and attributes[end] == '>' }
+  claim every end, byte in attributes {
+    if byte == '>' and every before in 0..end { attributes[before] is not '<' | '>' } {
+      result == end
+    }
+  }
+
+  var quote: u8? = none
+  for at, byte in attributes {
+    if byte == '>' { return at }
+    if byte == '<' and quote is none { return none }
+    if quote == byte {
+      quote = none
+    } else if quote is none and byte is '"' | '\'' and attributes[..at].ends_with("=") {
+      quote = byte
+    }
+  }
+
+  none
+}
 
 fn tag_at(text: [u8], at: Size) -> Tag? {
   require at < text.size
@@ -61,8 +84,8 @@ fn tag_at(text: [u8], at: Size) -> Tag? {
   name = if is_closing { rest[1..] } else { rest }
   element = try Element.all.first_where(element => name.starts_with_no_case_ascii(element.name))
   after = name[element.name.size..]
-  size = try after.find_in(angle_brackets)
-  if after[size] != '>' or not (blanks.has(after[0]) or after[0] is '>' | '/') { return none }
+  size = try find_tag_end(after)
+  if not (blanks.has(after[0]) or after[0] is '>' | '/') { return none }
 
   shape: TagShape = if is_closing {
     :closing
@@ -178,6 +201,17 @@ fn Braces.step(edit self, text: [u8], at: Size) -> Step? {
   Step { change: 0, end: at + size }
 }
 
+// Whether this is the start of `#tag:pre|…`, which is another way to write `<pre>…</pre>`.
+fn calls_element(call: [u8]) -> Bool {
+  function = "#tag:"
+  if not call.starts_with_no_case_ascii(function) { return false }
+  name = call[call.skip(function.size, blanks)..]
+  Element.all.any(element => {
+    name.starts_with_no_case_ascii(element.name)
+      and name.get(name.skip(element.name.size, blanks)) == '|'
+  })
+}
+
 fn query_at(text: [u8], at: Size) -> Region? {
   claim if result is some(region) { fits(region, text, at) }
   claim every inside: Size {
@@ -192,7 +226,8 @@ fn query_at(text: [u8], at: Size) -> Region? {
     name = text.skip(comment.end, blanks)
   }
 
-  if not queries.any(query => text[name..].starts_with_no_case_ascii(query)) { return none }
+  is_query = queries.any(query => text[name..].starts_with_no_case_ascii(query))
+  if not is_query and not calls_element(text[name..]) { return none }
 
   var braces = Braces { runs: [2] }
   nested(text, :query, at + 2, inner => braces.step(text, inner))
@@ -265,8 +300,15 @@ fn backticks_at(text: [u8], at: Size) -> Region? {
 
 fn line_at(text: [u8], at: Size) -> [u8] { text[at..at + text[at..].find_or_end('\n')] }
 
-// Markdown's fenced block. `at` is the start of a line.
-fn fence_at(text: [u8], at: Size) -> Region? {
+// What's before `at` on its line, if that's nothing, or if it's list markers and `at` is a
+// backtick.
+fn lead_at(text: [u8], at: Size) -> [u8]? {
+  before = if text[at] == '`' { text[..at].trim_end_chars(list_markers) } else { text[..at] }
+  if before.is_empty() or before.ends_with("\n") { text[before.size..at] } else { none }
+}
+
+// Markdown's fenced block. The closing line may repeat the `lead` of the opening one.
+fn fence_at(text: [u8], at: Size, lead: [u8]) -> Region? {
   claim if result is some(region) {
     fits(region, text, at) and (text[at] == '`' or text[at].is_space())
   }
@@ -284,9 +326,10 @@ fn fence_at(text: [u8], at: Size) -> Region? {
   var to = from + 1
   while to < text.size {
     line = line_at(text, to)
-    closer = line.trim()
+    rest = line.strip_prefix(lead) else line
+    closer = rest.trim()
     if closer.size >= width and closer.all(byte => byte == '`') {
-      spec indent = line.size - line.trim_start().size
+      spec indent = line.size - rest.trim_start().size
       prove closer[0] == '`' and closer[1] == '`' and closer[2] == '`'
       prove appears_at(text, "```", to + indent) and indent + 3 <= line.size
 
@@ -305,7 +348,7 @@ fn region_at(text: [u8], at: Size) -> Region? {
     if is_in_example(text, at, inside) { result is some(region) and inside < region.end }
   }
 
-  if (at == 0 or text[at - 1] == '\n') and fence_at(text, at) is some(fence) { return fence }
+  if lead_at(text, at) is some(lead) and fence_at(text, at, lead) is some(fence) { return fence }
   if text[at] == '`' { backticks_at(text, at) } else { markup_at(text, at) }
 }
 

@@ -52,6 +52,11 @@ test "what only resembles an example is prose" {
   expect prose_of(page) == page.replace("\n", " ")
 }
 
+expect prose_of("\{\{#tag:ref|a}} \{\{#tag:preview|b}}") == "\{\{#tag:ref|a}} \{\{#tag:preview|b}}"
+expect prose_of("The <source isn't <b>here</b>") == "The <source isn't <b>here</b>"
+expect prose_of("Type ```\na") == "Type ``` a"
+expect prose_of("```\n* ```\nx\n```\na") == "a"
+
 test "a template's arguments and a table's cells may be indented" {
   expect prose_of("\{\{Box\n | a\n }}\n | x") == "\{\{Box | a }}"
   expect prose_of("\{|\n | a\n |}\n | x") == "\{| | a |}"
