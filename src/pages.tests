@@ -176,3 +176,16 @@ test "an opener that's shown between backticks hides nothing" {
   )
   expect values_of("Write {shown}. [[Q::v]] {later}") == ["v"]
 }
+
+test "a mark that's taken for code by accident gets a warning" {
+  page = each(
+    "\{\{Box|\n  host = [[P::v]]|\n}}",
+    "\{\{Box | host =\n  [[P::v]]\n}}",
+    "\{|\n ! [[P::v]]\n|}",
+    "\nIt`s on [[P::v]], and that`s all.",
+    "\n``Moodle'' is on [[P::v]], the ``big'' one.",
+  )
+  expect page_of(page).warnings.map(warning => warning.place.line) == [2]
+}
+
+expect warnings_of("Don`t write `[[P::example]]`.").size == 1
