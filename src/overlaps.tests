@@ -124,19 +124,24 @@ fn opens_example(tokens: [Token], at: Int) -> Bool {
   }
 }
 
-// Turns each example into words, and each comment into `comment_end` tokens, which open nothing.
-// Also returns whether one was left open.
+// Turns each example into words, each comment into `comment_end` tokens, which open nothing, and
+// each pair of backticks into `backtick` tokens. Also returns whether one was left open.
 fn without_examples(tokens: [Token]) -> (List<Token>, Bool) {
   var left = List<Token>()
   while left.size < tokens.size {
     at = left.size
     if not opens_example(tokens, at) {
-      left.push(if tokens[at] is :comment_end { :word } else { tokens[at] })
+      is_plain = tokens[at] is :comment_end | :backtick | :two_backticks
+      left.push(if is_plain { :word } else { tokens[at] })
       continue
     }
 
     end = example_end(tokens, at) else return (left, true)
-    left.grow_to(end + 1, if tokens[at] is :comment { :comment_end } else { :word })
+    left.grow_to(end + 1, match tokens[at] {
+      :comment => :comment_end
+      :backtick | :two_backticks => :backtick
+      else => :word
+    })
   }
 
   (left, false)
@@ -159,18 +164,52 @@ fn encloses(tokens: [Token], open: Int, at: Int) -> Bool {
   tokens[open] is :grid and (matching(tokens, open, [:grid], :grid_end) else at) >= at
 }
 
+fn is_enclosed(tokens: [Token], start: Int) -> Bool {
+  for open in 0..start {
+    if encloses(tokens, open, start) and not is_on_code_line(tokens, open) { return true }
+  }
+
+  false
+}
+
 fn is_on_code_line(tokens: [Token], at: Int) -> Bool {
   start = line_start(tokens, at)
   if tokens[start] is not :space { return false }
   for first in start..=at {
     if leads_its_line(tokens, first) and tokens[first] is :bar | :braces_end | :grid_end {
-      for open in 0..start {
-        if encloses(tokens, open, start) and not is_on_code_line(tokens, open) { return false }
-      }
+      return not is_enclosed(tokens, start)
     }
   }
 
   true
+}
+
+fn line_number(tokens: [Token], at: Int) -> Int {
+  tokens[..at].count(token => token is :newline) + 1
+}
+
+// The lines where a mark may have been misread: those that are code inside a template or a table,
+// and those with a pair of backticks, since all of these touch a word.
+fn doubtful_lines(tokens: [Token], left: [Token]) -> List<Int> {
+  var indented = Set<Int>(), quoted = Set<Int>()
+  for at, token in left {
+    start = line_start(left, at)
+    if token is :mark
+        and not left[start..at].has(:mark)
+        and is_on_code_line(left, at)
+        and is_enclosed(left, start) {
+      indented.add(line_number(tokens, at))
+    }
+
+    if token is :backtick and not is_on_code_line(left, at) {
+      rest = tokens[line_start(tokens, at)..]
+      if rest[..rest.find(:newline) else rest.size].has(:mark) {
+        quoted.add(line_number(tokens, at))
+      }
+    }
+  }
+
+  indented.keys() + quoted.keys()
 }
 
 // Each mark's value is its position.
@@ -188,7 +227,11 @@ fn expect_as_modeled(tokens: [Token]) {
 
   page = pages.parse("A", "A", text)
   expect (text, page.annotations.map(annotation => annotation.value)) == (text, asserted)
-  expect page.warnings.size == if is_unclosed { 1 } else { 0 }
+
+  var warned = doubtful_lines(tokens, left)
+  if is_unclosed { warned.push(line_number(tokens, left.size)) }
+  expect (text, page.warnings.map(warning => warning.place.line).sorted())
+    == (text, warned.sorted())
 }
 
 type Gap = Int where 0 <= it < 8

@@ -189,3 +189,25 @@ test "a mark that's taken for code by accident gets a warning" {
 }
 
 expect warnings_of("Don`t write `[[P::example]]`.").size == 1
+
+table Phrase | text: Str {
+  word       | "word"
+  newline    | "\nand"
+  mark       | "[[Q::real]]"
+  example    | "`[[P::example]]`"
+  path       | "`/etc`"
+  apostrophe | "it`s"
+  quote      | "`this'"
+  tex_quote  | "``this''"
+}
+
+test "backticks that are meant as punctuation never change the facts silently" (
+  phrases: List<Phrase>,
+) {
+  page = phrases.map(phrase => "{phrase.text}").join(" ")
+  meant = List<Text>.filled(phrases.count(phrase => phrase is :mark), "real")
+  expect values_of(page) == meant or warnings_of(page) != []
+  if not phrases.any(phrase => phrase is :apostrophe | :quote | :tex_quote) {
+    expect values_of(page) == meant and warnings_of(page) == []
+  }
+}
