@@ -46,6 +46,8 @@ SPEC.md is a brief, so these were decided here. The owner may want otherwise.
 - A mark with code or `<nowiki/>` in its property's name is an example. Code in its value is just text.
 - Marks in a template's arguments or a table's cells count, even on an indented line that starts with `|`.
   That line is code if the template or table only opens on a line of code. `#set` isn't read.
+- Any other indented line in a template or a table is code, and a mark on it is ignored, with a warning.
+- A line with a mark gets a warning if a pair of backticks on it touches a word, or leaves one over.
 - Braces that are never closed are no template. A table opens at a line's start, and may be left open.
 - `{{#tag:pre|…}}` hides what `<pre>` does, and so for the other tags. A fence may follow a list's markers.
 - A comment, tag, fence or query that's never closed hides the rest of its page, with a warning.

@@ -1,5 +1,6 @@
 // Reads one page: its redirect, and its marks with their sentences.
 import unicode
+import ./backticks
 import ./links
 import ./prose { Kind }
 import ./sentences
@@ -128,6 +129,20 @@ fn Page.read_marks(edit self, sheet: Sheet, marks: [links.Mark], boundaries: [Si
   }
 }
 
+// Warns where the writer may not have meant what's taken for code.
+fn Page.note_doubts(edit self, sheet: Sheet, indented_marks: [Size]) {
+  for at in indented_marks {
+    @warn(sheet.place(at), "a mark is ignored, since its line is indented, which makes it code")
+  }
+
+  for at in backticks.doubtful_lines(sheet.text, sheet.kinds) {
+    @warn(
+      sheet.place(at),
+      "a mark may be misread, since a backtick on its line may not be meant for code",
+    )
+  }
+}
+
 fn without_byte_order_mark(contents: Str) -> [u8] { contents.trim_prefix("\u{feff}").bytes }
 
 pub fn parse(title: Str, file: Str, contents: Str) -> Page {
@@ -163,6 +178,7 @@ pub fn parse(title: Str, file: Str, contents: Str) -> Page {
     )
   }
 
+  page.note_doubts(sheet, layout.indented_marks)
   if layout.unclosed is some(unclosed) {
     page.warn(
       sheet.place(unclosed.at),

@@ -12,8 +12,12 @@ pub type Kind =
 // Something that's opened and never closed. It hides the rest of the page.
 pub data Unclosed { at: Size, opener: Text }
 
-// `kinds` has one item for each byte of the page.
-pub data Layout { kinds: List<Kind>, unclosed: Unclosed? }
+pub data Layout {
+  kinds: List<Kind>,  // One for each byte of the page.
+  unclosed: Unclosed?,
+  // Where a mark is on a line of code inside a template or a table. It may be no example.
+  indented_marks: List<Size> = [],
+}
 
 // An element that `can_nest` has markup inside it. The others end at their first closing tag.
 table Element     | kind: Kind | can_nest: Bool {
@@ -439,6 +443,12 @@ fn continues_enclosure(line: [u8]) -> Bool {
   rest.starts_with("|") or rest.starts_with("}}")
 }
 
+// Where a line has what looks like a mark.
+pub fn find_mark(line: [u8]) -> Size? {
+  open = try line.find_bytes("[[")
+  if line[open..].contains("::") { open } else { none }
+}
+
 fn class_as_block(edit kinds: [Kind]) {
   claim every at, kind in kinds {
     if (old kinds)[at] is :comment { kind is :comment } else { kind is :block }
@@ -450,8 +460,8 @@ fn class_as_block(edit kinds: [Kind]) {
 }
 
 // An indented line is a code block, unless it's part of the syntax of a template or a table. One
-// that opens on a line of code is only an example of that syntax.
-fn class_indented_lines(text: [u8], edit kinds: [Kind]) {
+// that opens on a line of code is only an example of that syntax. Returns `indented_marks`.
+fn class_indented_lines(text: [u8], edit kinds: [Kind]) -> List<Size> {
   require kinds.size == text.size
   claim every at, kind in kinds { kind == (old kinds)[at] or kind is :block }
   claim if keeps_prose(text, old kinds) { keeps_prose(text, kinds) }
@@ -459,7 +469,7 @@ fn class_indented_lines(text: [u8], edit kinds: [Kind]) {
 
   outline = outline_of(text, kinds)
   enclosures = (templates(outline) + tables(outline)).sorted()
-  var at: Size = 0, next: Size = 0, enclosed_until = -1
+  var at: Size = 0, next: Size = 0, enclosed_until = -1, marks = List<Size>()
   while at < text.size {
     invariant at == 0 or at == text.size or outline[at - 1] == '\n'
     invariant hides_indented_lines(text, old kinds, kinds, at)
@@ -473,9 +483,12 @@ fn class_indented_lines(text: [u8], edit kinds: [Kind]) {
     }
 
     if is_code { class_as_block(edit kinds[at..end]) }
+    if is_code and at <= enclosed_until and find_mark(line) is some(open) { marks.push(at + open) }
 
     at = end
   }
+
+  marks
 }
 
 pub fn lay_out(text: [u8]) -> Layout {
@@ -491,7 +504,7 @@ pub fn lay_out(text: [u8]) -> Layout {
   }
 
   if text.first() is some(' ' | '\t') or text.contains("\n ") or text.contains("\n\t") {
-    class_indented_lines(text, edit layout.kinds)
+    layout.indented_marks = class_indented_lines(text, edit layout.kinds)
   }
 
   layout
