@@ -211,3 +211,7 @@ test "backticks that are meant as punctuation never change the facts silently" (
     expect values_of(page) == meant and warnings_of(page) == []
   }
 }
+
+expect values_of("[[URL::<code><nowiki>http://x</nowiki></code>]]") == ["http://x"]
+expect values_of("[[Host::<code>atlas<!-- was zeus --></code>]]") == ["atlas"]
+expect values_of("[[Address::[2001:db8::1]]]") == ["[2001:db8::1]"]
