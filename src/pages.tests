@@ -215,3 +215,22 @@ test "backticks that are meant as punctuation never change the facts silently" (
 expect values_of("[[URL::<code><nowiki>http://x</nowiki></code>]]") == ["http://x"]
 expect values_of("[[Host::<code>atlas<!-- was zeus --></code>]]") == ["atlas"]
 expect values_of("[[Address::[2001:db8::1]]]") == ["[2001:db8::1]"]
+
+type Layer = code | comment | brackets
+
+test "a value is what a reader sees, under any layers of markup" (layers: List<Layer>) {
+  (core, seen) = each(("v", "v"), ("<nowiki><!--v]]</nowiki>", "<!--v]]"), ("v<nowiki/>", "v"))
+  var written: Text = core, value: Text = seen
+  for layer in layers {
+    match layer {
+      :code => written = "<code>{written}</code>"
+      :comment => written = "<!-- ] -->{written}"
+      :brackets => {
+        written = "a[{written}]"
+        value = "a[{value}]"
+      }
+    }
+  }
+
+  expect values_of("[[P::{written}]]{each("", "]", " [[File:a|[[Q::w]]]]")}")[0] == value
+}
