@@ -43,7 +43,8 @@ SPEC.md is a brief, so these were decided here. The owner may want otherwise.
 - Only a mark's first `::` separates, so a value can be an IPv6 address. A mark has one value, even with commas.
 - A mark may span lines but not paragraphs, and its value can't hold a link, a template or a query.
   Otherwise it's ignored, with a warning.
-- A mark with code or `<nowiki/>` in its property's name is an example. Code in its value is just text.
+- A mark with code or `<nowiki/>` in its property's name is an example. Code in its value is just text,
+  without the comments or `<nowiki>` tags inside it. A value may end in brackets of its own, as `argv[0]` does.
 - Marks in a template's arguments or a table's cells count, even on an indented line that starts with `|`.
   That line is code if the template or table only opens on a line of code. `#set` isn't read.
 - Any other indented line in a template or a table is code, and a mark on it is ignored, with a warning.

@@ -56,6 +56,16 @@ fn Sheet.shown(self, from: Size, to: Size) -> Text {
   @excerpt(from, to, kind => kind is :prose | :code | :query)
 }
 
+// A mark closes at its first `]]`, but in `[[P::argv[0]]]` the first bracket is the value's own.
+fn Sheet.value(self, mark: links.Mark) -> Text {
+  from = mark.separator + 2
+  if mark.value_end < mark.close { return @shown(from, mark.value_end) }
+  written = @excerpt(from, mark.close, kind => kind is :prose)
+  unmatched = max(written.count("[") - written.count("]"), 0)
+  spare = @text.skip(mark.close, "]") - mark.close - 2
+  @shown(from, mark.close + min(unmatched, spare))
+}
+
 // Braces in code are only text.
 fn Sheet.has_template(self, from: Size, to: Size) -> Bool {
   @excerpt(from, to, kind => kind is :prose | :query).contains("\{\{")
@@ -114,7 +124,7 @@ fn Page.read_marks(edit self, sheet: Sheet, marks: [links.Mark], boundaries: [Si
       continue
     }
 
-    value = sheet.shown(mark.separator + 2, mark.value_end)
+    value = sheet.value(mark)
     if sheet.has_template(mark.separator + 2, mark.value_end) {
       @warn(place, "a mark is ignored, since \"{titles.tidy(value)}\" needs a template")
       continue

@@ -38,7 +38,14 @@ const list_markers = ascii_set("*#:-+>0123456789.) \t")
 const curly_brackets = ascii_set("\{}")
 
 // A stretch that isn't prose. Its contents are `from..to`, with its delimiters on either side.
-data Region { kind: Kind, from: Size, to: Size, end: Size, is_closed: Bool = true }
+data Region {
+  kind: Kind,
+  from: Size,
+  to: Size,
+  end: Size,
+  is_closed: Bool = true,
+  can_nest: Bool = false,
+}
 
 fn rest_of_page(text: [u8], kind: Kind, from: Size) -> Region {
   Region { kind, from, to: text.size, end: text.size, is_closed: false }
@@ -153,7 +160,10 @@ fn nested(text: [u8], kind: Kind, from: Size, step_at: fn(Size) -> Step?) -> Reg
       at = inner.end
     } else if step_at(at) is some(step) {
       depth += step.change
-      if depth == 0 { return Region { kind, from, to: at, end: step.end } }
+      if depth == 0 {
+        return Region { kind, from, to: at, end: step.end, can_nest: true }
+      }
+
       at = step.end
     } else {
       at += 1
@@ -356,22 +366,60 @@ fn region_at(text: [u8], at: Size) -> Region? {
   if text[at] == '`' { backticks_at(text, at) } else { markup_at(text, at) }
 }
 
+// What a reader doesn't see as it's written inside `<code>`: a comment, or another element's tags.
+fn inside_code_at(text: [u8], at: Size) -> Region? {
+  claim if result is some(region) { fits(region, text, at) }
+
+  if verbatim_at(text, at) is some(inner) {
+    return if inner.kind is :block { Region { ..inner, kind: :code } } else { inner }
+  }
+
+  tag = try tag_at(text, at)
+  if tag.element is not :code { return none }
+  Region { kind: :code, from: tag.end, to: tag.end, end: tag.end }
+}
+
+spec fn adds_no_prose(after: [Kind], before: [Kind]) -> Bool {
+  after.size >= before.size and every at, kind in after {
+    if at < before.size { kind == before[at] } else { kind is not :prose }
+  }
+}
+
+fn Region.edge(self) -> Kind {
+  if @kind is :code { :delimiter } else { @kind }
+}
+
+fn Layout.add_code(edit self, text: [u8]) {
+  proved require @kinds.size <= text.size
+  claim @kinds.size == text.size and adds_no_prose(@kinds, old @kinds)
+
+  while @kinds.size < text.size {
+    if inside_code_at(text, @kinds.size) is some(inner) {
+      @kinds.grow_to(inner.from, inner.edge())
+      @kinds.grow_to(inner.to, inner.kind)
+      @kinds.grow_to(inner.end, inner.edge())
+    } else {
+      @kinds.push(:code)
+    }
+  }
+}
+
 fn Layout.add(edit self, text: [u8], region: Region) {
   proved require fits(region, text, @kinds.size)
-  claim @kinds.size == region.end
-  claim every at, kind in @kinds {
-    if at < old @kinds.size { kind == (old @kinds)[at] } else { kind is not :prose }
-  }
+  claim @kinds.size == region.end and adds_no_prose(@kinds, old @kinds)
 
   at = @kinds.size
   if not region.is_closed {
     @unclosed = Unclosed { at, opener: text[at..region.from].trim().utf8_lossy() }
   }
 
-  edge: Kind = if region.kind is :code { :delimiter } else { region.kind }
-  @kinds.grow_to(region.from, edge)
+  @kinds.grow_to(region.from, region.edge())
+  if region.kind is :code and region.can_nest and @kinds.size < region.to {
+    @add_code(text[..region.to])
+  }
+
   @kinds.grow_to(region.to, region.kind)
-  @kinds.grow_to(region.end, edge)
+  @kinds.grow_to(region.end, region.edge())
 }
 
 // Classes all but the indented lines. Where two regions overlap, the one that opens first counts.
