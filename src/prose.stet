@@ -63,14 +63,17 @@ fn find_tag_end(attributes: [u8]) -> Size? {
     }
   }
 
-  var quote: u8? = none
+  // After a quote that opens no value, no more count, or `<pre " a="` over and over would have each
+  // tag read on to the page's end.
+  var quote: u8? = none, has_stray_quote = false
   for at, byte in attributes {
     if byte == '>' { return at }
     if byte == '<' and quote is none { return none }
     if quote == byte {
       quote = none
-    } else if quote is none and byte is '"' | '\'' and attributes[..at].ends_with("=") {
-      quote = byte
+    } else if quote is none and byte is '"' | '\'' {
+      if not attributes[..at].ends_with("=") { has_stray_quote = true }
+      if not has_stray_quote { quote = byte }
     }
   }
 

@@ -46,13 +46,14 @@ expect_same "$(grep -c '\[\[In::' out)" 1000
 expect_same "$(grep -c 'redirects to' out)" 1000
 
 new_wiki odd
-for markup in '[[' '[[On::a ' '[[On::a]] ' '[[a|' '<code ' '<pre a="' '* `' '<code>' '{{' '`a' '.<!---->' '&' '\n'; do
+for markup in '[[' '[[On::a ' '[[On::a]] ' '[[a|' '<code ' '<code>' '{{' '`a' '.<!---->' '&' '\n'; do
   { repeat "$markup" 200000; repeat ']]' 200000; } > odd/A.wiki
   timeout 30 "$PROGRAM" check odd > out
 done
 
-# Each of these makes the parser look ahead for the closer of what's between the backticks.
-for markup in '`a <!--` ' '`a <pre>` ' '`a <code>` ' '`a {{#ask:` ' '`a {{<!--` '; do
+# Each of these makes the parser look ahead or back from every repeat.
+for markup in '`a <!--` ' '`a <pre>` ' '`a <code>` ' '`a {{#ask:` ' '`a {{<!--` ' '* `' \
+    '<pre a="' '<pre " a="' '<pre a=" a="'; do
   repeat "$markup" 200000 > odd/A.wiki
   timeout 30 "$PROGRAM" check odd > out
 done
