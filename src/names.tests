@@ -20,6 +20,13 @@ test "a # starts a section only if the page exists" {
   for name in ["Rack #1", "C#", "C#2"] { expect names.resolve(name) == name }
 }
 
+test "a page with a # in its name has sections too" {
+  (names, _) = names_of([("C", ""), ("C#", ""), ("Rack #1", "")])
+  expect names.resolve("Rack #1#Power") == "Rack #1"
+  expect names.resolve("C##History") == "C#"
+  expect names.resolve("C#Unlike C#") == "C"
+}
+
 test "a loop gets one warning, and its names are one value" {
   (names, warnings) =
     names_of([("A", "#REDIRECT [[B]]"), ("B", "#REDIRECT [[C]]"), ("C", "#REDIRECT [[B]]")])
