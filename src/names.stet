@@ -15,10 +15,27 @@ pub type Names { pages: Set<Text>, redirects: Map<Text, Redirect>, ends: Map<Tex
       and without_section(end, @pages) == end
   }
 
+const max_title_size = 4096  // A title is a file's path, and no system has longer ones.
+
+// Whether a title is a page's name, of this size, and then a # and a section.
+spec fn has_section_at(title: Str, size: Int, pages: Set<Text>) -> Bool {
+  0 <= size < title.size - 1
+    and size <= max_title_size
+    and title[size] == '#'
+    and pages.has(title[..size])
+}
+
 // A link to a section is a link to its page. Where there's no such page, the # is part of the name,
 // so that Rack #1 and Rack #2 stay apart.
 fn without_section(title: Str, pages: Set<Text>) -> Str {
   claim result == title or (pages.has(result) and not pages.has(title))
+
+  // It's the longest page whose name the title starts with, up to a #.
+  claim result == title
+    or (has_section_at(title, result.size, pages) and result == title[..result.size])
+  claim every size in 0..title.size {
+    if has_section_at(title, size, pages) { pages.has(result) and result.size >= size }
+  }
 
   page = title.cut('#').0
   if pages.has(page) and not pages.has(title) and not title.ends_with("#") { page } else { title }
