@@ -34,6 +34,7 @@ SPEC.md is a brief, so these were decided here. The owner may want otherwise.
 - Hidden folders, files that don't end in `.wiki`, and names that start with `._` or `.#` are passed over.
 - A symbolic link in the folder, an unreadable page, two files for one title, or no page at all stops the run.
 - `Atlas#Disks` means Atlas if that page exists. Otherwise, as in `Rack #1` or `C#`, the # is part of the name.
+  With several, the longest page counts, so `Rack #1#Power` means Rack #1.
 - Only comments and blank lines may come before `#REDIRECT`.
 - Marks on a redirect's page are facts about its target.
 - A loop of redirects gets a warning, and its names count as one value.

@@ -37,8 +37,12 @@ fn without_section(title: Str, pages: Set<Text>) -> Str {
     if has_section_at(title, size, pages) { pages.has(result) and result.size >= size }
   }
 
-  page = title.cut('#').0
-  if pages.has(page) and not pages.has(title) and not title.ends_with("#") { page } else { title }
+  if not title.has('#') or pages.has(title) { return title }
+  for size in reverse 0..min(title.size - 1, max_title_size + 1) {
+    if title[size] == '#' and pages.has(title[..size]) { return title[..size] }
+  }
+
+  title
 }
 
 fn targets_of(followed: Map<Text, Redirect>) -> Map<Text, Text> {

@@ -58,6 +58,9 @@ for markup in '`a <!--` ' '`a <pre>` ' '`a <code>` ' '`a {{#ask:` ' '`a {{<!--` 
   timeout 30 "$PROGRAM" check odd > out
 done
 
+{ printf '[[On::A'; repeat '#' 1000000; printf ']]'; } > odd/A.wiki
+timeout 30 "$PROGRAM" check odd > out
+
 # Braces are matched only on a page that has an indented line.
 for markup in '{' '{{a' '{{a}}' '{{<!---->' '{{#ask:' '\n{|' '\n {{\n |' '\n |}}'; do
   { repeat "$markup" 200000; printf '\n a\n'; repeat '}' 200000; } > odd/A.wiki
