@@ -26,3 +26,6 @@ expect parse("e\u{301}cole") == "École"
 expect parse("R&amp;D") == "R&D"
 expect tidy("?a=1&copy=2&b;&") == "?a=1&copy=2&b;&"
 expect of_file("Atlas/Backups") == "Atlas/Backups"
+expect parse("\u{202a}Atlas\u{202c}") == "Atlas"
+expect parse("Atlas\u{200b}") == "Atlas"
+expect parse("Room&#95;101") == "Room 101"
