@@ -29,3 +29,31 @@ expect of_file("Atlas/Backups") == "Atlas/Backups"
 expect parse("\u{202a}Atlas\u{202c}") == "Atlas"
 expect parse("Atlas\u{200b}") == "Atlas"
 expect parse("Room&#95;101") == "Room 101"
+
+// Unicode's own list of direction marks, and the hints for breaking lines.
+fn unseen_chars() -> List<Char> {
+  var found = "\u{ad}\u{200b}\u{2060}\u{feff}".char_list()
+  ranges = unicode.property_ranges("Bidi_Control") else panic("Unicode has this property")
+  for range in ranges.chunks(2) {
+    for code in range[0]..=range[1] {
+      found.push(Char.of(u32(code)) else panic("it's a character"))
+    }
+  }
+
+  found
+}
+
+test "an unseen character changes no name or text, wherever it is" {
+  name = "property: é_b &"
+  unseen = each(unseen_chars())
+  for at, _ in unicode.char_indices(name) {
+    written = "{name[..at]}{unseen}{name[at..]}"
+    expect parse(written) == parse(name) and tidy(written) == tidy(name)
+  }
+}
+
+test "a character means the same in a name when it's written as an entity" {
+  for code in u8(32)..127 { expect parse("a&#{code};b") == parse("a{Char(code)}b") }
+}
+
+expect parse("a\u{200c}b") != parse("ab")  // A joiner changes how a Persian word is read.
