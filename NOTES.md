@@ -30,6 +30,7 @@ SPEC.md is a brief, so these were decided here. The owner may want otherwise.
 ## Other rules
 - Titles follow MediaWiki: underscores, runs of spaces and the first letter's case don't matter, and
   the case of other letters does. Text values keep their case and underscores.
+- Direction marks, soft hyphens and zero-width spaces don't count in a name or a value.
 - A file in a subfolder is a subpage, so `Atlas/Backups.wiki` is the page Atlas/Backups.
 - Hidden folders, files that don't end in `.wiki`, and names that start with `._` or `.#` are passed over.
 - A symbolic link in the folder, an unreadable page, two files for one title, or no page at all stops the run.

@@ -25,12 +25,24 @@ fn decode_entities(written: Str) -> Text {
   text
 }
 
-// Removes the differences that a reader of the wiki couldn't see: entities, runs of spaces, how an
-// accent is encoded, and the direction marks that come along with pasted text.
-pub fn tidy(written: Str) -> Text {
-  visible = decode_entities(written).replace("\u{200e}", "").replace("\u{200f}", "")
+// The direction marks and the hints for breaking lines, which come along with pasted text.
+fn is_unseen(char: Char) -> Bool {
+  Int(char) is 0xad | 0x61c | 0x200b | 0x200e | 0x200f | 0x202a..=0x202e | 0x2060 | 0x2066..=0x2069
+    | 0xfeff
+}
+
+fn normalize(decoded: Str) -> Text {
+  var visible = ""
+  for char in decoded.chars {
+    if not is_unseen(char) { visible.push_char(char) }
+  }
+
   unicode.nfc(unicode.words(visible).join(" "))
 }
+
+// Removes the differences that a reader of the wiki couldn't see: entities, runs of spaces, how an
+// accent is encoded, and unseen characters.
+pub fn tidy(written: Str) -> Text { normalize(decode_entities(written)) }
 
 fn capitalize(name: Str) -> Text {
   var rest = name
@@ -40,7 +52,7 @@ fn capitalize(name: Str) -> Text {
 
 // Returns the title that a link names, or none if no page could have it.
 pub fn parse(written: Str) -> Text? {
-  spaced = tidy(written.replace("_", " "))
+  spaced = normalize(decode_entities(written).replace("_", " "))
   name = spaced.trim_prefix(":").trim()
   if name.is_empty() or name.has_controls() or name.find_in(forbidden) is not none { return none }
 
