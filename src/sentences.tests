@@ -17,6 +17,8 @@ expect split("One.<!-- c -->Two.") == ["One.", "<!-- c -->Two."]
 test "what doesn't end a sentence" {
   page = each(
     "Ask Dr. Rao, e.g. Monday.",
+    "It was never, before Jan. 2027, on [[Runs on::Atlas]].",
+    "J. Smith of the U.S. Office owns it.",
     "It's at 10.0.0.1 etc. and up.",
     "In [[Located in::Bldg 4. East\n* wing]] now.",
     "Run <code>a. B</code> <!-- So. --> Now.",
