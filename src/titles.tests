@@ -46,7 +46,7 @@ fn unseen_chars() -> List<Char> {
 test "an unseen character changes no name or text, wherever it is" {
   name = "property: é_b &"
   unseen = each(unseen_chars())
-  for at, _ in unicode.char_indices(name) {
+  for (at, _) in unicode.char_indices(name) {
     written = "{name[..at]}{unseen}{name[at..]}"
     expect parse(written) == parse(name) and tidy(written) == tidy(name)
   }
