@@ -25,3 +25,11 @@ test "what doesn't end a sentence" {
   )
   expect split(page) == [page]
 }
+
+test "no initial ends a sentence, and nor does a word that's cut short before a number" {
+  word = each("Jan", "Sept", "Fig", "ver", "Ext", "Tel")
+  for letter in u8('A')..='Z' {
+    first = "Ask {Char(letter)}. Rao about {word}. {letter}."
+    expect split("{first} Then go.") == [first, "Then go."]
+  }
+}
