@@ -5,11 +5,11 @@ import ./prose { Kind }
 // A line that starts with one of these is a list item, a heading or part of a table or a template.
 const line_markers = ascii_set("*#:;=|!\{}")
 const closers = ascii_set("\"')")
+const letters = ascii_set_where(byte => byte.is_letter())
 const spaces = ascii_set(" \t\r\n")
 
 const abbreviations: List<Text> = [
-  "approx", "bldg", "cf", "dept", "dr", "e.g", "i.e", "mr", "mrs", "ms", "no", "prof", "rm", "st",
-  "vs",
+  "approx", "bldg", "cf", "dept", "dr", "mr", "mrs", "ms", "no", "prof", "rm", "st", "vs",
 ]
 
 fn stands_alone(line: [u8]) -> Bool {
@@ -17,11 +17,10 @@ fn stands_alone(line: [u8]) -> Bool {
   line_markers.has(first) or first is '\r' | '\n'
 }
 
+// A single letter is an initial, or the end of a word such as e.g. or U.S.
 fn ends_in_abbreviation(text: [u8]) -> Bool {
-  abbreviations.any(word => {
-    text.ends_with_no_case_ascii(word)
-      and (text.size == word.size or not text[text.size - word.size - 1].is_letter())
-  })
+  word = text[text.trim_end_chars(letters).size..]
+  word.size == 1 or abbreviations.any(short => word.equals_no_case_ascii(short))
 }
 
 // If the punctuation at `at` ends a sentence, returns where the next one starts.
@@ -30,7 +29,7 @@ fn after_full_stop(text: [u8], kinds: [Kind], at: Size) -> Size? {
   end = text.skip(at + 1, closers)
   var next = end
   while next < text.size and (spaces.has(text[next]) or kinds[next] is :comment) { next += 1 }
-  if next == end or text.get(next) is some('a'..='z') { return none }
+  if next == end or text.get(next) is some('a'..='z' | '0'..='9') { return none }
   end
 }
 
