@@ -234,3 +234,6 @@ test "a value is what a reader sees, under any layers of markup" (layers: List<L
 
   expect values_of("[[P::{written}]]{each("", "]", " [[File:a|[[Q::w]]]]")}")[0] == value
 }
+
+expect warnings_of("Run <code>cp\n<source> here</code>.")
+  == ["2 the rest of the page is ignored, since <source> is never closed"]
