@@ -184,6 +184,19 @@ fn is_on_code_line(tokens: [Token], at: Int) -> Bool {
   true
 }
 
+// What to blame for the example at `open` not being closed: itself, or the first inside it that's
+// read verbatim to the page's end.
+fn left_open(tokens: [Token], open: Int) -> Int {
+  if tokens[open] is not :code | :include | :query { return open }
+  var at = open + 1
+  while at < tokens.size {
+    if tokens[at] is :comment | :nowiki | :pre { at = example_end(tokens, at) else return at }
+    at += 1
+  }
+
+  open
+}
+
 fn line_number(tokens: [Token], at: Int) -> Int {
   tokens[..at].count(token => token is :newline) + 1
 }
@@ -229,7 +242,10 @@ fn expect_as_modeled(tokens: [Token]) {
   expect (text, page.annotations.map(annotation => annotation.value)) == (text, asserted)
 
   var warned = doubtful_lines(tokens, left)
-  if is_unclosed { warned.push(line_number(tokens, left.size)) }
+  if is_unclosed {
+    warned.push(line_number(tokens, left_open(tokens, left.size)))
+  }
+
   expect (text, page.warnings.map(warning => warning.place.line).sorted())
     == (text, warned.sorted())
 }
