@@ -43,12 +43,14 @@ data Region {
   from: Size,
   to: Size,
   end: Size,
-  is_closed: Bool = true,
+  unclosed: Unclosed? = none,
   can_nest: Bool = false,
 }
 
-fn rest_of_page(text: [u8], kind: Kind, from: Size) -> Region {
-  Region { kind, from, to: text.size, end: text.size, is_closed: false }
+// The region of an opener at `open..from` that's never closed.
+fn rest_of_page(text: [u8], kind: Kind, open: Size, from: Size) -> Region {
+  unclosed = Unclosed { at: open, opener: text[open..from].trim().utf8_lossy() }
+  Region { kind, from, to: text.size, end: text.size, unclosed }
 }
 
 type TagShape = opening | closing | empty
@@ -120,7 +122,7 @@ fn comment_at(text: [u8], at: Size) -> Region? {
 
   if not text[at..].starts_with("<!--") { return none }
   from = at + 4
-  size = text[from..].find_bytes("-->") else return rest_of_page(text, :comment, from)
+  size = text[from..].find_bytes("-->") else return rest_of_page(text, :comment, at, from)
   Region { kind: :comment, from, to: from + size, end: from + size + 3 }
 }
 
@@ -147,19 +149,20 @@ fn verbatim_at(text: [u8], at: Size) -> Region? {
     }
   }
 
-  rest_of_page(text, element.kind, from)
+  rest_of_page(text, element.kind, at, from)
 }
 
 // A delimiter that goes one level in or out.
 data Step { change: Int, end: Size }
 
 // Reads on from just inside an opening delimiter to the one that matches it.
-fn nested(text: [u8], kind: Kind, from: Size, step_at: fn(Size) -> Step?) -> Region {
+fn nested(text: [u8], kind: Kind, open: Size, from: Size, step_at: fn(Size) -> Step?) -> Region {
   var at = from, depth = 1
   while at < text.size {
     invariant at >= from and depth > 0
 
     if verbatim_at(text, at) is some(inner) {
+      if inner.unclosed is not none { return Region { ..inner, kind, from } }
       at = inner.end
     } else if step_at(at) is some(step) {
       depth += step.change
@@ -173,7 +176,7 @@ fn nested(text: [u8], kind: Kind, from: Size, step_at: fn(Size) -> Step?) -> Reg
     }
   }
 
-  rest_of_page(text, kind, from)
+  rest_of_page(text, kind, open, from)
 }
 
 fn element_at(text: [u8], at: Size) -> Region? {
@@ -188,7 +191,7 @@ fn element_at(text: [u8], at: Size) -> Region? {
 
   opening = try tag_at(text, at)
   if not opening.element.can_nest or opening.shape is not :opening { return none }
-  nested(text, opening.element.kind, opening.end, inner => {
+  nested(text, opening.element.kind, at, opening.end, inner => {
     tag = try tag_at(text, inner)
     if tag.element != opening.element or tag.shape is :empty { return none }
     Step { change: if tag.shape is :opening { 1 } else { -1 }, end: tag.end }
@@ -247,7 +250,7 @@ fn query_at(text: [u8], at: Size) -> Region? {
   if not is_query and not calls_element(text[name..]) { return none }
 
   var braces = Braces { runs: [2] }
-  nested(text, :query, at + 2, inner => braces.step(text, inner))
+  nested(text, :query, at, at + 2, inner => braces.step(text, inner))
 }
 
 // A comment, a tag or a query. Unlike backticks, these mean something to the wiki itself.
@@ -264,7 +267,7 @@ fn markup_at(text: [u8], at: Size) -> Region? {
 fn has_own_closer(text: [u8], at: Size, opener: [u8]) -> Bool {
   var next = at + 1
   while next < text.size and not text[next..].starts_with_no_case_ascii(opener) { next += 1 }
-  markup_at(text[..next], at) is some(region) and region.is_closed
+  markup_at(text[..next], at) is some(region) and region.unclosed is none
 }
 
 // Whether `to` is inside markup that opens after `from`, so that a backtick there is part of that.
@@ -278,7 +281,7 @@ fn ends_in_markup(text: [u8], from: Size, to: Size) -> Bool {
   var at = from
   while at < to {
     if markup_at(text[..to], at) is some(inner) {
-      if not inner.is_closed {
+      if inner.unclosed is not none {
         opener = text[at..inner.from]
         return has_own_closer(text, at, opener[..opener.find_in_or_end(after_tag_name)])
       }
@@ -356,7 +359,7 @@ fn fence_at(text: [u8], at: Size, lead: [u8]) -> Region? {
     to += line.size + 1
   }
 
-  rest_of_page(text, :block, from)
+  rest_of_page(text, :block, at, from)
 }
 
 fn region_at(text: [u8], at: Size) -> Region? {
@@ -411,11 +414,7 @@ fn Layout.add(edit self, text: [u8], region: Region) {
   proved require fits(region, text, @kinds.size)
   claim @kinds.size == region.end and adds_no_prose(@kinds, old @kinds)
 
-  at = @kinds.size
-  if not region.is_closed {
-    @unclosed = Unclosed { at, opener: text[at..region.from].trim().utf8_lossy() }
-  }
-
+  @unclosed = region.unclosed  // Only the last region can be unclosed.
   @kinds.grow_to(region.from, region.edge())
   if region.kind is :code and region.can_nest and @kinds.size < region.to {
     @add_code(text[..region.to])
