@@ -33,7 +33,7 @@ table Element     | kind: Kind | can_nest: Bool {
 // The conditions of these look like marks, but they ask and don't tell.
 const queries: List<Text> = ["#ask:", "#show:", "#concept:"]
 const blanks = ascii_set(" \t\r\n")
-const after_tag_name = ascii_set(" \t\r\n>")
+const after_tag_name = ascii_set(" \t\r\n/>")
 const list_markers = ascii_set("*#:-+>0123456789.) \t")
 const curly_brackets = ascii_set("\{}")
 

@@ -58,6 +58,9 @@ for markup in '`a <!--` ' '`a <pre>` ' '`a <code>` ' '`a {{#ask:` ' '`a {{<!--` 
   timeout 30 "$PROGRAM" check odd > out
 done
 
+awk 'BEGIN { for (i = 0; i < 200000; i++) printf "`a <pre/%d>` ", i }' > odd/A.wiki
+timeout 30 "$PROGRAM" check odd > out
+
 { printf '[[On::A'; repeat '#' 1000000; printf ']]'; } > odd/A.wiki
 timeout 30 "$PROGRAM" check odd > out
 
