@@ -13,7 +13,23 @@ SPEC.md is a brief, so these were decided here. The owner may want otherwise.
 - **Which counts where two kinds of example overlap?** The one that opens first, so a page can show
   `<!--` between backticks. But a backtick doesn't pair with one inside a comment, tag or query that
   opens further along its line. That markup has to be closed before another of its kind opens, and not
-  come directly after the backtick, or it's taken as being shown, and hides nothing.
+  come directly after the backtick, or it's taken as being shown, and hides nothing. So in those rare
+  cases a stray backtick can still let a comment assert, and not always with a warning.
+- **What else is a code block?** Marks count in `<tt>`, `<kbd>`, a `~~~` fence, a fence that opens in the
+  middle of a sentence, `#compound_query`, and after `[[SMW::off]]`. Any of those could hide them.
+- **Should more indented lines count?** A template's argument that doesn't start with `|` is ignored with a
+  warning, and could be read. An indented `<td>` or `<div>` line is ignored with none, though the wiki
+  shows it as prose. `#set` and `#subobject` are passed over silently too.
+- **Is `cp <source> <dest>` an open tag?** In `<code>` or on an indented line it is, so it hides the rest of
+  the page, with a warning, or silently all up to a later `</source>`. It could be taken as text.
+- **Do both branches of an `#if` count?** Yes, so they can contradict each other. They could get a warning.
+- **How much of MediaWiki's naming applies?** `User:alice` and `User:Alice` are two pages, and `/Backups` is
+  one page wherever it's written. If there's a page C, then `C# 10` and `C# 11` are both its sections, so
+  they don't contradict. `[[Net::LDAP]]` is a mark even in a redirect, unless it starts with a colon.
+- **Should more files stop the run?** The subpages in `.NET/` are passed over as hidden, and so is
+  `Atlas.WIKI`. A UTF-16 file with no byte-order mark can pass for UTF-8 with no marks. None gets a warning.
+- **Should a long sentence be cut when it's cited?** It's printed whole for each fact. Two sentences that
+  each list the same 5,000 services make a report of nearly 1 GB.
 
 ## Rules that must always hold
 1. No fact is made up. Each one is marked in a sentence, or follows from marked sentences by what

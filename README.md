@@ -63,28 +63,31 @@ The terms that the claims use are defined beside them, or in src/proofs/.
 Only tested: where an example ends, examples that nest or directly follow one another, and the indented
 lines of templates and tables. Those are compared with a model, on generated pages where they all
 overlap. Also only tested: cutting a mark's property, value, line and sentence out of the text,
-recognizing `#REDIRECT`, and the warning for an example that's never closed.
+recognizing `#REDIRECT`, `#tag` blocks, fences in lists, tags with a `<` in an attribute, and the warnings
+for an example that's never closed and for a doubtful indent or backtick.
 
 **From the marks to the facts** (src/wiki.stet, and the modules that it joins). Proved:
 - A redirect is the same value as its target, even in a chain or a loop. Every other page is only itself,
   so two such pages are never one value. A property's redirect to a page that's no property doesn't
   count. Given the list of redirects, even a loop ends only at a name that it leads to.
+- A link to a section means the longest page whose name comes before one of its `#` signs, for names of
+  up to 4,096 bytes.
 - Each stated fact comes from a mark, with the redirects followed in its subject, its property and, if
   it's a page, its value. Each usable mark states a fact, and any other has a warning on its line.
 - The types, inverses, chains and limits to one value are just those that the marks on property pages
-  declare, with the first counting, and with inverses and chains only between pages. The only other
-  limits are on `Has type`, `Is transitive` and `Is single-valued` themselves.
+  declare, with inverses and chains only between pages. Where declarations disagree, one of them counts,
+  and that it's the first on the page is only tested. The only other limits are on `Has type`,
+  `Is transitive` and `Is single-valued` themselves.
 - The facts are just the stated ones and all that follows from them by those rules, each once.
 - Each fact's subject is among the pages that get a box, and a box is given just its own page's facts.
 - Every side of every disagreement is found, each value once, and nothing else is.
 - The steps that are gathered to trace a fact include all that each step rests on.
 
-Only tested: spelling titles and values, recognizing a declaration's name and reading its value, looking
-up a property's type, and dropping a link's section. The claims above use that same code, so they don't
-vouch for it. Also only tested: the value that's shown for a declaration, turning a trace's steps into
-sentences, the remaining warnings, printing, and all of src/main.stet. Generated wikis are compared with
-a model, and the lines that are cited for each of their facts and contradictions have to be enough to
-find it again.
+Only tested: spelling titles and values, recognizing a declaration's name and reading its value, and
+looking up a property's type. The claims above use that same code, so they don't vouch for it. Also only
+tested: the value that's shown for a declaration, turning a trace's steps into sentences, the remaining
+warnings, printing, and all of src/main.stet. Generated wikis are compared with a model, and the lines
+that are cited for each of their facts and contradictions have to be enough to find it again.
 
 **Reading the folder** (src/folder.stet). Proved: no two pages have one title, and if a page's file can't
 be read, no pages are returned. Only tested: which files are pages, and that there's the whole verdict
