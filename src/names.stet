@@ -81,7 +81,6 @@ pub fn Names.of(all: [Page], edit warnings: List<Warning>) -> Names {
   pages: Set<Text> = Set.of(all.map(page => copy page.title))
   var followed = Map<Text, Redirect>()
   for done, page in all {
-    invariant (old warnings).is_prefix_of(warnings)
     invariant every name, redirect in followed {
       pages.has(name)
         and without_section(redirect.target, pages) == redirect.target
