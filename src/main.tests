@@ -24,6 +24,15 @@ fn with_wiki(scene: fn()) {
   )
 }
 
+// A wiki of just these pages, and one that allows a single value for Runs on.
+fn with_pages(texts: [(Text, Text)], scene: fn()) {
+  scenarios.run(main, autostart: false, () => {
+    write_file("w/Property/Runs_on.wiki", "Just [[Is single-valued::true|one]].\n")
+    for (file, text) in texts { write_file("w/{file}", text) }
+    scene()
+  })
+}
+
 fn refusal(message: Str) -> CommandResult {
   CommandResult { exit_code: 2, stderr: "wikifacts: {message}\n" }
 }
@@ -273,5 +282,43 @@ test "a reader that goes away ends the tool with 141" with scenarios {
     process = start_command("boxes w")
     process.close_output()
     expect process.wait_for_exit(1m) == 141
+  })
+}
+
+test "a placeholder in a command hides no fact" with scenarios {
+  expected = """
+    == A ==
+      Runs on  Zeus  A.wiki:3
+
+    == B ==
+      Runs on  Atlas  B.wiki:3
+
+    == C ==
+      Runs on  Hera  C.wiki:4
+
+    == D ==
+      (no facts)
+
+    """
+  texts: List<(Text, Text)> = [
+    (
+      "A.wiki",
+      "Copy it with\n cp <source> <dest>\nIt runs on [[Runs on::Zeus]].\n\n"
+        + "<source lang=\"sh\">ls [[Runs on::Hermes]]</source>\n",
+    ),
+    (
+      "B.wiki",
+      "Run <code>cp <source> <dest> [[Runs on::Hermes]]</code> first.\n\n"
+        + "It runs on [[Runs on::Atlas]].\n",
+    ),
+    ("C.wiki", " <source>\n[[Runs on::Hermes]]\n</source>\nIt runs on [[Runs on::Hera]].\n"),
+    (
+      "D.wiki",
+      "Type `echo $\{HOST} [[Runs on::Zeus]]` or `cat <file> [[Runs on::Atlas]]` to try.\n",
+    ),
+  ]
+  with_pages(texts, () => {
+    expect run_command("boxes w A B C D") == CommandResult { stdout: expected }
+    expect run_command("check w --strict").exit_code == 0
   })
 }
