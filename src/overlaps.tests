@@ -15,6 +15,9 @@ table Token     | text: Str {
   nowiki_end    | "</nowiki>"
   pre           | "<pre>"
   pre_end       | "</pre>"
+  source        | "<source>"
+  source_lang   | "<source lang=a>"
+  source_end    | "</source>"
   code          | "<code>"
   code_end      | "</code>"
   include       | "<includeonly>"
@@ -33,6 +36,9 @@ type Construct =
   | comment
   | nowiki
   | pre
+  | source
+  | source_lang
+  | placeholder
   | code
   | include
   | backtick
@@ -50,6 +56,9 @@ fn Construct.ends(self) -> (List<Token>, List<Token>) {
     :comment => ([:comment], [:comment_end])
     :nowiki => ([:nowiki], [:nowiki_end])
     :pre => ([:pre], [:pre_end])
+    :source => ([:source], [:source_end])
+    :source_lang => ([:source_lang], [:source_end])
+    :placeholder => ([:source], [])
     :code => ([:code], [:code_end])
     :include => ([:include], [:include_end])
     :backtick => ([:backtick], [:backtick])
@@ -64,47 +73,88 @@ fn Construct.ends(self) -> (List<Token>, List<Token>) {
   }
 }
 
-// The position of the token that matches an opener, passing over what's read verbatim.
-fn matching(tokens: [Token], from: Int, openers: [Token], closer: Token) -> Int? {
-  var at = from + 1
-  while at < tokens.size and tokens[at] != closer {
-    if openers.has(tokens[at]) {
-      at = try matching(tokens, at, openers, closer)
-    } else if tokens[at] is :comment | :nowiki | :pre {
-      at = try example_end(tokens, at)
-    }
-
-    at += 1
+// `before` has the tokens up to `at`, with words for the examples that have ended.
+fn is_placeholder(tokens: [Token], at: Int, before: [Token]) -> Bool {
+  if tokens[at] is not :source { return false }
+  var open_code = 0
+  for token in before {
+    if token is :code { open_code += 1 }
+    if token is :code_end and open_code > 0 { open_code -= 1 }
   }
 
-  if at < tokens.size { at } else { none }
+  next = tokens[at + 1..].find_where(token => token is :source | :source_lang | :source_end)
+  (open_code > 0 or before.get(line_start(before, before.size)) is some(:space))
+    and not (next is some(distance) and tokens[at + 1 + distance] is :source_end)
 }
 
-// The last token of the example that opens here, or none if it's never closed.
-fn example_end(tokens: [Token], at: Int) -> Int? {
+fn opens_verbatim(tokens: [Token], at: Int, before: [Token]) -> Bool {
+  tokens[at] is :comment | :nowiki | :pre | :source | :source_lang
+    and not is_placeholder(tokens, at, before)
+}
+
+// Either the position of the last token, or of the opener that's to blame for there being none.
+type Ending = closed(Int) | left_open(Int)
+
+// Finds the token that matches an opener, passing over what's read verbatim.
+fn matching(
+  tokens: [Token],
+  from: Int,
+  openers: [Token],
+  closer: Token,
+  before: [Token] = [],
+) -> Ending {
+  var seen = copy before, depth = 0
+  while seen.size - before.size < tokens.size - from {
+    at = from + seen.size - before.size
+    if opens_verbatim(tokens, at, seen) {
+      :closed(end) = example_end(tokens, at) else return :left_open(at)
+      seen.grow_by(end + 1 - at, :word)
+      continue
+    }
+
+    if openers.has(tokens[at]) { depth += 1 }
+    if tokens[at] == closer { depth -= 1 }
+    if depth == 0 { return :closed(at) }
+    seen.push(tokens[at])
+  }
+
+  :left_open(from)
+}
+
+fn example_end(tokens: [Token], at: Int, before: [Token] = []) -> Ending {
   closer: Token = match tokens[at] {
-    :code => return matching(tokens, at, [:code], :code_end)
-    :include => return matching(tokens, at, [:include], :include_end)
-    :query => return matching(tokens, at, [:query, :template], :braces_end)
+    :code => return matching(tokens, at, [:code], :code_end, before)
+    :include => return matching(tokens, at, [:include], :include_end, before)
+    :query => return matching(tokens, at, [:query, :template], :braces_end, before)
     :comment => :comment_end
     :nowiki => :nowiki_end
     :pre => :pre_end
+    :source | :source_lang => :source_end
     else => tokens[at]
   }
 
-  at + 1 + try tokens[at + 1..].find(closer)
+  distance = tokens[at + 1..].find(closer) else return :left_open(at)
+  :closed(at + 1 + distance)
+}
+
+fn is_same_kind(opener: Token, token: Token) -> Bool {
+  match opener {
+    :query => token is :query | :template
+    :source | :source_lang => token is :source | :source_lang
+    else => token == opener
+  }
 }
 
 // Whether the token at `end` is in an example that opens after `from`, and has a closer of its own.
 fn is_taken(tokens: [Token], from: Int, end: Int) -> Bool {
   var at = from + 1
   while at < end {
-    if tokens[at] is :comment | :nowiki | :pre | :code | :include | :query {
-      close = example_end(tokens, at) else return false
-      is_reopened = tokens[at + 1..close].any(
-        token => token == tokens[at] or (token is :template and tokens[at] is :query)
-      )
-      if close > end { return not is_reopened }
+    if opens_verbatim(tokens, at, []) or tokens[at] is :code | :include | :query {
+      :closed(close) = example_end(tokens[..end], at) else {
+        next = tokens[at + 1..].find_where(token => is_same_kind(tokens[at], token))
+        return example_end(tokens[..at + 1 + (next else tokens.size - at - 1)], at) is :closed(_)
+      }
+
       at = close
     }
 
@@ -114,29 +164,33 @@ fn is_taken(tokens: [Token], from: Int, end: Int) -> Bool {
   false
 }
 
-fn opens_example(tokens: [Token], at: Int) -> Bool {
+fn opens_example(tokens: [Token], at: Int, before: [Token]) -> Bool {
   match tokens[at] {
-    :comment | :nowiki | :pre | :code | :include | :query | :fence => true
-    :backtick | :two_backticks => example_end(tokens, at) is some(end)
+    :code | :include | :query | :fence => true
+    :backtick | :two_backticks => example_end(tokens, at) is :closed(end)
       and not tokens[at..end].has(:newline)
       and not is_taken(tokens, at, end)
-    else => false
+    else => opens_verbatim(tokens, at, before)
   }
 }
 
 // Turns each example into words, each comment into `comment_end` tokens, which open nothing, and
-// each pair of backticks into `backtick` tokens. Also returns whether one was left open.
-fn without_examples(tokens: [Token]) -> (List<Token>, Bool) {
+// each pair of backticks into `backtick` tokens. Also returns the opener that was left open.
+fn without_examples(tokens: [Token]) -> (List<Token>, Int?) {
   var left = List<Token>()
   while left.size < tokens.size {
     at = left.size
-    if not opens_example(tokens, at) {
-      is_plain = tokens[at] is :comment_end | :backtick | :two_backticks
+    if not opens_example(tokens, at, left) {
+      is_plain = tokens[at] is :comment_end | :backtick | :two_backticks | :source
       left.push(if is_plain { :word } else { tokens[at] })
       continue
     }
 
-    end = example_end(tokens, at) else return (left, true)
+    end = match example_end(tokens, at, left) {
+      :closed(last) => last
+      :left_open(opener) => return (left, opener)
+    }
+
     left.grow_to(end + 1, match tokens[at] {
       :comment => :comment_end
       :backtick | :two_backticks => :backtick
@@ -144,7 +198,7 @@ fn without_examples(tokens: [Token]) -> (List<Token>, Bool) {
     })
   }
 
-  (left, false)
+  (left, none)
 }
 
 fn line_start(tokens: [Token], at: Int) -> Int {
@@ -158,10 +212,11 @@ fn leads_its_line(tokens: [Token], at: Int) -> Bool {
 // Whether a template or a table opens at `open`, and is still open at `at`.
 fn encloses(tokens: [Token], open: Int, at: Int) -> Bool {
   if tokens[open] is :template {
-    return matching(tokens, open, [:template], :braces_end) is some(close) and at <= close
+    return matching(tokens, open, [:template], :braces_end) is :closed(close) and at <= close
   }
 
-  tokens[open] is :grid and (matching(tokens, open, [:grid], :grid_end) else at) >= at
+  tokens[open] is :grid
+    and not (matching(tokens, open, [:grid], :grid_end) is :closed(close) and close < at)
 }
 
 fn is_enclosed(tokens: [Token], start: Int) -> Bool {
@@ -182,19 +237,6 @@ fn is_on_code_line(tokens: [Token], at: Int) -> Bool {
   }
 
   true
-}
-
-// What to blame for the example at `open` not being closed: itself, or the first inside it that's
-// read verbatim to the page's end.
-fn left_open(tokens: [Token], open: Int) -> Int {
-  if tokens[open] is not :code | :include | :query { return open }
-  var at = open + 1
-  while at < tokens.size {
-    if tokens[at] is :comment | :nowiki | :pre { at = example_end(tokens, at) else return at }
-    at += 1
-  }
-
-  open
 }
 
 fn line_number(tokens: [Token], at: Int) -> Int {
@@ -232,7 +274,7 @@ fn expect_as_modeled(tokens: [Token]) {
     text.add(if token is :mark { "[[P::{at}]]" } else { "{token.text}" })
   }
 
-  (left, is_unclosed) = without_examples(tokens)
+  (left, unclosed) = without_examples(tokens)
   var asserted = List<Text>()
   for at, token in left {
     if token is :mark and not is_on_code_line(left, at) { asserted.push("{at}") }
@@ -242,9 +284,7 @@ fn expect_as_modeled(tokens: [Token]) {
   expect (text, page.annotations.map(annotation => annotation.value)) == (text, asserted)
 
   var warned = doubtful_lines(tokens, left)
-  if is_unclosed {
-    warned.push(line_number(tokens, left_open(tokens, left.size)))
-  }
+  if unclosed is some(opener) { warned.push(line_number(tokens, opener)) }
 
   expect (text, page.warnings.map(warning => warning.place.line).sorted())
     == (text, warned.sorted())
