@@ -20,8 +20,6 @@ SPEC.md is a brief, so these were decided here. The owner may want otherwise.
 - **Should more indented lines count?** A template's argument that doesn't start with `|` is ignored with a
   warning, and could be read. An indented `<td>` or `<div>` line is ignored with none, though the wiki
   shows it as prose. `#set` and `#subobject` are passed over silently too.
-- **Is `cp <source> <dest>` an open tag?** In `<code>` or on an indented line it is, so it hides the rest of
-  the page, with a warning, or silently all up to a later `</source>`. It could be taken as text.
 - **Do both branches of an `#if` count?** Yes, so they can contradict each other. They could get a warning.
 - **How much of MediaWiki's naming applies?** `User:alice` and `User:Alice` are two pages, and `/Backups` is
   one page wherever it's written. If there's a page C, then `C# 10` and `C# 11` are both its sections, so

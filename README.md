@@ -44,6 +44,10 @@ Nothing is asserted in a `<!-- comment -->`, in `<nowiki>`, `<code>`, `<pre>`, `
 `<source>`, `<math>` or `<includeonly>`, on an indented line, between backticks, in a fenced block, or
 in an `#ask`, `#show` or `#concept` query. NOTES.md has the finer rules.
 
+Inside `<code>` or on an indented line, a `<source>` without attributes is just text, as in
+`cp <source> <dest>`. The limit is that if `</source>` follows before the next opening source tag, however
+far down the page, it's taken for a tag, and hides all up to there with no warning.
+
 ## What's proved and what's tested
 The proofs are about every run that finishes. That no input makes it panic or hang is only tested.
 The terms that the claims use are defined beside them, or in src/proofs/.
@@ -51,7 +55,8 @@ The terms that the claims use are defined beside them, or in src/proofs/.
 **Reading a page** (src/prose.stet, links.stet and pages.stet). Proved:
 - If a comment, one of the tags above, a query, an unindented fence or a pair of single backticks opens
   at the top of a page or just after prose, nothing in it is prose, up to the first thing that could
-  close it. That leaves out backticks that hold a `<` or `{` and don't start with one.
+  close it. That leaves out backticks that hold a `<` or `{` and don't start with one, and a
+  `<source>` on an indented line that may be a placeholder.
 - Nothing on an indented line is prose, unless the line starts with `|`, `}` or a comment, or starts
   inside another example. Prose only stops at `<`, `{`, a backtick, or whitespace that starts a line.
 - No mark has its brackets or its `::` outside the prose. Every mark that's written properly in the
@@ -60,11 +65,11 @@ The terms that the claims use are defined beside them, or in src/proofs/.
 - A page passes on no more marks than were found, and has at least as many warnings as it drops marks.
   Those with code in their property's name are examples, and don't count.
 
-Only tested: where an example ends, examples that nest or directly follow one another, and the indented
-lines of templates and tables. Those are compared with a model, on generated pages where they all
-overlap. Also only tested: cutting a mark's property, value, line and sentence out of the text,
-recognizing `#REDIRECT`, `#tag` blocks, fences in lists, tags with a `<` in an attribute, and the warnings
-for an example that's never closed and for a doubtful indent or backtick.
+Only tested: where an example ends, examples that nest or directly follow one another, that a placeholder
+hides nothing, and the indented lines of templates and tables. Those are compared with a model, on
+generated pages where they all overlap. Also only tested: cutting a mark's property, value, line and
+sentence out of the text, recognizing `#REDIRECT`, `#tag` blocks, fences in lists, tags with a `<` in an
+attribute, and the warnings for an example that's never closed and for a doubtful indent or backtick.
 
 **From the marks to the facts** (src/wiki.stet, and the modules that it joins). Proved:
 - A redirect is the same value as its target, even in a chain or a loop. Every other page is only itself,

@@ -235,5 +235,25 @@ test "a value is what a reader sees, under any layers of markup" (layers: List<L
   expect values_of("[[P::{written}]]{each("", "]", " [[File:a|[[Q::w]]]]")}")[0] == value
 }
 
-expect warnings_of("Run <code>cp\n<source> here</code>.")
-  == ["2 the rest of the page is ignored, since <source> is never closed"]
+expect warnings_of("Run <code>cp\n<math> here</code>.")
+  == ["2 the rest of the page is ignored, since <math> is never closed"]
+
+test "a placeholder is text in code, wherever that is" {
+  command = "cp {each("<source>", "<SOURCE >")} <dest>"
+  shown = each(
+    "\n\t{command}\n",
+    "<code>{command} <source/></code>",
+    "\{\{Box\n | {command}\n}}",
+    "<includeonly>\n {command}\n</includeonly>",
+    "\{\{#ask: a |intro=<code>{command}</code>}}",
+  )
+  page = "{shown}[[Q::v]] {each("", "<source>[[P::example]]</source>")}"
+  expect values_of(page) == ["v"] and warnings_of(page) == []
+}
+
+test "a source tag in prose, or with attributes, is no placeholder" {
+  tag = each("<source>", " <source lang=a>", "<code><source a></code>", "<code></code><source>")
+  expect values_of("{tag}\n[[P::example]]") == [] and warnings_of("{tag}\n").size == 1
+}
+
+expect values_of("[[P::<code>cp <source> <dest></code>]]") == ["cp <source> <dest>"]

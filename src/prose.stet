@@ -53,7 +53,13 @@ fn rest_of_page(text: [u8], kind: Kind, open: Size, from: Size) -> Region {
   Region { kind, from, to: text.size, end: text.size, unclosed }
 }
 
-type TagShape = opening | closing | empty
+// `change` is how many levels the tag goes in.
+table TagShape | change: Int {
+  opening      | 1
+  closing      | -1
+  empty        | 0
+}
+
 data Tag { element: Element, shape: TagShape, end: Size }
 
 // Finds a tag's `>`. A `<` before that shows that it's no tag, unless that's in a quoted value.
@@ -126,12 +132,45 @@ fn comment_at(text: [u8], at: Size) -> Region? {
   Region { kind: :comment, from, to: from + size, end: from + size + 3 }
 }
 
-// A comment or an element inside which nothing counts as markup.
-fn verbatim_at(text: [u8], at: Size) -> Region? {
-  claim if result is some(region) { fits(region, text, at) }
+// Whether this may be a word to fill in, as in `cp <source> <dest>`. That's a `<source>` with no
+// attributes, unless a `</source>` comes before the next opening one.
+fn is_placeholder(text: [u8], at: Size) -> Bool {
+  claim if result { may_be_placeholder(text, at) }
+
+  name = "<source"
+  if not text[at..].starts_with_no_case_ascii(name) { return false }
+  if text.get(text.skip(at + name.size, blanks)) != '>' { return false }
+  for next in at + 1..text.size {
+    if tag_at(text, next) is some(tag) and tag.element is :source and tag.shape is not :empty {
+      return tag.shape is :opening
+    }
+  }
+
+  true
+}
+
+// Whether `at` is on an indented line, given whether what was read just before it was.
+fn is_indented_at(text: [u8], at: Size, was_indented: Bool) -> Bool {
+  if at == 0 or text[at - 1] == '\n' { text[at] is ' ' | '\t' } else { was_indented }
+}
+
+// How many `<code>` elements are open at `at`, given how many were before it.
+fn code_depth_at(text: [u8], at: Size, depth: Int) -> Int {
+  tag = tag_at(text, at) else return depth
+  if tag.element is :code { max(depth + tag.shape.change, 0) } else { depth }
+}
+
+// A comment or an element inside which nothing counts as markup. In code, a placeholder is text.
+fn verbatim_at(text: [u8], at: Size, in_code: Bool) -> Region? {
+  claim if result is some(region) {
+    fits(region, text, at) and (region.unclosed is none or region.to == text.size)
+  }
+
   claim every element: Element {
     every inside: Size {
-      if is_in_element(text, at, element, inside) and not element.can_nest {
+      if is_in_element(text, at, element, inside)
+          and not element.can_nest
+          and not (in_code and may_be_placeholder(text, at)) {
         result is some(region) and inside < region.end
       }
     }
@@ -140,6 +179,7 @@ fn verbatim_at(text: [u8], at: Size) -> Region? {
   opening = tag_at(text, at) else return comment_at(text, at)
   element = opening.element
   if element.can_nest or opening.shape is :closing { return none }
+  if in_code and is_placeholder(text, at) { return none }
   from = opening.end
   if opening.shape is :empty { return Region { kind: :code, from, to: from, end: from } }
 
@@ -156,12 +196,22 @@ fn verbatim_at(text: [u8], at: Size) -> Region? {
 data Step { change: Int, end: Size }
 
 // Reads on from just inside an opening delimiter to the one that matches it.
-fn nested(text: [u8], kind: Kind, open: Size, from: Size, step_at: fn(Size) -> Step?) -> Region {
-  var at = from, depth = 1
+fn nested(
+  text: [u8],
+  kind: Kind,
+  open: Size,
+  from: Size,
+  opens_indented: Bool,
+  step_at: fn(Size) -> Step?,
+) -> Region {
+  var at = from, depth = 1, is_indented = opens_indented
+  var code_depth = if kind is :code { 1 } else { 0 }
   while at < text.size {
     invariant at >= from and depth > 0
 
-    if verbatim_at(text, at) is some(inner) {
+    is_indented = is_indented_at(text, at, is_indented)
+    code_depth = code_depth_at(text, at, code_depth)
+    if verbatim_at(text, at, in_code: is_indented or code_depth > 0) is some(inner) {
       if inner.unclosed is not none { return Region { ..inner, kind, from } }
       at = inner.end
     } else if step_at(at) is some(step) {
@@ -179,7 +229,7 @@ fn nested(text: [u8], kind: Kind, open: Size, from: Size, step_at: fn(Size) -> S
   rest_of_page(text, kind, open, from)
 }
 
-fn element_at(text: [u8], at: Size) -> Region? {
+fn element_at(text: [u8], at: Size, is_indented: Bool) -> Region? {
   claim if result is some(region) { fits(region, text, at) }
   claim every element: Element {
     every inside: Size {
@@ -191,10 +241,10 @@ fn element_at(text: [u8], at: Size) -> Region? {
 
   opening = try tag_at(text, at)
   if not opening.element.can_nest or opening.shape is not :opening { return none }
-  nested(text, opening.element.kind, at, opening.end, inner => {
+  nested(text, opening.element.kind, at, opening.end, is_indented, inner => {
     tag = try tag_at(text, inner)
     if tag.element != opening.element or tag.shape is :empty { return none }
-    Step { change: if tag.shape is :opening { 1 } else { -1 }, end: tag.end }
+    Step { change: tag.shape.change, end: tag.end }
   })
 }
 
@@ -232,7 +282,7 @@ fn calls_element(call: [u8]) -> Bool {
   })
 }
 
-fn query_at(text: [u8], at: Size) -> Region? {
+fn query_at(text: [u8], at: Size, is_indented: Bool) -> Region? {
   claim if result is some(region) { fits(region, text, at) }
   claim every inside: Size {
     if is_in_query(text, at, inside) { result is some(region) and inside < region.end }
@@ -250,14 +300,14 @@ fn query_at(text: [u8], at: Size) -> Region? {
   if not is_query and not calls_element(text[name..]) { return none }
 
   var braces = Braces { runs: [2] }
-  nested(text, :query, at, at + 2, inner => braces.step(text, inner))
+  nested(text, :query, at, at + 2, is_indented, inner => braces.step(text, inner))
 }
 
 // A comment, a tag or a query. Unlike backticks, these mean something to the wiki itself.
-fn markup_at(text: [u8], at: Size) -> Region? {
+fn markup_at(text: [u8], at: Size, is_indented: Bool = false) -> Region? {
   match text[at] {
-    '<' => verbatim_at(text, at) else element_at(text, at)
-    '{' => query_at(text, at)
+    '<' => verbatim_at(text, at, in_code: is_indented) else element_at(text, at, is_indented)
+    '{' => query_at(text, at, is_indented)
     else => none
   }
 }
@@ -362,21 +412,23 @@ fn fence_at(text: [u8], at: Size, lead: [u8]) -> Region? {
   rest_of_page(text, :block, at, from)
 }
 
-fn region_at(text: [u8], at: Size) -> Region? {
+fn region_at(text: [u8], at: Size, is_indented: Bool) -> Region? {
   claim if result is some(region) { fits(region, text, at) and may_open_example(text, at) }
   claim every inside: Size {
-    if is_in_example(text, at, inside) { result is some(region) and inside < region.end }
+    if is_in_example(text, at, inside) and not (is_indented and may_be_placeholder(text, at)) {
+      result is some(region) and inside < region.end
+    }
   }
 
   if lead_at(text, at) is some(lead) and fence_at(text, at, lead) is some(fence) { return fence }
-  if text[at] == '`' { backticks_at(text, at) } else { markup_at(text, at) }
+  if text[at] == '`' { backticks_at(text, at) } else { markup_at(text, at, is_indented) }
 }
 
 // What a reader doesn't see as it's written inside `<code>`: a comment, or another element's tags.
 fn inside_code_at(text: [u8], at: Size) -> Region? {
   claim if result is some(region) { fits(region, text, at) }
 
-  if verbatim_at(text, at) is some(inner) {
+  if verbatim_at(text, at, in_code: true) is some(inner) {
     return if inner.kind is :block { Region { ..inner, kind: :code } } else { inner }
   }
 
@@ -429,10 +481,15 @@ fn find_regions(text: [u8]) -> Layout {
   claim result.kinds.size == text.size
   claim hides_examples(text, result.kinds) and keeps_prose(text, result.kinds)
 
-  var layout = Layout { kinds: [], unclosed: none }
+  var layout = Layout { kinds: [], unclosed: none }, is_indented = false
   while layout.kinds.size < text.size {
+    invariant if is_indented and layout.kinds.size > 0 and text[layout.kinds.size - 1] != '\n' {
+      follows_indent(text, layout.kinds, layout.kinds.size)
+    }
+
     at = layout.kinds.size
-    if region_at(text, at) is some(region) {
+    is_indented = is_indented_at(text, at, is_indented)
+    if region_at(text, at, is_indented) is some(region) {
       layout.add(text, region)
     } else {
       layout.kinds.push(:prose)

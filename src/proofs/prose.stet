@@ -34,6 +34,17 @@ spec fn is_in_element(text: [u8], open: Int, element: Element, at: Int) -> Bool 
     and every close in open..at { not starts_closing_tag(text, close, element) }
 }
 
+// A `<source>` with no attributes, where no `</source>` comes before the next `<source`.
+spec fn may_be_placeholder(text: [u8], open: Int) -> Bool {
+  has_word(text, open, "<source")
+    and text.get(text.skip(open + 7, blanks)) == '>'
+    and every close in open + 1..text.size {
+      if has_word(text, close, "</source>") {
+        any next in open + 1..close { text[next] == '<' and has_word(text, next + 1, "source") }
+      }
+    }
+}
+
 spec fn is_query_name(text: [u8], at: Int) -> Bool {
   has_word(text, at, "#ask:") or has_word(text, at, "#show:") or has_word(text, at, "#concept:")
 }
@@ -80,11 +91,25 @@ spec fn follows_prose(kinds: [Kind], at: Int) -> Bool {
   at == 0 or kinds.get(at - 1) is some(:prose)
 }
 
-// An example that opens in the prose has no prose in it, whatever it holds.
+// Whether a line starts with an indent before `at`, and no line break in the prose has ended it.
+spec fn follows_indent(text: [u8], kinds: [Kind], at: Int) -> Bool {
+  any start in 0..at {
+    (start == 0 or text.get(start - 1) == '\n')
+      and text.get(start) is some(' ' | '\t')
+      and every between in start..at {
+        text.get(between) != '\n' or kinds.get(between) is not some(:prose)
+      }
+  }
+}
+
+// An example that opens in the prose has no prose in it, whatever it holds. A placeholder on an
+// indented line opens none.
 spec fn hides_examples(text: [u8], kinds: [Kind]) -> Bool {
   every open in 0..kinds.size {
     every at: Size {
-      if follows_prose(kinds, open) and is_in_example(text, open, at) {
+      if follows_prose(kinds, open)
+          and is_in_example(text, open, at)
+          and not (may_be_placeholder(text, open) and follows_indent(text, kinds, open)) {
         at < kinds.size and every inside in open..=at { kinds[inside] is not :prose }
       }
     }
