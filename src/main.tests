@@ -322,3 +322,28 @@ test "a placeholder in a command hides no fact" with scenarios {
     expect run_command("check w --strict").exit_code == 0
   })
 }
+
+test "a page's subpages are read even if its name starts with a dot, and so is .WIKI"
+    with scenarios {
+  expected = """
+    Contradiction: .NET/Hosting has 2 values for Runs on
+      Runs on::Hera
+        .NET/Hosting.wiki:1: It runs on [[Runs on::Hera]].
+      Runs on::Zeus
+        .NET/Hosting.wiki:3: It runs on [[Runs on::Zeus]].
+      Only one is allowed
+        Property/Runs_on.wiki:1: Just [[Is single-valued::true|one]].
+
+    4 facts (0 inferred), 1 contradiction, 0 warnings
+
+    """
+  texts: List<(Text, Text)> = [
+    (".NET.wiki", "A platform.\n"),
+    (".NET/Hosting.wiki", "It runs on [[Runs on::Hera]].\n\nIt runs on [[Runs on::Zeus]].\n"),
+    ("Atlas.WIKI", "It runs on [[Runs on::Hera]].\n"),
+    (".trash/Old.wiki", "[[Runs on::Hera]] [[Runs on::Zeus]]\n"),
+  ]
+  with_pages(texts, () => {
+    expect run_command("check w") == CommandResult { exit_code: 1, stdout: expected }
+  })
+}
