@@ -347,3 +347,44 @@ test "a page's subpages are read even if its name starts with a dot, and so is .
     expect run_command("check w") == CommandResult { exit_code: 1, stdout: expected }
   })
 }
+
+table Stem | text: Str {
+  plain    | "A"
+  dotted   | ".NET"
+  other    | ".old"
+  litter   | "._A"
+}
+
+table Ending | text: Str {
+  lower      | ".wiki"
+  upper      | ".WIKI"
+  mixed      | ".Wiki"
+  backup     | ".wiki~"
+}
+
+// The way down to a file. Each folder has a file of its name beside it, with this ending.
+type Branch = List<(Stem, Ending)> where it.size <= 4
+type Branches = List<Branch> where it.size <= 6
+
+test "a file is read just if it's a page, and so is the file beside each hidden folder above it" (
+  branches: Branches,
+) with scenarios {
+  var files = Map<Text, Text>(), expected: List<Text> = ["Property/Runs_on.wiki:1"]
+  for branch in branches {
+    var folder = "", is_reached = true
+    for (stem, ending) in branch {
+      name = "{folder}{stem.text}"
+      is_new = not files.has(name)
+      file = files.get_or_insert(name, "{name}{ending.text}")
+      is_page = stem is not :litter and not file.ends_with("~")
+      if is_new and is_reached and is_page { expected.push("{file}:1") }
+      is_reached = is_reached and (is_page or stem is :plain)
+      folder = "{name}/"
+    }
+  }
+
+  with_pages(files.map((_, file) => (copy file, "[[Runs on::Zeus]]")), () => {
+    cited = run_command("boxes w").stdout.words().filter(word => word.ends_with(":1"))
+    expect cited.map(place => "{place}").sorted() == expected.sorted()
+  })
+}
