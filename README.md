@@ -28,7 +28,9 @@ no such fact. It's 2 for a wrong command line, an unknown page or a wiki that ca
 
 ## Writing the wiki
 A wiki is a folder of UTF-8 files in MediaWiki's markup. `Room_101.wiki` is the page Room 101, and
-`Property/Runs_on.wiki` or `Property:Runs on.wiki` is the page of the property Runs on.
+`Property/Runs_on.wiki` or `Property:Runs on.wiki` is the page of the property Runs on. The ending
+`.wiki` counts in any letter case. A hidden folder is read when a page of its name stands beside it, as
+`.NET.wiki` does for `.NET/`. Other hidden folders, such as `.git/`, are passed over.
 
 Mark a fact with `[[Runs on::Atlas]]` or `[[Runs on::Atlas|a label]]`. A page that starts with
 `#REDIRECT [[Atlas]]` is another name for Atlas. A property's page can declare these:

@@ -198,6 +198,17 @@ test "pages are read at any depth, but not from a hidden folder" with scenarios 
   })
 }
 
+test "a hidden folder's page may be spelled another way, and two endings are one page"
+    with scenarios {
+  with_pages([(".NET Core.wiki", ""), (".NET_Core/A.wiki", ""), (".net Core/B.wiki", "")], () => {
+    expect run_command("boxes w .NET_Core/A").exit_code == 0
+    expect run_command("boxes w .net_Core/B") == refusal("the wiki has no page called .net_Core/B")
+    write_file("w/.NET_Core/A.WIKI", "")
+    expect run_command("check w")
+      == refusal(".NET_Core/A.WIKI and .NET_Core/A.wiki are both the page .NET Core/A")
+  })
+}
+
 test "a warning only fails a strict check, and can't control the terminal" with scenarios {
   expected = """
     Warning: A.wiki:2: a mark is ignored, since "\u{fffd}[2J" can't be a page's name
