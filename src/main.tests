@@ -257,6 +257,15 @@ test "a wiki that can't be read in full is refused" with scenarios {
   })
 }
 
+test "a page in UTF-16 with no byte-order mark stops the run" with scenarios {
+  unit = each("?\u{0}", "\u{0}?")
+  page = "[[Runs on::Hera]] [[Runs on::Zeus]]".char_list().map(char => unit.replace("?", "{char}"))
+  with_pages([("Moodle.wiki", page.join(""))], () => {
+    expect run_command(each("check w", "boxes w Moodle", "why w Moodle"))
+      == refusal("Moodle.wiki holds a NUL byte, so it may be UTF-16 and not UTF-8")
+  })
+}
+
 test "a page or a folder that's denied stops the run" with scenarios {
   path = each("w/Moodle.wiki", "w/Property")
   with_wiki(() => {
