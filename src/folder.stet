@@ -62,6 +62,9 @@ pub fn read_pages(folder: Path) -> List<Page> {
     not (io.read_text failed _) and io.read_text.calls.size == result.size
   }
 
+  // Text in another encoding can pass for UTF-8, but not without NUL bytes between its letters.
+  claim before pages.parse(_, _, contents) { not contents.has(0) }
+
   var found = List<Page>(), files_by_title = Map<Text, Text>()
   for entry in entries_below(folder) {
     invariant pages.have_own_titles(found)
