@@ -24,7 +24,6 @@ SPEC.md is a brief, so these were decided here. The owner may want otherwise.
 - **How much of MediaWiki's naming applies?** `User:alice` and `User:Alice` are two pages, and `/Backups` is
   one page wherever it's written. If there's a page C, then `C# 10` and `C# 11` are both its sections, so
   they don't contradict. `[[Net::LDAP]]` is a mark even in a redirect, unless it starts with a colon.
-- **Should more files stop the run?** A UTF-16 file with no byte-order mark can pass for UTF-8 with no marks.
 - **Should a long sentence be cut when it's cited?** It's printed whole for each fact. Two sentences that
   each list the same 5,000 services make a report of nearly 1 GB.
 
@@ -46,7 +45,8 @@ SPEC.md is a brief, so these were decided here. The owner may want otherwise.
 - Direction marks, soft hyphens and zero-width spaces don't count in a name or a value.
 - A file in a subfolder is a subpage, so `Atlas/Backups.wiki` is the page Atlas/Backups.
 - Files that don't end in `.wiki`, and names that start with `._` or `.#` are passed over.
-- A symbolic link in the folder, an unreadable page, two files for one title, or no page at all stops the run.
+- A symbolic link in the folder, an unreadable page, a page with a NUL byte, two files for one title, or
+  no page at all stops the run.
 - `Atlas#Disks` means Atlas if that page exists. Otherwise, as in `Rack #1` or `C#`, the # is part of the name.
   With several, the longest page counts, so `Rack #1#Power` means Rack #1.
 - Only comments and blank lines may come before `#REDIRECT`.

@@ -96,9 +96,9 @@ tested: the value that's shown for a declaration, turning a trace's steps into s
 warnings, printing, and all of src/main.stet. Generated wikis are compared with a model, and the lines
 that are cited for each of their facts and contradictions have to be enough to find it again.
 
-**Reading the folder** (src/folder.stet). Proved: no two pages have one title, and if a page's file can't
-be read, no pages are returned. Only tested: which files are pages, and that there's the whole verdict
-or none, whichever call to the disk fails.
+**Reading the folder** (src/folder.stet). Proved: no two pages have one title, no text with a NUL byte is
+read as a page, and if a page's file can't be read, no pages are returned. Only tested: which files are
+pages, and that there's the whole verdict or none, whichever call to the disk fails.
 
 Checked at run time: the program can only read the folder that it's given, and can write no file.
 

@@ -62,7 +62,7 @@ pub fn read_pages(folder: Path) -> List<Page> {
     not (io.read_text failed _) and io.read_text.calls.size == result.size
   }
 
-  // Text in another encoding can pass for UTF-8, but not without NUL bytes between its letters.
+  // UTF-16 can pass for UTF-8, but then has a NUL byte beside each bracket of a mark.
   claim before pages.parse(_, _, contents) { not contents.has(0) }
 
   var found = List<Page>(), files_by_title = Map<Text, Text>()
@@ -86,7 +86,12 @@ pub fn read_pages(folder: Path) -> List<Page> {
       fail Refusal { message: "{other} and {file} are both the page {title}" }
     }
 
-    found.push(pages.parse(title, file, io.read_text(entry.path)))
+    text = io.read_text(entry.path)
+    if text.has(0) {
+      fail Refusal { message: "{file} holds a NUL byte, so it may be UTF-16 and not UTF-8" }
+    }
+
+    found.push(pages.parse(title, file, text))
   }
 
   if found.is_empty() { fail Refusal { message: "the folder has no .wiki files" } }
