@@ -408,3 +408,25 @@ test "a file is read just if it's a page, and so is the file beside each hidden 
     expect cited.map(place => "{place}").sorted() == expected.sorted()
   })
 }
+
+test "a mark on an indented line of HTML gets a warning, and one in an example doesn't"
+    with scenarios {
+  page = """
+    <table>
+      <tr><td>[[Runs on::Zeus]]</td><td>[[Runs on::Hera]]</td></tr>
+      <tr><td><nowiki>[[Runs on::Hermes]]</nowiki></td></tr>
+    </table>
+
+    Write it like this:
+     It runs on [[Runs on::Hermes]].
+
+    """
+  expected = """
+    Warning: A.wiki:2: a mark is ignored, since its line is indented, which makes it code
+    1 fact (0 inferred), 0 contradictions, 1 warning
+
+    """
+  with_pages([("A.wiki", page)], () => {
+    expect run_command("check w --strict") == CommandResult { exit_code: 1, stdout: expected }
+  })
+}
