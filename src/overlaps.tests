@@ -30,6 +30,7 @@ table Token     | text: Str {
   braces_end    | "}}a"
   grid          | "\{|a"
   grid_end      | "|}a"
+  cell          | "<td>"
 }
 
 type Construct =
@@ -50,6 +51,7 @@ type Construct =
   | indent
   | argument
   | indented_template
+  | indented_cell
 
 fn Construct.ends(self) -> (List<Token>, List<Token>) {
   match self {
@@ -70,6 +72,7 @@ fn Construct.ends(self) -> (List<Token>, List<Token>) {
     :indent => ([:newline, :space], [:newline])
     :argument => ([:newline, :space, :bar], [:newline, :space, :bar])
     :indented_template => ([:newline, :space, :template], [:newline, :space, :braces_end])
+    :indented_cell => ([:newline, :space, :cell], [:newline])
   }
 }
 
@@ -243,8 +246,15 @@ fn line_number(tokens: [Token], at: Int) -> Int {
   tokens[..at].count(token => token is :newline) + 1
 }
 
-// The lines where a mark may have been misread: those that are code inside a template or a table,
-// and those with a pair of backticks, since all of these touch a word.
+// Whether the line of code that `at` is on is in a template or a table, or starts with HTML.
+fn may_be_no_example(tokens: [Token], at: Int) -> Bool {
+  start = line_start(tokens, at)
+  is_enclosed(tokens, start)
+    or (tokens[start..at].find(:cell) is some(cell) and leads_its_line(tokens, start + cell))
+}
+
+// The lines where a mark may have been misread: those of code that may be no example, and those
+// with a pair of backticks, since all of these touch a word.
 fn doubtful_lines(tokens: [Token], left: [Token]) -> List<Int> {
   var indented = Set<Int>(), quoted = Set<Int>()
   for at, token in left {
@@ -252,7 +262,7 @@ fn doubtful_lines(tokens: [Token], left: [Token]) -> List<Int> {
     if token is :mark
         and not left[start..at].has(:mark)
         and is_on_code_line(left, at)
-        and is_enclosed(left, start) {
+        and may_be_no_example(left, at) {
       indented.add(line_number(tokens, at))
     }
 
