@@ -18,8 +18,7 @@ SPEC.md is a brief, so these were decided here. The owner may want otherwise.
 - **What else is a code block?** Marks count in `<tt>`, `<kbd>`, a `~~~` fence, a fence that opens in the
   middle of a sentence, `#compound_query`, and after `[[SMW::off]]`. Any of those could hide them.
 - **Should more indented lines count?** A template's argument that doesn't start with `|` is ignored with a
-  warning, and could be read. An indented `<td>` or `<div>` line is ignored with none, though the wiki
-  shows it as prose. `#set` and `#subobject` are passed over silently too.
+  warning, and could be read. `#set` and `#subobject` are passed over silently.
 - **Do both branches of an `#if` count?** Yes, so they can contradict each other. They could get a warning.
 - **How much of MediaWiki's naming applies?** `User:alice` and `User:Alice` are two pages, and `/Backups` is
   one page wherever it's written. If there's a page C, then `C# 10` and `C# 11` are both its sections, so
@@ -63,6 +62,8 @@ SPEC.md is a brief, so these were decided here. The owner may want otherwise.
 - Marks in a template's arguments or a table's cells count, even on an indented line that starts with `|`.
   That line is code if the template or table only opens on a line of code. `#set` isn't read.
 - Any other indented line in a template or a table is code, and a mark on it is ignored, with a warning.
+- So is an indented line that starts with an opening table, tr, td, th, div, p or li tag. It gets one
+  warning, if it has a mark that only the indent hides.
 - A line with a mark gets a warning if a pair of backticks on it touches a word, or leaves one over.
 - Braces that are never closed are no template. A table opens at a line's start, and may be left open.
 - `{{#tag:pre|…}}` hides what `<pre>` does, and so for the other tags. A fence may follow a list's markers.

@@ -4,6 +4,9 @@ import ./prose { Kind }
 // A mark is `[[Property::Value]]` or `[[Property::Value|label]]`. These are offsets in the page.
 pub data Mark { open: Size, separator: Size, value_end: Size, close: Size }
 
+// `[[<nowiki/>Property::Value]]` is a common way to show a mark as an example.
+pub fn Mark.is_example(self, kinds: [Kind]) -> Bool { kinds[@open..@separator].has(:delimiter) }
+
 pub data Links {
   marks: List<Mark> = [],
   spans: List<(Size, Size)> = [],  // Where each link opens and closes, marks included.

@@ -5,6 +5,7 @@ import ./links
 import ./prose { Kind }
 import ./sentences
 import ./titles
+import ./unread
 
 pub data Place { file: Text, line: Int }
 
@@ -97,7 +98,7 @@ fn Page.read_redirect(edit self, sheet: Sheet, spans: [(Size, Size)]) {
   }
 }
 
-// `[[<nowiki/>Property::Value]]` is a common way to show a mark as an example.
+// A mark with code in its property's name is an example.
 spec fn is_meant(mark: links.Mark, kinds: [Kind]) -> Bool {
   mark.open <= mark.separator <= kinds.size and not kinds[mark.open..mark.separator].has(:delimiter)
 }
@@ -115,7 +116,7 @@ fn Page.read_marks(edit self, sheet: Sheet, marks: [links.Mark], boundaries: [Si
         + old @warnings.size
         + in_order[..done].count(earlier => is_meant(earlier, sheet.kinds))
 
-    if sheet.kinds[mark.open..mark.separator].has(:delimiter) { continue }
+    if mark.is_example(sheet.kinds) { continue }
 
     place = sheet.place(mark.open)
     name = sheet.shown(mark.open + 2, mark.separator)
@@ -140,8 +141,8 @@ fn Page.read_marks(edit self, sheet: Sheet, marks: [links.Mark], boundaries: [Si
 }
 
 // Warns where the writer may not have meant what's taken for code.
-fn Page.note_doubts(edit self, sheet: Sheet, indented_marks: [Size]) {
-  for at in indented_marks {
+fn Page.note_doubts(edit self, sheet: Sheet, layout: prose.Layout) {
+  for at in unread.indented_marks(sheet.text, layout) {
     @warn(sheet.place(at), "a mark is ignored, since its line is indented, which makes it code")
   }
 
@@ -188,7 +189,7 @@ pub fn parse(title: Str, file: Str, contents: Str) -> Page {
     )
   }
 
-  page.note_doubts(sheet, layout.indented_marks)
+  page.note_doubts(sheet, layout)
   if layout.unclosed is some(unclosed) {
     page.warn(
       sheet.place(unclosed.at),

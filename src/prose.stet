@@ -12,11 +12,14 @@ pub type Kind =
 // Something that's opened and never closed. It hides the rest of the page.
 pub data Unclosed { at: Size, opener: Text }
 
+// A line that's code for its indent alone. `kinds` has what its bytes would otherwise be.
+pub data IndentedLine { at: Size, kinds: List<Kind>, is_enclosed: Bool }
+
 pub data Layout {
   kinds: List<Kind>,  // One for each byte of the page.
   unclosed: Unclosed?,
-  // Where a mark is on a line of code inside a template or a table. It may be no example.
-  indented_marks: List<Size> = [],
+  // Those that may be no example: they're enclosed in a template or a table, or start with HTML.
+  doubtful_lines: List<IndentedLine> = [],
 }
 
 // An element that `can_nest` has markup inside it. The others end at their first closing tag.
@@ -32,6 +35,9 @@ table Element     | kind: Kind | can_nest: Bool {
 
 // The conditions of these look like marks, but they ask and don't tell.
 const queries: List<Text> = ["#ask:", "#show:", "#concept:"]
+
+// The wiki shows a line that starts with one of these as prose, even if it's indented.
+const prose_tags: List<Text> = ["table", "tr", "td", "th", "div", "p", "li"]
 const blanks = ascii_set(" \t\r\n")
 const after_tag_name = ascii_set(" \t\r\n/>")
 const list_markers = ascii_set("*#:-+>0123456789.) \t")
@@ -500,7 +506,7 @@ fn find_regions(text: [u8]) -> Layout {
 }
 
 // The page with spaces for its comments and letters for its code, so only the prose has any markup.
-fn outline_of(text: [u8], kinds: [Kind]) -> List<u8> {
+pub fn outline_of(text: [u8], kinds: [Kind]) -> List<u8> {
   List.filled_by(text.size, at => match kinds[at] {
     :prose => text[at]
     :comment => ' '
@@ -550,6 +556,12 @@ fn continues_enclosure(line: [u8]) -> Bool {
   rest.starts_with("|") or rest.starts_with("}}")
 }
 
+fn starts_with_prose_tag(line: [u8]) -> Bool {
+  rest = line.trim_start().strip_prefix("<") else return false
+  name = rest[..rest.find_in_or_end(after_tag_name)]
+  prose_tags.any(tag => name.equals_no_case_ascii(tag))
+}
+
 // Where a line has what looks like a mark.
 pub fn find_mark(line: [u8]) -> Size? {
   open = try line.find_bytes("[[")
@@ -567,8 +579,8 @@ fn class_as_block(edit kinds: [Kind]) {
 }
 
 // An indented line is a code block, unless it's part of the syntax of a template or a table. One
-// that opens on a line of code is only an example of that syntax. Returns `indented_marks`.
-fn class_indented_lines(text: [u8], edit kinds: [Kind]) -> List<Size> {
+// that opens on a line of code is only an example of that syntax. Returns `doubtful_lines`.
+fn class_indented_lines(text: [u8], edit kinds: [Kind]) -> List<IndentedLine> {
   require kinds.size == text.size
   claim every at, kind in kinds { kind == (old kinds)[at] or kind is :block }
   claim if keeps_prose(text, old kinds) { keeps_prose(text, kinds) }
@@ -576,7 +588,7 @@ fn class_indented_lines(text: [u8], edit kinds: [Kind]) -> List<Size> {
 
   outline = outline_of(text, kinds)
   enclosures = (templates(outline) + tables(outline)).sorted()
-  var at: Size = 0, next: Size = 0, enclosed_until = -1, marks = List<Size>()
+  var at: Size = 0, next: Size = 0, enclosed_until = -1, doubtful = List<IndentedLine>()
   while at < text.size {
     invariant at == 0 or at == text.size or outline[at - 1] == '\n'
     invariant hides_indented_lines(text, old kinds, kinds, at)
@@ -589,13 +601,16 @@ fn class_indented_lines(text: [u8], edit kinds: [Kind]) -> List<Size> {
       next += 1
     }
 
-    if is_code { class_as_block(edit kinds[at..end]) }
-    if is_code and at <= enclosed_until and find_mark(line) is some(open) { marks.push(at + open) }
+    is_enclosed = at <= enclosed_until
+    if is_code and (is_enclosed or starts_with_prose_tag(line)) {
+      doubtful.push(IndentedLine { at, kinds: copy kinds[at..end], is_enclosed })
+    }
 
+    if is_code { class_as_block(edit kinds[at..end]) }
     at = end
   }
 
-  marks
+  doubtful
 }
 
 pub fn lay_out(text: [u8]) -> Layout {
@@ -611,7 +626,7 @@ pub fn lay_out(text: [u8]) -> Layout {
   }
 
   if text.first() is some(' ' | '\t') or text.contains("\n ") or text.contains("\n\t") {
-    layout.indented_marks = class_indented_lines(text, edit layout.kinds)
+    layout.doubtful_lines = class_indented_lines(text, edit layout.kinds)
   }
 
   layout

@@ -66,7 +66,8 @@ timeout 30 "$PROGRAM" check odd > out
 timeout 30 "$PROGRAM" check odd > out
 
 # Braces are matched only on a page that has an indented line.
-for markup in '{' '{{a' '{{a}}' '{{<!---->' '{{#ask:' '\n{|' '\n {{\n |' '\n |}}'; do
+for markup in '{' '{{a' '{{a}}' '{{<!---->' '{{#ask:' '\n{|' '\n {{\n |' '\n |}}' \
+    '\n <td>[[On::a]]' ' <td>[[On::a'; do
   { repeat "$markup" 200000; printf '\n a\n'; repeat '}' 200000; } > odd/A.wiki
   timeout 30 "$PROGRAM" check odd > out
 done
