@@ -409,7 +409,7 @@ test "a file is read just if it's a page, and so is the file beside each hidden 
   })
 }
 
-test "a mark on an indented line of HTML gets a warning, and one in an example doesn't"
+test "an indented line of HTML, #set and #subobject get warnings, and examples don't"
     with scenarios {
   page = """
     <table>
@@ -421,12 +421,25 @@ test "a mark on an indented line of HTML gets a warning, and one in an example d
      It runs on [[Runs on::Hermes]].
 
     """
-  expected = """
-    Warning: A.wiki:2: a mark is ignored, since its line is indented, which makes it code
-    1 fact (0 inferred), 0 contradictions, 1 warning
+  calls = """
+    \{\{#set: Runs on=Zeus}}
+
+    \{\{#subobject: disk
+    |Runs on=Hera}}
+
+    <!-- \{\{#set: Runs on=Hermes}} -->
+    Write <code>\{\{#set: Runs on=Hermes}}</code> there.
+     \{\{#set: Runs on=Hermes}}
 
     """
-  with_pages([("A.wiki", page)], () => {
+  expected = """
+    Warning: A.wiki:2: a mark is ignored, since its line is indented, which makes it code
+    Warning: B.wiki:1: #set is ignored, since only marks in sentences are read
+    Warning: B.wiki:3: #subobject is ignored, since only marks in sentences are read
+    1 fact (0 inferred), 0 contradictions, 3 warnings
+
+    """
+  with_pages([("A.wiki", page), ("B.wiki", calls)], () => {
     expect run_command("check w --strict") == CommandResult { exit_code: 1, stdout: expected }
   })
 }
