@@ -27,6 +27,7 @@ table Token     | text: Str {
   fence         | "```"
   query         | "\{\{#ask:a"
   template      | "\{\{a"
+  set           | "\{\{#set:a"
   braces_end    | "}}a"
   grid          | "\{|a"
   grid_end      | "|}a"
@@ -47,6 +48,7 @@ type Construct =
   | fence
   | query
   | template
+  | set
   | grid
   | indent
   | argument
@@ -68,6 +70,7 @@ fn Construct.ends(self) -> (List<Token>, List<Token>) {
     :fence => ([:newline, :fence, :newline], [:newline, :fence, :newline])
     :query => ([:query], [:braces_end])
     :template => ([:template], [:braces_end])
+    :set => ([:set], [:braces_end])
     :grid => ([:newline, :grid], [:newline, :grid_end])
     :indent => ([:newline, :space], [:newline])
     :argument => ([:newline, :space, :bar], [:newline, :space, :bar])
@@ -278,12 +281,14 @@ fn doubtful_lines(tokens: [Token], left: [Token]) -> List<Int> {
 }
 
 // Each mark's value is its position.
-fn expect_as_modeled(tokens: [Token]) {
+fn expect_as_modeled(written: [Token]) {
   var text = ""
-  for at, token in tokens {
+  for at, token in written {
     text.add(if token is :mark { "[[P::{at}]]" } else { "{token.text}" })
   }
 
+  // Apart from its warning, a call of `#set` is a template.
+  tokens = written.map(token => if token is :set { Token.template } else { token })
   (left, unclosed) = without_examples(tokens)
   var asserted = List<Text>()
   for at, token in left {
@@ -294,6 +299,14 @@ fn expect_as_modeled(tokens: [Token]) {
   expect (text, page.annotations.map(annotation => annotation.value)) == (text, asserted)
 
   var warned = doubtful_lines(tokens, left)
+  for at, token in left {
+    if written[at] is :set
+        and token is :template
+        and (not is_on_code_line(left, at) or may_be_no_example(left, at)) {
+      warned.push(line_number(tokens, at))
+    }
+  }
+
   if unclosed is some(opener) { warned.push(line_number(tokens, opener)) }
 
   expect (text, page.warnings.map(warning => warning.place.line).sorted())

@@ -292,3 +292,11 @@ test "any other indented line is an example, and gets no warning" {
 
 expect warnings_of("\{|\n <td>[[P::v]] [[P::w]]\n|}") == ["2 {indent_warning}"]
 expect warnings_of(" <td>[[P::two\n lines]]</td>") == ["1 {indent_warning}"]
+
+test "however a call that sets facts is spelled, it gets a warning on its first line" {
+  (written, name) = each(("#set", "#set"), ("#SET", "#set"), ("#Subobject", "#subobject"))
+  page = "a\n\{\{{each("", " ", "\n", "\n  ", "<!-- a -->\n")}{written}:\n|P=v}}"
+  expect warnings_of(page) == ["2 {name} is ignored, since only marks in sentences are read"]
+}
+
+expect warnings_of("\{\{#setting: a}} \{\{set: a}} \{#set: a} #set: a") == []
