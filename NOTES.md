@@ -18,7 +18,7 @@ SPEC.md is a brief, so these were decided here. The owner may want otherwise.
 - **What else is a code block?** Marks count in `<tt>`, `<kbd>`, a `~~~` fence, a fence that opens in the
   middle of a sentence, `#compound_query`, and after `[[SMW::off]]`. Any of those could hide them.
 - **Should more indented lines count?** A template's argument that doesn't start with `|` is ignored with a
-  warning, and could be read. `#set` and `#subobject` are passed over silently.
+  warning, and could be read.
 - **Do both branches of an `#if` count?** Yes, so they can contradict each other. They could get a warning.
 - **How much of MediaWiki's naming applies?** `User:alice` and `User:Alice` are two pages, and `/Backups` is
   one page wherever it's written. If there's a page C, then `C# 10` and `C# 11` are both its sections, so
@@ -60,10 +60,12 @@ SPEC.md is a brief, so these were decided here. The owner may want otherwise.
 - A mark with code or `<nowiki/>` in its property's name is an example. Code in its value is just text,
   without the comments or `<nowiki>` tags inside it. A value may end in brackets of its own, as `argv[0]` does.
 - Marks in a template's arguments or a table's cells count, even on an indented line that starts with `|`.
-  That line is code if the template or table only opens on a line of code. `#set` isn't read.
+  That line is code if the template or table only opens on a line of code.
 - Any other indented line in a template or a table is code, and a mark on it is ignored, with a warning.
 - So is an indented line that starts with an opening table, tr, td, th, div, p or li tag. It gets one
   warning, if it has a mark that only the indent hides.
+- `#set` and `#subobject` aren't read. Each call outside examples gets a warning on its first line, and so
+  does one on either of those two kinds of indented line, since they may be no example.
 - A line with a mark gets a warning if a pair of backticks on it touches a word, or leaves one over.
 - Braces that are never closed are no template. A table opens at a line's start, and may be left open.
 - `{{#tag:pre|…}}` hides what `<pre>` does, and so for the other tags. A fence may follow a list's markers.

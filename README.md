@@ -71,7 +71,8 @@ Only tested: where an example ends, examples that nest or directly follow one an
 hides nothing, and the indented lines of templates and tables. Those are compared with a model, on
 generated pages where they all overlap. Also only tested: cutting a mark's property, value, line and
 sentence out of the text, recognizing `#REDIRECT`, `#tag` blocks, fences in lists, tags with a `<` in an
-attribute, and the warnings for an example that's never closed and for a doubtful indent or backtick.
+attribute, and the warnings for an example that's never closed, for a doubtful indent or backtick, and
+for `#set` and `#subobject`.
 
 **From the marks to the facts** (src/wiki.stet, and the modules that it joins). Proved:
 - A redirect is the same value as its target, even in a chain or a loop. Every other page is only itself,

@@ -140,10 +140,14 @@ fn Page.read_marks(edit self, sheet: Sheet, marks: [links.Mark], boundaries: [Si
   }
 }
 
-// Warns where the writer may not have meant what's taken for code.
+// Warns where the writer may have meant a fact that isn't read.
 fn Page.note_doubts(edit self, sheet: Sheet, layout: prose.Layout) {
   for at in unread.indented_marks(sheet.text, layout) {
     @warn(sheet.place(at), "a mark is ignored, since its line is indented, which makes it code")
+  }
+
+  for (at, setter) in unread.setter_calls(sheet.text, layout) {
+    @warn(sheet.place(at), "#{setter.name} is ignored, since only marks in sentences are read")
   }
 
   for at in backticks.doubtful_lines(sheet.text, sheet.kinds) {

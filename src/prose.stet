@@ -288,6 +288,17 @@ fn calls_element(call: [u8]) -> Bool {
   })
 }
 
+// Where the name starts in a call whose `{{` is at `at`.
+pub fn name_of_call(text: [u8], at: Size) -> Size {
+  require at + 2 <= text.size
+  claim result <= text.size
+  claim if is_query_name(text, at + 2) { result == at + 2 }
+
+  var name = text.skip(at + 2, blanks)
+  while comment_at(text, name) is some(comment) { name = text.skip(comment.end, blanks) }
+  name
+}
+
 fn query_at(text: [u8], at: Size, is_indented: Bool) -> Region? {
   claim if result is some(region) { fits(region, text, at) }
   claim every inside: Size {
@@ -295,13 +306,7 @@ fn query_at(text: [u8], at: Size, is_indented: Bool) -> Region? {
   }
 
   if not text[at..].starts_with("\{\{") { return none }
-  var name = text.skip(at + 2, blanks)
-  while comment_at(text, name) is some(comment) {
-    invariant if is_query_name(text, at + 2) { name == at + 2 }
-
-    name = text.skip(comment.end, blanks)
-  }
-
+  name = name_of_call(text, at)
   is_query = queries.any(query => text[name..].starts_with_no_case_ascii(query))
   if not is_query and not calls_element(text[name..]) { return none }
 

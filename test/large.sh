@@ -67,7 +67,7 @@ timeout 30 "$PROGRAM" check odd > out
 
 # Braces are matched only on a page that has an indented line.
 for markup in '{' '{{a' '{{a}}' '{{<!---->' '{{#ask:' '\n{|' '\n {{\n |' '\n |}}' \
-    '\n <td>[[On::a]]' ' <td>[[On::a'; do
+    '\n <td>[[On::a]]' ' <td>[[On::a' '{{#set:' '\n <td>{{#set:'; do
   { repeat "$markup" 200000; printf '\n a\n'; repeat '}' 200000; } > odd/A.wiki
   timeout 30 "$PROGRAM" check odd > out
 done
