@@ -32,6 +32,7 @@ test "each kind of example is left out" {
     "\n \{\{Box\n | x\n }}\n",
     "\{\{#ask: x \{\{x}}\n|x}}",
     "\{\{ #Show: x }}",
+    "\{\{#compound_query: x;?x\n | \{\{x}} x }}",
     "\{\{#ask: \{\{\{\{\{x}}} x}} \{\{\{\{x}}}} x}}",
     "<code>x <code/> x</code>",
     "\n```x```\n",
