@@ -46,7 +46,10 @@ spec fn may_be_placeholder(text: [u8], open: Int) -> Bool {
 }
 
 spec fn is_query_name(text: [u8], at: Int) -> Bool {
-  has_word(text, at, "#ask:") or has_word(text, at, "#show:") or has_word(text, at, "#concept:")
+  has_word(text, at, "#ask:")
+    or has_word(text, at, "#show:")
+    or has_word(text, at, "#concept:")
+    or has_word(text, at, "#compound_query:")
 }
 
 spec fn is_in_query(text: [u8], open: Int, at: Int) -> Bool {
