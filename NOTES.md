@@ -16,7 +16,7 @@ SPEC.md is a brief, so these were decided here. The owner may want otherwise.
   come directly after the backtick, or it's taken as being shown, and hides nothing. So in those rare
   cases a stray backtick can still let a comment assert, and not always with a warning.
 - **What else is a code block?** Marks count in `<tt>`, `<kbd>`, a `~~~` fence, a fence that opens in the
-  middle of a sentence, `#compound_query`, and after `[[SMW::off]]`. Any of those could hide them.
+  middle of a sentence, and after `[[SMW::off]]`. Any of those could hide them.
 - **Should more indented lines count?** A template's argument that doesn't start with `|` is ignored with a
   warning, and could be read.
 - **Do both branches of an `#if` count?** Yes, so they can contradict each other. They could get a warning.

@@ -44,7 +44,7 @@ Mark a fact with `[[Runs on::Atlas]]` or `[[Runs on::Atlas|a label]]`. A page th
 
 Nothing is asserted in a `<!-- comment -->`, in `<nowiki>`, `<code>`, `<pre>`, `<syntaxhighlight>`,
 `<source>`, `<math>` or `<includeonly>`, on an indented line, between backticks, in a fenced block, or
-in an `#ask`, `#show` or `#concept` query. NOTES.md has the finer rules.
+in an `#ask`, `#show`, `#concept` or `#compound_query` query. NOTES.md has the finer rules.
 
 Inside `<code>` or on an indented line, a `<source>` without attributes is just text, as in
 `cp <source> <dest>`. The limit is that if `</source>` follows before the next opening source tag, however

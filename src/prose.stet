@@ -34,7 +34,7 @@ table Element     | kind: Kind | can_nest: Bool {
 }
 
 // The conditions of these look like marks, but they ask and don't tell.
-const queries: List<Text> = ["#ask:", "#show:", "#concept:"]
+const queries: List<Text> = ["#ask:", "#show:", "#concept:", "#compound_query:"]
 
 // The wiki shows a line that starts with one of these as prose, even if it's indented.
 const prose_tags: List<Text> = ["table", "tr", "td", "th", "div", "p", "li"]
