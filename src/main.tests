@@ -443,3 +443,39 @@ test "an indented line of HTML, #set and #subobject get warnings, and examples d
     expect run_command("check w --strict") == CommandResult { exit_code: 1, stdout: expected }
   })
 }
+
+test "nothing is asserted while the wiki's marks are switched off" with scenarios {
+  boxes = """
+    == A ==
+      Runs on  Zeus  A.wiki:3
+
+    == B ==
+      Runs on  Hera  B.wiki:3
+
+    == C ==
+      Runs on  Atlas  C.wiki:1
+
+    """
+  report = """
+    Warning: C.wiki:3: the rest of the page is ignored, since [[SMW::off]] is never closed
+    4 facts (0 inferred), 0 contradictions, 1 warning
+
+    """
+  texts: List<(Text, Text)> = [
+    ("A.wiki", "[[SMW::off]] [[Runs on::Hermes]] [[SMW::on]]\n\nIt runs on [[Runs on::Zeus]].\n"),
+    (
+      "B.wiki",
+      "Write <nowiki>[[SMW::off]]</nowiki> to stop.\n\nIt runs on [[Runs on::Hera]].\n\n"
+        + "\{\{#compound_query: [[Runs on::Zeus]];?Cores | [[Runs on::Atlas]] }}\n",
+    ),
+    (
+      "C.wiki",
+      "It runs on [[Runs on::Atlas]].\n\n[[SMW::off]]\n<!-- [[SMW::on]] -->\n"
+        + "It ran on [[Runs on::Hermes]].\n",
+    ),
+  ]
+  with_pages(texts, () => {
+    expect run_command("boxes w A B C") == CommandResult { stdout: boxes }
+    expect run_command("check w") == CommandResult { stdout: report }
+  })
+}
