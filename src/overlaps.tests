@@ -32,6 +32,8 @@ table Token     | text: Str {
   grid          | "\{|a"
   grid_end      | "|}a"
   cell          | "<td>"
+  off           | "[[SMW::off]]"
+  on            | "[[SMW::on]]"
 }
 
 type Construct =
@@ -54,6 +56,7 @@ type Construct =
   | argument
   | indented_template
   | indented_cell
+  | switch
 
 fn Construct.ends(self) -> (List<Token>, List<Token>) {
   match self {
@@ -76,6 +79,7 @@ fn Construct.ends(self) -> (List<Token>, List<Token>) {
     :argument => ([:newline, :space, :bar], [:newline, :space, :bar])
     :indented_template => ([:newline, :space, :template], [:newline, :space, :braces_end])
     :indented_cell => ([:newline, :space, :cell], [:newline])
+    :switch => ([:off], [:on])
   }
 }
 
@@ -249,6 +253,29 @@ fn line_number(tokens: [Token], at: Int) -> Int {
   tokens[..at].count(token => token is :newline) + 1
 }
 
+// The switch that leaves these tokens off at their end: the first after the last that turns them
+// on.
+fn switch_left_off(tokens: [Token]) -> Int? {
+  from = (tokens.find_last_where(token => token is :on) else -1) + 1
+  from + try tokens[from..].find(:off)
+}
+
+// Turns all that's switched off into words. A switch on a line of code doesn't count. Also
+// returns the switch that was left off.
+fn without_switched_off(tokens: [Token]) -> (List<Token>, Int?) {
+  live = List.filled_by(tokens.size, at => {
+    if tokens[at] is :off | :on and is_on_code_line(tokens, at) { Token.word } else { tokens[at] }
+  })
+
+  left = List.filled_by(tokens.size, at => {
+    if switch_left_off(live[..at]) is none { tokens[at] } else { Token.word }
+  })
+
+  (left, switch_left_off(live))
+}
+
+fn looks_like_mark(token: Token) -> Bool { token is :mark | :off | :on }
+
 // Whether the line of code that `at` is on is in a template or a table, or starts with HTML.
 fn may_be_no_example(tokens: [Token], at: Int) -> Bool {
   start = line_start(tokens, at)
@@ -258,26 +285,26 @@ fn may_be_no_example(tokens: [Token], at: Int) -> Bool {
 
 // The lines where a mark may have been misread: those of code that may be no example, and those
 // with a pair of backticks, since all of these touch a word.
-fn doubtful_lines(tokens: [Token], left: [Token]) -> List<Int> {
-  var indented = Set<Int>(), quoted = Set<Int>()
-  for at, token in left {
+fn doubtful_lines(tokens: [Token], left: [Token], switched_on: [Token]) -> List<Int> {
+  var indented = Map<Int, Int>(), quoted = Set<Int>()
+  for at, token in switched_on {
     start = line_start(left, at)
-    if token is :mark
-        and not left[start..at].has(:mark)
-        and is_on_code_line(left, at)
-        and may_be_no_example(left, at) {
-      indented.add(line_number(tokens, at))
+    if looks_like_mark(token) and is_on_code_line(left, at) and may_be_no_example(left, at) {
+      is_lost = token is :mark and switch_left_off(left[start..at]) is none
+      if is_lost or is_enclosed(left, start) {
+        _ = indented.get_or_insert(start, line_number(tokens, at))
+      }
     }
 
     if token is :backtick and not is_on_code_line(left, at) {
       rest = tokens[line_start(tokens, at)..]
-      if rest[..rest.find(:newline) else rest.size].has(:mark) {
+      if rest[..rest.find(:newline) else rest.size].any(looks_like_mark) {
         quoted.add(line_number(tokens, at))
       }
     }
   }
 
-  indented.keys() + quoted.keys()
+  indented.values() + quoted.keys()
 }
 
 // Each mark's value is its position.
@@ -290,16 +317,17 @@ fn expect_as_modeled(written: [Token]) {
   // Apart from its warning, a call of `#set` is a template.
   tokens = written.map(token => if token is :set { Token.template } else { token })
   (left, unclosed) = without_examples(tokens)
+  (switched_on, left_off) = without_switched_off(left)
   var asserted = List<Text>()
-  for at, token in left {
+  for at, token in switched_on {
     if token is :mark and not is_on_code_line(left, at) { asserted.push("{at}") }
   }
 
   page = pages.parse("A", "A", text)
   expect (text, page.annotations.map(annotation => annotation.value)) == (text, asserted)
 
-  var warned = doubtful_lines(tokens, left)
-  for at, token in left {
+  var warned = doubtful_lines(tokens, left, switched_on)
+  for at, token in switched_on {
     if written[at] is :set
         and token is :template
         and (not is_on_code_line(left, at) or may_be_no_example(left, at)) {
@@ -308,6 +336,7 @@ fn expect_as_modeled(written: [Token]) {
   }
 
   if unclosed is some(opener) { warned.push(line_number(tokens, opener)) }
+  if left_off is some(switch) { warned.push(line_number(tokens, switch)) }
 
   expect (text, page.warnings.map(warning => warning.place.line).sorted())
     == (text, warned.sorted())

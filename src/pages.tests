@@ -271,6 +271,8 @@ const cell_pieces: List<Text> = [
   " `[[P::v]]` ",
   "\{\{#ask: [[P::v]]}}",
   "</td><td>",
+  "[[SMW::off]]",
+  "[[SMW::on]]",
 ]
 
 const indent_warning = "a mark is ignored, since its line is indented, which makes it code"
@@ -300,3 +302,17 @@ test "however a call that sets facts is spelled, it gets a warning on its first 
 }
 
 expect warnings_of("\{\{#setting: a}} \{\{set: a}} \{#set: a} #set: a") == []
+
+test "a switch may have spaces, and be in any case" {
+  (off, on) = each(("[[ SMW :: off ]]", "[[SMW:: on]]"), ("[[smw::OFF]]", "[[Smw::On]]"))
+  page = "{on}[[Q::before]] {off}[[P::example]]{off}{on} [[Q::after]]"
+  expect values_of(page) == ["before", "after"] and warnings_of(page) == []
+}
+
+expect values_of("[[SMW::offline]] [[SMW::only]] [[Power::off]]") == ["offline", "only", "off"]
+
+test "what's switched off is still part of its sentence, and has sentences of its own" {
+  sentence = "It's on [[P::new]], not [[SMW::off]][[P::old]][[SMW::on]] now."
+  expect annotations_of("[[SMW::off]] One. Two.\n\n[[SMW::on]]\n\n{sentence} End.")
+    == ["5 Property:P=new | {sentence}"]
+}
