@@ -15,8 +15,8 @@ SPEC.md is a brief, so these were decided here. The owner may want otherwise.
   opens further along its line. That markup has to be closed before another of its kind opens, and not
   come directly after the backtick, or it's taken as being shown, and hides nothing. So in those rare
   cases a stray backtick can still let a comment assert, and not always with a warning.
-- **What else is a code block?** Marks count in `<tt>`, `<kbd>`, a `~~~` fence, a fence that opens in the
-  middle of a sentence, and after `[[SMW::off]]`. Any of those could hide them.
+- **What else is a code block?** Marks count in `<tt>`, `<kbd>`, a `~~~` fence, and a fence that opens in the
+  middle of a sentence. Any of those could hide them.
 - **Should more indented lines count?** A template's argument that doesn't start with `|` is ignored with a
   warning, and could be read.
 - **Do both branches of an `#if` count?** Yes, so they can contradict each other. They could get a warning.
@@ -69,7 +69,9 @@ SPEC.md is a brief, so these were decided here. The owner may want otherwise.
 - A line with a mark gets a warning if a pair of backticks on it touches a word, or leaves one over.
 - Braces that are never closed are no template. A table opens at a line's start, and may be left open.
 - `{{#tag:pre|…}}` hides what `<pre>` does, and so for the other tags. A fence may follow a list's markers.
-- A comment, tag, fence or query that's never closed hides the rest of its page, with a warning.
+- `[[SMW::off]]` and `[[SMW::on]]` are never facts, and switch nothing inside an example. They may have
+  spaces and be in any case, and they don't nest. What's switched off is still quoted with its sentence.
+- A comment, tag, fence, query or `[[SMW::off]]` that's never closed hides the rest of its page, with a warning.
 - A value that isn't of its property's type gets a warning, and is compared as it's written.
 - Numbers have no units or exponents. `9/1/2027` isn't a date, since it's ambiguous.
 - The types String, Code, URL, Email and Telephone number mean Text.

@@ -43,8 +43,9 @@ Mark a fact with `[[Runs on::Atlas]]` or `[[Runs on::Atlas|a label]]`. A page th
 | `[[Has type::Number]]` | The type is Page (the default), Text, Number, Date or Boolean. `1,000` equals `1000.0`, `9 Jan 2027` equals `2027-01-09`, and `yes` equals `true`. |
 
 Nothing is asserted in a `<!-- comment -->`, in `<nowiki>`, `<code>`, `<pre>`, `<syntaxhighlight>`,
-`<source>`, `<math>` or `<includeonly>`, on an indented line, between backticks, in a fenced block, or
-in an `#ask`, `#show`, `#concept` or `#compound_query` query. NOTES.md has the finer rules.
+`<source>`, `<math>` or `<includeonly>`, on an indented line, between backticks, in a fenced block, in
+an `#ask`, `#show`, `#concept` or `#compound_query` query, or from `[[SMW::off]]` to `[[SMW::on]]`.
+NOTES.md has the finer rules.
 
 Inside `<code>` or on an indented line, a `<source>` without attributes is just text, as in
 `cp <source> <dest>`. The limit is that if `</source>` follows before the next opening source tag, however
@@ -54,13 +55,16 @@ far down the page, it's taken for a tag, and hides all up to there with no warni
 The proofs are about every run that finishes. That no input makes it panic or hang is only tested.
 The terms that the claims use are defined beside them, or in src/proofs/.
 
-**Reading a page** (src/prose.stet, links.stet and pages.stet). Proved:
+**Reading a page** (src/prose.stet, switches.stet, links.stet and pages.stet). Proved:
 - If a comment, one of the tags above, a query, an unindented fence or a pair of single backticks opens
   at the top of a page or just after prose, nothing in it is prose, up to the first thing that could
   close it. That leaves out backticks that hold a `<` or `{` and don't start with one, and a
   `<source>` on an indented line that may be a placeholder.
 - Nothing on an indented line is prose, unless the line starts with `|`, `}` or a comment, or starts
   inside another example. Prose only stops at `<`, `{`, a backtick, or whitespace that starts a line.
+- Of the prose that's left, just the switches are taken out, and what comes after a `[[SMW::off]]` until
+  the next `[[SMW::on]]`. A switch in an example doesn't count. Their other spellings, and that no other
+  link is taken for one, are only tested.
 - No mark has its brackets or its `::` outside the prose. Every mark that's written properly in the
   prose, in one paragraph and with no link inside it, is found. Whatever else starts with `[[Name::`
   there is either found or noted as unclosed.

@@ -4,6 +4,7 @@ import ./backticks
 import ./links
 import ./prose { Kind }
 import ./sentences
+import ./switches
 import ./titles
 import ./unread
 
@@ -54,7 +55,7 @@ fn Sheet.excerpt(self, from: Size, to: Size, keep: fn(Kind) -> Bool) -> Text {
 
 // What a reader would see. Templates and queries are left as they're written.
 fn Sheet.shown(self, from: Size, to: Size) -> Text {
-  @excerpt(from, to, kind => kind is :prose | :code | :query)
+  @excerpt(from, to, kind => kind is :prose | :code | :query | :off)
 }
 
 // A mark closes at its first `]]`, but in `[[P::argv[0]]]` the first bracket is the value's own.
@@ -69,7 +70,7 @@ fn Sheet.value(self, mark: links.Mark) -> Text {
 
 // Braces in code are only text.
 fn Sheet.has_template(self, from: Size, to: Size) -> Bool {
-  @excerpt(from, to, kind => kind is :prose | :query).contains("\{\{")
+  @excerpt(from, to, kind => kind is :prose | :query | :off).contains("\{\{")
 }
 
 // What an editor would see, on one line and without comments.
@@ -158,20 +159,36 @@ fn Page.note_doubts(edit self, sheet: Sheet, layout: prose.Layout) {
   }
 }
 
+fn Page.note_unclosed(edit self, sheet: Sheet, unclosed: prose.Unclosed?) {
+  open = unclosed else return
+  @warn(
+    sheet.place(open.at),
+    "the rest of the page is ignored, since {open.opener} is never closed",
+  )
+}
+
 fn without_byte_order_mark(contents: Str) -> [u8] { contents.trim_prefix("\u{feff}").bytes }
+
+// Also returns the switch that's left off.
+fn lay_out(text: [u8]) -> (prose.Layout, prose.Unclosed?) {
+  var layout = prose.lay_out(text)
+  left_off = switches.follow(text, edit layout.kinds)
+  layout.doubtful_lines.retain(line => layout.kinds[line.at] is not :off)
+  (layout, left_off)
+}
 
 pub fn parse(title: Str, file: Str, contents: Str) -> Page {
   claim result.title == title
 
   // Only the marks in the prose are read, and there's a warning for each of them that isn't.
-  spec kinds = prose.lay_out(without_byte_order_mark(contents)).kinds
+  spec kinds = lay_out(without_byte_order_mark(contents)).0.kinds
   spec in_prose = links.find(without_byte_order_mark(contents), kinds)
   spec meant = in_prose.marks.count(mark => is_meant(mark, kinds))
   claim result.annotations.size <= meant
   claim result.annotations.size + result.warnings.size >= meant + in_prose.unclosed.size
 
   text = without_byte_order_mark(contents)
-  layout = prose.lay_out(text)
+  (layout, left_off) = lay_out(text)
   found = links.find(text, layout.kinds)
   var line_breaks = List<Size>()
   for at, byte in text {
@@ -194,12 +211,7 @@ pub fn parse(title: Str, file: Str, contents: Str) -> Page {
   }
 
   page.note_doubts(sheet, layout)
-  if layout.unclosed is some(unclosed) {
-    page.warn(
-      sheet.place(unclosed.at),
-      "the rest of the page is ignored, since {unclosed.opener} is never closed",
-    )
-  }
-
+  page.note_unclosed(sheet, left_off)
+  page.note_unclosed(sheet, layout.unclosed)
   page
 }

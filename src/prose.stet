@@ -4,9 +4,10 @@ part proofs/prose
 pub type Kind =
   | prose
   | code       // Shown as it's written, inside a sentence.
-  | delimiter  // The tags or backticks around that.
+  | delimiter  // The tags or backticks around that, or a switch.
   | block      // Code that stands between sentences.
   | query      // Stands for a text that only the wiki's server can work out.
+  | off        // Switched off: part of the sentences, but with no marks.
   | comment
 
 // Something that's opened and never closed. It hides the rest of the page.
@@ -515,7 +516,7 @@ pub fn outline_of(text: [u8], kinds: [Kind]) -> List<u8> {
   List.filled_by(text.size, at => match kinds[at] {
     :prose => text[at]
     :comment => ' '
-    :code | :delimiter | :block | :query => 'x'
+    :code | :delimiter | :block | :query | :off => 'x'
   })
 }
 

@@ -46,7 +46,7 @@ pub fn boundaries(text: [u8], kinds: [Kind], links: [(Size, Size)]) -> List<Size
   for at, kind in kinds {
     depth += depth_changes[at]
     if at > 0 and (kind is :block) != (kinds[at - 1] is :block) { found.push(at) }
-    if kind is not :prose or depth > 0 { continue }
+    if kind is not :prose | :off or depth > 0 { continue }
 
     if text[at] == '\n' {
       if stands_alone(text[line_start..]) or stands_alone(text[at + 1..]) { found.push(at) }

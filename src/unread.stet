@@ -1,6 +1,7 @@
 // Finds what the wiki may take for a fact, though it isn't read here, so that the user can be told.
 import ./links
 import ./prose { IndentedLine, Kind }
+import ./switches
 
 // Semantic MediaWiki's functions that state facts without a sentence.
 pub table Setter | prefix: Str {
@@ -16,8 +17,10 @@ fn hidden_mark(text: [u8], line: IndentedLine) -> Size? {
     return line.at + try prose.find_mark(prose.outline_of(written, line.kinds))
   }
 
-  found = links.find(written, line.kinds)
-  opens = found.marks.filter(mark => not mark.is_example(line.kinds)).map(mark => mark.open)
+  var kinds = copy line.kinds
+  _ = switches.follow(written, edit kinds)
+  found = links.find(written, kinds)
+  opens = found.marks.filter(mark => not mark.is_example(kinds)).map(mark => mark.open)
   line.at + try (opens + found.unclosed).min()
 }
 
