@@ -479,3 +479,23 @@ test "nothing is asserted while the wiki's marks are switched off" with scenario
     expect run_command("check w") == CommandResult { stdout: report }
   })
 }
+
+test "a user's page is one value however it's spelled, but not every colon ends a prefix"
+    with scenarios {
+  expected = """
+    == A ==
+      Runs on  User:Jsmith  A.wiki:1, A.wiki:2
+
+    == B ==
+    ! Runs on  Lab:North  B.wiki:2
+    ! Runs on  Lab:north  B.wiki:1
+
+    """
+  texts: List<(Text, Text)> = [
+    ("A.wiki", "It runs on [[Runs on::User:jsmith]].\nIt runs on [[Runs on::USER : Jsmith]].\n"),
+    ("B.wiki", "It runs on [[Runs on::Lab:north]].\nIt runs on [[Runs on::Lab:North]].\n"),
+  ]
+  with_pages(texts, () => {
+    expect run_command("boxes w A B") == CommandResult { stdout: expected }
+  })
+}
