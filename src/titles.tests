@@ -57,3 +57,59 @@ test "a character means the same in a name when it's written as an entity" {
 }
 
 expect parse("a\u{200c}b") != parse("ab")  // A joiner changes how a Persian word is read.
+
+table Prefix | text: Str  | is_namespace: Bool {
+  property   | "Property" | true
+  user       | "User"     | true
+  category   | "Category" | true
+  file       | "File"     | true
+  template   | "Template" | true
+  help       | "Help"     | true
+  lab        | "Lab"      | false
+  users      | "Users"    | false
+}
+
+// What follows a prefix, and how it's spelled in a namespace.
+table Rest | text: Str  | in_namespace: Str {
+  lower    | "éa"       | "Éa"
+  upper    | "Éa"       | "Éa"
+  second   | "éA"       | "ÉA"
+  prefixed | "user : a" | "User : a"
+}
+
+data Name { prefix: Prefix, is_shouted: Bool, is_spaced: Bool, rest: Rest }
+
+fn Name.written(self) -> Text {
+  prefix = if @is_shouted { @prefix.text.upper_ascii() } else { @prefix.text.lower_ascii() }
+  "{prefix}{if @is_spaced { " :_" } else { ":" }}{@rest.text}"
+}
+
+fn every_name() -> Name {
+  Name {
+    prefix: each(Prefix.all),
+    is_shouted: each(false, true),
+    is_spaced: each(false, true),
+    rest: each(Rest.all),
+  }
+}
+
+test "a name in a namespace has one spelling, and any other keeps its own" {
+  name = every_name()
+  title = if name.prefix.is_namespace {
+    "{name.prefix.text}:{name.rest.in_namespace}"
+  } else {
+    "{name.prefix.text[..1]}{name.written()[1..].replace("_", " ")}"
+  }
+
+  expect parse(name.written()) == title and of_file(name.written()) == title
+}
+
+test "a mark names its property's page, whatever the property's name starts with" {
+  name = every_name()
+  if name.prefix is :property { return }  // That prefix may be left out.
+  written = name.written()
+  expect parse_property(written) == parse("Property:{written}")
+  expect parse_property(written) == of_file("Property/{written}")
+}
+
+expect of_file("User/jsmith") == "User/jsmith"
