@@ -20,7 +20,7 @@ SPEC.md is a brief, so these were decided here. The owner may want otherwise.
 - **Should more indented lines count?** A template's argument that doesn't start with `|` is ignored with a
   warning, and could be read.
 - **Do both branches of an `#if` count?** Yes, so they can contradict each other. They could get a warning.
-- **How much of MediaWiki's naming applies?** `User:alice` and `User:Alice` are two pages, and `/Backups` is
+- **How much of MediaWiki's naming applies?** `/Backups` is
   one page wherever it's written. If there's a page C, then `C# 10` and `C# 11` are both its sections, so
   they don't contradict. `[[Net::LDAP]]` is a mark even in a redirect, unless it starts with a colon.
 - **Should a long sentence be cut when it's cited?** It's printed whole for each fact. Two sentences that
@@ -41,6 +41,9 @@ SPEC.md is a brief, so these were decided here. The owner may want otherwise.
 ## Other rules
 - Titles follow MediaWiki: underscores, runs of spaces and the first letter's case don't matter, and
   the case of other letters does. Text values keep their case and underscores.
+- After Property, User, Category, File, Template or Help, a colon ends a prefix. The prefix's case, spaces
+  around that colon and the next letter's case don't matter, and a prefix alone is no page's name. Only
+  `Property/` is also a folder's way to write one, so `User/jsmith.wiki` is a subpage of User.
 - Direction marks, soft hyphens and zero-width spaces don't count in a name or a value.
 - A file in a subfolder is a subpage, so `Atlas/Backups.wiki` is the page Atlas/Backups.
 - Files that don't end in `.wiki`, and names that start with `._` or `.#` are passed over.

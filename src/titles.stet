@@ -3,6 +3,7 @@ import html
 import unicode
 
 const property_prefix = "Property:"
+const namespaces: List<Text> = ["Property", "User", "Category", "File", "Template", "Help"]
 const forbidden = ascii_set("<>[]\{}|")
 
 // Decodes `&amp;` and the like. Unlike in HTML, the semicolon is needed, so `a&copy=1` stays.
@@ -50,16 +51,29 @@ fn capitalize(name: Str) -> Text {
   "{unicode.upper_char(first)}{rest}"
 }
 
-// Returns the title that a link names, or none if no page could have it.
-pub fn parse(written: Str) -> Text? {
+// A name as it's seen, or none if no page could have it.
+fn plain_name(written: Str) -> Text? {
   spaced = normalize(decode_entities(written).replace("_", " "))
   name = spaced.trim_prefix(":").trim()
   if name.is_empty() or name.has_controls() or name.find_in(forbidden) is not none { return none }
+  name
+}
 
-  (namespace, after) = name.cut(':')
-  if after is some(rest) and namespace.trim().equals_no_case_ascii("property") {
-    if rest.is_blank() { return none }
-    return "{property_prefix}{capitalize(rest.trim())}"
+// What follows this namespace's prefix, if the name starts with that.
+fn strip_namespace(name: Str, namespace: Str) -> Str? {
+  (prefix, some(rest)) = name.cut(':') else return none
+  if prefix.trim().equals_no_case_ascii(namespace) { rest.trim() } else { none }
+}
+
+fn title_in(namespace: Str, name: Str) -> Text? {
+  if name.is_empty() { none } else { "{namespace}:{capitalize(name)}" }
+}
+
+// Returns the title that a link names, or none if no page could have it.
+pub fn parse(written: Str) -> Text? {
+  name = try plain_name(written)
+  for namespace in namespaces {
+    if strip_namespace(name, namespace) is some(rest) { return title_in(namespace, rest) }
   }
 
   capitalize(name)
@@ -67,8 +81,8 @@ pub fn parse(written: Str) -> Text? {
 
 // Returns the title of a property's page. The prefix may be written or left out.
 pub fn parse_property(written: Str) -> Text? {
-  title = try parse(written)
-  if is_property(title) { title } else { "{property_prefix}{title}" }
+  name = try plain_name(written)
+  title_in("Property", strip_namespace(name, "Property") else name)
 }
 
 pub fn is_property(title: Str) -> Bool { title.starts_with(property_prefix) }

@@ -17,8 +17,9 @@ test "spellings of one property" {
 }
 
 test "what no page could be called" {
-  expect parse(each("", " _ ", ":", "Property:", "\{\{PAGENAME}}", "a|b", "a<b", "a\u{1b}b"))
-    is none
+  expect parse(
+    each("", " _ ", ":", "Property:", "user :", "\{\{PAGENAME}}", "a|b", "a<b", "a\u{1b}b")
+  ) is none
 }
 
 expect parse("Main Hall") != parse("Main hall")
