@@ -499,3 +499,23 @@ test "a user's page is one value however it's spelled, but not every colon ends 
     expect run_command("boxes w A B") == CommandResult { stdout: expected }
   })
 }
+
+test "C# 10 and C# 11 are two values, even if there's a page C" with scenarios {
+  expected = """
+    == A ==
+    ! Runs on  C# 10  A.wiki:1
+    ! Runs on  C# 11  A.wiki:2
+
+    == B ==
+      Runs on  C  B.wiki:1, B.wiki:2
+
+    """
+  texts: List<(Text, Text)> = [
+    ("C.wiki", "A language.\n"),
+    ("A.wiki", "It runs on [[Runs on::C# 10]].\nIt runs on [[Runs on::C#_11]].\n"),
+    ("B.wiki", "It runs on [[Runs on::C#Early history]].\nIt runs on [[Runs on::C]].\n"),
+  ]
+  with_pages(texts, () => {
+    expect run_command("boxes w A B") == CommandResult { stdout: expected }
+  })
+}
