@@ -17,11 +17,13 @@ pub type Names { pages: Set<Text>, redirects: Map<Text, Redirect>, ends: Map<Tex
 
 const max_title_size = 4096  // A title is a file's path, and no system has longer ones.
 
-// Whether a title is a page's name, of this size, and then a # and a section.
+// Whether a title is a page's name, of this size, and then a # and a section. No section starts
+// with a space, which is also how a title spells an underscore.
 spec fn has_section_at(title: Str, size: Int, pages: Set<Text>) -> Bool {
   0 <= size < title.size - 1
     and size <= max_title_size
     and title[size] == '#'
+    and title[size + 1] != ' '
     and pages.has(title[..size])
 }
 
