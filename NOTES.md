@@ -21,8 +21,8 @@ SPEC.md is a brief, so these were decided here. The owner may want otherwise.
   warning, and could be read.
 - **Do both branches of an `#if` count?** Yes, so they can contradict each other. They could get a warning.
 - **How much of MediaWiki's naming applies?** `/Backups` is
-  one page wherever it's written. If there's a page C, then `C# 10` and `C# 11` are both its sections, so
-  they don't contradict. `[[Net::LDAP]]` is a mark even in a redirect, unless it starts with a colon.
+  one page wherever it's written.
+  `[[Net::LDAP]]` is a mark even in a redirect, unless it starts with a colon.
 - **Should a long sentence be cut when it's cited?** It's printed whole for each fact. Two sentences that
   each list the same 5,000 services make a report of nearly 1 GB.
 
@@ -50,7 +50,8 @@ SPEC.md is a brief, so these were decided here. The owner may want otherwise.
 - A symbolic link in the folder, an unreadable page, a page with a NUL byte, two files for one title, or
   no page at all stops the run.
 - `Atlas#Disks` means Atlas if that page exists. Otherwise, as in `Rack #1` or `C#`, the # is part of the name.
-  With several, the longest page counts, so `Rack #1#Power` means Rack #1.
+  With several, the longest page counts, so `Rack #1#Power` means Rack #1. A # before a space or an
+  underscore never starts a section, so `C# 10` isn't C.
 - Only comments and blank lines may come before `#REDIRECT`.
 - Marks on a redirect's page are facts about its target.
 - A loop of redirects gets a warning, and its names count as one value.

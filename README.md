@@ -83,7 +83,7 @@ for `#set` and `#subobject`.
   so two such pages are never one value. A property's redirect to a page that's no property doesn't
   count. Given the list of redirects, even a loop ends only at a name that it leads to.
 - A link to a section means the longest page whose name comes before one of its `#` signs, for names of
-  up to 4,096 bytes.
+  up to 4,096 bytes. A `#` before a space doesn't count. That an underscore is a space is only tested.
 - Each stated fact comes from a mark, with the redirects followed in its subject, its property and, if
   it's a page, its value. Each usable mark states a fact, and any other has a warning on its line.
 - The types, inverses, chains and limits to one value are just those that the marks on property pages

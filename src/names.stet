@@ -41,7 +41,9 @@ fn without_section(title: Str, pages: Set<Text>) -> Str {
 
   if not title.has('#') or pages.has(title) { return title }
   for size in reverse 0..min(title.size - 1, max_title_size + 1) {
-    if title[size] == '#' and pages.has(title[..size]) { return title[..size] }
+    if title[size] == '#' and title[size + 1] != ' ' and pages.has(title[..size]) {
+      return title[..size]
+    }
   }
 
   title

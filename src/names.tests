@@ -27,6 +27,13 @@ test "a page with a # in its name has sections too" {
   expect names.resolve("C#Unlike C#") == "C"
 }
 
+test "a # before a space starts no section, in a redirect either" {
+  (names, _) = names_of([("A", "#REDIRECT [[C#_10]]"), ("C", ""), ("C# 11", "")])
+  expect names.resolve("A") == "C# 10"
+  expect names.resolve("C# 10#History") == "C# 10#History"
+  expect names.resolve("C# 11#History") == "C# 11"
+}
+
 test "a loop gets one warning, and its names are one value" {
   (names, warnings) =
     names_of([("A", "#REDIRECT [[B]]"), ("B", "#REDIRECT [[C]]"), ("C", "#REDIRECT [[B]]")])
