@@ -58,8 +58,9 @@ The terms that the claims use are defined beside them, or in src/proofs/.
 **Reading a page** (src/prose.stet, switches.stet, links.stet and pages.stet). Proved:
 - If a comment, one of the tags above, a query, an unindented fence or a pair of single backticks opens
   at the top of a page or just after prose, nothing in it is prose, up to the first thing that could
-  close it. That leaves out backticks that hold a `<` or `{` and don't start with one, and a
-  `<source>` on an indented line that may be a placeholder.
+  close it. That leaves out a `<source>` on an indented line that may be a placeholder. It also leaves
+  out backticks in which a comment, one of those tags, a query or a `#tag` block opens, unless they start
+  with a `<` or `{`.
 - Nothing on an indented line is prose, unless the line starts with `|`, `}` or a comment, or starts
   inside another example. Prose only stops at `<`, `{`, a backtick, or whitespace that starts a line.
 - Of the prose that's left, just the switches are taken out, and what comes after a `[[SMW::off]]` until

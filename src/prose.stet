@@ -71,7 +71,7 @@ data Tag { element: Element, shape: TagShape, end: Size }
 
 // Finds a tag's `>`. A `<` before that shows that it's no tag, unless that's in a quoted value.
 fn find_tag_end(attributes: [u8]) -> Size? {
-  claim if result is some(end) { end < attributes.size and attributes[end] == '>' }
+  claim if result is some(end) { end < attributes.size and ends_tag(attributes, end) }
   claim every end, byte in attributes {
     if byte == '>' and every before in 0..end { attributes[before] is not '<' | '>' } {
       result == end
@@ -82,6 +82,18 @@ fn find_tag_end(attributes: [u8]) -> Size? {
   // tag read on to the page's end.
   var quote: u8? = none, has_stray_quote = false
   for at, byte in attributes {
+    invariant if quote is some(mark) {
+      mark is '"' | '\'' and any open in 1..at {
+        attributes[open - 1] == '='
+          and attributes[open] == mark
+          and every between in open + 1..at { attributes[between] != mark }
+      }
+    }
+
+    invariant every before in 0..at {
+      attributes[before] != '>' and (attributes[before] != '<' or is_quoted(attributes, before))
+    }
+
     if byte == '>' { return at }
     if byte == '<' and quote is none { return none }
     if quote == byte {
@@ -102,6 +114,7 @@ fn tag_at(text: [u8], at: Size) -> Tag? {
     starts_closing_tag(text, at, tag.element)
   }
 
+  claim if result is some(tag) and tag.shape is :opening { opens_element(text, at) }
   claim every element: Element {
     if is_opening_tag(text, at, element) {
       result is some(tag) and tag.element == element and tag.shape is :opening
@@ -280,6 +293,8 @@ fn Braces.step(edit self, text: [u8], at: Size) -> Step? {
 
 // Whether this is the start of `#tag:pre|…`, which is another way to write `<pre>…</pre>`.
 fn calls_element(call: [u8]) -> Bool {
+  claim if result { is_element_call(call) }
+
   function = "#tag:"
   if not call.starts_with_no_case_ascii(function) { return false }
   name = call[call.skip(function.size, blanks)..]
@@ -294,6 +309,7 @@ pub fn name_of_call(text: [u8], at: Size) -> Size {
   require at + 2 <= text.size
   claim result <= text.size
   claim if is_query_name(text, at + 2) { result == at + 2 }
+  claim result == text.skip(at + 2, blanks) or appears_at(text, "<!--", text.skip(at + 2, blanks))
 
   var name = text.skip(at + 2, blanks)
   while comment_at(text, name) is some(comment) { name = text.skip(comment.end, blanks) }
@@ -301,7 +317,7 @@ pub fn name_of_call(text: [u8], at: Size) -> Size {
 }
 
 fn query_at(text: [u8], at: Size, is_indented: Bool) -> Region? {
-  claim if result is some(region) { fits(region, text, at) }
+  claim if result is some(region) { fits(region, text, at) and opens_query(text, at) }
   claim every inside: Size {
     if is_in_query(text, at, inside) { result is some(region) and inside < region.end }
   }
@@ -317,6 +333,9 @@ fn query_at(text: [u8], at: Size, is_indented: Bool) -> Region? {
 
 // A comment, a tag or a query. Unlike backticks, these mean something to the wiki itself.
 fn markup_at(text: [u8], at: Size, is_indented: Bool = false) -> Region? {
+  claim if result is some(region) { fits(region, text, at) and text[at] is '<' | '{' }
+  claim if result is some(region) and region.unclosed is not none { opens_markup(text, at) }
+
   match text[at] {
     '<' => verbatim_at(text, at, in_code: is_indented) else element_at(text, at, is_indented)
     '{' => query_at(text, at, is_indented)
@@ -336,7 +355,7 @@ fn has_own_closer(text: [u8], at: Size, opener: [u8]) -> Bool {
 // Markup that comes first between two backticks is only being shown.
 fn ends_in_markup(text: [u8], from: Size, to: Size) -> Bool {
   claim if result {
-    any at in from..to { text[at] is '<' | '{' }
+    any at in from..to { opens_markup(text[..to], at) }
   }
 
   if text[from] is '<' | '{' { return false }

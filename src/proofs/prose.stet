@@ -59,6 +59,52 @@ spec fn is_in_query(text: [u8], open: Int, at: Int) -> Bool {
     and every close in open..at { not appears_at(text, "}}", close) }
 }
 
+// Whether `at` is in a value such as `="…"`.
+spec fn is_quoted(attributes: [u8], at: Int) -> Bool {
+  any open in 1..at {
+    attributes.get(open - 1) == '='
+      and attributes.get(open) is some('"' | '\'')
+      and every between in open + 1..at { attributes.get(between) != attributes.get(open) }
+  }
+}
+
+spec fn ends_tag(attributes: [u8], end: Int) -> Bool {
+  attributes.get(end) == '>' and every before in 0..end {
+    attributes[before] != '>' and (attributes[before] != '<' or is_quoted(attributes, before))
+  }
+}
+
+// Whether a whole tag of one of the elements that hide is here, and is neither closing nor empty.
+spec fn opens_element(text: [u8], at: Int) -> Bool {
+  text.get(at) == '<' and any element: Element {
+    after_name = at + 1 + element.name.size
+    has_word(text, at + 1, element.name)
+      and text.get(after_name) is some('>' | '/' | ' ' | '\t' | '\r' | '\n')
+      and any end in 0..text.size - after_name {
+        ends_tag(text[after_name..], end) and (end == 0 or text[after_name + end - 1] != '/')
+      }
+  }
+}
+
+// As in `#tag:pre|`.
+spec fn is_element_call(call: [u8]) -> Bool {
+  has_word(call, 0, "#tag:") and any element: Element {
+    name = call[call.skip(5, blanks)..]
+    has_word(name, 0, element.name) and name.get(name.skip(element.name.size, blanks)) == '|'
+  }
+}
+
+spec fn opens_query(text: [u8], at: Int) -> Bool {
+  if not appears_at(text, "\{\{", at) { return false }
+  name = text.skip(at + 2, blanks)
+  is_query_name(text, name) or is_element_call(text[name..]) or appears_at(text, "<!--", name)
+}
+
+spec fn opens_markup(text: [u8], at: Int) -> Bool {
+  opaque
+  appears_at(text, "<!--", at) or opens_element(text, at) or opens_query(text, at)
+}
+
 // Here `at` is the closing backtick. Markup that opens part of the way along may take it.
 spec fn is_in_backticks(text: [u8], open: Int, at: Int) -> Bool {
   text.get(open) == '`'
@@ -68,7 +114,7 @@ spec fn is_in_backticks(text: [u8], open: Int, at: Int) -> Bool {
     and text.get(at + 1) != '`'
     and (every between in open + 1..at { text[between] is not '`' | '\n' })
     and (text[open + 1] is '<' | '{'
-      or every between in open + 1..at { text[between] is not '<' | '{' })
+      or every between in open + 1..at { not opens_markup(text[..at], between) })
 }
 
 spec fn is_in_fence(text: [u8], open: Int, at: Int) -> Bool {
