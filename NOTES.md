@@ -1,51 +1,33 @@
 # Notes
 
 ## Open questions
-SPEC.md is a brief, so these were decided here. The owner may want otherwise.
-
-- **Which wiki is it?** Taken to be MediaWiki text with Semantic MediaWiki's `[[Property::Value]]`,
-  exported as one `.wiki` file for each page. Templates aren't expanded.
-- **Where do the fact boxes go?** To standard output. The command changes no file.
-- **What does "pass along chains" cover?** One property, repeated: a room in a building on a campus
-  is on that campus. Chains that mix two properties can't be declared.
-- **May a property be both transitive and single-valued?** Yes, and inferred values count like
-  stated ones, so any chain of two links is then a contradiction. Excusing them could hide a real one.
-- **Which counts where two kinds of example overlap?** The one that opens first, so a page can show
-  `<!--` between backticks. But a backtick doesn't pair with one inside a comment, tag or query that
-  opens further along its line. That markup has to be closed before another of its kind opens, and not
-  come directly after the backtick, or it's taken as being shown, and hides nothing. So in those rare
-  cases a stray backtick can still let a comment assert, and not always with a warning.
-- **What else is a code block?** Marks count in `<tt>`, `<kbd>`, a `~~~` fence, and a fence that opens in the
-  middle of a sentence. Any of those could hide them.
-- **Should more indented lines count?** A template's argument that doesn't start with `|` is ignored with a
-  warning, and could be read.
-- **Do both branches of an `#if` count?** Yes, so they can contradict each other. They could get a warning.
-- **How much of MediaWiki's naming applies?** `/Backups` is
-  one page wherever it's written.
-  `[[Net::LDAP]]` is a mark even in a redirect, unless it starts with a colon.
-- **Should a long sentence be cut when it's cited?** It's printed whole for each fact. Two sentences that
-  each list the same 5,000 services make a report of nearly 1 GB.
+None.
 
 ## Rules that must always hold
 1. No fact is made up. Each one is marked in a sentence, or follows from marked sentences by what
    the property pages declare, and I can be shown those sentences.
 2. No fact is missed. All that's marked, and all that follows from it, is in the fact boxes. If a
-   mark can't be used, I'm told.
+   mark in the prose can't be used, I'm told why not.
 3. An example in a code block or a comment asserts nothing.
 4. If a single-valued property has different values on a page, I see them all, each with its
    sentences. Nothing else is called a contradiction.
-5. Two names that redirect to one page are the same value, and two different pages never are.
+5. Two names for one page, by redirect or by spelling, are the same value, and two different pages never
+   are.
 6. The command never changes the wiki, and never gives a verdict on a wiki that it couldn't read in
    full.
 
 ## Other rules
+- Marks are Semantic MediaWiki's, and templates aren't expanded. Both branches of an `#if` count, so they
+  can contradict each other.
+- Fact boxes and reports go to standard output.
 - Titles follow MediaWiki: underscores, runs of spaces and the first letter's case don't matter, and
   the case of other letters does. Text values keep their case and underscores.
 - After Property, User, Category, File, Template or Help, a colon ends a prefix. The prefix's case, spaces
   around that colon and the next letter's case don't matter, and a prefix alone is no page's name. Only
   `Property/` is also a folder's way to write one, so `User/jsmith.wiki` is a subpage of User.
 - Direction marks, soft hyphens and zero-width spaces don't count in a name or a value.
-- A file in a subfolder is a subpage, so `Atlas/Backups.wiki` is the page Atlas/Backups.
+- A file in a subfolder is a subpage, so `Atlas/Backups.wiki` is the page Atlas/Backups. A link to `/Backups`
+  is to one page, wherever it's written.
 - Files that don't end in `.wiki`, and names that start with `._` or `.#` are passed over.
 - A symbolic link in the folder, an unreadable page, a page with a NUL byte, two files for one title, or
   no page at all stops the run.
@@ -53,6 +35,7 @@ SPEC.md is a brief, so these were decided here. The owner may want otherwise.
   With several, the longest page counts, so `Rack #1#Power` means Rack #1. A # before a space or an
   underscore never starts a section, so `C# 10` isn't C.
 - Only comments and blank lines may come before `#REDIRECT`.
+- `[[Net::LDAP]]` is a mark even in a redirect, unless it starts with a colon.
 - Marks on a redirect's page are facts about its target.
 - A loop of redirects gets a warning, and its names count as one value.
 - A property may redirect to another property. Its redirect to any other page is ignored, with a warning.
@@ -70,6 +53,11 @@ SPEC.md is a brief, so these were decided here. The owner may want otherwise.
   warning, if it has a mark that only the indent hides.
 - `#set` and `#subobject` aren't read. Each call outside examples gets a warning on its first line, and so
   does one on either of those two kinds of indented line, since they may be no example.
+- Where two kinds of example overlap, the one that opens first counts, so a page can show `<!--` between
+  backticks. But a backtick doesn't pair with one inside a comment, tag or query that opens further along
+  its line. That markup has to be closed before another of its kind opens, and not come directly after the
+  backtick, or it's taken as being shown. A stray backtick can then let it assert, not always with a warning.
+- Marks count in `<tt>`, `<kbd>`, a `~~~` fence, and a fence that opens in the middle of a sentence.
 - A line with a mark gets a warning if a pair of backticks on it touches a word, or leaves one over.
 - Braces that are never closed are no template. A table opens at a line's start, and may be left open.
 - `{{#tag:pre|…}}` hides what `<pre>` does, and so for the other tags. A fence may follow a list's markers.
@@ -82,8 +70,11 @@ SPEC.md is a brief, so these were decided here. The owner may want otherwise.
 - A declaration is ignored, with a warning, if it's not on a property's page, has an unknown value, or
   gives an inverse or a chain to a property whose values aren't pages.
 - Declarations that disagree are a contradiction, and the first counts until that's mended.
+- A chain repeats one property. Chains that mix two can't be declared.
+- A property may be both transitive and single-valued. Any chain of two links is then a contradiction.
 - A ring of transitive links relates each of its pages to itself, which is no contradiction in itself.
 - A stated fact is cited with every sentence that states it. An inferred one is cited with one shortest chain.
+- A sentence is quoted whole for each fact, however long it is.
 - A trace also cites the declarations that were applied, the type of a value that isn't a page, and the
   redirects that were followed in any of those marks.
 - Control characters from the wiki are printed as U+FFFD.
