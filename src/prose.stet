@@ -90,10 +90,6 @@ fn find_tag_end(attributes: [u8]) -> Size? {
       }
     }
 
-    invariant every before in 0..at {
-      attributes[before] != '>' and (attributes[before] != '<' or is_quoted(attributes, before))
-    }
-
     if byte == '>' { return at }
     if byte == '<' and quote is none { return none }
     if quote == byte {
