@@ -171,6 +171,8 @@ fn without_byte_order_mark(contents: Str) -> [u8] { contents.trim_prefix("\u{fef
 
 // Also returns the switch that's left off.
 fn lay_out(text: [u8]) -> (prose.Layout, prose.Unclosed?) {
+  claim switches.are_followed(text, prose.lay_out(text).kinds, result.0.kinds)
+
   var layout = prose.lay_out(text)
   left_off = switches.follow(text, edit layout.kinds)
   layout.doubtful_lines.retain(line => layout.kinds[line.at] is not :off)

@@ -51,17 +51,21 @@ spec fn is_in_switch(text: [u8], kinds: [Kind], at: Int) -> Bool {
   }
 }
 
+// The prose is what it was, less the switches and what they switch off.
+pub spec fn are_followed(text: [u8], before: [Kind], after: [Kind]) -> Bool {
+  after.size == before.size and every at, kind in after {
+    (kind is :prose)
+      == (before[at] is :prose
+        and not is_in_switch(text, before, at)
+        and not is_off(text, before, at + 1))
+  }
+}
+
 // Takes the switches, and all that they switch off, out of the prose. Returns the one that's left
 // off.
 pub fn follow(text: [u8], edit kinds: [Kind]) -> Unclosed? {
   require kinds.size == text.size
-  claim every at, kind in kinds {
-    (kind is :prose)
-      == ((old kinds)[at] is :prose
-        and not is_in_switch(text, old kinds, at)
-        and not is_off(text, old kinds, at + 1))
-  }
-
+  claim are_followed(text, old kinds, kinds)
   claim (result is not none) == is_off(text, old kinds, text.size)
 
   var off: Unclosed? = none, switch_end: Size = 0
