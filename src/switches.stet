@@ -51,14 +51,16 @@ spec fn is_in_switch(text: [u8], kinds: [Kind], at: Int) -> Bool {
   }
 }
 
+spec fn stays_prose(text: [u8], kinds: [Kind], at: Int) -> Bool {
+  kinds.get(at) is some(:prose)
+    and not is_in_switch(text, kinds, at)
+    and not is_off(text, kinds, at + 1)
+}
+
 // The prose is what it was, less the switches and what they switch off.
 pub spec fn are_followed(text: [u8], before: [Kind], after: [Kind]) -> Bool {
-  after.size == before.size and every at, kind in after {
-    (kind is :prose)
-      == (before[at] is :prose
-        and not is_in_switch(text, before, at)
-        and not is_off(text, before, at + 1))
-  }
+  after.size == before.size
+    and every at, kind in after { (kind is :prose) == stays_prose(text, before, at) }
 }
 
 // Takes the switches, and all that they switch off, out of the prose. Returns the one that's left
@@ -70,6 +72,11 @@ pub fn follow(text: [u8], edit kinds: [Kind]) -> Unclosed? {
 
   var off: Unclosed? = none, switch_end: Size = 0
   for at in 0..text.size {
+    // What's done is right, and the rest is untouched.
+    invariant every done in 0..at {
+      (kinds[done] is :prose) == stays_prose(text, old kinds, done)
+    } and every later in at..kinds.size { kinds[later] == (old kinds)[later] }
+
     invariant (off is not none) == is_off(text, old kinds, at)
     invariant every open in 0..at {
       if switch_in_prose(text, old kinds, open) is some(switch) { switch.end <= switch_end }
@@ -87,6 +94,10 @@ pub fn follow(text: [u8], edit kinds: [Kind]) -> Unclosed? {
         off = Unclosed { at, opener: text[at..switch.end].utf8_lossy() }
       }
     }
+
+    // The two variables now say all that matters of this byte.
+    prove (at < switch_end) == is_in_switch(text, old kinds, at)
+      and (off is not none) == is_off(text, old kinds, at + 1)
 
     if at < switch_end {
       kinds[at] = :delimiter
