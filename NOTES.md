@@ -5,12 +5,14 @@ None.
 
 ## Rules that must always hold
 1. No fact is made up. Each one is marked in a sentence, or follows from marked sentences by what
-   the property pages declare, and I can be shown those sentences.
+   the property pages declare, and I can be shown those sentences. The lines that are cited for a fact
+   are enough to find it again.
 2. No fact is missed. All that's marked, and all that follows from it, is in the fact boxes. If a
    mark in the prose can't be used, I'm told why not.
 3. An example in a code block or a comment asserts nothing.
 4. If a single-valued property has different values on a page, I see them all, each with its
-   sentences. Nothing else is called a contradiction.
+   sentences. A nested property gives a contradiction just when some page is inside itself, or has two
+   values with neither inside the other. Nothing else is called a contradiction.
 5. Two names for one page, by redirect or by spelling, are the same value, and two different pages never
    are.
 6. The command never changes the wiki, and never gives a verdict on a wiki that it couldn't read in
@@ -40,7 +42,8 @@ None.
 - A loop of redirects gets a warning, and its names count as one value.
 - A property may redirect to another property. Its redirect to any other page is ignored, with a warning.
 - A name with no page gets a fact box if facts about it are inferred.
-- A property with no page holds pages, and gets one warning, unless it's declared as an inverse.
+- A property with no page holds pages, and gets one warning, unless it's declared as an inverse. The
+  warning is on the first mark that uses it, as its property or as a step of `Follows from`.
 - Only a mark's first `::` separates, so a value can be an IPv6 address. A mark has one value, even with commas.
 - A mark may span lines but not paragraphs, and its value can't hold a link, a template or a query.
   Otherwise it's ignored, with a warning.
@@ -68,13 +71,21 @@ None.
 - Numbers have no units or exponents. `9/1/2027` isn't a date, since it's ambiguous.
 - The types String, Code, URL, Email and Telephone number mean Text.
 - A declaration is ignored, with a warning, if it's not on a property's page, has an unknown value, or
-  gives an inverse or a chain to a property whose values aren't pages.
+  gives an inverse to a property whose values aren't pages, or makes such a property transitive.
+- `Follows from` is ignored, with a warning, if a step can't be a name, if a step or the declaring property
+  is built in, or if its types don't fit. `&gt;` separates steps as `>` does.
+- `Is nested` is ignored, with a warning, unless the property is transitive and isn't single-valued.
+- A declaration that's ignored for its types, or for its property's other declarations, is still a fact
+  about its property. So the steps of such a chain still get the warning for a property with no page.
 - Declarations that disagree are a contradiction, and the first counts until that's mended.
-- A chain repeats one property. Chains that mix two can't be declared.
 - A property may be both transitive and single-valued. Any chain of two links is then a contradiction.
-- A ring of transitive links relates each of its pages to itself, which is no contradiction in itself.
+- A ring of transitive links relates each of its pages to itself, which is no contradiction unless
+  the property is nested. Then each page of the ring is reported as inside itself, and for nothing else
+  by that property. Values that are in one ring are inside each other, so none of them is nearest.
 - A stated fact is cited with every sentence that states it. An inferred one is cited with one shortest chain.
+  Its length is counted in stated facts, and a fact that's used twice counts twice, but is cited once. Lengths
+  from 2^63 - 1 up count as a tie. An inverse is cited in the order of the fact that it turns round.
 - A sentence is quoted whole for each fact, however long it is.
-- A trace also cites the declarations that were applied, the type of a value that isn't a page, and the
-  redirects that were followed in any of those marks.
+- A trace also cites the declarations that were applied, the type of each property along it whose values
+  aren't pages, and the redirects that were followed in any of those marks.
 - Control characters from the wiki are printed as U+FFFD.
