@@ -44,6 +44,40 @@ fn slow_closure(
   }
 }
 
+// The fewest stated facts that each fact can be found from. It tries every rule until none helps.
+fn slow_lengths(stated: [Triple], rules: Rules) -> Map<Triple, Int> {
+  var lengths = Map.of(stated, triple => (triple, 1))
+  loop {
+    before = copy lengths
+    var ways = List<(Triple, Int)>()
+    for a, length in before {
+      for other in rules.inverses.get(a.property) else [] {
+        ways.push((triple_of(a.value, other, a.subject), length))
+      }
+
+      for b, more in before {
+        if rules.transitive.has(a.property) and a.property == b.property and a.value == b.subject {
+          ways.push((triple_of(a.subject, a.property, b.value), length + more))
+        }
+      }
+    }
+
+    for (triple, length) in ways {
+      lengths[triple] = min(lengths.get(triple) else length, length)
+    }
+
+    if lengths == before { return lengths }
+  }
+}
+
+fn length_of(facts: [Fact], at: Size) -> Int {
+  match facts[at].reason {
+    :stated => 1
+    :inverse(source) => length_of(facts, source)
+    :chain(first, second) => length_of(facts, first) + length_of(facts, second)
+  }
+}
+
 fn stated_support(facts: [Fact], goal: Size) -> List<Triple> {
   support(facts, goal).filter(at => facts[at].reason is :stated).map(at => facts[at].triple)
 }
@@ -62,6 +96,18 @@ test "finds just what the slow closure finds, and each fact follows from its sup
     expect (fact.reason is :stated) == stated.has(fact.triple)
     expect slow_closure(stated_support(facts, at), pairs, transitive).has(fact.triple)
   }
+}
+
+test "each fact's reason leads back along as few stated facts as any could" (
+  marked: List<(SmallPage, SmallProperty, SmallPage)>,
+  pairs: List<(SmallProperty, SmallProperty)>,
+  transitive: List<SmallProperty>,
+) {
+  stated = marked.map(((subject, property, value)) => triple_of(subject, property, value))
+  rules = rules_of(pairs, transitive)
+  facts = derive(stated, rules)
+  lengths = List.filled_by(facts.size, at => (facts[at].triple, length_of(facts, at)))
+  expect Map.of_pairs(lengths) == slow_lengths(stated, rules)
 }
 
 test "a chain can be stated half one way and half the other" {
