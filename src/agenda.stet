@@ -9,9 +9,11 @@ pub fn joined(first: Length, second: Length) -> Length { first.saturating_add(se
 
 // Each goal has the shortest way to it that has been offered. `order` may also have longer ones.
 pub type Agenda<Goal: Key + Plain, Way: Plain> {
-  pub readonly offers: Map<Goal, (Way, Length)> = Map(),
-  order: Heap<(Length, Goal)> = Heap(),
+  pub readonly offers: Map<Goal, (Way, Length)>,
+  order: Heap<(Length, Goal)>,
 }
+
+pub fn Agenda.new() -> Agenda<Goal, Way> { Agenda { offers: Map(), order: Heap() } }
 
 pub fn Agenda.offer(edit self, goal: Goal, way: Way, length: Length) {
   if @offers.get(goal) is some((_, shortest)) and shortest <= length { return }

@@ -6,7 +6,7 @@ expect joined(2, 3) == 5 and joined(Int.max_value(), 2) == Int.max_value()
 test "each goal comes out once, at its shortest length, by the first way that was so short" (
   offered: List<(SmallGoal, SmallLength)>,
 ) {
-  var agenda = Agenda<Int, Int> {}, taken = Set<Int>()
+  var agenda = Agenda<Int, Int>(), taken = Set<Int>()
   for way, (goal, length) in offered { agenda.offer(goal, way, length) }
 
   while not agenda.offers.is_empty() {

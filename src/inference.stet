@@ -1,20 +1,41 @@
 // Works out what follows from the stated facts, and keeps the reason for each new fact.
-part proofs/inference
+part transitivity, trails
+
+import ./agenda { Agenda, Length }
 
 // The number that stands for a page, a property or a value.
 pub type Term = Size
 
 pub data Triple { subject: Term, property: Term, value: Term }
 
+// If facts of these steps lead from A to B, then A has the value B for the property.
+pub data MixedChain { steps: List<Term>, property: Term } where not steps.is_empty()
+
 pub data Rules {
   inverses: Map<Term, List<Term>>,  // Each pair has to be listed under both of its properties.
   transitive: Set<Term>,
+  mixed: List<MixedChain>,
 }
 
-// The numbers are the positions of earlier facts.
-pub type Reason = stated | inverse(Size) | chain(Size, Size)
+// The numbers are the positions of earlier facts. `mixed` has its rule's position, and then a fact
+// for each step, behind a pointer so that all other facts stay small.
+pub type Reason = stated | inverse(Size) | chain(Size, Size) | mixed(Size, Frozen<List<Size>>)
 
 pub data Fact { triple: Triple, reason: Reason }
+
+// Whether the facts at these positions take the steps in turn, and lead from `start` to `end`.
+spec fn is_path(path: [Size], steps: [Term], start: Term, end: Term, facts: [Fact]) -> Bool {
+  path.size == steps.size
+    and (every step, at in path { at < facts.size and facts[at].triple.property == steps[step] })
+    and (every step in 1..path.size {
+      facts[path[step - 1]].triple.value == facts[path[step]].triple.subject
+    })
+    and if path.is_empty() {
+      start == end
+    } else {
+      facts[path[0]].triple.subject == start and facts[path[path.size - 1]].triple.value == end
+    }
+}
 
 // Whether the fact's reason is a good one, if it may only use the first `count` facts.
 spec fn follows(fact: Fact, facts: [Fact], count: Int, stated: [Triple], rules: Rules) -> Bool {
@@ -34,6 +55,10 @@ spec fn follows(fact: Fact, facts: [Fact], count: Int, stated: [Triple], rules: 
       and facts[first].triple.subject == it.subject
       and facts[first].triple.value == facts[second].triple.subject
       and facts[second].triple.value == it.value
+    :mixed(rule, path) => rule < rules.mixed.size
+      and rules.mixed[rule].property == it.property
+      and (every at in path.value { at < count })
+      and is_path(path.value, rules.mixed[rule].steps, it.subject, it.value, facts)
   }
 }
 
@@ -99,7 +124,7 @@ spec fn extends(after: Found, before: Found) -> Bool {
     and (every triple in before.known { after.known.has(triple) })
 }
 
-fn Found.add(edit self, triple: Triple, reason: Reason) {
+fn Found.add(edit self, triple: Triple, take reason: Reason) {
   proved require follows(Fact { triple, reason }, @facts, @facts.size, @stated, @rules)
   claim extends(self, old self) and @known.has(triple)
 
@@ -118,53 +143,14 @@ fn Found.add_inverses(edit self, at: Size) {
   }
 }
 
-// The positions of the facts that chains are made of, by their subject and property.
-type Links = Map<(Term, Term), List<Size>>
-
-spec fn are_links_of(links: Links, found: Found) -> Bool {
-  every key, positions in links {
-    every at in positions {
-      at < found.facts.size
-        and found.facts[at].triple.subject == key.0
-        and found.facts[at].triple.property == key.1
-        and found.rules.transitive.has(key.1)
-    }
+spec fn has_inverses_of(known: Set<Triple>, triple: Triple, rules: Rules) -> Bool {
+  every other: Term {
+    if are_inverses(rules, triple.property, other) { known.has(turned(triple, other)) }
   }
 }
 
-fn Found.index_links(self) -> Links {
-  claim are_links_of(result, self)
-  claim has_links_of(result, @facts, @rules)
-
-  var links: Links = Map()
-  for at, fact in @facts {
-    invariant are_links_of(links, self)
-    invariant has_links_of(links, @facts[..at], @rules)
-
-    if @rules.transitive.has(fact.triple.property) {
-      links.get_or_insert((fact.triple.subject, fact.triple.property), []).push(at)
-    }
-  }
-
-  links
-}
-
-fn Found.add_chains(edit self, at: Size, links: Links) {
-  require at < @facts.size
-  proved require are_links_of(links, self)
-  claim extends(self, old self)
-  claim if links.get((@facts[at].triple.value, @facts[at].triple.property)) is some(onward) {
-    every link in onward {
-      @known.has(Triple { ..@facts[at].triple, value: @facts[link].triple.value })
-    }
-  }
-
-  triple = @facts[at].triple
-  onward = links.get((triple.value, triple.property)) else return
-  for link in onward {
-    @add(Triple { ..triple, value: @facts[link].triple.value }, :chain(at, link))
-  }
-}
+// The positions of some facts, by a page and their property.
+type Index = Map<(Term, Term), List<Size>>
 
 // Returns the stated facts and all that follows from them, each once.
 pub fn derive(stated: [Triple], rules: Rules) -> List<Fact> {
@@ -176,35 +162,29 @@ pub fn derive(stated: [Triple], rules: Rules) -> List<Fact> {
   var found = Found { stated, rules, facts: [], known: Set() }
   for triple in stated { found.add(triple, :stated) }
 
-  var at: Size = 0
-  while at < found.facts.size {
-    found.add_inverses(at)
-    at += 1
-  }
-
-  // A chain only ever grows by one of the facts so far. Joining two long chains would find nothing
-  // more, and would take cubic time. Going breadth first gives each fact its shortest chain.
-  links = found.index_links()
-  spec base = found
-  at = 0
-  while at < found.facts.size {
-    // Each fact that's done has been turned round, and joined to every link that goes on from it.
-    invariant every done in 0..at {
-      has_inverses_of(found.known, found.facts[done].triple, rules)
+  // Each round takes in all the facts of one length, so each is first found by a shortest chain.
+  var links = Links {}, trails = Trails.of(rules), lengths = List<Length>(), length: Length = 1
+  loop {
+    links.add_due(edit found, length)
+    loop {
+      trails.follow_due(edit found, lengths, length)
+      at = lengths.size
+      if at == found.facts.size { break }
+      lengths.push(length)
+      found.add_inverses(at)
+      links.take_in(found, lengths, at)
+      trails.take_in(found, lengths, at)
     }
 
-    invariant every done in 0..at {
-      has_chains_of(found.known, found.facts[done].triple, base.known, rules)
+    links.extend_all(edit found, lengths)
+    if lengths.size < found.facts.size {
+      length = agenda.joined(length, 1)
+    } else if links.later.offers.is_empty() and trails.progress.later.offers.is_empty() {
+      return found.facts
+    } else {
+      length = min(links.later.next_length(), trails.progress.later.next_length())
     }
-
-    found.add_chains(at, links)
-    prove has_chains_of(found.known, found.facts[at].triple, base.known, rules)
-    found.add_inverses(at)
-    at += 1
   }
-
-  proof one_link_at_a_time_is_enough(found, base.known)
-  found.facts
 }
 
 spec fn has_premises(steps: [Size], reason: Reason) -> Bool {
@@ -212,25 +192,26 @@ spec fn has_premises(steps: [Size], reason: Reason) -> Bool {
     :stated => true
     :inverse(source) => steps.has(source)
     :chain(first, second) => steps.has(first) and steps.has(second)
+    :mixed(_, path) => every at in path.value { steps.has(at) }
   }
 }
 
 // Returns the positions of a fact and of all the facts that it rests on, from the start of its
-// chain to the end.
+// chain to the end. Each is there once, since mixed chains can use one exponentially often.
 pub fn support(facts: [Fact], goal: Size) -> List<Size> {
   claim result.has(goal)
   claim every step in result {
     step < facts.size and has_premises(result, facts[step].reason)
   }
 
-  var steps = List<Size>(), waiting: List<Size> = [goal]
+  var steps = Set<Size>(), waiting: List<Size> = [goal]
   while waiting.pop() is some(at) {
     invariant steps.has(goal) or waiting.has(goal)
     invariant every step in steps {
-      step < facts.size and has_premises(steps + waiting, facts[step].reason)
+      step < facts.size and has_premises(steps.keys() + waiting, facts[step].reason)
     }
 
-    steps.push(at)
+    if not steps.add(at) { continue }
     match facts[at].reason {
       :stated => {}
       :inverse(source) => waiting.push(source)
@@ -238,8 +219,9 @@ pub fn support(facts: [Fact], goal: Size) -> List<Size> {
         waiting.push(second)
         waiting.push(first)
       }
+      :mixed(_, path) => waiting.append(path.value.reversed())
     }
   }
 
-  steps
+  steps.keys()
 }

@@ -2,12 +2,20 @@
 type SmallPage = Int where 0 <= it < 5
 type SmallProperty = Int where 0 <= it < 3
 
+type SmallSteps = List<SmallProperty> where 1 <= it.size <= 3
+type SmallChains = List<(SmallSteps, SmallProperty)> where it.size <= 3
+
 fn triple_of(subject: Term, property: Term, value: Term) -> Triple {
   Triple { subject, property, value }
 }
 
-fn rules_of(pairs: [(SmallProperty, SmallProperty)], transitive: [SmallProperty]) -> Rules {
-  var rules = Rules { inverses: Map(), transitive: Set() }
+fn rules_of(
+  pairs: [(SmallProperty, SmallProperty)],
+  transitive: [SmallProperty],
+  chains: SmallChains = [],
+) -> Rules {
+  mixed = chains.map(((steps, property)) => MixedChain { steps: steps.map(it => it), property })
+  var rules = Rules { inverses: Map(), transitive: Set(), mixed }
   for (a, b) in pairs {
     rules.inverses.get_or_insert(a, []).push(b)
     rules.inverses.get_or_insert(b, []).push(a)
@@ -22,6 +30,7 @@ fn slow_closure(
   stated: [Triple],
   pairs: [(SmallProperty, SmallProperty)],
   transitive: [SmallProperty],
+  chains: SmallChains,
 ) -> Set<Triple> {
   var all = Set.of(stated)
   loop {
@@ -37,6 +46,18 @@ fn slow_closure(
         if a.property == b.property and a.value == b.subject {
           all.add(triple_of(a.subject, a.property, b.value))
         }
+      }
+    }
+
+    for (steps, property) in chains {
+      for start in 0..5 {
+        var ends = Set.of([start])
+        for step in steps {
+          taken = before.filter(it => it.property == step and ends.has(it.subject))
+          ends = Set.of(taken.map(it => it.value))
+        }
+
+        for end in ends { all.add(triple_of(start, property, end)) }
       }
     }
 
@@ -62,6 +83,19 @@ fn slow_lengths(stated: [Triple], rules: Rules) -> Map<Triple, Int> {
       }
     }
 
+    for chain in rules.mixed {
+      var paths = List.filled_by(5, page => (triple_of(page, chain.property, page), 0))
+      for step in chain.steps {
+        paths = paths.flat_map(
+          ((path, length)) => before
+            .filter((next, _) => next.property == step and next.subject == path.value)
+            .map((next, more) => (Triple { ..path, value: next.value }, length + more))
+        )
+      }
+
+      ways.append(paths)
+    }
+
     for (triple, length) in ways {
       lengths[triple] = min(lengths.get(triple) else length, length)
     }
@@ -75,6 +109,7 @@ fn length_of(facts: [Fact], at: Size) -> Int {
     :stated => 1
     :inverse(source) => length_of(facts, source)
     :chain(first, second) => length_of(facts, first) + length_of(facts, second)
+    :mixed(_, path) => path.value.sum(step => length_of(facts, step))
   }
 }
 
@@ -86,15 +121,16 @@ test "finds just what the slow closure finds, and each fact follows from its sup
   marked: List<(SmallPage, SmallProperty, SmallPage)>,
   pairs: List<(SmallProperty, SmallProperty)>,
   transitive: List<SmallProperty>,
+  chains: SmallChains,
 ) {
   stated = marked.map(((subject, property, value)) => triple_of(subject, property, value))
-  facts = derive(stated, rules_of(pairs, transitive))
-  expected = slow_closure(stated, pairs, transitive)
+  facts = derive(stated, rules_of(pairs, transitive, chains))
+  expected = slow_closure(stated, pairs, transitive, chains)
   expect facts.size == expected.size
   expect Set.of(facts.map(fact => fact.triple)) == expected
   for at, fact in facts {
     expect (fact.reason is :stated) == stated.has(fact.triple)
-    expect slow_closure(stated_support(facts, at), pairs, transitive).has(fact.triple)
+    expect slow_closure(stated_support(facts, at), pairs, transitive, chains).has(fact.triple)
   }
 }
 
@@ -102,9 +138,10 @@ test "each fact's reason leads back along as few stated facts as any could" (
   marked: List<(SmallPage, SmallProperty, SmallPage)>,
   pairs: List<(SmallProperty, SmallProperty)>,
   transitive: List<SmallProperty>,
+  chains: SmallChains,
 ) {
   stated = marked.map(((subject, property, value)) => triple_of(subject, property, value))
-  rules = rules_of(pairs, transitive)
+  rules = rules_of(pairs, transitive, chains)
   facts = derive(stated, rules)
   lengths = List.filled_by(facts.size, at => (facts[at].triple, length_of(facts, at)))
   expect Map.of_pairs(lengths) == slow_lengths(stated, rules)
@@ -128,4 +165,26 @@ test "a fact's support is its shortest chain" {
 test "a ring ends, with every page linked to every page" {
   ring = List.filled_by(40, i => triple_of(i, 0, (i + 1) % 40))
   expect derive(ring, rules_of([], [0])).size == 40 * 40
+}
+
+test "a chain with fewer stated facts wins, though it takes more rules" {
+  long_way = [triple_of(0, 2, 1), triple_of(1, 2, 2), triple_of(2, 2, 4)]
+  short_way = [triple_of(0, 0, 3), triple_of(3, 0, 4)]
+  rules = rules_of([], [0], [([2, 2, 2], 2), ([0], 1), ([1], 2)])
+  facts = derive(long_way[..] + short_way[..], rules)
+  at = facts.find_where(fact => fact.triple == triple_of(0, 2, 4)) else panic("it's derived")
+  expect stated_support(facts, at) == short_way
+}
+
+test "a link that's found late is joined to the facts on both sides of it" {
+  stated = [triple_of(0, 0, 1), triple_of(1, 1, 2), triple_of(2, 2, 3), triple_of(3, 0, 4)]
+  facts = derive(stated, rules_of([], [0], [([1, 2], 0)]))
+  at = facts.find_where(fact => fact.triple == triple_of(0, 0, 4)) else panic("it's derived")
+  expect stated_support(facts, at) == stated
+}
+
+test "chains that double a hundred times are followed and traced" {
+  mixed = List.filled_by(100, at => MixedChain { steps: [at, at], property: at + 1 })
+  facts = derive([triple_of(0, 0, 0)], Rules { inverses: Map(), transitive: Set.of([100]), mixed })
+  expect facts.size == 101 and support(facts, 100).size == 101
 }

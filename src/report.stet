@@ -27,6 +27,7 @@ fn origin(wiki: Wiki, at: Size) -> Text {
       .join(", ")
     :inverse(source) => "inverse of {property_of(wiki, source)}"
     :chain(first, _) => "through {value_of(wiki, first)}"
+    :mixed(_, path) => "from " + path.value.map(step => property_of(wiki, step)).join(" > ")
   }
 }
 

@@ -99,7 +99,7 @@ fn rules_of(declared: Schema, terms: Terms) -> Rules {
     inverses.get_or_insert(terms.number(property), []).push(terms.number(other))
   }
 
-  Rules { inverses, transitive: terms.of_properties(declared.transitive) }
+  Rules { inverses, transitive: terms.of_properties(declared.transitive), mixed: [] }
 }
 
 fn single_valued_of(declared: Schema, terms: Terms) -> Set<Term> {
@@ -272,7 +272,7 @@ fn Wiki.rule_behind(self, at: Size) -> read Declaration? {
     :chain(_, _) => @schema.transitive[property]
     :stated if Keyword.of(property) is none and @schema.type_of(property) is not :page =>
       @schema.types[property]
-    :stated => none
+    :stated | :mixed(_, _) => none
   }
 }
 
