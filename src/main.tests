@@ -26,8 +26,14 @@ fn with_wiki(scene: fn()) {
 
 // A wiki of just these pages, and one that allows a single value for Runs on.
 fn with_pages(texts: [(Text, Text)], scene: fn()) {
-  scenarios.run(main, autostart: false, () => {
+  with_only(texts, () => {
     write_file("w/Property/Runs_on.wiki", "Just [[Is single-valued::true|one]].\n")
+    scene()
+  })
+}
+
+fn with_only(texts: [(Text, Text)], scene: fn()) {
+  scenarios.run(main, autostart: false, () => {
     for (file, text) in texts { write_file("w/{file}", text) }
     scene()
   })
@@ -517,5 +523,115 @@ test "C# 10 and C# 11 are two values, even if there's a page C" with scenarios {
   ]
   with_pages(texts, () => {
     expect run_command("boxes w A B") == CommandResult { stdout: expected }
+  })
+}
+
+test "a mixed chain uses inferred facts and redirects, and feeds an inverse" with scenarios {
+  expected = """
+    == Moodle ==
+      Housed in  Room 101  from Runs on > Located in
+      Housed in  Turing    from Runs on > Located in
+      Runs on    Atlas     inverse of Hosts
+
+    == Mail ==
+      Housed in  Room 101  from Runs on > Located in
+      Housed in  Turing    from Runs on > Located in
+      Runs on    Atlas     Mail.wiki:1
+
+    == Room 101 ==
+      Houses      Mail    inverse of Housed in
+      Houses      Moodle  inverse of Housed in
+      Located in  Turing  Room_101.wiki:1
+
+    == Property:Housed in ==
+      Follows from  Runs on > Located in  Property/Housed_in.wiki:1
+      Inverse of    Houses                Property/Housed_in.wiki:1
+
+    """
+  texts: List<(Text, Text)> = [
+    ("Property/Runs_on.wiki", "A server [[Inverse of::Hosts|hosts]] it.\n"),
+    ("Property/Located_in.wiki", "It [[Is transitive::true|chains]].\n"),
+    ("Property/In.wiki", "#REDIRECT [[Property:Located in]]\n"),
+    (
+      "Property/Housed_in.wiki",
+      "See [[Follows from::runs_on>Property:In]] and [[Inverse of::Houses]].\n",
+    ),
+    ("Atlas.wiki", "It hosts [[Hosts::Moodle]] in [[Located in::Room 101]].\n"),
+    ("Web01.wiki", "#REDIRECT [[Atlas]]\n"),
+    ("Moodle.wiki", "A service.\n"),
+    ("Mail.wiki", "It runs on [[Runs on::web01]].\n"),
+    ("Room_101.wiki", "It is in [[Located in::Turing]].\n"),
+  ]
+  with_only(texts, () => {
+    expect run_command("boxes w Moodle Mail Room_101 Property:Housed_in")
+      == CommandResult { stdout: expected }
+  })
+}
+
+test "a chain may end in a value that isn't a page, and contradict a stated one" with scenarios {
+  expected = """
+    == Moodle ==
+      Call        ext 42      from Runs on > Owned by > Phone
+    ! Cover ends  2027-01-09  from Runs on > Warranty ends
+    ! Cover ends  2028-01-09  Moodle.wiki:1
+      Runs on     Atlas       Moodle.wiki:1
+
+    == Mail ==
+      Call        ext 42      from Runs on > Owned by > Phone
+      Cover ends  2027-01-09  Mail.wiki:1
+      Runs on     Atlas       Mail.wiki:1
+
+    """
+  texts: List<(Text, Text)> = [
+    ("Property/Runs_on.wiki", "A server [[Inverse of::Hosts|hosts]] it.\n"),
+    ("Property/Owned_by.wiki", "A team.\n"),
+    ("Property/Phone.wiki", "Some [[Has type::Text]].\n"),
+    ("Property/Warranty_ends.wiki", "A [[Has type::Date]].\n"),
+    (
+      "Property/Call.wiki",
+      "Some [[Has type::Text]], from [[Follows from::Runs on > Owned by > Phone]].\n",
+    ),
+    (
+      "Property/Cover_ends.wiki",
+      "[[Is single-valued::true|One]] [[Has type::Date]], from [[follows-from::Runs on > Warranty ends]].\n",
+    ),
+    (
+      "Atlas.wiki",
+      "It belongs to [[Owned by::Ops]], and is covered until [[Warranty ends::9 Jan 2027]].\n",
+    ),
+    ("Ops.wiki", "Ring [[Phone::ext 42]].\n"),
+    ("Moodle.wiki", "It runs on [[Runs on::Atlas]] until [[Cover ends::2028-01-09]].\n"),
+    ("Mail.wiki", "It runs on [[Runs on::Atlas]] until [[Cover ends::January 9, 2027]].\n"),
+  ]
+  with_only(texts, () => {
+    expect run_command("boxes w Moodle Mail") == CommandResult { stdout: expected }
+  })
+}
+
+test "why follows the chain with the fewest stated facts" with scenarios {
+  expected = """
+    == Moodle ==
+      Depends on::Atlas (inferred)
+        Moodle.wiki:1: It uses [[Uses::LDAP]].
+        LDAP.wiki:3: It runs on [[Runs on::web01]].
+        Property/Depends_on.wiki:1: It [[Is transitive::true|chains]] over [[Follows from::Runs on]] and [[Follows from::Uses]].
+        Web01.wiki:1: (Web01 redirects to Atlas)
+
+    """
+  texts: List<(Text, Text)> = [
+    ("Property/Runs_on.wiki", "A server [[Inverse of::Hosts|hosts]] it.\n"),
+    ("Property/Uses.wiki", "A service.\n"),
+    (
+      "Property/Depends_on.wiki",
+      "It [[Is transitive::true|chains]] over [[Follows from::Runs on]] and [[Follows from::Uses]].\n",
+    ),
+    ("Moodle.wiki", "It uses [[Uses::LDAP]].\n"),
+    ("LDAP.wiki", "It uses [[Uses::DNS]].\n\nIt runs on [[Runs on::web01]].\n"),
+    ("DNS.wiki", "It runs on [[Runs on::Atlas]].\n"),
+    ("Atlas.wiki", "A server.\n"),
+    ("Web01.wiki", "#REDIRECT [[Atlas]]\n"),
+  ]
+  with_only(texts, () => {
+    expect run_command("why w Moodle Depends_on Atlas") == CommandResult { stdout: expected }
   })
 }

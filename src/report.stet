@@ -27,7 +27,7 @@ fn origin(wiki: Wiki, at: Size) -> Text {
       .join(", ")
     :inverse(source) => "inverse of {property_of(wiki, source)}"
     :chain(first, _) => "through {value_of(wiki, first)}"
-    :mixed(_, path) => "from " + path.value.map(step => property_of(wiki, step)).join(" > ")
+    :mixed(_, path) => "from {titles.steps_text(wiki.steps_of(path.value))}"
   }
 }
 

@@ -9,6 +9,7 @@ pub table Keyword | title: Str                  | is_single_valued: Bool {
   inverse_of      | "Property:Inverse of"       | false
   transitive      | "Property:Is transitive"    | true
   single_valued   | "Property:Is single-valued" | true
+  follows_from    | "Property:Follows from"     | false
 }
 
 // Case and hyphens don't matter, since a declaration that's missed hides contradictions.
@@ -17,7 +18,12 @@ pub fn Keyword.of(title: Str) -> Keyword? {
   Keyword.all.first_where(keyword => keyword.title.replace("-", " ").equals_no_case_ascii(spaced))
 }
 
-pub type Setting = has_type(Type) | inverse_of(Text) | transitive(Bool) | single_valued(Bool)
+pub type Setting =
+  | has_type(Type)
+  | inverse_of(Text)
+  | transitive(Bool)
+  | single_valued(Bool)
+  | follows_from(List<Text>)
 
 // `aliases` has the names in the mark, and that of its page, which stand for some other name.
 pub data Declaration { property: Text, setting: Setting, source: Source, aliases: List<Text> }
@@ -28,6 +34,7 @@ pub spec fn Setting.keyword(self) -> Keyword {
     :inverse_of(_) => :inverse_of
     :transitive(_) => :transitive
     :single_valued(_) => :single_valued
+    :follows_from(_) => :follows_from
   }
 }
 
@@ -54,6 +61,7 @@ pub type Schema {
   pub readonly inverses: Map<(Text, Text), Declaration> = Map(),
   pub readonly transitive: Map<Text, Declaration> = Map(),
   pub readonly single_valued: Map<Text, Declaration> = Map(),
+  pub readonly mixed: Map<(Text, List<Text>), Declaration> = Map(),  // By property and steps.
 }
 
 // Whether the rules are just those that the declarations make.
@@ -114,6 +122,27 @@ fn Schema.links_pages(
   false
 }
 
+// Each step starts from a page, and the last one gives the property its value. Warns if not.
+fn Schema.fits_along(
+  self,
+  property: Str,
+  steps: [Text],
+  source: Source,
+  edit warnings: List<Warning>,
+) -> Bool {
+  claim (old warnings).is_prefix_of(warnings)
+
+  if steps.last() is some(last)
+      and @type_of(last) == @type_of(property)
+      and steps[..steps.size - 1].all(step => @type_of(step) is :page) {
+    return true
+  }
+
+  message = "a declaration is ignored, since the types along {titles.steps_text(steps)} don't fit"
+  warnings.push(Warning { place: source.place, message })
+  false
+}
+
 pub fn Schema.of(declarations: [Declaration], edit warnings: List<Warning>) -> Schema {
   claim result.is_made_of(declarations)
   claim (old warnings).is_prefix_of(warnings)
@@ -156,6 +185,9 @@ pub fn Schema.of(declarations: [Declaration], edit warnings: List<Warning>) -> S
       }
       :single_valued(is_on) => if decided.add((property, :single_valued)) and is_on {
         schema.single_valued[property] = declaration
+      }
+      :follows_from(steps) => if schema.fits_along(property, steps, source, edit warnings) {
+        _ = schema.mixed.get_or_insert((property, steps), declaration)
       }
     }
   }

@@ -40,3 +40,23 @@ test "only links between pages have inverses and chains, wherever the type is de
   expect schema.transitive.is_empty() and schema.inverses.is_empty()
   expect warnings == ["a declaration is ignored, since the values of N aren't pages"]
 }
+
+test "a chain leads through pages to its property's type, wherever the types are declared" {
+  (property, steps, fits): (Str, List<Text>, Bool) = each(
+    ("P", ["P", "Q"], true),
+    ("N", ["P", "N"], true),
+    ("N", ["N"], true),
+    ("P", ["P", "N"], false),
+    ("N", ["P"], false),
+    ("N", ["T"], false),
+    ("N", ["P", "N", "N"], false),
+  )
+  (schema, warnings) = schema_of([
+    (property, :follows_from(steps)),
+    ("N", :has_type(:number)),
+    ("T", :has_type(:text)),
+  ])
+  warning = "a declaration is ignored, since the types along {steps.join(" > ")} don't fit"
+  expect schema.mixed.has((property, steps)) == fits
+  expect warnings == if fits { [] } else { [warning] }
+}

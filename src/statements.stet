@@ -50,21 +50,15 @@ fn Collector.warn(edit self, mark: Annotation, take message: Text) {
   @warnings.push(Warning { place: mark.source.place, message })
 }
 
-// `linked` is the title that the value names, if it's a page or a property.
-fn aliases_in(page: Page, mark: Annotation, linked: Text?, names: Names) -> List<Text> {
+// `linked` has the titles of the pages or properties that the value names.
+fn aliases_in(page: Page, mark: Annotation, linked: [Text], names: Names) -> List<Text> {
   var used: List<Text> = [page.title, mark.property]
-  if linked is some(title) { used.push(title) }
+  used.extend(linked)
   used.retain(name => names.resolve(name) != name)
   used
 }
 
-fn Collector.state(
-  edit self,
-  page: Page,
-  mark: Annotation,
-  take value: Text,
-  linked: Text? = none,
-) {
+fn Collector.state(edit self, page: Page, mark: Annotation, take value: Text, linked: [Text] = []) {
   @statements.push(Statement {
     subject: @names.resolve(page.title),
     property: resolve_property(mark.property, @names),
@@ -74,7 +68,18 @@ fn Collector.state(
   })
 }
 
-fn parse_setting(keyword: Keyword, written: Str, names: Names) -> Setting? {
+// A built-in property can't be a step of a chain, nor follow from one.
+fn parse_chain(property: Str, written: Str, names: Names) -> List<Text>? {
+  steps: List<Text> = (try titles.parse_steps(written)).map(step => resolve_property(step, names))
+  if Keyword.of(property) is not none or steps.any(step => Keyword.of(step) is not none) {
+    return none
+  }
+
+  steps
+}
+
+// `property` is the one whose page the mark is on.
+fn parse_setting(property: Str, keyword: Keyword, written: Str, names: Names) -> Setting? {
   claim if result is some(setting) { setting.keyword() == keyword }
   claim if result is some(:inverse_of(other)) {
     titles.parse_property(written) is some(title) and other == resolve_property(title, names)
@@ -86,6 +91,7 @@ fn parse_setting(keyword: Keyword, written: Str, names: Names) -> Setting? {
     :inverse_of => :inverse_of(resolve_property(try titles.parse_property(written), names))
     :transitive => :transitive(try values.parse_boolean(text))
     :single_valued => :single_valued(try values.parse_boolean(text))
+    :follows_from => :follows_from(try parse_chain(property, written, names))
   }
 }
 
@@ -94,13 +100,20 @@ fn setting_text(setting: Setting) -> Text {
     :has_type(value_type) => "{value_type.name}"
     :inverse_of(other) => "{titles.property_name(other)}"
     :transitive(is_on) | :single_valued(is_on) => "{is_on}"
+    :follows_from(steps) => titles.steps_text(steps)
   }
 }
 
-// The value to look for, to find the fact that `[[property::written]]` would state.
-pub fn value_for(property: Str, written: Str, declared: Schema, names: Names) -> Text {
+// The value to look for, to find the fact that `[[property::written]]` would state about a subject.
+pub fn value_for(
+  subject: Str,
+  property: Str,
+  written: Str,
+  declared: Schema,
+  names: Names,
+) -> Text {
   if Keyword.of(property) is some(keyword)
-      and parse_setting(keyword, written, names) is some(setting) {
+      and parse_setting(subject, keyword, written, names) is some(setting) {
     return setting_text(setting)
   }
 
@@ -109,8 +122,10 @@ pub fn value_for(property: Str, written: Str, declared: Schema, names: Names) ->
   if value_type is :page { names.resolve(spelled) } else { spelled }
 }
 
-fn linked_property(keyword: Keyword, mark: Annotation) -> Text? {
-  if keyword is :inverse_of { titles.parse_property(mark.value) } else { none }
+fn linked_properties(keyword: Keyword, mark: Annotation) -> List<Text> {
+  if keyword is :inverse_of and titles.parse_property(mark.value) is some(title) { return [title] }
+  if keyword is :follows_from and titles.parse_steps(mark.value) is some(steps) { return steps }
+  []
 }
 
 fn declaration_of(page: Page, mark: Annotation, names: Names) -> Declaration? {
@@ -122,9 +137,9 @@ fn declaration_of(page: Page, mark: Annotation, names: Names) -> Declaration? {
   if not titles.is_property(property) { return none }
   Declaration {
     property,
-    setting: try parse_setting(keyword, mark.value, names),
+    setting: try parse_setting(property, keyword, mark.value, names),
     source: mark.source,
-    aliases: aliases_in(page, mark, linked_property(keyword, mark), names),
+    aliases: aliases_in(page, mark, linked_properties(keyword, mark), names),
   }
 }
 
@@ -153,22 +168,33 @@ pub fn declarations_in(all: [Page], names: Names) -> List<Declaration> {
   found
 }
 
+fn Collector.note_use(edit self, property: Str, mark: Annotation) {
+  if @seen.add(property) and not @names.has_page(property) {
+    @warn(mark, "{property} has no page, so it's misspelled or nothing is declared of it")
+  }
+}
+
 // A declaration is also a fact about its property, so two that disagree are a contradiction.
 fn Collector.add_declaration(edit self, page: Page, mark: Annotation, keyword: Keyword) {
   proved require Keyword.of(resolve_property(mark.property, @names)) == keyword
   claim @has_added(old self, page, mark)
 
   name = titles.property_name(keyword.title)
-  if not titles.is_property(@names.resolve(page.title)) {
+  property = @names.resolve(page.title)
+  if not titles.is_property(property) {
     return @warn(mark, "a declaration is ignored, since {name} belongs on a property's page")
   }
 
-  setting = parse_setting(keyword, mark.value, @names) else return @warn(
+  setting = parse_setting(property, keyword, mark.value, @names) else return @warn(
     mark,
     "a declaration is ignored, since {name} can't be \"{titles.tidy(mark.value)}\"",
   )
 
-  @state(page, mark, setting_text(setting), linked_property(keyword, mark))
+  if setting is :follows_from(steps) {
+    for step in steps { @note_use(step, mark) }
+  }
+
+  @state(page, mark, setting_text(setting), linked_properties(keyword, mark))
 }
 
 fn visible_text(written: Str) -> Text? {
@@ -185,7 +211,7 @@ fn Collector.add_fact(edit self, page: Page, mark: Annotation, value_type: Type)
     visible_text(mark.value) else return @warn(mark, "a mark is ignored, since it has no value")
 
   match spell(value_type, mark.value) {
-    some(title) if value_type is :page => @state(page, mark, @names.resolve(title), title)
+    some(title) if value_type is :page => @state(page, mark, @names.resolve(title), [title])
     some(value) => @state(page, mark, value)
     none if value_type is :page =>
       @warn(mark, "a mark is ignored, since \"{text}\" can't be a page's name")
@@ -202,10 +228,7 @@ fn Collector.add_mark(edit self, page: Page, mark: Annotation) {
 
   property = resolve_property(mark.property, @names)
   if Keyword.of(property) is some(keyword) { return @add_declaration(page, mark, keyword) }
-  if @seen.add(property) and not @names.has_page(property) {
-    @warn(mark, "{property} has no page, so it's misspelled or nothing is declared of it")
-  }
-
+  @note_use(property, mark)
   @add_fact(page, mark, @declared.type_of(property))
 }
 

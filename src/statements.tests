@@ -36,6 +36,33 @@ test "a built-in property can have another name, but can't be redirected or have
   ]
 }
 
+test "a chain's steps are spelled and redirected as an inverse is" {
+  written = each("upon>cores", " Property:On  >  Cores_", "On &gt; Cores")
+  expect outcome("[[Has type::Number]] [[follows-from::{written}]]", "Property:P")
+    == ["Property:P Property:Has type number", "Property:P Property:Follows from On > Cores"]
+}
+
+test "each step has to be a name, and no built-in property may be in a chain" {
+  (title, written) = each(
+    ("Property:P", ""),
+    ("Property:P", "> On"),
+    ("Property:P", "On >> On"),
+    ("Property:P", "Onn > a<b"),
+    ("Property:P", "Nests"),
+    ("Property:P", "Follows from > On"),
+    ("Property:Inverse Of", "On"),
+  )
+  expect outcome("[[Follows from::{written}]]", title)
+    == ["a declaration is ignored, since Follows from can't be \"{written}\""]
+}
+
+test "a step with no page gets one warning, unless it's declared as an inverse" {
+  expect outcome(
+    "[[Follows from::Onn > Has > Onn]] [[Onn::B]] [[Inverse of::Has]]",
+    "Property:P",
+  )[3..] == ["Property:Onn has no page, so it's misspelled or nothing is declared of it"]
+}
+
 test "a value of the wrong type is kept, and isn't taken for a page" {
   expect outcome("[[Cores::Old]]")
     == ["A Property:Cores Old", "\"Old\" isn't a number, so it's compared as it's written"]

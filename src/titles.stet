@@ -52,8 +52,8 @@ fn capitalize(name: Str) -> Text {
 }
 
 // A name as it's seen, or none if no page could have it.
-fn plain_name(written: Str) -> Text? {
-  spaced = normalize(decode_entities(written).replace("_", " "))
+fn plain_name(decoded: Str) -> Text? {
+  spaced = normalize(decoded.replace("_", " "))
   name = spaced.trim_prefix(":").trim()
   if name.is_empty() or name.has_controls() or name.find_in(forbidden) is not none { return none }
   name
@@ -71,7 +71,7 @@ fn title_in(namespace: Str, name: Str) -> Text? {
 
 // Returns the title that a link names, or none if no page could have it.
 pub fn parse(written: Str) -> Text? {
-  name = try plain_name(written)
+  name = try plain_name(decode_entities(written))
   for namespace in namespaces {
     if strip_namespace(name, namespace) is some(rest) { return title_in(namespace, rest) }
   }
@@ -79,11 +79,22 @@ pub fn parse(written: Str) -> Text? {
   capitalize(name)
 }
 
-// Returns the title of a property's page. The prefix may be written or left out.
-pub fn parse_property(written: Str) -> Text? {
-  name = try plain_name(written)
+fn property_title(decoded: Str) -> Text? {
+  name = try plain_name(decoded)
   title_in("Property", strip_namespace(name, "Property") else name)
 }
+
+// Returns the title of a property's page. The prefix may be written or left out.
+pub fn parse_property(written: Str) -> Text? { property_title(decode_entities(written)) }
+
+// Returns the titles of the properties between `>` signs, or none if one of them can't be a name.
+pub fn parse_steps(written: Str) -> List<Text>? {
+  var steps = List<Text>()
+  for step in decode_entities(written).split('>') { steps.push(try property_title(step)) }
+  steps
+}
+
+pub fn steps_text(steps: [Text]) -> Text { steps.map(step => property_name(step)).join(" > ") }
 
 pub fn is_property(title: Str) -> Bool { title.starts_with(property_prefix) }
 

@@ -2,7 +2,7 @@
 part proofs/wiki
 
 import ./contradictions { Disputes }
-import ./inference { Fact, Rules, Term, Triple }
+import ./inference { Fact, MixedChain, Rules, Term, Triple }
 import ./names { Names }
 import ./pages { Annotation, Page, Source, Warning }
 import ./schema { Declaration, Keyword, Schema }
@@ -44,6 +44,7 @@ fn Terms.of(all: [Page], stated: [Statement], declared: Schema) -> Terms {
   for page in all { texts.add(page.title) }
   for keyword in Keyword.all { texts.add(keyword.title) }
   for (property, _), _ in declared.inverses { texts.add(property) }
+  for (_, steps), _ in declared.mixed { texts.extend(steps) }
   for statement in stated {
     texts.extend([statement.subject, statement.property, statement.value])
   }
@@ -75,6 +76,13 @@ fn Terms.of_properties(self, declared: Map<Text, Declaration>) -> Set<Term> {
   found
 }
 
+fn mixed_chains_of(declared: Schema, terms: Terms) -> List<MixedChain> {
+  declared.mixed.keys().map(((property, steps)) => MixedChain {
+    steps: steps.map(step => terms.number(step)),
+    property: terms.number(property),
+  })
+}
+
 fn rules_of(declared: Schema, terms: Terms) -> Rules {
   claim are_rules_of(result, declared, terms)
 
@@ -99,7 +107,11 @@ fn rules_of(declared: Schema, terms: Terms) -> Rules {
     inverses.get_or_insert(terms.number(property), []).push(terms.number(other))
   }
 
-  Rules { inverses, transitive: terms.of_properties(declared.transitive), mixed: [] }
+  Rules {
+    inverses,
+    transitive: terms.of_properties(declared.transitive),
+    mixed: mixed_chains_of(declared, terms),
+  }
 }
 
 fn single_valued_of(declared: Schema, terms: Terms) -> Set<Term> {
@@ -224,7 +236,7 @@ pub fn Wiki.facts_matching(self, title: Str, property: Str, value: Str?) -> List
   found = @facts_of(title).filter(at => @text(@facts[at].triple.property) == resolved)
   written = value else return found
 
-  wanted = statements.value_for(resolved, written, @schema, @names)
+  wanted = statements.value_for(title, resolved, written, @schema, @names)
   found.filter(at => @text(@facts[at].triple.value) == wanted)
 }
 
@@ -263,17 +275,27 @@ pub fn Wiki.evidence_of_rule(self, declaration: Declaration) -> List<Source> {
   without_repeats([declaration.source] + @redirects_from(declaration.aliases))
 }
 
-// The declaration that the last step to a fact relies on. A value is a page unless one says
-// otherwise.
+// The properties of the facts along a mixed chain.
+pub fn Wiki.steps_of(self, path: [Size]) -> List<Text> {
+  path.map(at => @text(@facts[at].triple.property))
+}
+
+// The declaration that the last step to a fact relies on.
 fn Wiki.rule_behind(self, at: Size) -> read Declaration? {
   property = @text(@facts[at].triple.property)
   match @facts[at].reason {
+    :stated => none
     :inverse(source) => @schema.inverses[(property, @text(@facts[source].triple.property))]
     :chain(_, _) => @schema.transitive[property]
-    :stated if Keyword.of(property) is none and @schema.type_of(property) is not :page =>
-      @schema.types[property]
-    :stated | :mixed(_, _) => none
+    :mixed(_, path) => @schema.mixed[(property, @steps_of(path.value))]
   }
+}
+
+// The declaration of a fact's type. A value is a page unless one says otherwise.
+fn Wiki.type_behind(self, at: Size) -> read Declaration? {
+  property = @text(@facts[at].triple.property)
+  if @schema.type_of(property) is :page or Keyword.of(property) is not none { return none }
+  @schema.types[property]
 }
 
 // What a fact rests on: the marked sentences along its chain, then the declarations that were
@@ -286,7 +308,8 @@ pub fn Wiki.evidence(self, goal: Size) -> List<Source> {
       aliases.extend(statement.aliases)
     }
 
-    if @rule_behind(at) is some(declaration) {
+    for behind in [@rule_behind(at), @type_behind(at)] {
+      declaration = behind else continue
       declared.push(declaration.source)
       aliases.extend(declaration.aliases)
     }

@@ -51,6 +51,24 @@ test "a trace has the redirects in its declarations, and the type that its value
     == ["[[Cores::1,024]]", "[[Has type::Number]]"]
 }
 
+test "a mixed chain is traced in its order, then by its declarations, types and redirects" {
+  wiki = wiki_of([
+    ("Property:Call", "[[Has type::Text]]\n\n[[Follows from::Owner > Tel]]"),
+    ("Property:Tel", "#REDIRECT [[Property:Phone]]"),
+    ("Property:Phone", "[[Has type::String]]"),
+    ("A", "[[Phone::42]]"),
+    ("B", "[[Owner::A]]"),
+  ])
+  expect wiki.evidence(wiki.facts_of("B")[0]).map(source => source.sentence.value) == [
+    "[[Owner::A]]",
+    "[[Phone::42]]",
+    "[[Follows from::Owner > Tel]]",
+    "[[Has type::Text]]",
+    "[[Has type::String]]",
+    "(Property:Tel redirects to Property:Phone)",
+  ]
+}
+
 test "values are compared by what they mean" {
   (type_name, one, same, other) = each(
     ("Page", "B", "alias", "C"),
@@ -113,6 +131,9 @@ fn Relation.title(self) -> Text { "Property:{@name.upper_ascii()}" }
 type PropertyRedirects = List<(Relation, Relation)> where it.size <= 2
 type Types = List<(Relation, Type)> where it.size <= 2
 
+type Steps = List<Relation> where 1 <= it.size <= 3
+type Chains = List<(Relation, Steps)> where it.size <= 3
+
 data Plan {
   marks: List<((Name, Relation, Written), Voice)>,
   redirects: List<(Name, Name)>,
@@ -121,6 +142,7 @@ data Plan {
   inverses: List<(Relation, Relation)>,
   transitive: List<Relation>,
   single_valued: List<Relation>,
+  chains: Chains,
 }
 
 // A page's first redirect is the one that counts.
@@ -161,6 +183,12 @@ fn Plan.marks_on(self, relation: Relation) -> List<(Text, Text)> {
     if one == relation { marks.push(("Has type", "{value_type.name}")) }
   }
 
+  for (one, steps) in @chains {
+    if one == relation {
+      marks.push(("Follows from", steps.map(step => step.name).join(">")))
+    }
+  }
+
   marks.push(("Is transitive", "{@transitive.has(relation)}"))
   marks.push(("Is single-valued", "{@single_valued.has(relation)}"))
   marks
@@ -171,7 +199,12 @@ fn Plan.declarations(self) -> List<Link> {
   var found = List<Link>()
   for relation in Relation.all {
     for (name, written) in @marks_on(relation) {
-      value = if name == "Inverse of" { @page("Property:{written.upper_ascii()}") } else { written }
+      value = if name is "Inverse of" | "Follows from" {
+        written.split('>').map(step => @page("Property:{step.upper_ascii()}")).join(">")
+      } else {
+        written
+      }
+
       found.push((@page(relation.title()), "Property:{name}", value))
     }
   }
@@ -195,6 +228,32 @@ fn Plan.meaning(self, written: Written, type_name: Str) -> Text {
     :literal(literal) if literal.of_type.name == type_name => "{literal.meaning}"
     else => written.text()
   }
+}
+
+// What the chains give from these facts, if their types fit.
+fn along_chains(facts: [Link], declared: [Link]) -> List<Link> {
+  var found = List<Link>()
+  for (property, name, value) in declared {
+    if name != "Property:Follows from" { continue }
+    steps = value.split('>').list()
+    types = steps.map(step => type_in(declared, step))
+    if types != List<Text>.filled(steps.size - 1, "page") + [type_in(declared, property)] {
+      continue
+    }
+
+    var paths = facts.filter(link => link.1 == steps[0])
+    for step in steps[1..] {
+      paths = paths.flat_map(
+        path => facts
+          .filter(next => next.0 == path.2 and next.1 == step)
+          .map(next => (copy path.0, copy next.1, copy next.2))
+      )
+    }
+
+    for (start, _, end) in paths { found.push((start, property, end)) }
+  }
+
+  found
 }
 
 fn Plan.model(self) -> Set<Link> {
@@ -224,6 +283,7 @@ fn Plan.model(self) -> Set<Link> {
       }
     }
 
+    facts.extend(along_chains(before, declared))
     if facts.size == before.size { return facts }
   }
 }
@@ -268,8 +328,13 @@ fn Wiki.link(self, at: Size) -> Link {
 
 // A fact as the model spells it. A redirect that wasn't followed stays as it is.
 fn Plan.respell(self, link: Link) -> Link {
-  value = if link.1 == "Property:Inverse of" { "Property:{link.2}" } else { copy link.2 }
-  (@loop_name(link.0), @loop_name(link.1), @loop_name(value))
+  value = if link.1 is "Property:Inverse of" | "Property:Follows from" {
+    link.2.split_text(" > ").map(step => @loop_name("Property:{step}")).join(">")
+  } else {
+    @loop_name(link.2)
+  }
+
+  (@loop_name(link.0), @loop_name(link.1), value)
 }
 
 test "the boxes and the contradictions match the model" (plan: Plan) {

@@ -5,7 +5,7 @@ part of statements
 pub spec fn setting_in(page: Page, mark: Annotation, names: Names) -> Setting? {
   keyword = try Keyword.of(resolve_property(mark.property, names))
   if not names.resolve(page.title).starts_with("Property:") { return none }
-  parse_setting(keyword, mark.value, names)
+  parse_setting(names.resolve(page.title), keyword, mark.value, names)
 }
 
 pub spec fn is_declared_by(
