@@ -635,3 +635,38 @@ test "why follows the chain with the fewest stated facts" with scenarios {
     expect run_command("why w Moodle Depends_on Atlas") == CommandResult { stdout: expected }
   })
 }
+
+test "a chain or a nesting that can't be used gets a warning" with scenarios {
+  expected = """
+    Warning: Moodle.wiki:1: a declaration is ignored, since Follows from belongs on a property's page
+    Warning: Property/Near.wiki:1: a declaration is ignored, since Follows from can't be "Runs on >"
+    Warning: Property/Near.wiki:2: a declaration is ignored, since Follows from can't be "Runs on > Has type"
+    Warning: Property/Near.wiki:3: a declaration is ignored, since the types along Cores > Runs on don't fit
+    Warning: Property/Near.wiki:4: a declaration is ignored, since the types along Runs on > Cores don't fit
+    Warning: Property/Near.wiki:5: Property:Run on has no page, so it's misspelled or nothing is declared of it
+    Warning: Property/Near.wiki:6: a declaration is ignored, since only a transitive property that isn't single-valued can be nested
+    Warning: Property/Part_of.wiki:1: a declaration is ignored, since only a transitive property that isn't single-valued can be nested
+    10 facts (0 inferred), 0 contradictions, 8 warnings
+
+    """
+  texts: List<(Text, Text)> = [
+    ("Property/Runs_on.wiki", "A server.\n"),
+    ("Property/Cores.wiki", "A [[Has type::Number]].\n"),
+    ("Moodle.wiki", "It runs on [[Runs on::Atlas]], [[Follows from::Runs on]].\n"),
+    ("Atlas.wiki", "It has [[Cores::8]] cores.\n"),
+    (
+      "Property/Near.wiki",
+      "[[Follows from::Runs on >]]\n[[Follows from::Runs on > Has type]]\n"
+        + "[[Follows from::Cores > Runs on]]\n[[Follows from::Runs on > Cores]]\n"
+        + "[[Follows from::Run on > Run on]]\n[[Is nested::true]]\n"
+        + "<!-- [[Follows from::Runs on]] -->\n",
+    ),
+    (
+      "Property/Part_of.wiki",
+      "[[Is transitive::true]] [[Is single-valued::true]] [[Is nested::true]]\n",
+    ),
+  ]
+  with_only(texts, () => {
+    expect run_command("check w --strict") == CommandResult { exit_code: 1, stdout: expected }
+  })
+}

@@ -10,6 +10,7 @@ pub table Keyword | title: Str                  | is_single_valued: Bool {
   transitive      | "Property:Is transitive"    | true
   single_valued   | "Property:Is single-valued" | true
   follows_from    | "Property:Follows from"     | false
+  nested          | "Property:Is nested"        | true
 }
 
 // Case and hyphens don't matter, since a declaration that's missed hides contradictions.
@@ -24,6 +25,7 @@ pub type Setting =
   | transitive(Bool)
   | single_valued(Bool)
   | follows_from(List<Text>)
+  | nested(Bool)
 
 // `aliases` has the names in the mark, and that of its page, which stand for some other name.
 pub data Declaration { property: Text, setting: Setting, source: Source, aliases: List<Text> }
@@ -35,6 +37,7 @@ pub spec fn Setting.keyword(self) -> Keyword {
     :transitive(_) => :transitive
     :single_valued(_) => :single_valued
     :follows_from(_) => :follows_from
+    :nested(_) => :nested
   }
 }
 
@@ -43,10 +46,14 @@ spec fn first_of(declarations: [Declaration], property: Str, keyword: Keyword) -
   declarations.first_where(it => it.property == property and it.setting.keyword() == keyword)
 }
 
-// The declaration that makes a property transitive or single-valued, if the first one says so.
+// The declaration that makes a property transitive, single-valued or nested, if the first says so.
 spec fn switched_on(declarations: [Declaration], property: Str, keyword: Keyword) -> Declaration? {
   first = try first_of(declarations, property, keyword)
-  if first.setting is :transitive(true) | :single_valued(true) { first } else { none }
+  if first.setting is :transitive(true) | :single_valued(true) | :nested(true) {
+    first
+  } else {
+    none
+  }
 }
 
 spec fn pairs_up(declaration: Declaration, one: Str, other: Str) -> Bool {
@@ -61,6 +68,7 @@ pub type Schema {
   pub readonly inverses: Map<(Text, Text), Declaration> = Map(),
   pub readonly transitive: Map<Text, Declaration> = Map(),
   pub readonly single_valued: Map<Text, Declaration> = Map(),
+  pub readonly nested: Map<Text, Declaration> = Map(),
   pub readonly mixed: Map<(Text, List<Text>), Declaration> = Map(),  // By property and steps.
 }
 
@@ -143,6 +151,31 @@ fn Schema.fits_along(
   false
 }
 
+// This has to come last, since it depends on what else is declared of a property.
+fn Schema.nested_in(
+  self,
+  declarations: [Declaration],
+  edit warnings: List<Warning>,
+) -> Map<Text, Declaration> {
+  claim (old warnings).is_prefix_of(warnings)
+
+  var nested = Map<Text, Declaration>(), decided = Set<Text>()
+  for declaration in declarations {
+    Declaration { property, setting, source, .. } = declaration
+    :nested(is_on) = setting else continue
+    if not decided.add(property) or not is_on { continue }
+    if @transitive.has(property) and not @single_valued.has(property) {
+      nested[property] = declaration
+    } else {
+      message = "a declaration is ignored, since only a transitive property that isn't "
+        + "single-valued can be nested"
+      warnings.push(Warning { place: source.place, message })
+    }
+  }
+
+  nested
+}
+
 pub fn Schema.of(declarations: [Declaration], edit warnings: List<Warning>) -> Schema {
   claim result.is_made_of(declarations)
   claim (old warnings).is_prefix_of(warnings)
@@ -173,7 +206,7 @@ pub fn Schema.of(declarations: [Declaration], edit warnings: List<Warning>) -> S
 
     Declaration { property, setting, source, .. } = declaration
     match setting {
-      :has_type(_) => {}
+      :has_type(_) | :nested(_) => {}
       :inverse_of(other) => if schema.links_pages([property, other], source, edit warnings) {
         _ = schema.inverses.get_or_insert((property, other), declaration)
         _ = schema.inverses.get_or_insert((other, property), declaration)
@@ -192,5 +225,6 @@ pub fn Schema.of(declarations: [Declaration], edit warnings: List<Warning>) -> S
     }
   }
 
+  schema.nested = schema.nested_in(declarations, edit warnings)
   schema
 }

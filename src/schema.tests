@@ -60,3 +60,16 @@ test "a chain leads through pages to its property's type, wherever the types are
   expect schema.mixed.has((property, steps)) == fits
   expect warnings == if fits { [] } else { [warning] }
 }
+
+test "only a transitive property that isn't single-valued is nested, if the first one says so" {
+  (is_nested, is_transitive, is_single) = (each(true, false), each(true, false), each(true, false))
+  (schema, warnings) = schema_of([
+    ("P", :nested(is_nested)),
+    ("P", :nested(not is_nested)),
+    ("P", :transitive(is_transitive)),
+    ("P", :single_valued(is_single)),
+  ])
+  can_be = is_transitive and not is_single
+  expect schema.nested.has("P") == (is_nested and can_be)
+  expect warnings.size == Int(is_nested and not can_be)
+}

@@ -91,6 +91,7 @@ fn parse_setting(property: Str, keyword: Keyword, written: Str, names: Names) ->
     :inverse_of => :inverse_of(resolve_property(try titles.parse_property(written), names))
     :transitive => :transitive(try values.parse_boolean(text))
     :single_valued => :single_valued(try values.parse_boolean(text))
+    :nested => :nested(try values.parse_boolean(text))
     :follows_from => :follows_from(try parse_chain(property, written, names))
   }
 }
@@ -99,7 +100,7 @@ fn setting_text(setting: Setting) -> Text {
   match setting {
     :has_type(value_type) => "{value_type.name}"
     :inverse_of(other) => "{titles.property_name(other)}"
-    :transitive(is_on) | :single_valued(is_on) => "{is_on}"
+    :transitive(is_on) | :single_valued(is_on) | :nested(is_on) => "{is_on}"
     :follows_from(steps) => titles.steps_text(steps)
   }
 }

@@ -87,6 +87,12 @@ test "values are compared by what they mean" {
   }
 }
 
+test "a property that's both nested and not is a contradiction" {
+  wiki = wiki_of([("Property:P", "[[Is transitive::yes]] [[is-nested::yes]] [[Is nested::no]]")])
+  expect wiki.contradictions.values().map(sides => sides.map(at => wiki.describe(at)))
+    == [["Property:Is nested=true", "Property:Is nested=false"]]
+}
+
 test "declarations that disagree are a contradiction" {
   wiki = wiki_of([("Property:P", "[[Has type::Date]] [[Has type::Text]]")])
   expect wiki.contradictions.values().map(sides => sides.map(at => wiki.describe(at)))

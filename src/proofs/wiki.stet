@@ -44,7 +44,8 @@ spec fn are_single_valued(found: Set<Term>, declared: Schema, terms: Terms) -> B
       == (declared.single_valued.has(text)
         or text == "Property:Has type"
         or text == "Property:Is transitive"
-        or text == "Property:Is single-valued")
+        or text == "Property:Is single-valued"
+        or text == "Property:Is nested")
   }
 }
 
