@@ -1,5 +1,8 @@
-// Finds the pages that have several values for a property that allows only one.
-import ./inference { Fact, Term, has_no_repeats }
+// Finds the pages that have several values for a property that allows only one, or whose values
+// should be nested and aren't.
+part nesting
+
+import ./inference { Fact, Term, Triple, has_no_repeats }
 
 // A subject and a property.
 pub type Slot = (Term, Term)
@@ -13,7 +16,7 @@ spec fn disagree(a: Fact, b: Fact, single_valued: Set<Term>) -> Bool {
     and a.triple.value != b.triple.value
 }
 
-// The positions of the facts in each slot whose facts disagree.
+// The positions of the facts that are at fault in each slot, in rising order.
 pub type Disputes = Map<Slot, List<Size>>
 
 pub spec fn has_every_side(found: Disputes, facts: [Fact], single_valued: Set<Term>) -> Bool {
@@ -47,12 +50,13 @@ pub spec fn has_each_value_once(found: Disputes, facts: [Fact]) -> Bool {
   }
 }
 
-pub fn find(facts: [Fact], single_valued: Set<Term>) -> Disputes {
+pub fn find(facts: [Fact], single_valued: Set<Term>, nested: Set<Term>) -> Disputes {
   claim has_every_side(result, facts, single_valued)
   claim has_only_sides(result, facts, single_valued)
   claim if has_no_repeats(facts) { has_each_value_once(result, facts) }
 
   disputed = disputed_slots(facts, single_valued)
+  misplaced = misplaced_facts(facts, nested)
   var found = Map<Slot, List<Size>>()
   for at, fact in facts {
     invariant every slot, sides in found {
@@ -69,7 +73,9 @@ pub fn find(facts: [Fact], single_valued: Set<Term>) -> Disputes {
 
     invariant if has_no_repeats(facts) { has_each_value_once(found, facts) }
 
-    if disputed.has(slot_of(fact)) { found.get_or_insert(slot_of(fact), []).push(at) }
+    if disputed.has(slot_of(fact)) or misplaced.has(fact.triple) {
+      found.get_or_insert(slot_of(fact), []).push(at)
+    }
   }
 
   found

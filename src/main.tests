@@ -670,3 +670,131 @@ test "a chain or a nesting that can't be used gets a warning" with scenarios {
     expect run_command("check w --strict") == CommandResult { exit_code: 1, stdout: expected }
   })
 }
+
+test "a service that isn't where its server is gets reported" with scenarios {
+  expected = """
+    Contradiction: Moodle has 2 values for Located in
+      Located in::Room 101 (inferred)
+        Atlas.wiki:1: It hosts [[Hosts::Moodle]].
+        Atlas.wiki:3: It stands in [[Located in::Room 101]].
+        Property/Located_in.wiki:5: A service is [[Follows from::Runs on > Located in|where its server is]].
+        Property/Runs_on.wiki:1: A server [[Inverse of::Hosts|hosts]] it.
+      Located in::Room 202
+        Moodle.wiki:1: It is kept in [[Located in::Room 202]].
+      Values must be nested
+        Property/Located_in.wiki:3: Places are [[Is nested::true|nested]].
+
+    17 facts (6 inferred), 1 contradiction, 0 warnings
+
+    """
+  texts: List<(Text, Text)> = [
+    ("Property/Runs_on.wiki", "A server [[Inverse of::Hosts|hosts]] it.\n"),
+    (
+      "Property/Located_in.wiki",
+      "It [[Is transitive::true|chains]].\n\nPlaces are [[Is nested::true|nested]].\n\n"
+        + "A service is [[Follows from::Runs on > Located in|where its server is]].\n",
+    ),
+    ("Atlas.wiki", "It hosts [[Hosts::Moodle]].\n\nIt stands in [[Located in::Room 101]].\n"),
+    ("Moodle.wiki", "It is kept in [[Located in::Room 202]].\n"),
+    ("Mail.wiki", "It runs on [[Runs on::Atlas]] in [[Located in::Turing]].\n"),
+    ("Room_101.wiki", "It is in [[Located in::Turing]].\n"),
+    ("Room_202.wiki", "It is in [[Located in::Turing]].\n"),
+  ]
+  with_only(texts, () => {
+    expect run_command("check w") == CommandResult { exit_code: 1, stdout: expected }
+  })
+}
+
+test "only a page's nearest values are flagged" with scenarios {
+  expected = """
+    == Atlas ==
+    ! Located in  Room 101  Atlas.wiki:1
+    ! Located in  Room 202  Atlas.wiki:3
+      Located in  Turing    Atlas.wiki:1
+
+    == Zeus ==
+      Located in  Lovelace  through Room 5
+      Located in  Room 5    Zeus.wiki:1
+      Located in  Turing    through Room 5
+
+    == Room 5 ==
+    ! Located in  Lovelace  Room_5.wiki:3
+    ! Located in  Turing    Room_5.wiki:1
+
+    """
+  texts: List<(Text, Text)> = [
+    (
+      "Property/Located_in.wiki",
+      "It [[Is transitive::true|chains]].\n\nPlaces are [[Is nested::true|nested]].\n",
+    ),
+    (
+      "Atlas.wiki",
+      "It is in [[Located in::Room 101]] of [[Located in::Turing]].\n\n"
+        + "Go to [[Located in::Room 202]].\n",
+    ),
+    ("Room_101.wiki", "It is in [[Located in::Turing]].\n"),
+    ("Zeus.wiki", "It is in [[Located in::Room 5]].\n"),
+    ("Room_5.wiki", "It is in [[Located in::Turing]].\n\nIt is in [[Located in::Lovelace]].\n"),
+  ]
+  with_only(texts, () => {
+    expect run_command("boxes w Atlas Zeus Room_5") == CommandResult { stdout: expected }
+  })
+}
+
+test "a page that's inside itself is reported, but not what's in it" with scenarios {
+  expected = """
+    Contradiction: Campus is inside itself by Located in
+      Located in::Campus (inferred)
+        Campus.wiki:1: It is in [[Located in::Hall]].
+        Hall.wiki:1: It is on [[Located in::Campus]].
+        Property/Located_in.wiki:1: It [[Is transitive::true|chains]].
+      Values must be nested
+        Property/Located_in.wiki:3: Places are [[Is nested::true|nested]].
+
+    Contradiction: Hall is inside itself by Located in
+      Located in::Hall (inferred)
+        Hall.wiki:1: It is on [[Located in::Campus]].
+        Campus.wiki:1: It is in [[Located in::Hall]].
+        Property/Located_in.wiki:1: It [[Is transitive::true|chains]].
+      Values must be nested
+        Property/Located_in.wiki:3: Places are [[Is nested::true|nested]].
+
+    8 facts (3 inferred), 2 contradictions, 0 warnings
+
+    """
+  texts: List<(Text, Text)> = [
+    (
+      "Property/Located_in.wiki",
+      "It [[Is transitive::true|chains]].\n\nPlaces are [[Is nested::true|nested]].\n",
+    ),
+    ("Campus.wiki", "It is in [[Located in::Hall]].\n"),
+    ("Hall.wiki", "It is on [[Located in::Campus]].\n"),
+    ("Room.wiki", "It is in [[Located in::Hall]].\n"),
+  ]
+  with_only(texts, () => {
+    expect run_command("check w") == CommandResult { exit_code: 1, stdout: expected }
+  })
+}
+
+test "places that lie one inside another contradict nothing" with scenarios {
+  expected = """
+    20 facts (9 inferred), 0 contradictions, 0 warnings
+
+    """
+  texts: List<(Text, Text)> = [
+    ("Property/Runs_on.wiki", "A server [[Inverse of::Hosts|hosts]] it.\n"),
+    (
+      "Property/Located_in.wiki",
+      "It [[Is transitive::true|chains]].\n\nPlaces are [[Is nested::true|nested]].\n\n"
+        + "A service is [[Follows from::Runs on > Located in|where its server is]].\n",
+    ),
+    ("Moodle.wiki", "It runs on [[Runs on::VM 7]] on [[Located in::North Campus]].\n"),
+    ("VM_7.wiki", "It runs on [[Runs on::Atlas]].\n"),
+    ("Atlas.wiki", "It is in [[Located in::Room 101]] of [[Located in::Turing]].\n"),
+    ("Room_101.wiki", "It is in [[Located in::Turing]].\n"),
+    ("Turing.wiki", "It is on [[Located in::North Campus]].\n"),
+  ]
+  with_only(texts, () => {
+    expect run_command("check w --strict") == CommandResult { stdout: expected }
+  })
+}

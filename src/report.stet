@@ -3,6 +3,7 @@ import printf
 import unicode
 import ./contradictions { Slot }
 import ./pages { Place, Source, Warning }
+import ./schema { Declaration }
 import ./titles
 import ./wiki { Wiki }
 
@@ -38,8 +39,7 @@ pub fn fact_box(wiki: Wiki, title: Str, aliases: [Text]) -> Text {
   if not aliases.is_empty() { box.add("  (also called {safe(aliases.join(", "))})\n") }
 
   rows: List<List<Text>> = wiki.facts_of(title).map(at => {
-    is_disputed = wiki.contradictions.has(contradictions.slot_of(wiki.facts[at]))
-    flag = if is_disputed { "!" } else { " " }
+    flag = if wiki.is_disputed(at) { "!" } else { " " }
     ["{flag} {safe(property_of(wiki, at))}", safe(value_of(wiki, at)), safe(origin(wiki, at))]
   })
 
@@ -61,18 +61,27 @@ pub fn explanation(wiki: Wiki, at: Size) -> Text {
   text
 }
 
+fn broken_rule(wiki: Wiki, rule: Str, declaration: Declaration) -> Text {
+  var text = "  {rule}\n"
+  for source in wiki.evidence_of_rule(declaration) { text.add("    {cite(source)}\n") }
+  text
+}
+
 pub fn contradiction(wiki: Wiki, slot: Slot) -> Text {
   property = wiki.text(slot.1)
+  name = titles.property_name(property)
   sides = wiki.contradictions[slot].sorted_by(at => wiki.facts[at].triple.value)
-  var text = safe(
-    "Contradiction: {wiki.text(slot.0)} has {sides.size} values for {titles.property_name(property)}"
-  ) + "\n"
+
+  // Any other contradiction has at least two sides.
+  fault = if sides.size == 1 { "is inside itself by" } else { "has {sides.size} values for" }
+  var text = safe("Contradiction: {wiki.text(slot.0)} {fault} {name}") + "\n"
   for at in sides { text.add(explanation(wiki, at)) }
 
   // A built-in property needs no sentence to make it single-valued.
   if wiki.schema.single_valued.get(property) is some(declaration) {
-    text.add("  Only one is allowed\n")
-    for source in wiki.evidence_of_rule(declaration) { text.add("    {cite(source)}\n") }
+    text.add(broken_rule(wiki, "Only one is allowed", declaration))
+  } else if wiki.schema.nested.get(property) is some(declaration) {
+    text.add(broken_rule(wiki, "Values must be nested", declaration))
   }
 
   text

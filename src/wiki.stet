@@ -18,6 +18,7 @@ pub type Wiki {
   terms: Terms,
   rules: Rules,
   single_valued: Set<Term>,
+  nested: Set<Term>,
   statements: Map<Triple, List<Statement>>,
   facts_by_subject: List<List<Size>>,
 }
@@ -201,7 +202,8 @@ pub fn Wiki.of(all: [Page]) -> Wiki {
   facts = inference.derive(by_triple.keys(), rules)
   facts_by_subject = index_by_subject(facts, terms.texts.size)
   single_valued = single_valued_of(declared, terms)
-  disputes = contradictions.find(facts, single_valued)
+  nested = terms.of_properties(declared.nested)
+  disputes = contradictions.find(facts, single_valued, nested)
 
   Wiki {
     names: known,
@@ -212,6 +214,7 @@ pub fn Wiki.of(all: [Page]) -> Wiki {
     terms,
     rules,
     single_valued,
+    nested,
     statements: by_triple,
     facts_by_subject,
   }
@@ -251,6 +254,12 @@ pub fn Wiki.box_titles(self) -> List<Text> {
   claim every fact in @facts { result.has(@text(fact.triple.subject)) }
 
   @terms.texts.keys().filter(title => @has_box(title))
+}
+
+// Whether a fact is a side of a contradiction. A page can have very many of those.
+pub fn Wiki.is_disputed(self, at: Size) -> Bool {
+  sides = @contradictions.get(contradictions.slot_of(@facts[at])) else return false
+  sides.get(sides.partition_point(side => side < at)) == at
 }
 
 // The marks that state a fact. An inferred fact has none.

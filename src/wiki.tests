@@ -149,6 +149,7 @@ data Plan {
   transitive: List<Relation>,
   single_valued: List<Relation>,
   chains: Chains,
+  nested: List<Relation>,
 }
 
 // A page's first redirect is the one that counts.
@@ -197,6 +198,7 @@ fn Plan.marks_on(self, relation: Relation) -> List<(Text, Text)> {
 
   marks.push(("Is transitive", "{@transitive.has(relation)}"))
   marks.push(("Is single-valued", "{@single_valued.has(relation)}"))
+  marks.push(("Is nested", "{@nested.has(relation)}"))
   marks
 }
 
@@ -343,6 +345,17 @@ fn Plan.respell(self, link: Link) -> Link {
   (@loop_name(link.0), @loop_name(link.1), value)
 }
 
+// Whether a fact of a nested property is one that should be reported.
+fn is_badly_nested(facts: Set<Link>, link: Link) -> Bool {
+  (page, property, value) = link
+  values = facts.keys().filter(it => it.0 == page and it.1 == property).map(it => copy it.2)
+  if values.has(page) { return value == page }
+  nearest = values.filter(
+    one => not values.any(other => other != one and facts.has((other, property, one)))
+  )
+  nearest.size >= 2 and nearest.has(value)
+}
+
 test "the boxes and the contradictions match the model" (plan: Plan) {
   wiki = wiki_of_texts(plan.texts())
   expected = plan.model()
@@ -354,13 +367,21 @@ test "the boxes and the contradictions match the model" (plan: Plan) {
   disputed = expected.filter(((subject, property, value)) => {
     allows_one = first_setting(declared, property, "Is single-valued") == "true"
       or property is "Property:Has type" | "Property:Is transitive" | "Property:Is single-valued"
-    allows_one
-      and expected.any(other => other.0 == subject and other.1 == property and other.2 != value)
+        | "Property:Is nested"
+    if allows_one {
+      return expected.any(other => other.0 == subject and other.1 == property and other.2 != value)
+    }
+
+    first_setting(declared, property, "Is nested") == "true"
+      and first_setting(declared, property, "Is transitive") == "true"
+      and type_in(declared, property) == "page"
+      and is_badly_nested(expected, (subject, property, value))
   })
 
   sides = wiki.contradictions.values().flat_map(sides => copy sides)
   expect Set.of(sides.map(at => plan.respell(wiki.link(at)))) == disputed
     and sides.size == disputed.size
+  for at in 0..wiki.facts.size { expect wiki.is_disputed(at) == sides.has(at) }
 }
 
 test "each mark's fact can be asked for in the mark's own words, and cites that mark" (plan: Plan) {
@@ -402,6 +423,12 @@ test "a wiki with only the lines that are cited for a contradiction still has it
     var sources = sides.flat_map(at => wiki.evidence(at))
     if wiki.schema.single_valued.get(wiki.text(slot.1)) is some(declaration) {
       sources.append(wiki.evidence_of_rule(declaration))
+    }
+
+    // A report doesn't cite the sentence that lets a property be nested, unless a side needs it.
+    if wiki.schema.nested.get(wiki.text(slot.1)) is some(declaration) {
+      sources.append(wiki.evidence_of_rule(declaration))
+      sources.append(wiki.evidence_of_rule(wiki.schema.transitive[wiki.text(slot.1)]))
     }
 
     smaller = cut_down(texts, sources)
