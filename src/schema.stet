@@ -15,8 +15,10 @@ pub table Keyword | title: Str                  | is_single_valued: Bool {
 
 // Case and hyphens don't matter, since a declaration that's missed hides contradictions.
 pub fn Keyword.of(title: Str) -> Keyword? {
-  spaced = title.replace("-", " ")
-  Keyword.all.first_where(keyword => keyword.title.replace("-", " ").equals_no_case_ascii(spaced))
+  Keyword.all.first_where(
+    keyword => keyword.title.size == title.size
+      and keyword.title.replace("-", " ").equals_no_case_ascii(title.replace("-", " "))
+  )
 }
 
 pub type Setting =
