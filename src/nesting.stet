@@ -33,6 +33,7 @@ fn outer_facts(facts: [Fact], nested: Set<Term>) -> Set<Triple> {
 // The facts that put a page inside itself, and the nearest values of each other page that has
 // several.
 fn misplaced_facts(facts: [Fact], nested: Set<Term>) -> Set<Triple> {
+  if nested.is_empty() { return Set() }  // This saves going through the facts.
   outer = outer_facts(facts, nested)
   nearest = facts.filter(fact => nested.has(fact.triple.property) and not outer.has(fact.triple))
   disputed = disputed_slots(nearest, nested)

@@ -45,6 +45,35 @@ expect_same "$("$PROGRAM" check deep)" '1,001,003 facts (1,000,000 inferred), 0 
 expect_same "$(grep -c '\[\[In::' out)" 1000
 expect_same "$(grep -c 'redirects to' out)" 1000
 
+# The same chain, with its values nested and a service at its start.
+echo '[[Is nested::true]] [[Follows from::On > In]]' >> deep/Property/In.wiki
+echo '[[Is transitive::true]] [[Follows from::In]]' > deep/Property/Needs.wiki
+echo '[[On::S0]]' > deep/Service.wiki
+timeout 30 "$PROGRAM" check deep > out
+expect_same "$(cat out)" '1,504,508 facts (1,503,500 inferred), 0 contradictions, 0 warnings'
+
+# 80,000 services run on 18,000 servers, in 2,000 rooms of one building. One is in the wrong room.
+new_wiki campus
+echo '[[Is nested::true]] [[Follows from::On > In]]' >> campus/Property/In.wiki
+awk 'function page(name, text) { file = "campus/" name ".wiki"; print text > file; close(file) }
+BEGIN {
+  for (i = 0; i < 80000; i++) page("S" i, "[[On::H" i % 18000 "]]" (i == 5 ? " [[In::R6]]" : ""))
+  for (i = 0; i < 18000; i++) page("H" i, "[[In::R" i % 2000 "]]")
+  for (i = 0; i < 2000; i++) page("R" i, "[[In::Hall]]")
+}'
+code=0
+timeout 30 "$PROGRAM" check campus > out || code=$?
+expect_same "$code" 1
+expect_same "$(head -n 1 out)" 'Contradiction: S5 has 2 values for In'
+expect_same "$(tail -n 1 out)" '476,007 facts (376,001 inferred), 1 contradiction, 0 warnings'
+expect_same "$(timeout 30 "$PROGRAM" boxes campus | grep -c '^!')" 2
+
+# A chain of 20,000 steps, which can be taken in 2^20,000 ways.
+new_wiki steps
+{ printf '[[Follows from::'; repeat 'In > ' 19999; printf 'In]]'; } > steps/Property/Far.wiki
+echo '[[In::A]] [[In::B]]' | tee steps/A.wiki > steps/B.wiki
+expect_same "$(timeout 30 "$PROGRAM" why steps A Far | grep -c '(inferred)')" 2
+
 new_wiki odd
 for markup in '[[' '[[On::a ' '[[On::a]] ' '[[a|' '<code ' '<code>' '{{' '`a' '.<!---->' '&' '\n'; do
   { repeat "$markup" 200000; repeat ']]' 200000; } > odd/A.wiki
