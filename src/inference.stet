@@ -1,5 +1,5 @@
 // Works out what follows from the stated facts, and keeps the reason for each new fact.
-part transitivity, trails
+part transitivity, trails, proofs/transitivity, proofs/trails
 
 import ./agenda { Agenda, Length }
 
@@ -101,6 +101,18 @@ pub spec fn is_complete(facts: [Fact], rules: Rules) -> Bool {
         }
       }
     }
+    and every chain in rules.mixed { has_all_along(facts, chain) }
+}
+
+spec fn has_all_along(facts: [Fact], chain: MixedChain) -> Bool {
+  every path: List<Size> {
+    every triple: Triple {
+      if triple.property == chain.property
+          and is_path(path, chain.steps, triple.subject, triple.value, facts) {
+        has_triple(facts, triple)
+      }
+    }
+  }
 }
 
 pub spec fn do_chain(rules: Rules, first: Triple, second: Triple) -> Bool {
@@ -149,6 +161,11 @@ spec fn has_inverses_of(known: Set<Triple>, triple: Triple, rules: Rules) -> Boo
   }
 }
 
+spec fn Found.has_turned(self, count: Int) -> Bool {
+  count <= @facts.size
+    and every at in 0..count { has_inverses_of(@known, @facts[at].triple, @rules) }
+}
+
 // The positions of some facts, by a page and their property.
 type Index = Map<(Term, Term), List<Size>>
 
@@ -164,22 +181,40 @@ pub fn derive(stated: [Triple], rules: Rules) -> List<Fact> {
 
   // Each round takes in all the facts of one length, so each is first found by a shortest chain.
   var links = Links {}, trails = Trails.of(rules), lengths = List<Length>(), length: Length = 1
+  spec base = found
   loop {
-    links.add_due(edit found, length)
+    invariant extends(found, base) and found.has_turned(lengths.size)
+    invariant links.covers(found, lengths.size) and trails.covers(found, lengths.size)
+
+    spec at_start = found
+    links.add_due(edit found, lengths, length)
+    proof new_facts_leave_trails_alone(trails, at_start, found, lengths.size)
     loop {
+      invariant extends(found, base) and found.has_turned(lengths.size)
+      invariant links.covers(found, lengths.size) and trails.covers(found, lengths.size)
+
+      spec before = found
       trails.follow_due(edit found, lengths, length)
       at = lengths.size
+      proof new_facts_leave_links_alone(links, before, found, at)
       if at == found.facts.size { break }
       lengths.push(length)
+      spec unturned = found
       found.add_inverses(at)
+      proof new_facts_leave_links_alone(links, unturned, found, at)
+      proof new_facts_leave_trails_alone(trails, unturned, found, at)
       links.take_in(found, lengths, at)
       trails.take_in(found, lengths, at)
     }
 
+    spec at_end = found
     links.extend_all(edit found, lengths)
+    proof new_facts_leave_trails_alone(trails, at_end, found, lengths.size)
     if lengths.size < found.facts.size {
       length = agenda.joined(length, 1)
     } else if links.later.offers.is_empty() and trails.progress.later.offers.is_empty() {
+      proof one_link_at_a_time_is_enough(links, found)
+      proof every_path_is_followed(trails, found)
       return found.facts
     } else {
       length = min(links.later.next_length(), trails.progress.later.next_length())

@@ -19,13 +19,25 @@ type Links {
 }
 
 fn offer_join(edit later: Joins, found: Found, lengths: [Length], first: Size, link: Size) {
+  proved require first < found.facts.size and link < found.facts.size and are_sound(later, found)
+  proved require do_chain(found.rules, found.facts[first].triple, found.facts[link].triple)
+  claim are_sound(later, found)
+  claim is_expected(later, found, join_of(found.facts[first], found.facts[link]))
+  claim every triple, _ in (old later).offers { later.offers.has(triple) }
+
   triple = Triple { ..found.facts[first].triple, value: found.facts[link].triple.value }
   if found.known.has(triple) { return }
   later.offer(triple, (first, link), agenda.joined(lengths[first], lengths[link]))
 }
 
 fn Links.index_arrivals(edit self, found: Found) {
+  proved require @indexed <= @extended and are_arrivals(@arrivals, found, @indexed)
+  claim identical(self, Links { ..old self, arrivals: @arrivals, indexed: @extended })
+  claim are_arrivals(@arrivals, found, @indexed)
+
   while @indexed < @extended {
+    invariant @indexed <= @extended and are_arrivals(@arrivals, found, @indexed)
+
     triple = found.facts[@indexed].triple
     if found.rules.transitive.has(triple.property) {
       @arrivals.get_or_insert((triple.value, triple.property), []).push(@indexed)
@@ -37,35 +49,70 @@ fn Links.index_arrivals(edit self, found: Found) {
 
 // If a new fact is a link, joins it to the facts that were extended before it was found.
 fn Links.take_in(edit self, found: Found, lengths: [Length], at: Size) {
+  proved require at < found.facts.size and @covers(found, at)
+  claim @covers(found, at + 1)
+
   Fact { triple, reason } = found.facts[at]
   if reason is :chain(_, _) or not found.rules.transitive.has(triple.property) { return }
   @onward.get_or_insert((triple.subject, triple.property), []).push(at)
   @index_arrivals(found)
-  for first in @arrivals.get((triple.subject, triple.property)) else [] {
+  arrivals = @arrivals.get((triple.subject, triple.property)) else return
+  for done, first in arrivals {
+    invariant are_sound(@later, found) and has_joins(@later, found, @extended, at)
+    invariant every joined in arrivals[..done] {
+      is_expected(@later, found, join_of(found.facts[joined], found.facts[at]))
+    }
+
     offer_join(edit @later, found, lengths, first, at)
   }
 }
 
-// Joins each fact of the round that has just ended to the links that go on from it.
-fn Links.extend_all(edit self, edit found: Found, lengths: [Length]) {
-  while @extended < lengths.size {
-    at = @extended
-    triple = found.facts[at].triple
-    for link in @onward.get((triple.value, triple.property)) else [] {
-      // Nothing that's still to be found can be shorter than the next round's facts.
-      if lengths[link] == 1 {
-        found.add(Triple { ..triple, value: found.facts[link].triple.value }, :chain(at, link))
-      } else {
-        offer_join(edit @later, found, lengths, at, link)
-      }
+// Joins the next fact to the links that go on from it.
+fn Links.extend(edit self, edit found: Found, lengths: [Length]) {
+  proved require @extended < lengths.size and @covers(found, lengths.size)
+  claim extends(found, old found) and @covers(found, lengths.size)
+  claim @extended == old @extended + 1
+
+  at = @extended
+  @extended += 1
+  triple = found.facts[at].triple
+  onward = @onward.get((triple.value, triple.property)) else return
+  for done, link in onward {
+    invariant extends(found, old found) and are_sound(@later, found)
+    invariant every offered, _ in (old @later).offers { @later.offers.has(offered) }
+    invariant every joined in onward[..done] {
+      is_expected(@later, found, join_of((old found).facts[at], (old found).facts[joined]))
     }
 
-    @extended += 1
+    // Nothing that's still to be found can be shorter than the next round's facts.
+    if lengths[link] == 1 {
+      found.add(Triple { ..triple, value: found.facts[link].triple.value }, :chain(at, link))
+    } else {
+      offer_join(edit @later, found, lengths, at, link)
+    }
   }
 }
 
-fn Links.add_due(edit self, edit found: Found, length: Length) {
+// Extends each fact of the round that has just ended.
+fn Links.extend_all(edit self, edit found: Found, lengths: [Length]) {
+  proved require @covers(found, lengths.size)
+  claim extends(found, old found) and @covers(found, lengths.size) and @extended == lengths.size
+
+  while @extended < lengths.size {
+    invariant extends(found, old found) and @covers(found, lengths.size)
+
+    @extend(edit found, lengths)
+  }
+}
+
+fn Links.add_due(edit self, edit found: Found, lengths: [Length], length: Length) {
+  proved require @covers(found, lengths.size)
+  claim extends(found, old found) and @covers(found, lengths.size)
+
   while @later.take_due(length) is some((triple, (first, link))) {
+    invariant extends(found, old found) and are_sound(@later, found)
+    invariant every offered, _ in (old @later).offers { is_expected(@later, found, offered) }
+
     found.add(triple, :chain(first, link))
   }
 }
