@@ -1,8 +1,8 @@
 // Finds the pages that have several values for a property that allows only one, or whose values
 // should be nested and aren't.
-part nesting
+part nesting, proofs/nesting
 
-import ./inference { Fact, Term, Triple, has_no_repeats }
+import ./inference { Fact, Term, Triple, has_no_repeats, has_triple }
 
 // A subject and a property.
 pub type Slot = (Term, Term)
@@ -29,12 +29,26 @@ pub spec fn has_every_side(found: Disputes, facts: [Fact], single_valued: Set<Te
   }
 }
 
-pub spec fn has_only_sides(found: Disputes, facts: [Fact], single_valued: Set<Term>) -> Bool {
+pub spec fn has_every_misplaced(found: Disputes, facts: [Fact], nested: Set<Term>) -> Bool {
+  every at, fact in facts {
+    if is_misplaced(facts, fact.triple, nested) {
+      found.get(slot_of(fact)) is some(sides) and sides.has(at)
+    }
+  }
+}
+
+pub spec fn has_only_sides(
+  found: Disputes,
+  facts: [Fact],
+  single_valued: Set<Term>,
+  nested: Set<Term>,
+) -> Bool {
   every slot, sides in found {
     not sides.is_empty() and every at in sides {
       at < facts.size
         and slot_of(facts[at]) == slot
-        and any other in facts { disagree(facts[at], other, single_valued) }
+        and (is_misplaced(facts, facts[at].triple, nested)
+          or any other in facts { disagree(facts[at], other, single_valued) })
     }
   }
 }
@@ -52,7 +66,11 @@ pub spec fn has_each_value_once(found: Disputes, facts: [Fact]) -> Bool {
 
 pub fn find(facts: [Fact], single_valued: Set<Term>, nested: Set<Term>) -> Disputes {
   claim has_every_side(result, facts, single_valued)
-  claim has_only_sides(result, facts, single_valued)
+  claim if are_closed(facts, nested) {
+    has_every_misplaced(result, facts, nested)
+      and has_only_sides(result, facts, single_valued, nested)
+  }
+
   claim if has_no_repeats(facts) { has_each_value_once(result, facts) }
 
   disputed = disputed_slots(facts, single_valued)
@@ -60,13 +78,15 @@ pub fn find(facts: [Fact], single_valued: Set<Term>, nested: Set<Term>) -> Dispu
   var found = Map<Slot, List<Size>>()
   for at, fact in facts {
     invariant every slot, sides in found {
-      disputed.has(slot)
-        and not sides.is_empty()
-        and every side in sides { side < at and slot_of(facts[side]) == slot }
+      not sides.is_empty() and every side in sides {
+        side < at
+          and slot_of(facts[side]) == slot
+          and (disputed.has(slot) or misplaced.has(facts[side].triple))
+      }
     }
 
     invariant every done in 0..at {
-      if disputed.has(slot_of(facts[done])) {
+      if disputed.has(slot_of(facts[done])) or misplaced.has(facts[done].triple) {
         found.get(slot_of(facts[done])) is some(sides) and sides.has(done)
       }
     }

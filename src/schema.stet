@@ -13,8 +13,14 @@ pub table Keyword | title: Str                  | is_single_valued: Bool {
   nested          | "Property:Is nested"        | true
 }
 
+pub spec fn is_built_in(title: Str) -> Bool {
+  any keyword in Keyword.all { keyword.title == title }
+}
+
 // Case and hyphens don't matter, since a declaration that's missed hides contradictions.
 pub fn Keyword.of(title: Str) -> Keyword? {
+  claim if is_built_in(title) { result is not none }
+
   Keyword.all.first_where(
     keyword => keyword.title.size == title.size
       and keyword.title.replace("-", " ").equals_no_case_ascii(title.replace("-", " "))
@@ -78,7 +84,46 @@ pub type Schema {
 pub spec fn Schema.is_made_of(self, declarations: [Declaration]) -> Bool {
   (every property: Text {
     @types.get(property) == first_of(declarations, property, :has_type)
-  }) and @has_rules_of(declarations)
+  })
+    and @has_rules_of(declarations)
+    and @has_chains_of(declarations)
+    and @are_nested(@nested, declarations)
+}
+
+spec fn Schema.are_nested(
+  self,
+  nested: Map<Text, Declaration>,
+  declarations: [Declaration],
+) -> Bool {
+  every property: Text {
+    nested.get(property)
+      == if @transitive.has(property) and not @single_valued.has(property) {
+        switched_on(declarations, property, :nested)
+      } else {
+        none
+      }
+  }
+}
+
+spec fn Schema.types_fit(self, property: Str, steps: [Text]) -> Bool {
+  not steps.is_empty() and every at, step in steps {
+    @type_of(step) == if at == steps.size - 1 { @type_of(property) } else { Type.page }
+  }
+}
+
+spec fn Schema.has_chains_of(self, declarations: [Declaration]) -> Bool {
+  (every (property, steps), declaration in @mixed {
+    declarations.has(declaration)
+      and declaration.property == property
+      and declaration.setting is :follows_from(declared)
+      and declared == steps
+      and @types_fit(property, steps)
+  })
+    and every declaration in declarations {
+      if declaration.setting is :follows_from(steps) and @types_fit(declaration.property, steps) {
+        @mixed.has((declaration.property, steps))
+      }
+    }
 }
 
 spec fn Schema.has_rules_of(self, declarations: [Declaration]) -> Bool {
@@ -110,6 +155,8 @@ spec fn Schema.has_rules_of(self, declarations: [Declaration]) -> Bool {
 }
 
 pub fn Schema.type_of(self, property: Str) -> Type {
+  claim if result is :page { not is_built_in(property) }
+
   if Keyword.of(property) is not none { return :text }
   if @types.get(property)?.setting is some(:has_type(value_type)) { value_type } else { :page }
 }
@@ -123,6 +170,10 @@ fn Schema.links_pages(
   edit warnings: List<Warning>,
 ) -> Bool {
   claim result == every property in properties { @type_of(property) is :page }
+  claim if result {
+    every property in properties { not is_built_in(property) }
+  }
+
   claim (old warnings).is_prefix_of(warnings)
 
   other = properties.first_where(property => @type_of(property) is not :page) else return true
@@ -140,6 +191,7 @@ fn Schema.fits_along(
   source: Source,
   edit warnings: List<Warning>,
 ) -> Bool {
+  claim result == @types_fit(property, steps)
   claim (old warnings).is_prefix_of(warnings)
 
   if steps.last() is some(last)
@@ -159,10 +211,16 @@ fn Schema.nested_in(
   declarations: [Declaration],
   edit warnings: List<Warning>,
 ) -> Map<Text, Declaration> {
+  claim @are_nested(result, declarations)
   claim (old warnings).is_prefix_of(warnings)
 
   var nested = Map<Text, Declaration>(), decided = Set<Text>()
-  for declaration in declarations {
+  for done, declaration in declarations {
+    invariant @are_nested(nested, declarations[..done]) and (old warnings).is_prefix_of(warnings)
+    invariant every name: Text {
+      decided.has(name) == (first_of(declarations[..done], name, :nested) is not none)
+    }
+
     Declaration { property, setting, source, .. } = declaration
     :nested(is_on) = setting else continue
     if not decided.add(property) or not is_on { continue }
@@ -180,6 +238,7 @@ fn Schema.nested_in(
 
 pub fn Schema.of(declarations: [Declaration], edit warnings: List<Warning>) -> Schema {
   claim result.is_made_of(declarations)
+  claim every property, _ in result.transitive { not is_built_in(property) }
   claim (old warnings).is_prefix_of(warnings)
 
   var schema = Schema {}
@@ -205,6 +264,8 @@ pub fn Schema.of(declarations: [Declaration], edit warnings: List<Warning>) -> S
     }
 
     invariant schema.has_rules_of(declarations[..done])
+    invariant schema.has_chains_of(declarations[..done])
+    invariant every name, _ in schema.transitive { not is_built_in(name) }
 
     Declaration { property, setting, source, .. } = declaration
     match setting {

@@ -70,6 +70,15 @@ fn Collector.state(edit self, page: Page, mark: Annotation, take value: Text, li
 
 // A built-in property can't be a step of a chain, nor follow from one.
 fn parse_chain(property: Str, written: Str, names: Names) -> List<Text>? {
+  claim if result is some(found) {
+    titles.parse_steps(written) is some(named)
+      and found.size == named.size
+      and Keyword.of(property) is none
+      and every at, step in found {
+        step == resolve_property(named[at], names) and Keyword.of(step) is none
+      }
+  }
+
   steps: List<Text> = (try titles.parse_steps(written)).map(step => resolve_property(step, names))
   if Keyword.of(property) is not none or steps.any(step => Keyword.of(step) is not none) {
     return none
@@ -170,6 +179,8 @@ pub fn declarations_in(all: [Page], names: Names) -> List<Declaration> {
 }
 
 fn Collector.note_use(edit self, property: Str, mark: Annotation) {
+  claim @only_warned(old self)
+
   if @seen.add(property) and not @names.has_page(property) {
     @warn(mark, "{property} has no page, so it's misspelled or nothing is declared of it")
   }
@@ -192,7 +203,11 @@ fn Collector.add_declaration(edit self, page: Page, mark: Annotation, keyword: K
   )
 
   if setting is :follows_from(steps) {
-    for step in steps { @note_use(step, mark) }
+    for step in steps {
+      invariant @only_warned(old self)
+
+      @note_use(step, mark)
+    }
   }
 
   @state(page, mark, setting_text(setting), linked_properties(keyword, mark))

@@ -25,6 +25,7 @@ pub type Wiki {
   // The numbers stand for just what the statements and the schema say.
   claim are_filed(@statements, @terms)
   claim are_rules_of(@rules, @schema, @terms) and are_single_valued(@single_valued, @schema, @terms)
+  claim @terms.are_properties_of(@nested, @schema.nested)
 
   // The facts are the statements and all that follows from them, each once.
   claim inference.is_grounded(@facts, @statements.keys(), @rules)
@@ -33,7 +34,9 @@ pub type Wiki {
   claim @facts_by_subject.size == @terms.texts.size and is_index_of(@facts_by_subject, @facts)
 
   claim contradictions.has_every_side(@contradictions, @facts, @single_valued)
-  claim contradictions.has_only_sides(@contradictions, @facts, @single_valued)
+  claim contradictions.has_every_misplaced(@contradictions, @facts, @nested)
+  claim contradictions.has_only_sides(@contradictions, @facts, @single_valued, @nested)
+  claim contradictions.has_just_bad_nestings(@contradictions, @facts, @nested)
   claim contradictions.has_each_value_once(@contradictions, @facts)
 
 // Every title and value. They're numbered in sorted order, so sorting terms sorts their texts.
@@ -64,6 +67,7 @@ fn Terms.number(self, text: Str) -> Term {
 // The numbers of the properties that have a declaration here.
 fn Terms.of_properties(self, declared: Map<Text, Declaration>) -> Set<Term> {
   claim @are_properties_of(result, declared)
+  claim every term in result { term < @texts.size }
 
   var found = Set<Term>()
   for property, _ in declared {
@@ -78,6 +82,8 @@ fn Terms.of_properties(self, declared: Map<Text, Declaration>) -> Set<Term> {
 }
 
 fn mixed_chains_of(declared: Schema, terms: Terms) -> List<MixedChain> {
+  claim are_chains_of(result, declared, terms)
+
   declared.mixed.keys().map(((property, steps)) => MixedChain {
     steps: steps.map(step => terms.number(step)),
     property: terms.number(property),
@@ -204,6 +210,16 @@ pub fn Wiki.of(all: [Page]) -> Wiki {
   single_valued = single_valued_of(declared, terms)
   nested = terms.of_properties(declared.nested)
   disputes = contradictions.find(facts, single_valued, nested)
+  proof nested_are_transitive(
+    declared,
+    statements.declarations_in(all, known),
+    terms,
+    rules,
+    single_valued,
+    nested,
+  )
+  proof contradictions.derived_facts_are_closed(facts, by_triple.keys(), rules, nested)
+  proof contradictions.nearest_values_are_enough(disputes, facts, single_valued, nested)
 
   Wiki {
     names: known,
@@ -258,6 +274,9 @@ pub fn Wiki.box_titles(self) -> List<Text> {
 
 // Whether a fact is a side of a contradiction. A page can have very many of those.
 pub fn Wiki.is_disputed(self, at: Size) -> Bool {
+  claim result
+    == (@contradictions.get(contradictions.slot_of(@facts[at])) is some(all) and all.has(at))
+
   sides = @contradictions.get(contradictions.slot_of(@facts[at])) else return false
   sides.get(sides.partition_point(side => side < at)) == at
 }

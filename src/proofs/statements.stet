@@ -89,6 +89,12 @@ spec fn Collector.accounts_for(self, page: Page, marks: [Annotation]) -> Bool {
   }
 }
 
+spec fn Collector.only_warned(self, before: Collector) -> Bool {
+  @is_for(before.names, before.declared)
+    and before.warnings.is_prefix_of(@warnings)
+    and @statements == before.statements
+}
+
 // Whether all that's new since `before` is this mark's statement, or a warning in its place.
 spec fn Collector.has_added(self, before: Collector, page: Page, mark: Annotation) -> Bool {
   @is_for(before.names, before.declared)

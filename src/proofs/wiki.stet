@@ -22,8 +22,21 @@ spec fn Terms.are_properties_of(self, found: Set<Term>, declared: Map<Text, Decl
   every text, term in @texts { found.has(term) == declared.has(text) }
 }
 
+// The chains are the schema's, in its order.
+spec fn are_chains_of(chains: [MixedChain], declared: Schema, terms: Terms) -> Bool {
+  chains.size == declared.mixed.size and every rule, chain in chains {
+    (property, steps) = declared.mixed.key_at(rule)
+    terms.names(chain.property, property) and terms.names_all(chain.steps, steps)
+  }
+}
+
+spec fn Terms.names_all(self, terms: [Term], texts: [Text]) -> Bool {
+  terms.size == texts.size and every at, term in terms { @names(term, texts[at]) }
+}
+
 spec fn are_rules_of(rules: Rules, declared: Schema, terms: Terms) -> Bool {
   terms.are_properties_of(rules.transitive, declared.transitive)
+    and are_chains_of(rules.mixed, declared, terms)
     and (every one, others in rules.inverses {
       every other in others {
         one < terms.texts.size
@@ -46,6 +59,27 @@ spec fn are_single_valued(found: Set<Term>, declared: Schema, terms: Terms) -> B
         or text == "Property:Is transitive"
         or text == "Property:Is single-valued"
         or text == "Property:Is nested")
+  }
+}
+
+proof fn nested_are_transitive(
+  declared: Schema,
+  declarations: [Declaration],
+  terms: Terms,
+  rules: Rules,
+  single_valued: Set<Term>,
+  nested: Set<Term>,
+) {
+  require declared.is_made_of(declarations), are_rules_of(rules, declared, terms)
+  require are_single_valued(single_valued, declared, terms)
+  require every property, _ in declared.transitive { not schema.is_built_in(property) }
+  require terms.are_properties_of(nested, declared.nested)
+  require every term in nested { term < terms.texts.size }
+  claim every term in nested { rules.transitive.has(term) and not single_valued.has(term) } by {
+    text = terms.texts.key_at(term)
+    prove terms.names(term, text)
+    prove declared.nested.has(text)
+    prove declared.transitive.has(text) and not declared.single_valued.has(text)
   }
 }
 
