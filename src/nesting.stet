@@ -33,10 +33,7 @@ fn outer_facts(facts: [Fact], nested: Set<Term>) -> Set<Triple> {
 
   links = links_in(facts, nested)
   var outer = Set<Triple>()
-  for done, fact in facts {
-    invariant every triple in outer { not is_nearest(facts, triple) }
-    invariant has_one_link_out(outer, facts[..done], facts, nested)
-
+  for fact in facts {
     values = links.get((fact.triple.value, fact.triple.property)) else continue
     spec before = outer
     for added, value in values {

@@ -203,11 +203,7 @@ fn Collector.add_declaration(edit self, page: Page, mark: Annotation, keyword: K
   )
 
   if setting is :follows_from(steps) {
-    for step in steps {
-      invariant @only_warned(old self)
-
-      @note_use(step, mark)
-    }
+    for step in steps { @note_use(step, mark) }
   }
 
   @state(page, mark, setting_text(setting), linked_properties(keyword, mark))

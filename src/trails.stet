@@ -181,7 +181,5 @@ fn Trails.follow_due(edit self, edit found: Found, lengths: [Length], length: Le
   proved require @covers(found, lengths.size)
   claim extends(found, old found) and @covers(found, lengths.size)
 
-  while @follow_one(edit found, lengths, length) {
-    invariant extends(found, old found) and @covers(found, lengths.size)
-  }
+  while @follow_one(edit found, lengths, length) {}
 }

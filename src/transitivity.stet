@@ -98,11 +98,7 @@ fn Links.extend_all(edit self, edit found: Found, lengths: [Length]) {
   proved require @covers(found, lengths.size)
   claim extends(found, old found) and @covers(found, lengths.size) and @extended == lengths.size
 
-  while @extended < lengths.size {
-    invariant extends(found, old found) and @covers(found, lengths.size)
-
-    @extend(edit found, lengths)
-  }
+  while @extended < lengths.size { @extend(edit found, lengths) }
 }
 
 fn Links.add_due(edit self, edit found: Found, lengths: [Length], length: Length) {

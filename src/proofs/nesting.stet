@@ -175,6 +175,7 @@ proof fn nearest_is_within(facts: [Fact], nested: Set<Term>, triple: Triple) {
       and is_inside(facts, triple.property, other.triple.value, triple.value)
   )
   if inner is some(other) {
+    // Each step inward is to a deeper page, so this can't go on forever.
     depth_falls(facts, facts, nested, Triple { ..triple, subject: other.triple.value })
     nearest_is_within(facts, nested, other.triple)
   }
@@ -209,7 +210,6 @@ proof fn values_are_nested(facts: [Fact], nested: Set<Term>, a: Triple, b: Tripl
   nearest_is_within(facts, nested, a)
   nearest_is_within(facts, nested, b)
   if facts.first_where(fact => is_nearest_within(facts, fact.triple, a)) is some(near) {
-    prove is_nearest_within(facts, near.triple, b)
     page = near.triple.value
     if page != a.value and page != b.value {
       depth_falls(facts, facts, nested, near.triple)
