@@ -21,7 +21,18 @@ out the value. `check` prints this for the wiki in example/:
       Only one is allowed
         Property/Runs_on.wiki:1: A service runs on [[Is single-valued::true|just one]] server.
 
-    21 facts (7 inferred), 1 contradiction, 0 warnings
+    Contradiction: Moodle has 2 values for Located in
+      Located in::Room 101 (inferred)
+        Moodle.wiki:1: It runs on [[Runs on::web01]], and went live on [[Went live::4 September 2023]].
+        Atlas.wiki:1: It stands in [[Located in::Room 101]], and hosts [[Hosts::Moodle]] and the [[Hosts::library catalog]].
+        Property/Located_in.wiki:2: A service is [[Follows from::Runs on > Located in|where its server is]].
+        Web01.wiki:1: (Web01 redirects to Atlas)
+      Located in::Room 202
+        Moodle.wiki:2: It is kept in [[Located in::Room 202]].
+      Values must be nested
+        Property/Located_in.wiki:3: A thing's places lie [[Is nested::true|one inside another]].
+
+    30 facts (13 inferred), 2 contradictions, 0 warnings
 
 The exit code is 1 if `check` finds a contradiction (or, with `--strict`, a warning), or if `why` finds
 no such fact. It's 2 for a wrong command line, an unknown page or a wiki that can't be read in full.
@@ -39,8 +50,19 @@ Mark a fact with `[[Runs on::Atlas]]` or `[[Runs on::Atlas|a label]]`. A page th
 |-|-|
 | `[[Inverse of::Hosts]]` | If A runs on B then B hosts A, and the other way round. A property may be its own inverse. |
 | `[[Is transitive::true]]` | If A is in B and B is in C, then A is in C. |
+| `[[Follows from::Runs on > Located in]]` | If A runs on B and B is located in C, then A has the value C for this property. |
+| `[[Is nested::true]]` | A page's values must lie one inside another, like a room, its building and its campus. |
 | `[[Is single-valued::true]]` | Two different values on one page are a contradiction, whether stated or inferred. |
 | `[[Has type::Number]]` | The type is Page (the default), Text, Number, Date or Boolean. `1,000` equals `1000.0`, `9 Jan 2027` equals `2027-01-09`, and `yes` equals `true`. |
+
+`Follows from` lists one or more steps, which use stated and inferred facts alike. A property may have
+several such chains, and be a step in its own. Every step but the last must hold pages, and the last must
+have the declaring property's type. In a box, such a fact is shown as `from Runs on > Located in`.
+
+`Is nested` needs a property that's transitive and isn't single-valued. B is inside C when B has C as a value,
+and a page's nearest values are those that none of its other values is inside. Two or more are a
+contradiction, so a room in two buildings is reported, but its servers aren't. So is a page that's inside
+itself. The limit is that a room and its building clash until the wiki says that one is in the other.
 
 Nothing is asserted in a `<!-- comment -->`, in `<nowiki>`, `<code>`, `<pre>`, `<syntaxhighlight>`,
 `<source>`, `<math>` or `<includeonly>`, on an indented line, between backticks, in a fenced block, in
@@ -87,20 +109,27 @@ for `#set` and `#subobject`.
   up to 4,096 bytes. A `#` before a space doesn't count. That an underscore is a space is only tested.
 - Each stated fact comes from a mark, with the redirects followed in its subject, its property and, if
   it's a page, its value. Each usable mark states a fact, and any other has a warning on its line.
-- The types, inverses, chains and limits to one value are just those that the marks on property pages
-  declare, with inverses and chains only between pages. Where declarations disagree, one of them counts,
-  and that it's the first on the page is only tested. The only other limits are on `Has type`,
-  `Is transitive` and `Is single-valued` themselves.
+- The types, inverses, chains, nestings and limits to one value are just those that the marks on property
+  pages declare. Inverses and transitivity are only between pages, `Follows from` only counts where its
+  types fit, and `Is nested` only on a transitive property that isn't single-valued. Where declarations
+  disagree, one of them counts, and that it's the first on the page is only tested. The only other limits
+  are on `Has type`, `Is transitive`, `Is single-valued` and `Is nested` themselves.
 - The facts are just the stated ones and all that follows from them by those rules, each once.
 - Each fact's subject is among the pages that get a box, and a box is given just its own page's facts.
-- Every side of every disagreement is found, each value once, and nothing else is.
+- Every side of every disagreement over a single value is found. For a nested property, so is the fact that
+  puts a page inside itself, or else the page's nearest values if it has several. Each value is found once,
+  nothing else is, and a fact counts as disputed just if it's one of those.
+- A nested property gives a contradiction just when some page is inside itself, or has two values with
+  neither inside the other.
 - The steps that are gathered to trace a fact include all that each step rests on.
 
 Only tested: spelling titles and values, recognizing a declaration's name and reading its value, and
 looking up a property's type. The claims above use that same code, so they don't vouch for it. Also only
-tested: the value that's shown for a declaration, turning a trace's steps into sentences, the remaining
-warnings, printing, and all of src/main.stet. Generated wikis are compared with a model, and the lines
-that are cited for each of their facts and contradictions have to be enough to find it again.
+tested: the value that's shown for a declaration, that a trace follows a shortest chain, turning its steps
+into sentences, the remaining warnings, printing, and all of src/main.stet. Generated wikis are compared
+with a model, and the lines that are cited for each of their facts and contradictions have to be enough to
+find it again. For values that aren't nested, that also takes the property's `Is transitive`, which a
+report only cites where a side needs it.
 
 **Reading the folder** (src/folder.stet). Proved: no two pages have one title, no text with a NUL byte is
 read as a page, and if a page's file can't be read, no pages are returned. Only tested: which files are
@@ -109,4 +138,7 @@ pages, and that there's the whole verdict or none, whichever call to the disk fa
 Checked at run time: the program can only read the folder that it's given, and can write no file.
 
 A wiki of 100,000 pages (170 MB) with 1.2 million facts takes about 2 seconds and 300 MB. All facts are
-kept in memory, and a chain of n transitive links makes about n²/2 of them.
+kept in memory, and a chain of n transitive links makes about n²/2 of them. With `Follows from` and
+`Is nested`, 100,000 short pages of services, servers and rooms, with 900,000 facts, take about the same.
+Each pair of pages that a chain's first steps join is kept too. Two steps that both run along the same n
+links, as `Located in > Located in` would, take about n³/6 steps, which is a second for 500 links.
