@@ -1,3 +1,5 @@
+import random
+
 // With few pages and properties, generated facts often meet.
 type SmallPage = Int where 0 <= it < 5
 type SmallProperty = Int where 0 <= it < 3
@@ -67,6 +69,7 @@ fn slow_closure(
 
 // The fewest stated facts that each fact can be found from. It tries every rule until none helps.
 fn slow_lengths(stated: [Triple], rules: Rules) -> Map<Triple, Int> {
+  pages = Set.of(stated.map(it => it.subject) + stated.map(it => it.value))
   var lengths = Map.of(stated, triple => (triple, 1))
   loop {
     before = copy lengths
@@ -84,7 +87,7 @@ fn slow_lengths(stated: [Triple], rules: Rules) -> Map<Triple, Int> {
     }
 
     for chain in rules.mixed {
-      var paths = List.filled_by(5, page => (triple_of(page, chain.property, page), 0))
+      var paths = pages.keys().map(page => (triple_of(page, chain.property, page), 0))
       for step in chain.steps {
         paths = paths.flat_map(
           ((path, length)) => before
@@ -111,6 +114,12 @@ fn length_of(facts: [Fact], at: Size) -> Int {
     :chain(first, second) => length_of(facts, first) + length_of(facts, second)
     :mixed(_, path) => path.value.sum(step => length_of(facts, step))
   }
+}
+
+fn expect_shortest(stated: [Triple], rules: Rules) {
+  facts = derive(stated, rules)
+  lengths = List.filled_by(facts.size, at => (facts[at].triple, length_of(facts, at)))
+  expect Map.of_pairs(lengths) == slow_lengths(stated, rules)
 }
 
 fn stated_support(facts: [Fact], goal: Size) -> List<Triple> {
@@ -141,10 +150,23 @@ test "each fact's reason leads back along as few stated facts as any could" (
   chains: SmallChains,
 ) {
   stated = marked.map(((subject, property, value)) => triple_of(subject, property, value))
-  rules = rules_of(pairs, transitive, chains)
-  facts = derive(stated, rules)
-  lengths = List.filled_by(facts.size, at => (facts[at].triple, length_of(facts, at)))
-  expect Map.of_pairs(lengths) == slow_lengths(stated, rules)
+  expect_shortest(stated, rules_of(pairs, transitive, chains))
+}
+
+// Among five pages, few chains are long enough to have a shorter rival.
+test "and so it does along a row of pages, where long chains compete" (seed: u64) {
+  var rng = random.new(seed), stated = List<Triple>(), mixed = List<MixedChain>()
+  for page in 0..8 {
+    stated.push(triple_of(page, rng.below(3), page + 1))
+    stated.push(triple_of(page, rng.below(3), page + 1 + rng.below(3)))
+  }
+
+  for _ in 0..4 {
+    steps: List<Term> = List.filled_by(1 + rng.below(3), _ => rng.below(3))
+    mixed.push(MixedChain { steps, property: rng.below(3) })
+  }
+
+  expect_shortest(stated, Rules { inverses: Map(), transitive: Set.of([rng.below(4)]), mixed })
 }
 
 test "a chain can be stated half one way and half the other" {

@@ -407,13 +407,23 @@ fn cut_down(texts: Map<Text, Text>, sources: [Source]) -> Wiki {
   wiki_of_texts(cited)
 }
 
-test "a wiki with only the lines that are cited for a fact still has that fact" (plan: Plan) {
+fn expect_traces_suffice(plan: Plan) {
   texts = plan.texts()
   wiki = wiki_of_texts(texts)
   for goal in 0..wiki.facts.size {
     smaller = cut_down(texts, wiki.evidence(goal))
     expect List.filled_by(smaller.facts.size, at => smaller.link(at)).has(wiki.link(goal))
   }
+}
+
+test "a wiki with only the lines that are cited for a fact still has that fact" (plan: Plan) {
+  expect_traces_suffice(plan)
+}
+
+// Few generated plans have two properties of one type, and a chain that joins them.
+test "and so it does where a chain ends in a value of any type" (plan: Plan, value_type: Type) {
+  types: Types = [(:r, value_type), (:s, value_type)]
+  expect_traces_suffice(Plan { ..plan, types, chains: [(:r, [:p, :s]), (:s, [:r])] })
 }
 
 test "a wiki with only the lines that are cited for a contradiction still has it" (plan: Plan) {
