@@ -61,7 +61,7 @@ pub spec fn are_closed(facts: [Fact], nested: Set<Term>) -> Bool {
     }
   })
     and every at, fact in facts {
-      if fact.reason is :chain(first, second) {
+      if nested.has(fact.triple.property) and fact.reason is :chain(first, second) {
         first < at
           and second < at
           and facts[first].triple == Triple { ..fact.triple, value: facts[second].triple.subject }
