@@ -1,7 +1,11 @@
 # Notes
 
 ## Open questions
-None.
+- What should a slip mean when it fits two different pages, as `AIx` fits AIX and Aix? The ticket says
+  that it means the page, but rule 5 keeps the two apart, and a guess could make up a fact (rule 1). For now
+  it's a name with no page. It gets no warning of its own, since the ticket gives a slip none.
+- Should capitals be paired as Turkish does it? Nothing says what language a name is in, so for now they're
+  paired by Unicode's default, where I goes with i. So `KADIKÖY` isn't Kadıköy, and `BİLGİ` isn't Bilgi.
 
 ## Rules that must always hold
 1. No fact is made up. Each one is marked in a sentence, or follows from marked sentences by what
@@ -17,13 +21,21 @@ None.
    are.
 6. The command never changes the wiki, and never gives a verdict on a wiki that it couldn't read in
    full.
+7. A slip in the capitals of a page's name never costs me a fact, and never makes up a contradiction.
+   The exception is a slip that fits two different pages, as above.
+8. A mark with such a slip is still quoted as its author wrote it, so that I can find it on the page.
 
 ## Other rules
 - Marks are Semantic MediaWiki's, and templates aren't expanded. Both branches of an `#if` count, so they
   can contradict each other.
 - Fact boxes and reports go to standard output.
-- Titles follow MediaWiki: underscores, runs of spaces and the first letter's case don't matter, and
-  the case of other letters does. Text values keep their case and underscores.
+- Titles follow MediaWiki: underscores, runs of spaces and the first letter's case don't matter. Files whose
+  titles differ in the case of other letters are different pages. Text values keep their case and underscores.
+- A name that's no page's title, but differs from one only in case, means that page. The slip gets no
+  warning and no line in a trace, and isn't listed under `also called`. Names that match no page keep their case.
+- A slip that fits several titles is forgiven if redirects make them all one value. It means the one that's no
+  redirect, or else the first that redirects to some other name, in the order of their files.
+- A redirect to its own title in other capitals is a loop, unless another page has that name.
 - After Property, User, Category, File, Template or Help, a colon ends a prefix. The prefix's case, spaces
   around that colon and the next letter's case don't matter, and a prefix alone is no page's name. Only
   `Property/` is also a folder's way to write one, so `User/jsmith.wiki` is a subpage of User.
@@ -34,8 +46,8 @@ None.
 - A symbolic link in the folder, an unreadable page, a page with a NUL byte, two files for one title, or
   no page at all stops the run.
 - `Atlas#Disks` means Atlas if that page exists. Otherwise, as in `Rack #1` or `C#`, the # is part of the name.
-  With several, the longest page counts, so `Rack #1#Power` means Rack #1. A # before a space or an
-  underscore never starts a section, so `C# 10` isn't C.
+  With several, the longest page counts, even if it takes a slip, so `RACK #1#Power` means Rack #1. A # before
+  a space or an underscore never starts a section, so `C# 10` isn't C.
 - Only comments and blank lines may come before `#REDIRECT`.
 - `[[Net::LDAP]]` is a mark even in a redirect, unless it starts with a colon.
 - Marks on a redirect's page are facts about its target.
