@@ -50,3 +50,36 @@ test "a property can only redirect to a property" {
   expect names.resolve("Property:P") == "Property:P"
   expect warnings == ["Property:P: the redirect is ignored, since Q isn't a property"]
 }
+
+test "a slip means its page, and is no step of a route and no alias" {
+  (names, warnings) = names_of([("Web", "#REDIRECT [[ATLAS#Disks]]"), ("Atlas", "")])
+  expect names.resolve(each("ATLAS", "WEB", "WEB#top")) == "Atlas" and warnings == []
+  expect names.route("WEB").map(((name, redirect)) => "{name}>{redirect.target}") == ["Web>Atlas"]
+  expect names.route("ATLAS").is_empty()
+  expect names.aliases() == Map.of_pairs([("Atlas", ["Web"])])
+}
+
+test "the longest page counts, even if it takes a slip or its letters have other sizes" {
+  (names, _) = names_of([("RACK", ""), ("Rack#a", ""), ("Aⱥ", "")])
+  expect names.resolve(each("RACK#A", "RACK#A#Power")) == "Rack#a"
+  expect names.resolve("Rack#b") == "RACK"
+  expect names.resolve("AȺ#Top") == "Aⱥ"
+  expect names.resolve("Rack# 2") == "Rack# 2"
+}
+
+test "pages that differ only in case stay apart, and a slip that fits both means neither" {
+  (names, warnings) = names_of([("AIX", ""), ("Aix", each("", "#REDIRECT [[Provence]]"))])
+  expect names.resolve("AIX") == "AIX" and names.resolve("AIX#Top") == "AIX"
+  expect names.resolve("Aix") != "AIX" and warnings == []
+  for name in ["AIx", "AIx#Top"] { expect names.resolve(name) == name }
+}
+
+test "a redirect to its own title in other capitals is a loop" {
+  (names, warnings) = names_of([("Hall", "#REDIRECT [[HALL]]")])
+  expect names.resolve(each("Hall", "HALL")) == "Hall"
+  expect warnings
+    == ["Hall: the redirects from Hall go round in a loop, so that name stands for them all"]
+}
+
+expect names_of([("Property:P", "#REDIRECT [[HALL]]"), ("Hall", "")]).1
+  == ["Property:P: the redirect is ignored, since Hall isn't a property"]

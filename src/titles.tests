@@ -114,3 +114,28 @@ test "a mark names its property's page, whatever the property's name starts with
 }
 
 expect of_file("User/jsmith") == "User/jsmith"
+
+test "titles that differ only in case have one key, in any alphabet" {
+  (one, other) = each(
+    ("North Campus", "NORTH cAMPUS"),
+    ("École", "ÉCOLE"),
+    ("Москва", "МОСКВА"),
+    ("Οδος", "ΟΔΟΣ"),
+    ("Straße", "STRAẞE"),
+    ("Aⱥ", "AȺ"),
+    ("Aǰ", "AJ\u{30c}"),
+  )
+  expect case_key(one) == case_key(other)
+}
+
+test "an accent, another letter or two letters for one is more than case" {
+  (one, other) = each(
+    ("École", "Ecole"),
+    ("Straße", "STRASSE"),
+    ("Oﬃce", "OFFICE"),
+    ("Kırk", "Kirk"),
+    ("İzmir", "Izmir"),
+    ("Room ①", "Room 1"),
+  )
+  expect case_key(one) != case_key(other)
+}
