@@ -1,16 +1,25 @@
 // Finds the page that a name means, in spite of a slip in its capitals or a section after it.
+import ./redirects { end_of }
 import ./titles
 
 // `alike` has the titles by their case key. A slip means the first of its group.
 pub type Directory { pub readonly pages: Set<Text>, pub readonly alike: Map<Text, List<Text>> }
 
+// Each slip is forgiven at first, since only the redirects can tell whether its pages are one.
 pub fn Directory.of(all: [Text]) -> Directory {
   var alike = Map<Text, List<Text>>()
   for title in all { alike.get_or_insert(titles.case_key(title), []).push(title) }
-
-  // A slip that fits several pages means none of them, since a guess could make up a fact.
-  alike.retain((_, group) => group.size == 1)
   Directory { pages: Set.of(all), alike }
+}
+
+// Stops forgiving each slip that fits different pages, since a guess could make up a fact. `ends`
+// says where the redirects end. Returns whether there was such a slip.
+pub fn Directory.drop_ambiguous(edit self, ends: Map<Text, Text>) -> Bool {
+  before = @alike.size
+  @alike.retain(
+    (_, group) => group[1..].all(title => end_of(ends, title) == end_of(ends, group[0]))
+  )
+  @alike.size < before
 }
 
 // The title of the page that has this name, or else has it in other capitals.

@@ -43,16 +43,23 @@ pub spec fn Names.fits(self, all: [Page]) -> Bool {
   }
 }
 
-pub fn Names.of(all: [Page], edit warnings: List<Warning>) -> Names {
-  claim if have_own_titles(all) { result.fits(all) }
-  claim (old warnings).is_prefix_of(warnings)
+// Of titles that differ only in case, a slip means a page before a redirect, so that no redirect is
+// cited without need. A redirect to the same name comes last, since it may be that very slip.
+fn preference(page: Page) -> Int {
+  redirect = page.redirect else return 0
+  if titles.case_key(redirect.target) == titles.case_key(page.title) { 2 } else { 1 }
+}
 
-  known = Directory.of(all.map(page => copy page.title))
+fn is_ignored(title: Str, redirect: Redirect) -> Bool {
+  titles.is_property(title) and not titles.is_property(redirect.target)
+}
+
+// The redirects that count, each with the page that its target means.
+fn redirects_in(all: [Page], known: Directory) -> Map<Text, Redirect> {
   var followed = Map<Text, Redirect>()
   for done, page in all {
     invariant every name, redirect in followed {
-      known.pages.has(name)
-        and known.page_of(redirect.target) == redirect.target
+      known.page_of(redirect.target) == redirect.target
         and any earlier in all[..done] { earlier.title == name }
     }
 
@@ -66,25 +73,52 @@ pub fn Names.of(all: [Page], edit warnings: List<Warning>) -> Names {
       }
     }
 
-    redirect = page.redirect else continue
-    if titles.is_property(page.title) and not titles.is_property(redirect.target) {
-      target = known.title_of(redirect.target) else redirect.target
-      message = "the redirect is ignored, since {target} isn't a property"
-      warnings.push(Warning { place: redirect.place, message })
-    } else {
+    if page.redirect is some(redirect) and not is_ignored(page.title, redirect) {
       followed[page.title] = Redirect { ..redirect, target: known.page_of(redirect.target) }
     }
   }
 
-  ends = redirects.follow_all(targets_of(followed))
-  for name, redirect in followed {
-    if ends[name] == name {
+  followed
+}
+
+// A redirect's target may be a slip that turns out to fit different pages. Then the redirects have
+// to be followed again.
+fn Names.settle(all: [Page]) -> Names {
+  claim if have_own_titles(all) { result.fits(all) }
+
+  ranked = all.map(page => (preference(page), page.title[..])).sorted_by(pair => pair.0)
+  var known = Directory.of(ranked.map(pair => copy pair.1))
+  loop {
+    followed = redirects_in(all, known)
+    ends = redirects.follow_all(targets_of(followed))
+    if not known.drop_ambiguous(ends) {
+      return Names { directory: known, redirects: followed, ends }
+    }
+  }
+}
+
+pub fn Names.of(all: [Page], edit warnings: List<Warning>) -> Names {
+  claim if have_own_titles(all) { result.fits(all) }
+  claim (old warnings).is_prefix_of(warnings)
+
+  names = Names.settle(all)
+  for page in all {
+    redirect = page.redirect else continue
+    if is_ignored(page.title, redirect) {
+      target = names.directory.title_of(redirect.target) else redirect.target
+      message = "the redirect is ignored, since {target} isn't a property"
+      warnings.push(Warning { place: redirect.place, message })
+    }
+  }
+
+  for name, redirect in names.redirects {
+    if names.ends[name] == name {
       message = "the redirects from {name} go round in a loop, so that name stands for them all"
       warnings.push(Warning { place: redirect.place, message })
     }
   }
 
-  Names { directory: known, redirects: followed, ends }
+  names
 }
 
 pub fn Names.has_page(self, title: Str) -> Bool { @directory.pages.has(title) }

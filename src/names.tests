@@ -83,3 +83,32 @@ test "a redirect to its own title in other capitals is a loop" {
 
 expect names_of([("Property:P", "#REDIRECT [[HALL]]"), ("Hall", "")]).1
   == ["Property:P: the redirect is ignored, since Hall isn't a property"]
+
+test "a slip that fits a page and a redirect to it means the page" {
+  page = ("Old Hall", "")
+  redirect = ("Old hall", each("#REDIRECT [[Old Hall]]", "#REDIRECT [[OLD HALL]]"))
+  (names, warnings) = names_of(if each(true, false) { [page, redirect] } else { [redirect, page] })
+  expect names.resolve(each("OLD HALL", "Old hall")) == "Old Hall" and warnings == []
+  expect names.route("OLD HALL").is_empty() and names.route("Old hall").size == 1
+}
+
+test "a slip that fits several redirects to one page follows one of them" {
+  (names, warnings) = names_of([
+    ("ITS", each("#REDIRECT [[Its]]", "#REDIRECT [[ITs]]")),
+    ("Its", "#REDIRECT [[IT DESK]]"),
+    ("IT Desk", ""),
+    ("IT desk", "#REDIRECT [[IT Desk]]"),
+  ])
+  expect names.resolve(each("ITS", "ITs")) == "IT Desk" and warnings == []
+  expect names.route("ITs").map(((name, _)) => copy name) == ["Its"]
+}
+
+test "no redirect leads to a guess, and no other slip is forgiven because of one" {
+  (names, _) = names_of([
+    ("AIX", ""),
+    ("Aix", ""),
+    ("UNIX", "#REDIRECT [[AIX]]"),
+    ("Unix", "#REDIRECT [[AIx]]"),
+  ])
+  expect names.resolve("Unix") == "AIx" and names.resolve("UNix") == "UNix"
+}
