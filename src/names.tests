@@ -112,3 +112,57 @@ test "no redirect leads to a guess, and no other slip is forgiven because of one
   ])
   expect names.resolve("Unix") == "AIx" and names.resolve("UNix") == "UNix"
 }
+
+// What follows compares generated wikis, whose titles may differ only in case, with a slow model.
+type Word = ash | bay | elm
+
+data Spelling { word: Word, has_second_up: Bool, has_third_up: Bool }
+
+fn Spelling.title(self) -> Text {
+  (lower, upper) = (@word.name, @word.name.upper_ascii())
+  second = if @has_second_up { upper[1..2] } else { lower[1..2] }
+  third = if @has_third_up { upper[2..] } else { lower[2..] }
+  "{upper[..1]}{second}{third}"
+}
+
+// `targets` has each page, and where it redirects to. Returns none if some reading is a loop.
+fn model_value(name: Str, targets: Map<Text, Text?>, seen: [Text]) -> Text? {
+  if seen.has(name) { return none }
+  if targets.get(name) is some(redirect) {
+    target = redirect else return name
+    return model_value(target, targets, seen + [name])
+  }
+
+  var values = Set<Text>()
+  for title in targets.keys().filter(title => title.equals_no_case_ascii(name)) {
+    values.add(try model_value(title, targets, seen + [name]))
+  }
+
+  if values.size == 1 { values.keys()[0] } else { name }
+}
+
+test "a slip means the one value that its pages have, or else itself" (
+  plan: List<(Spelling, Spelling?)>,
+  asked: List<Spelling>,
+) {
+  targets = Map.of(plan, ((page, target)) => (page.title(), target.map(it => it.title())))
+  all = targets.map((title, target) => {
+    pages.parse(title, title, target.map(it => "#REDIRECT [[{it}]]") else "")
+  })
+
+  var warnings = List<Warning>()
+  names = Names.of(all, edit warnings)
+  for name in targets.keys() + asked.map(it => it.title()) {
+    value = names.resolve(name)
+    if model_value(name, targets, []) is some(expected) { expect value == expected }
+
+    // Even among loops, a slip is never a guess, and a route leads to the value.
+    if not targets.has(name) and value != name {
+      for title, _ in targets {
+        if title.equals_no_case_ascii(name) { expect names.resolve(title) == value }
+      }
+    }
+
+    if names.route(name).last() is some((_, redirect)) { expect redirect.target == value }
+  }
+}

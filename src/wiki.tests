@@ -100,10 +100,11 @@ test "declarations that disagree are a contradiction" {
 }
 
 // What follows compares whole generated wikis with a model that's written from SPEC.md's words.
-type Name = a | b | c | d | e
-type Relation = p | q | r | s
+type Name = ash | bay | cay | dam | elm
+type Relation = pa | qi | re | so
 type Voice = prose | comment | nowiki | indented
-type Written = page(Name) | section(Name) | literal(Literal)
+type Written = page(Name, Case) | section(Name, Case) | literal(Literal)
+type Case = lower | upper
 
 // A subject, a property and a value.
 type Link = (Text, Text, Text)
@@ -121,17 +122,24 @@ table Literal | text: Str    | of_type: Type | meaning: Str {
   no          | "No"         | :boolean      | "false"
 }
 
+// In a page's name, upper case is a slip.
+fn Case.spell(self, name: Str) -> Text {
+  if self is :upper { name.upper_ascii() } else { name.lower_ascii() }
+}
+
 fn Written.text(self) -> Text {
   match self {
-    :page(name) => "{name.name}"
-    :section(name) => "{name.name}#Top"
+    :page(name, case) => case.spell(name.name)
+    :section(name, case) => "{case.spell(name.name)}#Top"
     :literal(literal) => "{literal.text}"
   }
 }
 
-fn Name.title(self) -> Text { @name.upper_ascii() }
+fn capitalized(name: Str) -> Text { name[..1].upper_ascii() + name[1..].lower_ascii() }
 
-fn Relation.title(self) -> Text { "Property:{@name.upper_ascii()}" }
+fn Name.title(self) -> Text { capitalized(@name) }
+
+fn Relation.title(self) -> Text { "Property:{capitalized(@name)}" }
 
 // With more of these, few wikis would have two properties left to infer anything with.
 type PropertyRedirects = List<(Relation, Relation)> where it.size <= 2
@@ -150,6 +158,9 @@ data Plan {
   single_valued: List<Relation>,
   chains: Chains,
   nested: List<Relation>,
+  property_case: Case,
+  declaration_case: Case,
+  redirect_case: Case,
 }
 
 // A page's first redirect is the one that counts.
@@ -183,7 +194,9 @@ fn Plan.page(self, title: Str) -> Text {
 fn Plan.marks_on(self, relation: Relation) -> List<(Text, Text)> {
   var marks = List<(Text, Text)>()
   for (one, other) in @inverses {
-    if one == relation { marks.push(("Inverse of", "{other.name}")) }
+    if one == relation {
+      marks.push(("Inverse of", @declaration_case.spell(other.name)))
+    }
   }
 
   for (one, value_type) in @types {
@@ -192,7 +205,7 @@ fn Plan.marks_on(self, relation: Relation) -> List<(Text, Text)> {
 
   for (one, steps) in @chains {
     if one == relation {
-      marks.push(("Follows from", steps.map(step => step.name).join(">")))
+      marks.push(("Follows from", steps.map(step => @declaration_case.spell(step.name)).join(">")))
     }
   }
 
@@ -208,7 +221,7 @@ fn Plan.declarations(self) -> List<Link> {
   for relation in Relation.all {
     for (name, written) in @marks_on(relation) {
       value = if name is "Inverse of" | "Follows from" {
-        written.split('>').map(step => @page("Property:{step.upper_ascii()}")).join(">")
+        written.split('>').map(step => @page("Property:{capitalized(step)}")).join(">")
       } else {
         written
       }
@@ -232,7 +245,7 @@ fn type_in(declared: [Link], property: Str) -> Text {
 
 fn Plan.meaning(self, written: Written, type_name: Str) -> Text {
   match written {
-    :page(name) | :section(name) if type_name == "page" => @page(name.title())
+    :page(name, _) | :section(name, _) if type_name == "page" => @page(name.title())
     :literal(literal) if literal.of_type.name == type_name => "{literal.meaning}"
     else => written.text()
   }
@@ -300,14 +313,14 @@ fn Plan.texts(self) -> Map<Text, Text> {
   var texts = Map<Text, Text>()
   for title in Name.all.map(it => it.title()) + Relation.all.map(it => it.title()) {
     texts[title] = if @target(title) is some(target) {
-      "#REDIRECT [[{target.lower_ascii()}]]\n"
+      "#REDIRECT [[{@redirect_case.spell(target)}]]\n"
     } else {
       ""
     }
   }
 
   for ((subject, relation, written), voice) in @marks {
-    mark = "[[{relation.name}::{written.text()}]]"
+    mark = "[[{@property_case.spell(relation.name)}::{written.text()}]]"
     texts[subject.title()].add(match voice {
       :prose => "It has {mark}.\n"
       :comment => "<!-- Example {mark}. -->\n"
@@ -422,8 +435,8 @@ test "a wiki with only the lines that are cited for a fact still has that fact" 
 
 // Few generated plans have two properties of one type, and a chain that joins them.
 test "and so it does where a chain ends in a value of any type" (plan: Plan, value_type: Type) {
-  types: Types = [(:r, value_type), (:s, value_type)]
-  expect_traces_suffice(Plan { ..plan, types, chains: [(:r, [:p, :s]), (:s, [:r])] })
+  types: Types = [(:re, value_type), (:so, value_type)]
+  expect_traces_suffice(Plan { ..plan, types, chains: [(:re, [:pa, :so]), (:so, [:re])] })
 }
 
 test "a wiki with only the lines that are cited for a contradiction still has it" (plan: Plan) {
