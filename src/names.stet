@@ -138,6 +138,12 @@ pub proof fn resolving_once_is_enough(names: Names, title: Str) {
   claim names.resolve(names.resolve(title)) == names.resolve(title)
 }
 
+// Whether any redirect is followed from this title. A slip or a section alone isn't one.
+pub fn Names.is_redirected(self, title: Str) -> Bool {
+  page = @directory.page_of(title)
+  redirects.end_of(@ends, page) != page
+}
+
 // The redirects that are followed from this title, in order, each with its own name.
 pub fn Names.route(self, title: Str) -> List<(Text, Redirect)> {
   end = @resolve(title)

@@ -35,7 +35,7 @@ pub type Setting =
   | follows_from(List<Text>)
   | nested(Bool)
 
-// `aliases` has the names in the mark, and that of its page, which stand for some other name.
+// `aliases` has the names in the mark, and that of its page, which redirect to some other name.
 pub data Declaration { property: Text, setting: Setting, source: Source, aliases: List<Text> }
 
 pub spec fn Setting.keyword(self) -> Keyword {

@@ -7,7 +7,7 @@ import ./schema { Declaration, Keyword, Schema, Setting }
 import ./titles
 import ./values { Type }
 
-// `aliases` has the names in the mark, and that of its page, which stand for some other name.
+// `aliases` has the names in the mark, and that of its page, which redirect to some other name.
 pub data Statement {
   subject: Text,
   property: Text,
@@ -54,7 +54,7 @@ fn Collector.warn(edit self, mark: Annotation, take message: Text) {
 fn aliases_in(page: Page, mark: Annotation, linked: [Text], names: Names) -> List<Text> {
   var used: List<Text> = [page.title, mark.property]
   used.extend(linked)
-  used.retain(name => names.resolve(name) != name)
+  used.retain(name => names.is_redirected(name))
   used
 }
 

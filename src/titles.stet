@@ -98,7 +98,9 @@ pub fn steps_text(steps: [Text]) -> Text { steps.map(step => property_name(step)
 
 // Two titles have the same key if they differ only in case, letter for letter. Some accents only
 // compose with a small letter, as in ǰ, so the key is composed again.
-pub fn case_key(title: Str) -> Text { unicode.nfc(unicode.fold_simple(title)) }
+pub fn case_key(title: Str) -> Text {
+  if title.is_ascii() { title.lower_ascii() } else { unicode.nfc(unicode.fold_simple(title)) }
+}
 
 pub fn is_property(title: Str) -> Bool { title.starts_with(property_prefix) }
 

@@ -68,6 +68,24 @@ expect_same "$(head -n 1 out)" 'Contradiction: S5 has 2 values for In'
 expect_same "$(tail -n 1 out)" '476,007 facts (376,001 inferred), 1 contradiction, 0 warnings'
 expect_same "$(timeout 30 "$PROGRAM" boxes campus | grep -c '^!')" 2
 
+# The same wiki, with a slip in every name.
+new_wiki slips
+echo '[[Is nested::true]] [[Follows from::ON > IN]]' >> slips/Property/In.wiki
+awk 'function page(name, text) { file = "slips/" name ".wiki"; print text > file; close(file) }
+BEGIN {
+  for (i = 0; i < 80000; i++) {
+    page("S" i, "[[ON::HOST " i % 18000 "]]" (i == 5 ? " [[IN::ROOM 6]]" : ""))
+  }
+  for (i = 0; i < 18000; i++) page("Host " i, "[[IN::ROOM " i % 2000 "#Racks]]")
+  for (i = 0; i < 2000; i++) page("Room " i, "[[IN::ÉCOLE]]")
+  page("École", "")
+}'
+code=0
+timeout 30 "$PROGRAM" check slips > out || code=$?
+expect_same "$code" 1
+expect_same "$(tail -n 1 out)" '476,007 facts (376,001 inferred), 1 contradiction, 0 warnings'
+expect_same "$(timeout 30 "$PROGRAM" why slips s7 IN éCOLE | sed -n 2p)" '  In::École (inferred)'
+
 # A chain of 20,000 steps, which can be taken in 2^20,000 ways.
 new_wiki steps
 { printf '[[Follows from::'; repeat 'In > ' 19999; printf 'In]]'; } > steps/Property/Far.wiki
