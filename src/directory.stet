@@ -4,26 +4,76 @@ import ./titles
 
 // `alike` has the titles by their case key. A slip means the first of its group.
 pub type Directory { pub readonly pages: Set<Text>, pub readonly alike: Map<Text, List<Text>> }
+  claim every key, group in @alike {
+    not group.is_empty() and every title in group { @pages.has(title) and has_key(title, key) }
+  }
+  // A group leaves none of its titles out, and is only dropped if it has several.
+  claim every title in @pages {
+    if @alike.get(titles.case_key(title)) is some(group) {
+      group.has(title)
+    } else {
+      @has_twin(title)
+    }
+  }
+
+// Making a key takes memory, so the claims have to say that those calls return.
+pub spec fn has_key(title: Str, key: Str) -> Bool {
+  titles.case_key(title) returns _ and titles.case_key(title) == key
+}
+
+// Whether another page's title differs from this one only in case.
+pub spec fn Directory.has_twin(self, title: Str) -> Bool {
+  any other in @pages { other != title and has_key(other, titles.case_key(title)) }
+}
+
+// Whether the titles that one slip fits are all one value, given where the redirects end.
+pub spec fn Directory.is_unambiguous(self, ends: Map<Text, Text>) -> Bool {
+  every _, group in @alike {
+    every title in group { end_of(ends, title) == end_of(ends, group[0]) }
+  }
+}
 
 // Each slip is forgiven at first, since only the redirects can tell whether its pages are one.
 pub fn Directory.of(all: [Text]) -> Directory {
+  claim every title: Text { result.pages.has(title) == all.has(title) }
+
   var alike = Map<Text, List<Text>>()
-  for title in all { alike.get_or_insert(titles.case_key(title), []).push(title) }
+  for done, title in all {
+    invariant every key, group in alike {
+      not group.is_empty() and every other in group { all.has(other) and has_key(other, key) }
+    }
+
+    invariant every earlier in all[..done] {
+      alike.get(titles.case_key(earlier)) is some(group) and group.has(earlier)
+    }
+
+    alike.get_or_insert(titles.case_key(title), []).push(title)
+  }
+
   Directory { pages: Set.of(all), alike }
+}
+
+fn is_one_value(group: [Text], ends: Map<Text, Text>) -> Bool {
+  group.size == 1 or group.all(title => end_of(ends, title) == end_of(ends, group[0]))
 }
 
 // Stops forgiving each slip that fits different pages, since a guess could make up a fact. `ends`
 // says where the redirects end. Returns whether there was such a slip.
 pub fn Directory.drop_ambiguous(edit self, ends: Map<Text, Text>) -> Bool {
-  before = @alike.size
-  @alike.retain(
-    (_, group) => group[1..].all(title => end_of(ends, title) == end_of(ends, group[0]))
-  )
-  @alike.size < before
+  claim identical(@pages, old @pages)
+  claim result or (identical(self, old self) and @is_unambiguous(ends))
+
+  if @alike.all((_, group) => is_one_value(group, ends)) { return false }
+  @alike.retain((_, group) => is_one_value(group, ends))
+  true
 }
 
 // The title of the page that has this name, or else has it in other capitals.
 pub fn Directory.title_of(self, name: Str) -> Str? {
+  claim if result is some(title) {
+    @pages.has(title) and titles.case_key(title) == titles.case_key(name)
+  }
+
   if @pages.has(name) { return name }
   (try @alike.get(titles.case_key(name)))[0]
 }
@@ -59,7 +109,10 @@ pub fn Directory.page_of(self, link: Str) -> Str {
     }
   }
 
-  if @title_of(link) is some(title) { return title }
+  if @pages.has(link) { link } else { @title_of(link) else @without_section(link) }
+}
+
+fn Directory.without_section(self, link: Str) -> Str {
   if not link.has('#') { return link }
   for size in reverse 0..min(link.size - 1, max_title_size + 1) {
     if link[size] == '#' and link[size + 1] != ' ' and @title_of(link[..size]) is some(title) {
@@ -68,4 +121,12 @@ pub fn Directory.page_of(self, link: Str) -> Str {
   }
 
   link
+}
+
+pub spec fn Directory.means(self, link: Str, page: Str) -> Bool {
+  @page_of(link) returns _ and @page_of(link) == page
+}
+
+pub proof fn titles_mean_themselves(known: Directory) {
+  claim every title in known.pages { known.means(title, title) }
 }

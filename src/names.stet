@@ -8,11 +8,12 @@ pub type Names { directory: Directory, redirects: Map<Text, Redirect>, ends: Map
   claim every name, redirect in @redirects {
     redirects.end_of(@ends, name) == redirects.end_of(@ends, redirect.target)
       and @directory.pages.has(name)
-      and @directory.page_of(redirect.target) == redirect.target
+      and @directory.means(redirect.target, redirect.target)
   }
   claim every name, end in @ends {
-    @redirects.has(name) and redirects.end_of(@ends, end) == end and @directory.page_of(end) == end
+    @redirects.has(name) and redirects.end_of(@ends, end) == end and @directory.means(end, end)
   }
+  claim @directory.is_unambiguous(@ends)
 
 fn targets_of(followed: Map<Text, Redirect>) -> Map<Text, Text> {
   claim every name: Text { result.get(name) == followed.get(name)?.target }
@@ -32,9 +33,15 @@ spec fn followed_target(page: Page) -> Text? {
   }
 }
 
+spec fn are_titles_of(known: Set<Text>, all: [Page]) -> Bool {
+  (every page in all { known.has(page.title) }) and every title in known {
+    any page in all { page.title == title }
+  }
+}
+
 // A redirect is the same value as its target, and any other page is only itself.
 pub spec fn Names.fits(self, all: [Page]) -> Bool {
-  every page in all {
+  are_titles_of(@directory.pages, all) and every page in all {
     if followed_target(page) is some(target) {
       @resolve(page.title) == @resolve(target)
     } else {
@@ -56,17 +63,32 @@ fn is_ignored(title: Str, redirect: Redirect) -> Bool {
 
 // The redirects that count, each with the page that its target means.
 fn redirects_in(all: [Page], known: Directory) -> Map<Text, Redirect> {
+  claim every name, redirect in result {
+    known.means(redirect.target, redirect.target) and any page in all { page.title == name }
+  }
+
+  claim if have_own_titles(all) {
+    every page in all {
+      if followed_target(page) is some(target) {
+        result.get(page.title) is some(redirect) and known.means(target, redirect.target)
+      } else {
+        not result.has(page.title)
+      }
+    }
+  }
+
+  proof directory.titles_mean_themselves(known)
   var followed = Map<Text, Redirect>()
   for done, page in all {
     invariant every name, redirect in followed {
-      known.page_of(redirect.target) == redirect.target
+      known.means(redirect.target, redirect.target)
         and any earlier in all[..done] { earlier.title == name }
     }
 
     invariant if have_own_titles(all) {
       every earlier in all[..done] {
         if followed_target(earlier) is some(target) {
-          followed.get(earlier.title) is some(redirect) and redirect.target == known.page_of(target)
+          followed.get(earlier.title) is some(redirect) and known.means(target, redirect.target)
         } else {
           not followed.has(earlier.title)
         }
@@ -89,6 +111,9 @@ fn Names.settle(all: [Page]) -> Names {
   ranked = all.map(page => (preference(page), page.title[..])).sorted_by(pair => pair.0)
   var known = Directory.of(ranked.map(pair => copy pair.1))
   loop {
+    invariant are_titles_of(known.pages, all)
+
+    proof directory.titles_mean_themselves(known)
     followed = redirects_in(all, known)
     ends = redirects.follow_all(targets_of(followed))
     if not known.drop_ambiguous(ends) {
@@ -136,6 +161,35 @@ pub fn Names.resolve(self, title: Str) -> Str {
 // No redirect is left to follow in a name that has been resolved.
 pub proof fn resolving_once_is_enough(names: Names, title: Str) {
   claim names.resolve(names.resolve(title)) == names.resolve(title)
+}
+
+// A slip is the same value as the only page that it fits. If it fits several, it's never taken for
+// one of them unless they're all one value.
+pub proof fn a_slip_means_its_page(names: Names, title: Str, slip: Str) {
+  require titles.case_key(slip) returns _, titles.case_key(title) returns _
+  require names.resolve(slip) returns _
+  require names.has_page(title), titles.case_key(slip) == titles.case_key(title)
+  claim names.resolve(slip) == names.resolve(title) or names.directory.has_twin(title)
+
+  claim if not names.has_page(slip) and not slip.has('#') {
+    names.resolve(slip) == names.resolve(title) or names.resolve(slip) == slip
+  }
+
+  known = names.directory
+  prove known.page_of(title) == title
+  if known.pages.has(slip) {
+    prove slip == title or known.has_twin(title)
+  } else if known.alike.get(titles.case_key(slip)) is some(group) {
+    prove group.has(title)
+    prove known.title_of(slip) == group[0]
+    prove known.page_of(slip) == group[0]
+    prove redirects.end_of(names.ends, title) == redirects.end_of(names.ends, group[0])
+    prove names.resolve(slip) == names.resolve(title)
+  } else {
+    prove known.title_of(slip) is none
+    prove slip.has('#') or known.page_of(slip) == slip
+    prove not names.ends.has(slip)
+  }
 }
 
 // Whether any redirect is followed from this title. A slip or a section alone isn't one.
