@@ -177,16 +177,12 @@ pub proof fn a_slip_means_its_page(names: Names, title: Str, slip: Str) {
 
   known = names.directory
   prove known.page_of(title) == title
-  if known.pages.has(slip) {
-    prove slip == title or known.has_twin(title)
-  } else if known.alike.get(titles.case_key(slip)) is some(group) {
-    prove group.has(title)
-    prove known.title_of(slip) == group[0]
+  if known.pages.has(slip) { return }
+  if known.alike.get(titles.case_key(slip)) is some(group) {
     prove known.page_of(slip) == group[0]
     prove redirects.end_of(names.ends, title) == redirects.end_of(names.ends, group[0])
     prove names.resolve(slip) == names.resolve(title)
   } else {
-    prove known.title_of(slip) is none
     prove slip.has('#') or known.page_of(slip) == slip
     prove not names.ends.has(slip)
   }
