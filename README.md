@@ -73,6 +73,22 @@ Inside `<code>` or on an indented line, a `<source>` without attributes is just 
 `cp <source> <dest>`. The limit is that if `</source>` follows before the next opening source tag, however
 far down the page, it's taken for a tag, and hides all up to there with no warning.
 
+## How names are matched
+Underscores, runs of spaces and the first letter's case never matter in a name. Beyond that, a name that
+differs from a page's title only in its capitals means that page, so `[[Located In::north campus]]` is
+Located in, North Campus. That goes for a mark's property, a value that's a page, the properties in
+`Inverse of` and `Follows from`, a redirect's target, the part before a section's `#`, and the names that you
+give to `boxes` and `why`.
+
+- Letters are compared one for one, in any alphabet. `ÉCOLE` is École, but `Ecole` isn't, and `STRASSE` isn't
+  Straße. The pairs are Unicode's default ones, so I goes with i, and not with Turkish ı.
+- The page may be a redirect, which is followed and cited as usual. Boxes and reports show the page's own
+  title, and quote each sentence as it's written. The slip gets no warning and no line in a trace.
+- A name that matches no page keeps its case, so `Old hall` and `Old Hall` are two values until one has a
+  page. Text values keep their case too.
+- An exact title wins, so AIX and Aix can be two pages. A slip that fits both, such as `AIx`, then matches no
+  page, unless redirects make the two one value.
+
 ## What's proved and what's tested
 The proofs are about every run that finishes. That no input makes it panic or hang is only tested.
 The terms that the claims use are defined beside them, or in src/proofs/.
@@ -105,8 +121,11 @@ for `#set` and `#subobject`.
 - A redirect is the same value as its target, even in a chain or a loop. Every other page is only itself,
   so two such pages are never one value. A property's redirect to a page that's no property doesn't
   count. Given the list of redirects, even a loop ends only at a name that it leads to.
-- A link to a section means the longest page whose name comes before one of its `#` signs, for names of
-  up to 4,096 bytes. A `#` before a space doesn't count. That an underscore is a space is only tested.
+- A name that differs from just one page's title only in case is the same value as that page. If it fits
+  several, it's never taken for one of them unless they're all one value. That it's forgiven when they are, and
+  which letters differ only in case, are only tested. A name with no `#` that fits no page is only itself.
+- A link to a section means the longest page that's named, in that way, before one of its `#` signs, for names
+  of up to 4,096 bytes. A `#` before a space doesn't count. That an underscore is a space is only tested.
 - Each stated fact comes from a mark, with the redirects followed in its subject, its property and, if
   it's a page, its value. Each usable mark states a fact, and any other has a warning on its line.
 - The types, inverses, chains, nestings and limits to one value are just those that the marks on property
@@ -126,10 +145,10 @@ for `#set` and `#subobject`.
 Only tested: spelling titles and values, recognizing a declaration's name and reading its value, and
 looking up a property's type. The claims above use that same code, so they don't vouch for it. Also only
 tested: the value that's shown for a declaration, that a trace follows a shortest chain, turning its steps
-into sentences, the remaining warnings, printing, and all of src/main.stet. Generated wikis are compared
-with a model, and the lines that are cited for each of their facts and contradictions have to be enough to
-find it again. For values that aren't nested, that also takes the property's `Is transitive`, which a
-report only cites where a side needs it.
+into sentences, the remaining warnings, printing, and all of src/main.stet. Generated wikis, with slips in
+their capitals, are compared with a model, and the lines that are cited for each of their facts and
+contradictions have to be enough to find it again. For values that aren't nested, that also takes the
+property's `Is transitive`, which a report only cites where a side needs it.
 
 **Reading the folder** (src/folder.stet). Proved: no two pages have one title, no text with a NUL byte is
 read as a page, and if a page's file can't be read, no pages are returned. Only tested: which files are
@@ -142,3 +161,5 @@ kept in memory, and a chain of n transitive links makes about n²/2 of them. Wit
 `Is nested`, 100,000 short pages of services, servers and rooms, with 900,000 facts, take about the same.
 Each pair of pages that a chain's first steps join is kept too. Two steps that both run along the same n
 links, as `Located in > Located in` would, take about n³/6 steps, which is a second for 500 links.
+A slip in every name adds about a tenth to the time. Titles that differ only in case, and redirect by slips to
+the next such pair, take a pass over the wiki for each pair in the run, which is 0.3 seconds for 1,000 pairs.
