@@ -94,61 +94,72 @@ The proofs are about every run that finishes. That no input makes it panic or ha
 The terms that the claims use are defined beside them, or in src/proofs/.
 
 **Reading a page** (src/prose.stet, switches.stet, links.stet and pages.stet). Proved:
-- If a comment, one of the tags above, a query, an unindented fence or a pair of single backticks opens
-  at the top of a page or just after prose, nothing in it is prose, up to the first thing that could
-  close it. That leaves out a `<source>` on an indented line that may be a placeholder. It also leaves
-  out backticks in which a comment, one of those tags, a query or a `#tag` block opens, unless they start
-  with a `<` or `{`.
+- Nothing in an example counts as prose, from its opening up to the first thing that could close it. That's
+  for an example that opens at the top of a page or just after prose, and is one of these:
+  - a comment
+  - one of the tags above, except a `<source>` on an indented line that may be a placeholder
+  - a query whose name comes directly after its `{{`
+  - an unindented fence of exactly three backticks
+  - a pair of single backticks. If a comment, one of those tags, a query or a `#tag` block opens between
+    them, it's only proved where their text starts with `<` or `{`.
 - Nothing on an indented line is prose, unless the line starts with `|`, `}` or a comment, or starts
-  inside another example. Prose only stops at `<`, `{`, a backtick, or whitespace that starts a line.
-- Of the prose that's left, just the switches are taken out, and what comes after a `[[SMW::off]]` until
-  the next `[[SMW::on]]`. A switch in an example doesn't count. Their other spellings, and that no other
-  link is taken for one, are only tested.
+  inside another example.
+- Prose only stops where an example could open: at `<`, `{`, a backtick, or whitespace that starts a line.
+- `[[SMW::off]]` hides the prose up to the next `[[SMW::on]]`, and no other. A switch in an example doesn't
+  count. Their other spellings, and that no other link is taken for one, are only tested.
 - No mark has its brackets or its `::` outside the prose. Every mark that's written properly in the
   prose, in one paragraph and with no link inside it, is found. Whatever else starts with `[[Name::`
   there is either found or noted as unclosed.
-- A page passes on no more marks than were found, and has at least as many warnings as it drops marks.
-  Those with code in their property's name are examples, and don't count.
+- A page gives no more marks than were found in it, and at least one warning for each that it drops. Which
+  ones it drops is only tested. A mark with code in its property's name is an example, and needs no warning.
 
-Only tested: where an example ends, examples that nest or directly follow one another, that a placeholder
-hides nothing, and the indented lines of templates and tables. Those are compared with a model, on
-generated pages where they all overlap. Also only tested: cutting a mark's property, value, line and
-sentence out of the text, recognizing `#REDIRECT`, `#tag` blocks, fences in lists, tags with a `<` in an
-attribute, and the warnings for an example that's never closed, for a doubtful indent or backtick, and
-for `#set` and `#subobject`.
+It isn't proved that all your prose is read, since whether an example really opens, and where it ends, are only
+tested. So are:
+- examples that nest or directly follow one another, that a placeholder hides nothing, and the indented lines
+  of templates and tables. Those are compared with a model, on generated pages where they all overlap.
+- the other ways to write an example, such as longer or indented fences, fences in lists, double backticks,
+  `{{ #ask:` with a space, `#tag` blocks, and tags with a `<` in an attribute
+- cutting a mark's property, value, line and sentence out of the text, and recognizing `#REDIRECT`
+- the warnings for an example that's never closed, for a doubtful indent or backtick, and for `#set` and
+  `#subobject`
 
 **From the marks to the facts** (src/wiki.stet, and the modules that it joins). Proved:
 - A redirect is the same value as its target, even in a chain or a loop. Every other page is only itself,
   so two such pages are never one value. A property's redirect to a page that's no property doesn't
-  count. Given the list of redirects, even a loop ends only at a name that it leads to.
+  count. Once the redirects have been gathered, following them never joins names that they don't link.
 - A name that differs from just one page's title only in case is the same value as that page. If it fits
   several, it's never taken for one of them unless they're all one value. That it's forgiven when they are, and
   which letters differ only in case, are only tested. A name with no `#` that fits no page is only itself.
-- A link to a section means the longest page that's named, in that way, before one of its `#` signs, for names
-  of up to 4,096 bytes. A `#` before a space doesn't count. That an underscore is a space is only tested.
+- If a name with a `#` matches no page, the lookup gives the page that's named before the `#`, even by a slip.
+  With several, the longest title wins, up to 4,096 bytes. A `#` before a space doesn't count. That marks and
+  redirects use this lookup for their sections, and that an underscore is a space, are only tested.
 - Each stated fact comes from a mark, with the redirects followed in its subject, its property and, if
-  it's a page, its value. Each usable mark states a fact, and any other has a warning on its line.
-- The types, inverses, chains, nestings and limits to one value are just those that the marks on property
-  pages declare. Inverses and transitivity are only between pages, `Follows from` only counts where its
-  types fit, and `Is nested` only on a transitive property that isn't single-valued. Where declarations
-  disagree, one of them counts, and that it's the first on the page is only tested. The only other limits
-  are on `Has type`, `Is transitive`, `Is single-valued` and `Is nested` themselves.
+  it's a page, its value. Each mark states a fact, unless its value is empty or can't be a page's name, or it's
+  a declaration that's misplaced or can't be read. Then it has a warning on its line.
+- The rules are just those that property pages declare, except that `Has type`, `Is transitive`,
+  `Is single-valued` and `Is nested` are always single-valued themselves. Inverses and transitivity are only
+  between pages, `Follows from` only counts where its types fit, and `Is nested` only on a transitive property
+  that isn't single-valued. Where declarations disagree, one of them counts. That it's the first on the page is
+  only tested.
 - The facts are just the stated ones and all that follows from them by those rules, each once.
 - Each fact's subject is among the pages that get a box, and a box is given just its own page's facts.
-- Every side of every disagreement over a single value is found. For a nested property, so is the fact that
-  puts a page inside itself, or else the page's nearest values if it has several. Each value is found once,
-  nothing else is, and a fact counts as disputed just if it's one of those.
+- If a page has several values for a single-valued property, they're all disputed. For a nested property, the
+  fact that puts a page inside itself is disputed, or else the page's nearest values, if it has several. No
+  other fact is disputed, and no value is counted twice.
 - A nested property gives a contradiction just when some page is inside itself, or has two values with
   neither inside the other.
-- The steps that are gathered to trace a fact include all that each step rests on.
+- The facts that are gathered for a trace include all that the traced fact rests on.
 
-Only tested: spelling titles and values, recognizing a declaration's name and reading its value, and
-looking up a property's type. The claims above use that same code, so they don't vouch for it. Also only
-tested: the value that's shown for a declaration, that a trace follows a shortest chain, turning its steps
-into sentences, the remaining warnings, printing, and all of src/main.stet. Generated wikis, with slips in
-their capitals, are compared with a model, and the lines that are cited for each of their facts and
-contradictions have to be enough to find it again. For values that aren't nested, that also takes the
-property's `Is transitive`, which a report only cites where a side needs it.
+Only tested:
+- spelling titles and values, recognizing a declaration's name and reading its value, and looking up a
+  property's type. The claims above use that same code, so they don't vouch for it.
+- that a trace follows a shortest chain, and that it cites the right sentences, declarations and redirects
+- finding the page, property and value that you name to `boxes` or `why`
+- the value that's shown for a declaration, the remaining warnings, all that's printed, and the exit codes
+
+Generated wikis, with slips in their capitals, are compared with a model. The lines that are cited for each of
+their facts and contradictions have to be enough to find it again. For values that aren't nested, that also takes
+the property's `Is transitive`, which a report only cites where a side needs it.
 
 **Reading the folder** (src/folder.stet). Proved: no two pages have one title, no text with a NUL byte is
 read as a page, and if a page's file can't be read, no pages are returned. Only tested: which files are
