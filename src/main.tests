@@ -978,3 +978,27 @@ test "a slip keeps a property's type, but a property with no page keeps its case
     expect run_command("check w --strict") == CommandResult { exit_code: 1, stdout: expected }
   })
 }
+
+test "a fence that opens in the middle of a line gets a warning" with scenarios {
+  expected = """
+    Warning: Moodle.wiki:1: marks below may be misread, since a fence only opens at the start of a line
+    3 facts (0 inferred), 0 contradictions, 1 warning
+
+    """
+  texts: List<(Text, Text)> = [
+    (
+      "Moodle.wiki",
+      "To restart it, run: ```\nsystemctl restart moodle\n```\n"
+        + "It runs on [[Runs on::Atlas]].\n\nTo stop it, run: ```\nsystemctl stop moodle\n```\n"
+        + "It runs on [[Runs on::Zeus]].\n",
+    ),
+    (
+      "Portal.wiki",
+      "Type ```ls``` first, and then:\n```\nsystemctl restart portal\n```\n"
+        + "It runs on [[Runs on::Zeus]].\n\nA fence starts with ``` in Markdown.\n",
+    ),
+  ]
+  with_pages(texts, () => {
+    expect run_command("check w --strict") == CommandResult { exit_code: 1, stdout: expected }
+  })
+}
