@@ -316,3 +316,41 @@ test "what's switched off is still part of its sentence, and has sentences of it
   expect annotations_of("[[SMW::off]] One. Two.\n\n[[SMW::on]]\n\n{sentence} End.")
     == ["5 Property:P=new | {sentence}"]
 }
+
+// What comes before a fence on its line.
+table Lead | text: Str      | opens_fence: Bool {
+  nothing  | ""             | true
+  list     | "* "           | true
+  sentence | "Run: "        | false
+  touching | "Run:"         | false
+  code     | "Run `ls` as " | false
+  comment  | "<!-- a -->"   | false
+  cell     | "| "           | false
+}
+
+data Fenced { lead: Lead, is_long: Bool, has_mark: Bool, is_switched_off: Bool }
+
+type Passage = fact | wrapped_fact | link | fenced(Fenced)
+
+fn Passage.text(self) -> Text {
+  match self {
+    :fact => "It has [[Q::real]].\n"
+    :wrapped_fact => "It has [[Long\nname::real]].\n"
+    :link => "See [[Page]] on std::map.\n"
+    :fenced(block) => {
+      fence = if block.is_long { "````" } else { "```" }
+      inside = if block.has_mark { "[[P::example]]" } else { "ls" }
+      text = "{block.lead.text}{fence}sh\n{inside}\n{fence}\n"
+      if block.is_switched_off { "[[SMW::off]]\n{text}[[SMW::on]]\n" } else { text }
+    }
+  }
+}
+
+test "wherever fences are typed, they never change the facts silently" (passages: List<Passage>) {
+  page = passages.map(passage => passage.text()).join("")
+  meant = List<Text>.filled(passages.count(passage => passage is :fact | :wrapped_fact), "real")
+  expect values_of(page) == meant or warnings_of(page) != []
+  if not passages.any(passage => passage is :fenced(block) and not block.lead.opens_fence) {
+    expect values_of(page) == meant and warnings_of(page) == []
+  }
+}
