@@ -24,6 +24,7 @@
 7. A slip in the capitals of a page's name never costs me a fact, and never makes up a contradiction.
    The exception is a slip that fits two different pages, as above.
 8. A mark with such a slip is still quoted as its author wrote it, so that I can find it on the page.
+9. A fence that's typed in the middle of a line never loses a fact or makes one up without my being told.
 
 ## Other rules
 - Marks are Semantic MediaWiki's, and templates aren't expanded. Both branches of an `#if` count, so they
@@ -73,6 +74,9 @@
   its line. That markup has to be closed before another of its kind opens, and not come directly after the
   backtick, or it's taken as being shown. A stray backtick can then let it assert, not always with a warning.
 - Marks count in `<tt>`, `<kbd>`, a `~~~` fence, and a fence that opens in the middle of a sentence.
+- A line of prose gets one warning if three or more backticks on it open no fence and pair with none, and a mark
+  comes after them, even one that's hidden or unclosed. If they're switched off, a hidden switch has to come
+  after them too.
 - A line with a mark gets a warning if a pair of backticks on it touches a word, or leaves one over.
 - Braces that are never closed are no template. A table opens at a line's start, and may be left open.
 - `{{#tag:pre|…}}` hides what `<pre>` does, and so for the other tags. A fence may follow a list's markers.

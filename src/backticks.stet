@@ -1,6 +1,8 @@
 // People also type backticks as apostrophes and quotes. A pair of those hides a mark, and one that
 // pairs with an example's own backtick lets the example out.
+import ./links
 import ./prose { Kind }
+import ./switches
 
 fn is_in_word(line: [u8], kinds: [Kind], at: Int) -> Bool {
   kinds.get(at) is some(:prose) and (line[at].is_letter() or line[at].is_digit())
@@ -35,4 +37,25 @@ pub fn doubtful_lines(text: [u8], kinds: [Kind]) -> List<Size> {
   }
 
   found
+}
+
+// Returns the stray fences that have a mark further on. What was meant to close one opens a fence
+// instead, so that mark counts even if it's hidden. A stray fence that's switched off only matters
+// if it may have hidden a switch.
+pub fn doubtful_fences(text: [u8], layout: prose.Layout) -> List<Size> {
+  if layout.stray_fences.is_empty() { return [] }
+
+  written = links.find(text, List.filled(text.size, Kind.prose))
+  var last_mark: Size = 0, last_hidden_switch: Size = 0
+  for open in written.marks.map(mark => mark.open) + written.unclosed {
+    if not switches.is_written_at(text, open) {
+      last_mark = max(last_mark, open)
+    } else if layout.kinds[open] is not :delimiter {
+      last_hidden_switch = max(last_hidden_switch, open)
+    }
+  }
+
+  layout.stray_fences.filter(
+    at => at < last_mark and (layout.kinds[at] is :prose or at < last_hidden_switch)
+  )
 }

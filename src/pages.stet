@@ -157,6 +157,13 @@ fn Page.note_doubts(edit self, sheet: Sheet, layout: prose.Layout) {
       "a mark may be misread, since a backtick on its line may not be meant for code",
     )
   }
+
+  for at in backticks.doubtful_fences(sheet.text, layout) {
+    @warn(
+      sheet.place(at),
+      "marks below may be misread, since a fence only opens at the start of a line",
+    )
+  }
 }
 
 fn Page.note_unclosed(edit self, sheet: Sheet, unclosed: prose.Unclosed?) {

@@ -354,3 +354,34 @@ test "wherever fences are typed, they never change the facts silently" (passages
     expect values_of(page) == meant and warnings_of(page) == []
   }
 }
+
+const fence_warning = "marks below may be misread, since a fence only opens at the start of a line"
+
+test "a line of stray fences gets one warning, if any mark is further on" {
+  stray = each("Run: ```", "Run: ```` or ```sh", "```a`b", "\{\{Box|```}}")
+  mark = each(" [[P::v]]", "\n<!-- [[P::v]] -->", "\n [[P::v", "\n```\n[[Long\nname::v]]\n```")
+  expect warnings_of("a\n{stray}{mark}") == ["2 {fence_warning}"]
+}
+
+test "a stray fence gets no warning if no mark is further on" {
+  rest = each("", "[[Page]] std::map", "[[Page|std::map]]", "[[SMW::off]] [[SMW::on]]")
+  expect warnings_of("[[P::v]] Run: ```\n{rest}") == []
+}
+
+test "backticks that are paired, too few or in an example are no stray fence" {
+  line = each(
+    "Type ```ls``` now.",
+    "Type `` now.",
+    "Type ` ``` ` now.",
+    "Type <nowiki>```</nowiki> <!-- ``` -->",
+    " Run: ```",
+    "````\nRun: ```\n````",
+    "[[SMW::off]] Run: ``` [[SMW::on]]",
+  )
+  expect warnings_of("{line}\n[[P::v]]") == []
+}
+
+test "a stray fence that's switched off gets a warning if its closer hides a switch" {
+  block = "[[SMW::off]]\nRun: ```\nls\n```\n[[SMW::on]]\n"
+  expect warnings_of("{block}[[P::v]]\n{block}") == ["2 {fence_warning}"]
+}

@@ -21,6 +21,8 @@ pub data Layout {
   unclosed: Unclosed?,
   // Those that may be no example: they're enclosed in a template or a table, or start with HTML.
   doubtful_lines: List<IndentedLine> = [],
+  // Backticks that could be a fence, but open none and pair with none. A line has at most one.
+  stray_fences: List<Size> = [],
 }
 
 // An element that `can_nest` has markup inside it. The others end at their first closing tag.
@@ -634,6 +636,21 @@ fn class_indented_lines(text: [u8], edit kinds: [Kind]) -> List<IndentedLine> {
   doubtful
 }
 
+fn stray_fences(text: [u8], kinds: [Kind]) -> List<Size> {
+  var found = List<Size>(), at: Size = 0
+  while text[at..].find_bytes("```") is some(distance) {
+    at += distance
+    if kinds[at] is :prose {
+      found.push(at)
+      at += line_at(text, at).size
+    } else {
+      at += 1
+    }
+  }
+
+  found
+}
+
 pub fn lay_out(text: [u8]) -> Layout {
   claim result.kinds.size == text.size
   claim hides_examples(text, result.kinds) and keeps_prose(text, result.kinds)
@@ -650,5 +667,6 @@ pub fn lay_out(text: [u8]) -> Layout {
     layout.doubtful_lines = class_indented_lines(text, edit layout.kinds)
   }
 
+  layout.stray_fences = stray_fences(text, layout.kinds)
   layout
 }

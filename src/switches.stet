@@ -28,6 +28,8 @@ fn switch_at(text: [u8], at: Size) -> Switch? {
   Switch { is_on: on_end is not none, end: try after_word(text, state_end, "]]") }
 }
 
+pub fn is_written_at(text: [u8], at: Size) -> Bool { switch_at(text, at) is not none }
+
 spec fn switch_in_prose(text: [u8], kinds: [Kind], at: Int) -> Switch? {
   if 0 <= at < min(text.size, kinds.size) and kinds[at] is :prose {
     switch_at(text, at)

@@ -101,7 +101,8 @@ done
 # Each of these makes the parser look ahead or back from every repeat.
 for markup in '`a <!--` ' '`a <pre>` ' '`a <code>` ' '`a {{#ask:` ' '`a {{<!--` ' '* `' \
     '<pre a="' '<pre " a="' '<pre a=" a="' ' <source>' '<code><source></code>' \
-    '<source><source></source>' '`a <code><source>` ' '[[SMW::off]]' '[[SMW::  '; do
+    '<source><source></source>' '`a <code><source>` ' '[[SMW::off]]' '[[SMW::  ' \
+    'a ``` [[On::a]]\n'; do
   repeat "$markup" 200000 > odd/A.wiki
   timeout 30 "$PROGRAM" check odd > out
 done
