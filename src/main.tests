@@ -1002,3 +1002,25 @@ test "a fence that opens in the middle of a line gets a warning" with scenarios 
     expect run_command("check w --strict") == CommandResult { exit_code: 1, stdout: expected }
   })
 }
+
+test "backticks in Ukrainian words get a warning, and those beside Chinese don't" with scenarios {
+  expected = """
+    Warning: A.wiki:1: a mark may be misread, since a backtick on its line may not be meant for code
+    Warning: B.wiki:1: a mark may be misread, since a backtick on its line may not be meant for code
+    5 facts (0 inferred), 0 contradictions, 2 warnings
+
+    """
+  texts: List<(Text, Text)> = [
+    (
+      "A.wiki",
+      "Сайт комп`ютерного класу працює на [[Runs on::Atlas]] і з`єднаний з мережею.\n"
+        + "Він працює на [[Runs on::Zeus]].\n",
+    ),
+    ("B.wiki", "Для комп`ютера пишіть `[[Runs on::Hermes]]` обов`язково.\n"),
+    ("C.wiki", "用`ls`查看[[Runs on::Atlas]]。\n"),
+    ("D.wiki", "Введіть «`ls`» на [[Runs on::Atlas]].\n"),
+  ]
+  with_pages(texts, () => {
+    expect run_command("check w --strict") == CommandResult { exit_code: 1, stdout: expected }
+  })
+}
