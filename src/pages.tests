@@ -1,3 +1,5 @@
+import unicode
+
 fn page_of(text: Str) -> Page { parse("A", "A.wiki", text) }
 
 fn annotations_of(text: Str) -> List<Text> {
@@ -210,6 +212,31 @@ test "backticks that are meant as punctuation never change the facts silently" (
   if not phrases.any(phrase => phrase is :apostrophe | :quote | :tex_quote) {
     expect values_of(page) == meant and warnings_of(page) == []
   }
+}
+
+// Each letter that has another case, also with its accents as characters of their own.
+fn cased_letters() -> List<Text> {
+  var found = Set<Text>()
+  for code in unicode.case_pairs() {
+    if Char.of(u32(code)) is some(char) and unicode.is_letter(char) {
+      found.extend(["{char}", unicode.nfd("{char}")])
+    }
+  }
+
+  found.keys()
+}
+
+test "a backtick touches a word in any alphabet that has capitals, as it does in English" {
+  line = each("@`[[P::v]]`", "`[[P::v]]`@")
+  for letter in cased_letters() {
+    expect (letter, warnings_of(line.replace("@", letter)))
+      == (letter, warnings_of(line.replace("@", "a")))
+  }
+}
+
+test "other scripts and punctuation may touch a backtick" {
+  char = each("中", "か", "か\u{3099}", "한", "ที่", "א", "ع", "«", "—", "\u{a0}", "Ⓐ")
+  expect warnings_of("a{char}`ls`{char}a [[P::v]]") == []
 }
 
 expect values_of("[[URL::<code><nowiki>http://x</nowiki></code>]]") == ["http://x"]
