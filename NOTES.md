@@ -24,7 +24,8 @@
 7. A slip in the capitals of a page's name never costs me a fact, and never makes up a contradiction.
    The exception is a slip that fits two different pages, as above.
 8. A mark with such a slip is still quoted as its author wrote it, so that I can find it on the page.
-9. A fence that's typed in the middle of a line never loses a fact or makes one up without my being told.
+9. A fence that's typed in the middle of a line, or a backtick in a word of any alphabet that has capitals,
+   never loses a fact or makes one up without my being told.
 
 ## Other rules
 - Marks are Semantic MediaWiki's, and templates aren't expanded. Both branches of an `#if` count, so they

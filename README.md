@@ -69,6 +69,11 @@ Nothing is asserted in a `<!-- comment -->`, in `<nowiki>`, `<code>`, `<pre>`, `
 an `#ask`, `#show`, `#concept` or `#compound_query` query, or from `[[SMW::off]]` to `[[SMW::on]]`.
 NOTES.md has the finer rules.
 
+Backticks pair only within a line, so a mark counts if the code around it is wrapped onto a second line. They're
+also typed for apostrophes, so a line with a mark gets a warning if a pair on it touches a word. That means a digit
+from 0 to 9, or a letter of any alphabet that has capitals. The limit is that other scripts don't count, since
+Chinese puts no spaces around code. There, a pair that's typed by mistake can hide a mark with no warning.
+
 Inside `<code>` or on an indented line, a `<source>` without attributes is just text, as in
 `cp <source> <dest>`. The limit is that if `</source>` follows before the next opening source tag, however
 far down the page, it's taken for a tag, and hides all up to there with no warning.
@@ -100,8 +105,9 @@ The terms that the claims use are defined beside them, or in src/proofs/.
   - one of the tags above, except a `<source>` on an indented line that may be a placeholder
   - a query whose name comes directly after its `{{`
   - an unindented fence of exactly three backticks
-  - a pair of single backticks. If a comment, one of those tags, a query or a `#tag` block opens between
-    them, it's only proved where their text starts with `<` or `{`.
+  - a pair of single backticks on one line, since they pair only within a line. If a comment, one of those
+    tags, a query or a `#tag` block opens between them, it's only proved where their text starts with `<`
+    or `{`.
 - Nothing on an indented line is prose, unless the line starts with `|`, `}` or a comment, or starts
   inside another example.
 - Prose only stops where an example could open: at `<`, `{`, a backtick, or whitespace that starts a line.

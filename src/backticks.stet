@@ -1,11 +1,16 @@
 // People also type backticks as apostrophes and quotes. A pair of those hides a mark, and one that
 // pairs with an example's own backtick lets the example out.
+import ./letters
 import ./links
 import ./prose { Kind }
 import ./switches
 
-fn is_in_word(line: [u8], kinds: [Kind], at: Int) -> Bool {
-  kinds.get(at) is some(:prose) and (line[at].is_letter() or line[at].is_digit())
+// Whether the prose has a letter or a digit just before or after `at`.
+fn touches_word(line: [u8], kinds: [Kind], at: Size) -> Bool {
+  (kinds.get(at - 1) is some(:prose)
+      and (line[at - 1].is_digit() or letters.before_last(line[..at]) is not none))
+    or (kinds.get(at + 1) is some(:prose)
+      and (line[at + 1].is_digit() or letters.starts_with_one(line[at + 1..])))
 }
 
 // Whether a line has a pair of backticks that touches a word, or a pair and one left over.
@@ -15,7 +20,7 @@ fn is_doubtful(line: [u8], kinds: [Kind]) -> Bool {
     if byte != '`' { continue }
     if kinds[at] is :prose { has_stray = true }
     if kinds[at] is :delimiter {
-      if is_in_word(line, kinds, at - 1) or is_in_word(line, kinds, at + 1) { return true }
+      if touches_word(line, kinds, at) { return true }
       has_pair = true
     }
   }
