@@ -1024,3 +1024,33 @@ test "backticks in Ukrainian words get a warning, and those beside Chinese don't
     expect run_command("check w --strict") == CommandResult { exit_code: 1, stdout: expected }
   })
 }
+
+test "a quote keeps its sentence's not" with scenarios {
+  expected = """
+    == A ==
+      Runs on::Ares
+        A.wiki:1: Неверно, что в 2020 г. он работал на [[Runs on::Ares]].
+      Runs on::Atlas
+        A.wiki:3: It no longer runs <syntaxhighlight lang="sh" inline>httpd</syntaxhighlight> on [[Runs on::Atlas]].
+      Runs on::Eos
+        A.wiki:6: \{\{Warning}} It no longer runs on [[Runs on::Eos]].
+      Runs on::Ra
+        A.wiki:9: It is on [[Runs on::Ra]].
+      Runs on::Zeus
+        A.wiki:11: It is not, as Ö. Yilmaz says, on [[Runs on::Zeus]].
+
+    """
+  texts: List<(Text, Text)> = [
+    (
+      "A.wiki",
+      "Это сервис. Неверно, что в 2020 г. он работал на [[Runs on::Ares]]. Его нет.\n\n"
+        + "It no longer runs <syntaxhighlight lang=\"sh\" inline>httpd</syntaxhighlight> on [[Runs on::Atlas]].\n"
+        + "\n\{\{Warning}} It no longer runs\non [[Runs on::Eos]]. Ask us.\n\n\{\{Stub}}\n"
+        + "It is on [[Runs on::Ra]].\n\nIt is not, as Ö. Yilmaz says, on [[Runs on::Zeus]].\n\n"
+        + "Never type <source inline>[[Runs on::Hermes]]</source> here.\n",
+    ),
+  ]
+  with_pages(texts, () => {
+    expect run_command("why w A") == CommandResult { stdout: expected }
+  })
+}

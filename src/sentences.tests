@@ -13,6 +13,7 @@ expect split("One\nline on.\n\ntwo\r\n\r\nthree") == ["One\nline on.", "two", "t
 expect split("== A ==\nList:\n* b\n* c\nd") == ["== A ==", "List:", "* b", "* c", "d"]
 expect split("a\n code\nb<pre>c</pre>d") == ["a", "code", "b", "<pre>c</pre>", "d"]
 expect split("One.<!-- c -->Two.") == ["One.", "<!-- c -->Two."]
+expect split(" # code\nIt is not\non it.") == ["# code", "It is not\non it."]
 
 test "what doesn't end a sentence" {
   page = each(
