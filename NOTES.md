@@ -102,7 +102,12 @@
 - A stated fact is cited with every sentence that states it. An inferred one is cited with one shortest chain.
   Its length is counted in stated facts, and a fact that's used twice counts twice, but is cited once. Lengths
   from 2^63 - 1 up count as a tie. An inverse is cited in the order of the fact that it turns round.
-- A sentence is quoted whole for each fact, however long it is.
+- A sentence is quoted whole for each fact, however long it is. A full stop doesn't end one after an initial, or
+  before a small letter, in any alphabet that has capitals.
+- `<source>` or `<syntaxhighlight>` with the attribute `inline`, whatever its value, is code inside its sentence,
+  as `<code>` is. So it may be in a mark's value.
+- A line that starts with a template, closes it and goes on in words is ordinary prose, so a sentence runs on both
+  into it and out of it. Words are letters or digits of any script, or code, outside the line's templates.
 - A trace also cites the declarations that were applied, the type of each property along it whose values
   aren't pages, and the redirects that were followed in any of those marks.
 - Control characters from the wiki are printed as U+FFFD.

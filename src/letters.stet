@@ -13,6 +13,10 @@ pub fn starts_with_one(text: [u8]) -> Bool {
   text.decode_char(0) is some((char, _)) and is_cased(char)
 }
 
+pub fn starts_with_small(text: [u8]) -> Bool {
+  text.decode_char(0) is some((char, _)) and is_cased(char) and unicode.is_lower(char)
+}
+
 // What's before the letter that a text ends in, if it ends in one. Its accents may follow it.
 pub fn before_last(text: [u8]) -> [u8]? {
   var rest = text

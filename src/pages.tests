@@ -241,6 +241,10 @@ test "other scripts and punctuation may touch a backtick" {
 
 expect values_of("[[URL::<code><nowiki>http://x</nowiki></code>]]") == ["http://x"]
 expect values_of("[[Host::<code>atlas<!-- was zeus --></code>]]") == ["atlas"]
+
+expect values_of("[[Host::<source inline>atlas</source>]] <source inline>[[P::v]]</source>")
+  == ["atlas"]
+
 expect values_of("[[Address::[2001:db8::1]]]") == ["[2001:db8::1]"]
 
 type Layer = code | comment | brackets

@@ -43,6 +43,7 @@ const queries: List<Text> = ["#ask:", "#show:", "#concept:", "#compound_query:"]
 const prose_tags: List<Text> = ["table", "tr", "td", "th", "div", "p", "li"]
 const blanks = ascii_set(" \t\r\n")
 const after_tag_name = ascii_set(" \t\r\n/>")
+const after_attribute_name = ascii_set(" \t\r\n=")
 const list_markers = ascii_set("*#:-+>0123456789.) \t")
 const curly_brackets = ascii_set("\{}")
 
@@ -178,6 +179,26 @@ fn code_depth_at(text: [u8], at: Size, depth: Int) -> Int {
   if tag.element is :code { max(depth + tag.shape.change, 0) } else { depth }
 }
 
+// Whether a tag has the attribute `inline`, with or without a value.
+fn is_inline(attributes: [u8]) -> Bool {
+  var rest = attributes.trim_start()
+  while not rest.is_empty() {
+    name = rest[..rest.find_in_or_end(after_attribute_name)]
+    if name.equals_no_case_ascii("inline") { return true }
+    rest = rest[name.size..].trim_start()
+    value = (rest.strip_prefix("=") else continue).trim_start()
+    after = if value.first() is some('"' | '\'') {
+      value[1..].cut(value[0]).1 else return false
+    } else {
+      value[value.find_in_or_end(blanks)..]
+    }
+
+    rest = after.trim_start()
+  }
+
+  false
+}
+
 // A comment or an element inside which nothing counts as markup. In code, a placeholder is text.
 fn verbatim_at(text: [u8], at: Size, in_code: Bool) -> Region? {
   claim if result is some(region) {
@@ -201,13 +222,16 @@ fn verbatim_at(text: [u8], at: Size, in_code: Bool) -> Region? {
   from = opening.end
   if opening.shape is :empty { return Region { kind: :code, from, to: from, end: from } }
 
+  attributes = text[at + 1 + element.name.size..from - 1]
+  is_in_sentence = element is :source | :syntaxhighlight and is_inline(attributes)
+  kind: Kind = if is_in_sentence { :code } else { element.kind }
   for to in from..text.size {
     if tag_at(text, to) is some(tag) and tag.element == element and tag.shape is :closing {
-      return Region { kind: element.kind, from, to, end: tag.end }
+      return Region { kind, from, to, end: tag.end }
     }
   }
 
-  rest_of_page(text, element.kind, at, from)
+  rest_of_page(text, kind, at, from)
 }
 
 // A delimiter that goes one level in or out.

@@ -34,3 +34,26 @@ test "no initial ends a sentence, and nor does a word that's cut short before a 
     expect split("{first} Then go.") == [first, "Then go."]
   }
 }
+
+test "a source tag is part of its sentence just if it has the attribute inline" {
+  name = each("source", "SyntaxHighlight")
+  for attributes in ["inline", "INLINE=1 lang=a", "a='b c'inline", "a = b\ninline = \"\" "] {
+    expect split("Not <{name} {attributes}>a</{name}> on it.").size == 1
+  }
+
+  for attributes in ["", "lang=inline", "a = inline", "a=\"b inline c\"", "inlined no-inline"] {
+    expect split("Not <{name} {attributes}>a</{name}> on it.").size == 3
+  }
+}
+
+expect split("Not <pre inline>a</pre> on it.").size == 3
+
+test "a line that starts with a template runs on just if it closes it and goes on in words" {
+  for line in ["\{\{A}} 不", "\{\{A}} `ls`", "\{\{A|\{\{\{b}}}}} 2", "\{\{#ask: a}} is"] {
+    expect split("Not\n{line}\non it.").size == 1
+  }
+
+  for line in ["\{\{A}}", "\{\{A}}.", "\{\{A|b", "\{\{A|`}}` b}}", "\{\{#ask: a}}", "\{| a"] {
+    expect split("Not\n{line}\non it.").size == 3
+  }
+}
