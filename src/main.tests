@@ -1054,3 +1054,49 @@ test "a quote keeps its sentence's not" with scenarios {
     expect run_command("why w A") == CommandResult { stdout: expected }
   })
 }
+
+test "spaces or tabs before a redirect don't matter" with scenarios {
+  expected = """
+    2 facts (0 inferred), 0 contradictions, 0 warnings
+
+    """
+  texts: List<(Text, Text)> = [
+    (
+      "Moodle.wiki",
+      "It runs on [[Runs on::Web01]]. That is [[Runs on::Web02]], or [[Runs on::Atlas]].\n",
+    ),
+    ("Atlas.wiki", "A server.\n"),
+    ("Web01.wiki", " #REDIRECT [[Atlas]]\n"),
+    ("Web02.wiki", "\n\t#redirect [[Atlas]] [[Runs on::Zeus]]\n"),
+    ("Guide.wiki", "To give a page another name, write:\n #REDIRECT [[Atlas]]\n"),
+  ]
+  with_pages(texts, () => {
+    expect run_command("check w --strict") == CommandResult { stdout: expected }
+  })
+}
+
+test "a mistyped redirect gets a warning" with scenarios {
+  expected = """
+    Warning: Web01.wiki:1: the redirect is ignored, since it isn't #REDIRECT [[Name]] at the top of its page
+    Warning: Web02.wiki:1: the redirect is ignored, since it isn't #REDIRECT [[Name]] at the top of its page
+    Warning: Web03.wiki:2: the redirect is ignored, since it isn't #REDIRECT [[Name]] at the top of its page
+    Warning: Web04.wiki:1: the redirect is ignored, since "" can't be a page's name
+    1 fact (0 inferred), 0 contradictions, 4 warnings
+
+    """
+  texts: List<(Text, Text)> = [
+    ("Atlas.wiki", "A server.\n"),
+    (
+      "Guide.wiki",
+      "#Stop the service.\n#Redirect the traffic to [[Atlas]].\n\n<pre>\n"
+        + "#REDIRECT [[Atlas]]\n</pre>\n",
+    ),
+    ("Web01.wiki", "#REDIRECT Atlas\n"),
+    ("Web02.wiki", "#REDIRECT [[Atlas\n"),
+    ("Web03.wiki", "__NOTOC__\n#REDIRECT [[Atlas]]\n"),
+    ("Web04.wiki", "#REDIRECT [[]]\n"),
+  ]
+  with_pages(texts, () => {
+    expect run_command("check w --strict") == CommandResult { exit_code: 1, stdout: expected }
+  })
+}
