@@ -41,6 +41,31 @@ test "what isn't a redirect" {
   expect page_of(text).redirect is none
 }
 
+test "however #REDIRECT is mistyped, it counts or gets one warning on its line" {
+  (above, is_first) = each(
+    ("", true),
+    ("\n <!-- a\nb -->\r\n", true),
+    ("__NOTOC__\n", false),
+    ("See [[C]].\n\n", false),
+    (" ls\n", false),
+  )
+  lead = if is_first { each("", " ", "\t ", "<!-- a --> ", " <!-- a -->") } else { "" }
+  open = each(" [[", ": [[", "[[", " [", " ", " to [[", " [[<")
+  close = each("]]", "|b]] `c`", "]", "")
+  page = "{above}{lead}#REDIRECT{open}B{close}{each("", "\nSee [[C]].")}"
+  if is_first and open.ends_with("[[") and not open.contains("to") and close.contains("]]") {
+    expect page_of(page).redirect?.target == "B" and warnings_of(page) == []
+  } else {
+    expect page_of(page).redirect is none
+    expect page_of(page).warnings.map(warning => warning.place.line) == [above.count("\n") + 1]
+  }
+}
+
+test "an indent changes nothing about the redirect that a page starts with" (choices: List<u8>) {
+  page = "{each("#REDIRECT", "#redirect", "#REDIRECT [[", "#Redirect [[B]]")}{jumble(choices)}"
+  expect page_of(each(" ", "\t", " \t ") + page).redirect == page_of(page).redirect
+}
+
 test "what can't be used gets a warning" {
   expect warnings_of("#REDIRECT [[a<b]]\n[[::x]] [[ ::x]]\n[[P::v\n\n<!--") == [
     "1 the redirect is ignored, since \"a<b\" can't be a page's name",
