@@ -25,7 +25,8 @@
    The exception is a slip that fits two different pages, as above.
 8. A mark with such a slip is still quoted as its author wrote it, so that I can find it on the page.
 9. A fence that's typed in the middle of a line, or a backtick in a word of any alphabet that has capitals,
-   never loses a fact or makes one up without my being told.
+   never loses a fact or makes one up without my being told. Nor does a mistyped `#REDIRECT` line split a
+   value without that.
 
 ## Other rules
 - Marks are Semantic MediaWiki's, and templates aren't expanded. Both branches of an `#if` count, so they
@@ -50,8 +51,12 @@
 - `Atlas#Disks` means Atlas if that page exists. Otherwise, as in `Rack #1` or `C#`, the # is part of the name.
   With several, the longest page counts, even if it takes a slip, so `RACK #1#Power` means Rack #1. A # before
   a space or an underscore never starts a section, so `C# 10` isn't C.
-- Only comments and blank lines may come before `#REDIRECT`.
-- `[[Net::LDAP]]` is a mark even in a redirect, unless it starts with a colon.
+- Only comments, blank lines, spaces and tabs may come before `#REDIRECT`. If its line is indented, no mark on it
+  counts.
+- Any other line of prose that starts with `#REDIRECT`, in capitals, gets a warning, even after a comment. So does
+  a mistyped one that's indented, if it comes first on its page. One in small letters may be an item of a list,
+  and gets none.
+- `[[Net::LDAP]]` is a mark even in a redirect, unless it starts with a colon or its line is indented.
 - Marks on a redirect's page are facts about its target.
 - A loop of redirects gets a warning, and its names count as one value.
 - A property may redirect to another property. Its redirect to any other page is ignored, with a warning.

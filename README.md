@@ -126,8 +126,8 @@ tested. So are:
 - the other ways to write an example, such as longer or indented fences, fences in lists, double backticks,
   `{{ #ask:` with a space, `#tag` blocks, and tags with a `<` in an attribute
 - cutting a mark's property, value, line and sentence out of the text, and recognizing `#REDIRECT`
-- the warnings for an example that's never closed, for a doubtful indent, backtick or fence, and for `#set`
-  and `#subobject`
+- the warnings for an example that's never closed, for a doubtful indent, backtick or fence, for a mistyped
+  redirect, and for `#set` and `#subobject`
 
 **From the marks to the facts** (src/wiki.stet, and the modules that it joins). Proved:
 - A redirect is the same value as its target, even in a chain or a loop. Every other page is only itself,

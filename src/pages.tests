@@ -25,6 +25,7 @@ test "the ways to write a redirect" {
     "#REDIRECT [[B]]",
     "\u{feff}\n#redirect:[[b|c]]\n[[Category:C]]",
     "<!-- c -->\n#Redirect [[B]]",
+    " #REDIRECT [[B]]",
     " \n\t<!-- c -->\n#REDIRECT [[B]]",
   )
   expect page_of(text).redirect?.target == "B"
@@ -34,7 +35,7 @@ test "what isn't a redirect" {
   text = each(
     "See\n#REDIRECT [[B]]",
     "<!-- #REDIRECT [[B]] -->",
-    " #REDIRECT [[B]]",
+    "See\n #REDIRECT [[B]]",
     "`#REDIRECT` [[B]]",
     "#REDIRECT to [[B]]",
   )
@@ -60,6 +61,15 @@ test "however #REDIRECT is mistyped, it counts or gets one warning on its line" 
     expect page_of(page).warnings.map(warning => warning.place.line) == [above.count("\n") + 1]
   }
 }
+
+test "each later line of prose that starts with #REDIRECT gets a warning, and no other does" {
+  page = "{each("", " ")}#REDIRECT\n[[B]]\n#REDIRECT [[C]] #REDIRECT\n<!-- a --> #REDIRECT\n"
+    + "#Redirect [[C]]\n #REDIRECT\nA #REDIRECT\n<!--\n#REDIRECT -->\n[[SMW::off]]\n#REDIRECT\n[[SMW::on]]"
+  expect page_of(page).redirect?.target == "B"
+  expect page_of(page).warnings.map(warning => warning.place.line) == [3, 4]
+}
+
+expect values_of(" #REDIRECT [[B]] [[P::example]]\n[[Q::v]]") == ["v"]
 
 test "an indent changes nothing about the redirect that a page starts with" (choices: List<u8>) {
   page = "{each("#REDIRECT", "#redirect", "#REDIRECT [[", "#Redirect [[B]]")}{jumble(choices)}"

@@ -102,7 +102,8 @@ done
 for markup in '`a <!--` ' '`a <pre>` ' '`a <code>` ' '`a {{#ask:` ' '`a {{<!--` ' '* `' \
     '<pre a="' '<pre " a="' '<pre a=" a="' ' <source>' '<code><source></code>' \
     '<source><source></source>' '`a <code><source>` ' '[[SMW::off]]' '[[SMW::  ' \
-    'a ``` [[On::a]]\n' '{{a}}\n' 'é.' '<source a=b inline>a</source>'; do
+    'a ``` [[On::a]]\n' '{{a}}\n' 'é.' '<source a=b inline>a</source>' \
+    ' #REDIRECT' '<!---->#REDIRECT\n'; do
   repeat "$markup" 200000 > odd/A.wiki
   timeout 30 "$PROGRAM" check odd > out
 done
