@@ -1,11 +1,7 @@
 # Notes
 
 ## Open questions
-- What should a slip mean when it fits two different pages, as `AIx` fits AIX and Aix? The ticket says
-  that it means the page, but rule 5 keeps the two apart, and a guess could make up a fact (rule 1). For now
-  it's a name with no page. It gets no warning of its own, since the ticket gives a slip none.
-- Should capitals be paired as Turkish does it? Nothing says what language a name is in, so for now they're
-  paired by Unicode's default, where I goes with i. So `KADIKÖY` isn't Kadıköy, and `BİLGİ` isn't Bilgi.
+None.
 
 ## Rules that must always hold
 1. No fact is made up. Each one is marked in a sentence, or follows from marked sentences by what
@@ -22,7 +18,7 @@
 6. The command never changes the wiki, and never gives a verdict on a wiki that it couldn't read in
    full.
 7. A slip in the capitals of a page's name never costs me a fact, and never makes up a contradiction.
-   The exception is a slip that fits two different pages, as above.
+   The exception is a slip that fits two different pages, and then I'm told.
 8. A mark with such a slip is still quoted as its author wrote it, so that I can find it on the page.
 9. A fence that's typed in the middle of a line, or a backtick in a word of any alphabet that has capitals,
    never loses a fact or makes one up without my being told. Nor does a mistyped `#REDIRECT` line split a
@@ -38,6 +34,10 @@
   warning and no line in a trace, and isn't listed under `also called`. Names that match no page keep their case.
 - A slip that fits several titles is forgiven if redirects make them all one value. It means the one that's no
   redirect, or else the first that redirects to some other name, in the order of their files.
+- A slip that fits different pages is a name with no page. Each mark or redirect that has one gets a warning for it,
+  with the titles in the order of their code points. That goes for a property's name too, unless it's a built-in
+  one, and for the part before a section's `#`.
+- Capitals are paired by Unicode's default, so `KADIKÖY` isn't Kadıköy, and `BİLGİ` isn't Bilgi.
 - A redirect to its own title in other capitals is a loop, unless another page has that name.
 - After Property, User, Category, File, Template or Help, a colon ends a prefix. The prefix's case, spaces
   around that colon and the next letter's case don't matter, and a prefix alone is no page's name. Only
