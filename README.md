@@ -92,7 +92,7 @@ give to `boxes` and `why`.
 - A name that matches no page keeps its case, so `Old hall` and `Old Hall` are two values until one has a
   page. Text values keep their case too.
 - An exact title wins, so AIX and Aix can be two pages. A slip that fits both, such as `AIx`, then matches no
-  page, unless redirects make the two one value.
+  page, unless redirects make the two one value. Each mark or redirect that has such a slip gets a warning.
 
 ## What's proved and what's tested
 The proofs are about every run that finishes. That no input makes it panic or hang is only tested.

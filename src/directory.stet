@@ -2,18 +2,22 @@
 import ./redirects { end_of }
 import ./titles
 
-// `alike` has the titles by their case key. A slip means the first of its group.
-pub type Directory { pub readonly pages: Set<Text>, pub readonly alike: Map<Text, List<Text>> }
+// `alike` has the titles by their case key. A slip means the first of its group, unless its key is
+// `ambiguous`.
+pub type Directory {
+  pub readonly pages: Set<Text>,
+  pub readonly alike: Map<Text, List<Text>>,
+  pub readonly ambiguous: Set<Text> = Set(),
+}
   claim every key, group in @alike {
     not group.is_empty() and every title in group { @pages.has(title) and has_key(title, key) }
   }
-  // A group leaves none of its titles out, and is only dropped if it has several.
+  // A group leaves none of its titles out, and is only ambiguous if it has several.
   claim every title in @pages {
-    if @alike.get(titles.case_key(title)) is some(group) {
-      group.has(title)
-    } else {
-      @has_twin(title)
-    }
+    @alike.get(titles.case_key(title)) is some(group) and group.has(title)
+  }
+  claim every title in @pages {
+    if @ambiguous.has(titles.case_key(title)) { @has_twin(title) }
   }
 
 // Making a key takes memory, so the claims have to say that those calls return.
@@ -26,10 +30,10 @@ pub spec fn Directory.has_twin(self, title: Str) -> Bool {
   any other in @pages { other != title and has_key(other, titles.case_key(title)) }
 }
 
-// Whether the titles that one slip fits are all one value, given where the redirects end.
+// Whether the titles that one forgiven slip fits are all one value, given where the redirects end.
 pub spec fn Directory.is_unambiguous(self, ends: Map<Text, Text>) -> Bool {
-  every _, group in @alike {
-    every title in group { end_of(ends, title) == end_of(ends, group[0]) }
+  every key, group in @alike {
+    @ambiguous.has(key) or every title in group { end_of(ends, title) == end_of(ends, group[0]) }
   }
 }
 
@@ -63,9 +67,12 @@ pub fn Directory.drop_ambiguous(edit self, ends: Map<Text, Text>) -> Bool {
   claim identical(@pages, old @pages)
   claim result or (identical(self, old self) and @is_unambiguous(ends))
 
-  if @alike.all((_, group) => is_one_value(group, ends)) { return false }
-  @alike.retain((_, group) => is_one_value(group, ends))
-  true
+  var is_changed = false
+  for key, group in @alike {
+    if not is_one_value(group, ends) and @ambiguous.add(key) { is_changed = true }
+  }
+
+  is_changed
 }
 
 // The title of the page that has this name, or else has it in other capitals.
@@ -75,7 +82,9 @@ pub fn Directory.title_of(self, name: Str) -> Str? {
   }
 
   if @pages.has(name) { return name }
-  (try @alike.get(titles.case_key(name)))[0]
+  key = titles.case_key(name)
+  if @ambiguous.has(key) { return none }
+  (try @alike.get(key))[0]
 }
 
 const max_title_size = 4096  // A title is a file's path, and no system has longer ones.
@@ -109,18 +118,38 @@ pub fn Directory.page_of(self, link: Str) -> Str {
     }
   }
 
-  if @pages.has(link) { link } else { @title_of(link) else @without_section(link) }
+  if @pages.has(link) { link } else { @title_of(link) else @without_section(link) else link }
 }
 
-fn Directory.without_section(self, link: Str) -> Str {
-  if not link.has('#') { return link }
+fn Directory.without_section(self, link: Str) -> Str? {
+  @title_of(try before_section(link, part => @title_of(part) is not none))
+}
+
+// The longest part of a link that has a section after it, and is a name that's wanted.
+fn before_section(link: Str, is_wanted: fn(Str) -> Bool) -> Str? {
+  if not link.has('#') { return none }
   for size in reverse 0..min(link.size - 1, max_title_size + 1) {
-    if link[size] == '#' and link[size + 1] != ' ' and @title_of(link[..size]) is some(title) {
-      return title
+    if link[size] == '#' and link[size + 1] != ' ' and is_wanted(link[..size]) {
+      return link[..size]
     }
   }
 
-  link
+  none
+}
+
+// The longest name in a link that fits any title, as it's written and without its section.
+pub fn Directory.name_in(self, link: Str) -> Str? {
+  if @alike.has(titles.case_key(link)) { return link }
+  before_section(link, part => @alike.has(titles.case_key(part)))
+}
+
+// If a link has a slip that fits different pages, returns it with their titles, sorted.
+pub fn Directory.ambiguous_slip(self, link: Str) -> (Str, List<Text>)? {
+  if @ambiguous.is_empty() or @pages.has(link) { return none }
+  name = try @name_in(link)
+  key = titles.case_key(name)
+  if @pages.has(name) or not @ambiguous.has(key) { return none }
+  (name, @alike[key].sorted())
 }
 
 pub spec fn Directory.means(self, link: Str, page: Str) -> Bool {

@@ -1100,3 +1100,22 @@ test "a mistyped redirect gets a warning" with scenarios {
     expect run_command("check w --strict") == CommandResult { exit_code: 1, stdout: expected }
   })
 }
+
+test "a slip that fits different pages gets a warning, in a mark or a redirect" with scenarios {
+  expected = """
+    Warning: Portal.wiki:2: AIx means no page, since it fits several: AIX, Aix
+    Warning: Unix.wiki:1: AIx means no page, since it fits several: AIX, Aix
+    3 facts (0 inferred), 0 contradictions, 2 warnings
+
+    """
+  texts: List<(Text, Text)> = [
+    ("AIX.wiki", "A system.\n"),
+    ("Aix.wiki", "A town.\n"),
+    ("Moodle.wiki", "It runs on [[Runs on::AIX]].\n"),
+    ("Portal.wiki", "A service.\nIt runs on [[Runs on::AIx]].\n"),
+    ("Unix.wiki", "#REDIRECT [[AIx]]\n"),
+  ]
+  with_pages(texts, () => {
+    expect run_command("check w --strict") == CommandResult { exit_code: 1, stdout: expected }
+  })
+}

@@ -134,6 +134,10 @@ pub fn Names.of(all: [Page], edit warnings: List<Warning>) -> Names {
       message = "the redirect is ignored, since {target} isn't a property"
       warnings.push(Warning { place: redirect.place, message })
     }
+
+    if names.ambiguity_in(redirect.target) is some(message) {
+      warnings.push(Warning { place: redirect.place, message })
+    }
   }
 
   for name, redirect in names.redirects {
@@ -144,6 +148,12 @@ pub fn Names.of(all: [Page], edit warnings: List<Warning>) -> Names {
   }
 
   names
+}
+
+// The warning for a link with a slip that fits different pages.
+pub fn Names.ambiguity_in(self, link: Str) -> Text? {
+  (slip, fitted) = try @directory.ambiguous_slip(link)
+  "{slip} means no page, since it fits several: {fitted.join(", ")}"
 }
 
 pub fn Names.has_page(self, title: Str) -> Bool { @directory.pages.has(title) }
@@ -178,7 +188,8 @@ pub proof fn a_slip_means_its_page(names: Names, title: Str, slip: Str) {
   known = names.directory
   prove known.page_of(title) == title
   if known.pages.has(slip) { return }
-  if known.alike.get(titles.case_key(slip)) is some(group) {
+  key = titles.case_key(slip)
+  if not known.ambiguous.has(key) and known.alike.get(key) is some(group) {
     prove known.page_of(slip) == group[0]
     prove redirects.end_of(names.ends, title) == redirects.end_of(names.ends, group[0])
     prove names.resolve(slip) == names.resolve(title)

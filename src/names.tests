@@ -156,6 +156,16 @@ test "a slip means the one value that its pages have, or else itself" (
     value = names.resolve(name)
     if model_value(name, targets, []) is some(expected) { expect value == expected }
 
+    // A name that fits some title, and is left as it is, never goes untold.
+    fitted = targets.keys().filter(title => title.equals_no_case_ascii(name)).sorted()
+    is_left = not targets.has(name) and value == name and not fitted.is_empty()
+    expect names.ambiguity_in(name)
+      == if is_left {
+        "{name} means no page, since it fits several: {fitted.join(", ")}"
+      } else {
+        none
+      }
+
     // Even among loops, a slip is never a guess, and a route leads to the value.
     if not targets.has(name) and value != name {
       for title, _ in targets {

@@ -186,6 +186,12 @@ fn Collector.note_use(edit self, property: Str, mark: Annotation) {
   }
 }
 
+fn Collector.note_ambiguity(edit self, link: Str, mark: Annotation) {
+  claim @only_warned(old self)
+
+  if @names.ambiguity_in(link) is some(message) { @warn(mark, message) }
+}
+
 // A declaration is also a fact about its property, so two that disagree are a contradiction.
 fn Collector.add_declaration(edit self, page: Page, mark: Annotation, keyword: Keyword) {
   proved require Keyword.of(resolve_property(mark.property, @names)) == keyword
@@ -206,7 +212,12 @@ fn Collector.add_declaration(edit self, page: Page, mark: Annotation, keyword: K
     for step in steps { @note_use(step, mark) }
   }
 
-  @state(page, mark, setting_text(setting), linked_properties(keyword, mark))
+  linked = linked_properties(keyword, mark)
+  for title in Set.of(linked) {
+    if Keyword.of(title) is none { @note_ambiguity(title, mark) }
+  }
+
+  @state(page, mark, setting_text(setting), linked)
 }
 
 fn visible_text(written: Str) -> Text? {
@@ -223,7 +234,10 @@ fn Collector.add_fact(edit self, page: Page, mark: Annotation, value_type: Type)
     visible_text(mark.value) else return @warn(mark, "a mark is ignored, since it has no value")
 
   match spell(value_type, mark.value) {
-    some(title) if value_type is :page => @state(page, mark, @names.resolve(title), [title])
+    some(title) if value_type is :page => {
+      @note_ambiguity(title, mark)
+      @state(page, mark, @names.resolve(title), [title])
+    }
     some(value) => @state(page, mark, value)
     none if value_type is :page =>
       @warn(mark, "a mark is ignored, since \"{text}\" can't be a page's name")
@@ -240,6 +254,7 @@ fn Collector.add_mark(edit self, page: Page, mark: Annotation) {
 
   property = resolve_property(mark.property, @names)
   if Keyword.of(property) is some(keyword) { return @add_declaration(page, mark, keyword) }
+  @note_ambiguity(mark.property, mark)
   @note_use(property, mark)
   @add_fact(page, mark, @declared.type_of(property))
 }

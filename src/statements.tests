@@ -6,6 +6,12 @@ const property_pages: List<(Text, Text)> = [
   ("Property:Cores", "[[Has type::Number]]"),
   ("Property:Nests", "#REDIRECT [[Property:Is Transitive]]"),
   ("Property:Has type", "#REDIRECT [[Property:On]]"),
+  ("Property:OS type", ""),
+  ("Property:Os type", ""),
+  ("Property:IS NESTED", ""),
+  ("Property:Is Nested", ""),
+  ("AIX", ""),
+  ("Aix", ""),
   ("Old", "#REDIRECT [[New]]\n[[On::Rack]]"),
 ]
 
@@ -94,4 +100,20 @@ test "a mark that can't be used gets a warning" {
     == ["a declaration is ignored, since Has type belongs on a property's page"]
   expect outcome("[[Has type::Colour]]", "Property:P")
     == ["a declaration is ignored, since Has type can't be \"Colour\""]
+}
+
+test "each mark with a slip that fits different pages gets a warning, wherever a name can be" {
+  warning = "AIx means no page, since it fits several: AIX, Aix"
+  expect outcome("[[On::AIx]] [[On::aIx#Top]] [[On::AIX]] [[On::aix#Top]]")[4..]
+    == [warning, warning]
+
+  mark = each("[[OS Type::B]]", "[[Inverse of::OS Type]]", "[[Follows from::OS Type > OS_Type]]")
+  expect outcome("{mark} {mark}", "Property:P").count(line => {
+    line
+      == "Property:OS Type means no page, since it fits several: Property:OS type, Property:Os type"
+  }) == 2
+}
+
+test "a text or a built-in property's name is no such slip" {
+  expect outcome("[[Has type::Text]] [[P::AIx]] [[is nested::no]]", "Property:P").size == 3
 }
