@@ -1119,3 +1119,97 @@ test "a slip that fits different pages gets a warning, in a mark or a redirect" 
     expect run_command("check w --strict") == CommandResult { exit_code: 1, stdout: expected }
   })
 }
+
+test "a redirect that mends capitals gives one value, in its new spelling" with scenarios {
+  expected = """
+    == Atlas ==
+      Located in  Old Hall  Atlas.wiki:1, Atlas.wiki:2, Atlas.wiki:3
+
+    == Old Hall ==
+      (no page yet)
+      (also called Old hall)
+      Holds  Atlas  inverse of Located in
+
+    """
+  texts: List<(Text, Text)> = [
+    (
+      "Property/Located_in.wiki",
+      "Just [[Is single-valued::true|one]]. See [[Inverse of::Holds]].\n",
+    ),
+    ("Old_hall.wiki", "#REDIRECT [[Old Hall]]\n"),
+    (
+      "Atlas.wiki",
+      "It is in [[Located in::Old Hall]].\nSome say [[Located in::Old hall]].\n"
+        + "The door says [[Located in::OLD HALL]].\n",
+    ),
+  ]
+  with_pages(texts, () => {
+    expect run_command("boxes w Atlas 'Old hall'") == CommandResult { stdout: expected }
+  })
+}
+
+test "a redirect that mends capitals is no loop, but one to its exact title is" with scenarios {
+  expected = """
+    Warning: Zeus.wiki:1: the redirects from Zeus go round in a loop, so that name stands for them all
+    5 facts (1 inferred), 0 contradictions, 1 warning
+
+    """
+  texts: List<(Text, Text)> = [
+    (
+      "Property/Located_in.wiki",
+      "Just [[Is single-valued::true|one]]. See [[Inverse of::Holds]].\n",
+    ),
+    ("Old_hall.wiki", "#REDIRECT [[Old Hall]]\n"),
+    (
+      "Atlas.wiki",
+      "It is in [[Located in::Old Hall]].\nSome say [[Located in::Old hall]].\n"
+        + "The door says [[Located in::OLD HALL]].\n",
+    ),
+    ("Zeus.wiki", "#REDIRECT [[Zeus]]\n"),
+  ]
+  with_pages(texts, () => {
+    expect run_command("check w --strict") == CommandResult { exit_code: 1, stdout: expected }
+  })
+}
+
+test "only the names that a mending redirect retires cite it" with scenarios {
+  expected = """
+    == Atlas ==
+      Runs on::Old Hall
+        Atlas.wiki:1: It is in [[Runs on::@]].
+
+    """
+  with_pages([("Old_hall.wiki", "#REDIRECT [[Old Hall]]\n")], () => {
+    redirect = "    Old_hall.wiki:1: (Old hall redirects to Old Hall)\n"
+    for name in ["Old Hall", "Old Hall#Door", "Old hall", "OLD HALL"] {
+      write_file("w/Atlas.wiki", "It is in [[Runs on::{name}]].\n")
+      stdout = expected.replace("@", name)
+        + if name.starts_with("Old Hall") { "" } else { redirect }
+      expect run_command("why w Atlas") == CommandResult { stdout }
+    }
+  })
+}
+
+test "boxes and why accept either name of a mending redirect, even with no facts" with scenarios {
+  expected = """
+    == Old Hall ==
+      (no page yet)
+      (also called Old hall)
+      (no facts)
+
+    """
+  texts: List<(Text, Text)> = [
+    ("Old_hall.wiki", "#REDIRECT [[Old Hall]]\n"),
+    ("Web01.wiki", "#REDIRECT [[Atlas]]\n"),
+  ]
+  with_only(texts, () => {
+    for name in ["Old hall", "Old Hall"] {
+      expect run_command("boxes w '{name}'") == CommandResult { stdout: expected }
+      expect run_command("why w '{name}'")
+        == CommandResult { exit_code: 1, stderr: "wikifacts: Old Hall has no such fact\n" }
+    }
+
+    expect run_command("boxes w") == CommandResult {}
+    expect run_command("boxes w Web01") == refusal("the wiki has no page called Web01")
+  })
+}
