@@ -141,17 +141,19 @@ fn model_value(name: Str, targets: Map<Text, Text?>, seen: [Text]) -> Text? {
   if values.size == 1 { values.keys()[0] } else { name }
 }
 
+fn pages_of(targets: Map<Text, Text?>, section: Str = "") -> List<Page> {
+  targets.map((title, target) => {
+    pages.parse(title, title, target.map(it => "#REDIRECT [[{it}{section}]]") else "")
+  })
+}
+
 test "a slip means the one value that its pages have, or else itself" (
   plan: List<(Spelling, Spelling?)>,
   asked: List<Spelling>,
 ) {
   targets = Map.of(plan, ((page, target)) => (page.title(), target.map(it => it.title())))
-  all = targets.map((title, target) => {
-    pages.parse(title, title, target.map(it => "#REDIRECT [[{it}]]") else "")
-  })
-
   var warnings = List<Warning>()
-  names = Names.of(all, edit warnings)
+  names = Names.of(pages_of(targets), edit warnings)
   for name in targets.keys() + asked.map(it => it.title()) {
     value = names.resolve(name)
     if model_value(name, targets, []) is some(expected) { expect value == expected }
@@ -174,5 +176,43 @@ test "a slip means the one value that its pages have, or else itself" (
     }
 
     if names.route(name).last() is some((_, redirect)) { expect redirect.target == value }
+  }
+}
+
+// Where the redirects from a page end as they're written, with the last page on the way. Returns
+// none for a loop.
+fn written_end(title: Str, targets: Map<Text, Text?>) -> (Text, Text)? {
+  var last: Text = title, at: Text = title
+  for _ in 0..=targets.size {
+    some(some(target)) = targets.get(at) else return (last, at)
+    last = at
+    at = target
+  }
+
+  none
+}
+
+test "redirects are only called a loop if they're one as written, or by a slip for another name" (
+  plan: List<(Spelling, Spelling?)>,
+) {
+  targets = Map.of(plan, ((page, target)) => (page.title(), target.map(it => it.title())))
+  for title, _ in targets {
+    (last, end) = written_end(title, targets) else return
+    if not targets.has(end) and not end.equals_no_case_ascii(last) { return }
+  }
+
+  section = each("", "#Top")
+  var warnings = List<Warning>()
+  names = Names.of(pages_of(targets, section), edit warnings)
+  expect not warnings.any(warning => warning.message.contains("loop"))
+
+  // An end keeps its spelling, if each title that it fits leads to it.
+  for title, _ in targets {
+    (_, end) = written_end(title, targets) else panic("there's no loop")
+    twins = targets.keys().filter(other => other.equals_no_case_ascii(end))
+    if twins.all(other => written_end(other, targets)?.1 == end) {
+      expect names.resolve(title) == end and names.resolve(end) == end
+      expect names.route(end).is_empty() and names.ambiguity_in(end) is none
+    }
   }
 }
