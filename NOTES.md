@@ -38,7 +38,10 @@ None.
   with the titles in the order of their code points. That goes for a property's name too, unless it's a built-in
   one, and for the part before a section's `#`.
 - Capitals are paired by Unicode's default, so `KADIKÖY` isn't Kadıköy, and `BİLGİ` isn't Bilgi.
-- A redirect to its own title in other capitals is a loop, unless another page has that name.
+- A redirect to its own title in other capitals leads to that name, unless another page gives the name a meaning.
+  With no facts it isn't listed, but `boxes` and `why` accept it. Its other spellings and its sections go through
+  the redirect, which is cited. A # in the redirect itself is part of the name, since there's no such page.
+  A redirect to its exact title is a loop, and so is one that comes back by a slip in another page's redirect.
 - After Property, User, Category, File, Template or Help, a colon ends a prefix. The prefix's case, spaces
   around that colon and the next letter's case don't matter, and a prefix alone is no page's name. Only
   `Property/` is also a folder's way to write one, so `User/jsmith.wiki` is a subpage of User.

@@ -91,6 +91,8 @@ give to `boxes` and `why`.
   title, and quote each sentence as it's written. The slip gets no warning and no line in a trace.
 - A name that matches no page keeps its case, so `Old hall` and `Old Hall` are two values until one has a
   page. Text values keep their case too.
+- A redirect can mend capitals before the page exists. If Old hall redirects to Old Hall, they're one value, which
+  is shown as Old Hall. A mark that says Old Hall follows no redirect.
 - An exact title wins, so AIX and Aix can be two pages. A slip that fits both, such as `AIx`, then matches no
   page, unless redirects make the two one value. Each mark or redirect that has such a slip gets a warning.
 

@@ -3,11 +3,13 @@ import ./redirects { end_of }
 import ./titles
 
 // `alike` has the titles by their case key. A slip means the first of its group, unless its key is
-// `ambiguous`.
+// `ambiguous`. `mended` has the names that are no slips though they have no page, since a redirect
+// gives each as the right capitals of its own title.
 pub type Directory {
   pub readonly pages: Set<Text>,
   pub readonly alike: Map<Text, List<Text>>,
   pub readonly ambiguous: Set<Text> = Set(),
+  pub readonly mended: Set<Text> = Set(),
 }
   claim every key, group in @alike {
     not group.is_empty() and every title in group { @pages.has(title) and has_key(title, key) }
@@ -75,6 +77,13 @@ pub fn Directory.drop_ambiguous(edit self, ends: Map<Text, Text>) -> Bool {
   is_changed
 }
 
+// If the redirect from `title` only changes its capitals, to a name with no page, stops taking its
+// target for a slip. Returns whether it was one until now.
+pub fn Directory.mend(edit self, title: Str, target: Str) -> Bool {
+  name = @name_in(target) else return false
+  not @pages.has(name) and titles.case_key(name) == titles.case_key(title) and @mended.add(target)
+}
+
 // The title of the page that has this name, or else has it in other capitals.
 pub fn Directory.title_of(self, name: Str) -> Str? {
   claim if result is some(title) {
@@ -103,10 +112,11 @@ spec fn Directory.has_section_at(self, link: Str, size: Int) -> Bool {
 // so that Rack #1 and Rack #2 stay apart.
 pub fn Directory.page_of(self, link: Str) -> Str {
   claim result == link or (@pages.has(result) and not @pages.has(link))
-  claim if @title_of(link) is some(title) { result == title }
+  claim if @mended.has(link) { result == link }
+  claim if not @mended.has(link) and @title_of(link) is some(title) { result == title }
 
   // Otherwise it's the longest page whose name the link starts with, up to a #.
-  claim if @title_of(link) is none {
+  claim if not @mended.has(link) and @title_of(link) is none {
     if any size in 0..link.size { @has_section_at(link, size) } {
       any size in 0..link.size {
         @has_section_at(link, size)
@@ -118,7 +128,8 @@ pub fn Directory.page_of(self, link: Str) -> Str {
     }
   }
 
-  if @pages.has(link) { link } else { @title_of(link) else @without_section(link) else link }
+  if @pages.has(link) or @mended.has(link) { return link }
+  @title_of(link) else @without_section(link) else link
 }
 
 fn Directory.without_section(self, link: Str) -> Str? {

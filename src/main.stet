@@ -24,8 +24,9 @@ fn load(location: cli.File) -> Wiki { Wiki.of(folder.read_pages(location.path())
 
 // Returns the page that a name on the command line stands for.
 fn find_page(wiki: Wiki, name: Str) -> Text {
-  if titles.parse(name) is some(title) and wiki.has_box(wiki.names.resolve(title)) {
-    return wiki.names.resolve(title)
+  if titles.parse(name) is some(title) {
+    page = wiki.names.resolve(title)
+    if wiki.has_box(page) or wiki.names.is_mended(page) { return page }
   }
 
   fail Refusal { message: "the wiki has no page called {name}" }

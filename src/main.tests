@@ -1172,7 +1172,8 @@ test "a redirect that mends capitals is no loop, but one to its exact title is" 
   })
 }
 
-test "only the names that a mending redirect retires cite it" with scenarios {
+test "a mending redirect is cited for each name that needs it, but not for its target"
+    with scenarios {
   expected = """
     == Atlas ==
       Runs on::Old Hall
@@ -1183,8 +1184,7 @@ test "only the names that a mending redirect retires cite it" with scenarios {
     redirect = "    Old_hall.wiki:1: (Old hall redirects to Old Hall)\n"
     for name in ["Old Hall", "Old Hall#Door", "Old hall", "OLD HALL"] {
       write_file("w/Atlas.wiki", "It is in [[Runs on::{name}]].\n")
-      stdout = expected.replace("@", name)
-        + if name.starts_with("Old Hall") { "" } else { redirect }
+      stdout = expected.replace("@", name) + if name == "Old Hall" { "" } else { redirect }
       expect run_command("why w Atlas") == CommandResult { stdout }
     }
   })

@@ -103,8 +103,21 @@ fn redirects_in(all: [Page], known: Directory) -> Map<Text, Redirect> {
   followed
 }
 
-// A redirect's target may be a slip that turns out to fit different pages. Then the redirects have
-// to be followed again.
+// A redirect to its own title in other capitals goes round in a loop if that's taken for a slip.
+// Returns whether there was one.
+fn mend_loops(all: [Page], ends: Map<Text, Text>, edit known: Directory) -> Bool {
+  var is_changed = false
+  for page in all {
+    redirect = page.redirect else continue
+    is_looping = ends.get(page.title) is some(end) and ends.has(end)
+    if is_looping and known.mend(page.title, redirect.target) { is_changed = true }
+  }
+
+  is_changed
+}
+
+// A redirect's target may turn out to be no slip, or one that fits different pages. Then the
+// redirects have to be followed again.
 fn Names.settle(all: [Page]) -> Names {
   claim if have_own_titles(all) { result.fits(all) }
 
@@ -116,7 +129,7 @@ fn Names.settle(all: [Page]) -> Names {
     proof directory.titles_mean_themselves(known)
     followed = redirects_in(all, known)
     ends = redirects.follow_all(targets_of(followed))
-    if not known.drop_ambiguous(ends) {
+    if not mend_loops(all, ends, edit known) and not known.drop_ambiguous(ends) {
       return Names { directory: known, redirects: followed, ends }
     }
   }
@@ -157,6 +170,9 @@ pub fn Names.ambiguity_in(self, link: Str) -> Text? {
 }
 
 pub fn Names.has_page(self, title: Str) -> Bool { @directory.pages.has(title) }
+
+// Whether this name has no page, but a redirect gives it as its own title's right capitals.
+pub fn Names.is_mended(self, name: Str) -> Bool { @directory.mended.has(name) }
 
 pub fn Names.resolve(self, title: Str) -> Str {
   // A name that matches no page is only itself.

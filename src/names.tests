@@ -74,11 +74,27 @@ test "pages that differ only in case stay apart, and a slip that fits both means
   for name in ["AIx", "AIx#Top"] { expect names.resolve(name) == name }
 }
 
-test "a redirect to its own title in other capitals is a loop" {
-  (names, warnings) = names_of([("Hall", "#REDIRECT [[HALL]]")])
+test "a redirect to its exact title is a loop" {
+  (names, warnings) = names_of([("Hall", each("#REDIRECT [[Hall]]", "#REDIRECT [[hall#Top]]"))])
   expect names.resolve(each("Hall", "HALL")) == "Hall"
   expect warnings
     == ["Hall: the redirects from Hall go round in a loop, so that name stands for them all"]
+}
+
+test "a redirect to its own title in other capitals leads to that name" {
+  (names, warnings) = names_of([("Hall", "#REDIRECT [[HALL]]"), ("Annex", "#REDIRECT [[HALL]]")])
+  expect names.resolve(each("Hall", "HALL", "HaLL", "Annex")) == "HALL" and warnings == []
+  expect names.route("Annex").size == 1 and names.route("HALL").is_empty()
+  expect names.aliases() == Map.of_pairs([("HALL", ["Annex", "Hall"])])
+}
+
+test "two redirects that mend one name in different ways give two values, with warnings" {
+  (names, warnings) = names_of([("ASH", "#REDIRECT [[ASh]]"), ("Ash", "#REDIRECT [[AsH]]")])
+  expect names.resolve("ASH") == "ASh" and names.resolve("Ash") == "AsH"
+  expect warnings == [
+    "ASH: ASh means no page, since it fits several: ASH, Ash",
+    "Ash: AsH means no page, since it fits several: ASH, Ash",
+  ]
 }
 
 expect names_of([("Property:P", "#REDIRECT [[HALL]]"), ("Hall", "")]).1
@@ -158,9 +174,9 @@ test "a slip means the one value that its pages have, or else itself" (
     value = names.resolve(name)
     if model_value(name, targets, []) is some(expected) { expect value == expected }
 
-    // A name that fits some title, and is left as it is, never goes untold.
+    // A name that isn't the same value as each title that it fits never goes untold.
     fitted = targets.keys().filter(title => title.equals_no_case_ascii(name)).sorted()
-    is_left = not targets.has(name) and value == name and not fitted.is_empty()
+    is_left = not targets.has(name) and fitted.any(title => names.resolve(title) != value)
     expect names.ambiguity_in(name)
       == if is_left {
         "{name} means no page, since it fits several: {fitted.join(", ")}"
@@ -206,13 +222,15 @@ test "redirects are only called a loop if they're one as written, or by a slip f
   names = Names.of(pages_of(targets, section), edit warnings)
   expect not warnings.any(warning => warning.message.contains("loop"))
 
-  // An end keeps its spelling, if each title that it fits leads to it.
+  // An end keeps its spelling, if each title that it fits leads to it. With no page, its # is
+  // part of its name.
   for title, _ in targets {
     (_, end) = written_end(title, targets) else panic("there's no loop")
     twins = targets.keys().filter(other => other.equals_no_case_ascii(end))
     if twins.all(other => written_end(other, targets)?.1 == end) {
-      expect names.resolve(title) == end and names.resolve(end) == end
-      expect names.route(end).is_empty() and names.ambiguity_in(end) is none
+      value = if targets.has(end) { end } else { end + section }
+      expect names.resolve(title) == value and names.resolve(end) == value
+      expect names.route(value).is_empty() and names.ambiguity_in(value) is none
     }
   }
 }

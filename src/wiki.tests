@@ -183,10 +183,15 @@ fn Plan.loop_name(self, title: Str) -> Text {
   title
 }
 
-// Five steps reach the end of any chain of redirects, or else its loop.
+// Five steps reach the end of any chain of redirects, or else its loop. A redirect to its own title
+// in capitals is no loop, and leads to that name.
 fn Plan.page(self, title: Str) -> Text {
   var at: Text = title
   for _ in 0..5 { at = @target(at) else break }
+  if @target(at) == at and @redirect_case is :upper {
+    return at.upper_ascii().replace("PROPERTY:", "Property:")
+  }
+
   @loop_name(at)
 }
 
@@ -286,7 +291,7 @@ fn Plan.model(self) -> Set<Link> {
     if voice is :prose { facts.add((@page(subject.title()), property, value)) }
   }
 
-  linking = Relation.all.map(it => it.title()).filter(it => type_in(declared, it) == "page")
+  linking = Relation.all.map(it => @page(it.title())).filter(it => type_in(declared, it) == "page")
   loop {
     before = facts.keys()
     for (subject, property, value) in before {
@@ -416,6 +421,12 @@ fn cut_down(texts: Map<Text, Text>, sources: [Source]) -> Wiki {
     expect line == source.sentence.value or line.starts_with("#REDIRECT")
     cited[source.place.file].add("{line}\n")
   }
+
+  // Left blank, a redirect that mends its own capitals would be a page for the name that it
+  // retires.
+  cited.retain((title, text) => {
+    not text.is_empty() or not texts[title].starts_with("#REDIRECT [[{title.upper_ascii()}]]")
+  })
 
   wiki_of_texts(cited)
 }
