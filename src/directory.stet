@@ -39,9 +39,17 @@ pub spec fn Directory.is_unambiguous(self, ends: Map<Text, Text>) -> Bool {
   }
 }
 
+// Whether a name differs from this title only in case, if it does from any.
+pub spec fn Directory.fits_no_other_key(self, name: Str, title: Str) -> Bool {
+  every key, _ in @alike {
+    if has_key(name, key) { has_key(title, key) }
+  }
+}
+
 // Each slip is forgiven at first, since only the redirects can tell whether its pages are one.
 pub fn Directory.of(all: [Text]) -> Directory {
   claim every title: Text { result.pages.has(title) == all.has(title) }
+  claim result.mended.is_empty()
 
   var alike = Map<Text, List<Text>>()
   for done, title in all {
@@ -66,7 +74,7 @@ fn is_one_value(group: [Text], ends: Map<Text, Text>) -> Bool {
 // Stops forgiving each slip that fits different pages, since a guess could make up a fact. `ends`
 // says where the redirects end. Returns whether there was such a slip.
 pub fn Directory.drop_ambiguous(edit self, ends: Map<Text, Text>) -> Bool {
-  claim identical(@pages, old @pages)
+  claim identical(self, Directory { ..old self, ambiguous: @ambiguous })
   claim result or (identical(self, old self) and @is_unambiguous(ends))
 
   var is_changed = false
@@ -80,6 +88,12 @@ pub fn Directory.drop_ambiguous(edit self, ends: Map<Text, Text>) -> Bool {
 // If the redirect from `title` only changes its capitals, to a name with no page, stops taking its
 // target for a slip. Returns whether it was one until now.
 pub fn Directory.mend(edit self, title: Str, target: Str) -> Bool {
+  claim identical(self, Directory { ..old self, mended: @mended })
+  claim result or identical(self, old self)
+  claim every name in @mended {
+    (old @mended).has(name) or (name == target and @fits_no_other_key(name, title))
+  }
+
   name = @name_in(target) else return false
   not @pages.has(name) and titles.case_key(name) == titles.case_key(title) and @mended.add(target)
 }
@@ -129,29 +143,30 @@ pub fn Directory.page_of(self, link: Str) -> Str {
   }
 
   if @pages.has(link) or @mended.has(link) { return link }
-  @title_of(link) else @without_section(link) else link
+  @title_of(link) else @without_section(link)
 }
 
-fn Directory.without_section(self, link: Str) -> Str? {
-  @title_of(try before_section(link, part => @title_of(part) is not none))
-}
-
-// The longest part of a link that has a section after it, and is a name that's wanted.
-fn before_section(link: Str, is_wanted: fn(Str) -> Bool) -> Str? {
-  if not link.has('#') { return none }
+fn Directory.without_section(self, link: Str) -> Str {
+  if not link.has('#') { return link }
   for size in reverse 0..min(link.size - 1, max_title_size + 1) {
-    if link[size] == '#' and link[size + 1] != ' ' and is_wanted(link[..size]) {
+    if starts_section(link, size) and @title_of(link[..size]) is some(title) { return title }
+  }
+
+  link
+}
+
+fn starts_section(link: Str, at: Size) -> Bool { link[at] == '#' and link[at + 1] != ' ' }
+
+// The longest name in a link that fits any title, as it's written and without its section.
+fn Directory.name_in(self, link: Str) -> Str? {
+  if @alike.has(titles.case_key(link)) { return link }
+  for size in reverse 0..min(link.size - 1, max_title_size + 1) {
+    if starts_section(link, size) and @alike.has(titles.case_key(link[..size])) {
       return link[..size]
     }
   }
 
   none
-}
-
-// The longest name in a link that fits any title, as it's written and without its section.
-pub fn Directory.name_in(self, link: Str) -> Str? {
-  if @alike.has(titles.case_key(link)) { return link }
-  before_section(link, part => @alike.has(titles.case_key(part)))
 }
 
 // If a link has a slip that fits different pages, returns it with their titles, sorted.

@@ -39,9 +39,18 @@ spec fn are_titles_of(known: Set<Text>, all: [Page]) -> Bool {
   }
 }
 
+// Each mended name is the target of a redirect whose title it fits.
+spec fn are_mended_by(known: Directory, all: [Page]) -> Bool {
+  every name in known.mended {
+    any page in all {
+      followed_target(page) == name and known.fits_no_other_key(name, page.title)
+    }
+  }
+}
+
 // A redirect is the same value as its target, and any other page is only itself.
 pub spec fn Names.fits(self, all: [Page]) -> Bool {
-  are_titles_of(@directory.pages, all) and every page in all {
+  are_titles_of(@directory.pages, all) and are_mended_by(@directory, all) and every page in all {
     if followed_target(page) is some(target) {
       @resolve(page.title) == @resolve(target)
     } else {
@@ -106,6 +115,16 @@ fn redirects_in(all: [Page], known: Directory) -> Map<Text, Redirect> {
 // A redirect to its own title in other capitals goes round in a loop if that's taken for a slip.
 // Returns whether there was one.
 fn mend_loops(all: [Page], ends: Map<Text, Text>, edit known: Directory) -> Bool {
+  claim identical(known.pages, old known.pages) and identical(known.alike, old known.alike)
+  claim result or identical(known, old known)
+  claim every name in known.mended {
+    (old known.mended).has(name) or any page in all {
+      ends.has(page.title)
+        and page.redirect?.target == name
+        and known.fits_no_other_key(name, page.title)
+    }
+  }
+
   var is_changed = false
   for page in all {
     redirect = page.redirect else continue
@@ -125,6 +144,7 @@ fn Names.settle(all: [Page]) -> Names {
   var known = Directory.of(ranked.map(pair => copy pair.1))
   loop {
     invariant are_titles_of(known.pages, all)
+    invariant if have_own_titles(all) { are_mended_by(known, all) }
 
     proof directory.titles_mean_themselves(known)
     followed = redirects_in(all, known)
@@ -191,7 +211,8 @@ pub proof fn resolving_once_is_enough(names: Names, title: Str) {
 
 // A slip is the same value as the only page that it fits. If it fits several, it's never taken for
 // one of them unless they're all one value.
-pub proof fn a_slip_means_its_page(names: Names, title: Str, slip: Str) {
+pub proof fn a_slip_means_its_page(all: [Page], names: Names, title: Str, slip: Str) {
+  require names.fits(all)
   require titles.case_key(slip) returns _, titles.case_key(title) returns _
   require names.resolve(slip) returns _
   require names.has_page(title), titles.case_key(slip) == titles.case_key(title)
@@ -203,7 +224,7 @@ pub proof fn a_slip_means_its_page(names: Names, title: Str, slip: Str) {
 
   known = names.directory
   prove known.page_of(title) == title
-  if known.pages.has(slip) { return }
+  if known.pages.has(slip) or known.mended.has(slip) { return }
   key = titles.case_key(slip)
   if not known.ambiguous.has(key) and known.alike.get(key) is some(group) {
     prove known.page_of(slip) == group[0]
