@@ -86,6 +86,19 @@ expect_same "$code" 1
 expect_same "$(tail -n 1 out)" '476,007 facts (376,001 inferred), 1 contradiction, 0 warnings'
 expect_same "$(timeout 30 "$PROGRAM" why slips s7 IN éCOLE | sed -n 2p)" '  In::École (inferred)'
 
+# 20,000 indented redirects mend their own capitals, and as many marks have an ambiguous slip.
+new_wiki mends
+touch mends/AIX.wiki mends/Aix.wiki
+awk 'function page(name, text) { file = "mends/" name ".wiki"; print text > file; close(file) }
+BEGIN {
+  for (i = 0; i < 20000; i++) {
+    page("Old hall " i, " #REDIRECT [[Old Hall " i "]]")
+    page("S" i, "[[On::Old hall " i "]] [[On::Old Hall " i "]] [[In::AIx]]")
+  }
+}'
+timeout 30 "$PROGRAM" check mends > out
+expect_same "$(tail -n 1 out)" '60,003 facts (20,000 inferred), 0 contradictions, 20,000 warnings'
+
 # A chain of 20,000 steps, which can be taken in 2^20,000 ways.
 new_wiki steps
 { printf '[[Follows from::'; repeat 'In > ' 19999; printf 'In]]'; } > steps/Property/Far.wiki
