@@ -1,7 +1,8 @@
 # Notes
 
 ## Open questions
-None.
+- Should three backticks at the end of an indented line get the warning for a stray fence? What's meant to close
+  them can hide the prose below in the same way. For now they don't, since the ticket asks it of lines of prose.
 
 ## Rules that must always hold
 1. No fact is made up. Each one is marked in a sentence, or follows from marked sentences by what
@@ -20,9 +21,9 @@ None.
 7. A slip in the capitals of a page's name never costs me a fact, and never makes up a contradiction.
    The exception is a slip that fits two different pages, and then I'm told.
 8. A mark with such a slip is still quoted as its author wrote it, so that I can find it on the page.
-9. A fence that's typed in the middle of a line, or a backtick in a word of any alphabet that has capitals,
-   never loses a fact or makes one up without my being told. Nor does a mistyped `#REDIRECT` line split a
-   value without that.
+9. A fence that's typed in the middle of a line of prose, or a backtick in a word of any alphabet that has capitals,
+   never loses a fact or makes one up without my being told.
+10. A mistyped `#REDIRECT` on a line of prose never splits a value without my being told.
 
 ## Other rules
 - Marks are Semantic MediaWiki's, and templates aren't expanded. Both branches of an `#if` count, so they

@@ -44,7 +44,8 @@ A wiki is a folder of UTF-8 files in MediaWiki's markup. `Room_101.wiki` is the 
 `.NET.wiki` does for `.NET/`. Other hidden folders, such as `.git/`, are passed over.
 
 Mark a fact with `[[Runs on::Atlas]]` or `[[Runs on::Atlas|a label]]`. A page that starts with
-`#REDIRECT [[Atlas]]` is another name for Atlas. A property's page can declare these:
+`#REDIRECT [[Atlas]]` is another name for Atlas, even if that's indented. Any other line of prose that starts with
+`#REDIRECT`, in capitals, gets a warning. A property's page can declare these:
 
 | Mark | Meaning |
 |-|-|
@@ -68,6 +69,9 @@ Nothing is asserted in a `<!-- comment -->`, in `<nowiki>`, `<code>`, `<pre>`, `
 `<source>`, `<math>` or `<includeonly>`, on an indented line, between backticks, in a fenced block, in
 an `#ask`, `#show`, `#concept` or `#compound_query` query, or from `[[SMW::off]]` to `[[SMW::on]]`.
 NOTES.md has the finer rules.
+
+A fence only opens at the start of a line. If three backticks end a sentence, the ones that were meant to close
+them open a fence instead, and hide the prose below. So that sentence gets a warning if there's a mark further on.
 
 Backticks pair only within a line, so a mark counts if the code around it is wrapped onto a second line. They're
 also typed for apostrophes, so a line with a mark gets a warning if a pair on it touches a word. That means a digit
@@ -139,8 +143,9 @@ tested. So are:
   several, it's never taken for one of them unless they're all one value. That it's forgiven when they are, and
   which letters differ only in case, are only tested. A name with no `#` that fits no page is only itself.
 - If a name with a `#` matches no page, the lookup gives the page that's named before the `#`, even by a slip.
-  With several, the longest title wins, up to 4,096 bytes. A `#` before a space doesn't count. That marks and
-  redirects use this lookup for their sections, and that an underscore is a space, are only tested.
+  With several, the longest title wins, up to 4,096 bytes. A `#` before a space doesn't count. A name that a
+  redirect gives to mend its own capitals is left whole. That marks and redirects use this lookup for their
+  sections, and that an underscore is a space, are only tested.
 - Each stated fact comes from a mark, with the redirects followed in its subject, its property and, if
   it's a page, its value. Each mark states a fact, unless its value is empty or can't be a page's name, or it's
   a declaration that's misplaced or can't be read. Then it has a warning on its line.
@@ -161,6 +166,8 @@ tested. So are:
 Only tested:
 - spelling titles and values, recognizing a declaration's name and reading its value, and looking up a
   property's type. The claims above use that same code, so they don't vouch for it.
+- which redirects mend their own capitals, that those are no loop, and which spelling is shown for them
+- the warning for a slip that fits different pages
 - that a trace follows a shortest chain, and that it cites the right sentences, declarations and redirects
 - finding the page, property and value that you name to `boxes` or `why`
 - the value that's shown for a declaration, the remaining warnings, all that's printed, and the exit codes
@@ -180,5 +187,12 @@ kept in memory, and a chain of n transitive links makes about n²/2 of them. Wit
 `Is nested`, 100,000 short pages of services, servers and rooms, with 900,000 facts, take about the same.
 Each pair of pages that a chain's first steps join is kept too. Two steps that both run along the same n
 links, as `Located in > Located in` would, take about n³/6 steps, which is a second for 500 links.
+
+Two kinds of chain are slow where n services run on one server:
+- `Runs on > Hosts > Owner` keeps all n² pairs of services, however few facts it gives. 2,000 services take
+  2 seconds and 800 MB, and 4,000 take 10 to 15 seconds and 3 GB.
+- A property that follows from `Runs on > Hosts` and is also transitive takes about n³ steps. That's 3 seconds for
+  500 services, nearly a minute for 1,000 and nearly five for 1,500. Without `Is transitive`, 1,500 take 2 seconds.
+
 A slip in every name adds about a tenth to the time. Titles that differ only in case, and redirect by slips to
 the next such pair, take a pass over the wiki for each pair in the run, which is 0.3 seconds for 1,000 pairs.
