@@ -1,9 +1,5 @@
 # Notes
 
-## Open questions
-- Should three backticks at the end of an indented line get the warning for a stray fence? What's meant to close
-  them can hide the prose below in the same way. For now they don't, since the ticket asks it of lines of prose.
-
 ## Rules that must always hold
 1. No fact is made up. Each one is marked in a sentence, or follows from marked sentences by what
    the property pages declare, and I can be shown those sentences. The lines that are cited for a fact
@@ -80,13 +76,14 @@
 - `#set` and `#subobject` aren't read. Each call outside examples gets a warning on its first line, and so
   does one on either of those two kinds of indented line, since they may be no example.
 - Where two kinds of example overlap, the one that opens first counts, so a page can show `<!--` between
-  backticks. But a backtick doesn't pair with one inside a comment, tag or query that opens further along
+  backticks. An indent is no such opening, so a comment, tag or query that opens on an indented line runs on to its
+  own closer. And a backtick doesn't pair with one inside a comment, tag or query that opens further along
   its line. That markup has to be closed before another of its kind opens, and not come directly after the
   backtick, or it's taken as being shown. A stray backtick can then let it assert, not always with a warning.
 - Marks count in `<tt>`, `<kbd>`, a `~~~` fence, and a fence that opens in the middle of a sentence.
 - A line of prose gets one warning if three or more backticks on it open no fence and pair with none, and a mark
   comes after them, even one that's hidden or unclosed. If they're switched off, a hidden switch has to come
-  after them too.
+  after them too. Three backticks at the end of an indented line get no warning.
 - A line with a mark gets a warning if a pair of backticks on it touches a word, or leaves one over.
 - Braces that are never closed are no template. A table opens at a line's start, and may be left open.
 - `{{#tag:pre|…}}` hides what `<pre>` does, and so for the other tags. A fence may follow a list's markers.
