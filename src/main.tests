@@ -1203,7 +1203,7 @@ test "boxes and why accept either name of a mending redirect, even with no facts
     ("Web01.wiki", "#REDIRECT [[Atlas]]\n"),
   ]
   with_only(texts, () => {
-    for name in ["Old hall", "Old Hall"] {
+    for name in ["Old hall", "Old Hall", "OLD HALL"] {
       expect run_command("boxes w '{name}'") == CommandResult { stdout: expected }
       expect run_command("why w '{name}'")
         == CommandResult { exit_code: 1, stderr: "wikifacts: Old Hall has no such fact\n" }
@@ -1211,5 +1211,180 @@ test "boxes and why accept either name of a mending redirect, even with no facts
 
     expect run_command("boxes w") == CommandResult {}
     expect run_command("boxes w Web01") == refusal("the wiki has no page called Web01")
+  })
+}
+
+test "a section is cut from the longest page, but not from a slip that fits several"
+    with scenarios {
+  expected = """
+    == Atlas ==
+      Near  AIx#Top  Atlas.wiki:4
+      Near  Aix      Atlas.wiki:5
+      Near  Rack     Atlas.wiki:2
+      Near  Rack #1  Atlas.wiki:1
+      Near  Rack #2  Atlas.wiki:3
+
+    """
+  texts: List<(Text, Text)> = [
+    ("Property/Near.wiki", "A place.\n"),
+    ("Rack.wiki", "A frame.\n"),
+    ("Rack_#1.wiki", "The first.\n"),
+    ("AIX.wiki", "A system.\n"),
+    ("Aix.wiki", "A town.\n"),
+    (
+      "Atlas.wiki",
+      "It is by [[Near::RACK #1#Power]].\nIt is by [[Near::RACK#Doors]].\n"
+        + "It is by [[Near::Rack #2]].\nIt is by [[Near::AIx#Top]].\n"
+        + "It is by [[Near::Aix#Top]].\n",
+    ),
+  ]
+  with_only(texts, () => {
+    expect run_command("boxes w Atlas") == CommandResult { stdout: expected }
+  })
+}
+
+test "a redirect to other capitals is cited just where it's needed, with or without a page"
+    with scenarios {
+  expected = """
+    == Atlas ==
+      In::Old Hall
+        Atlas.wiki:1: It is in [[In::Old Hall]].
+      Near::Old Hall
+        Atlas.wiki:2: It is by [[Near::Old Hall#Door]].
+        Old_hall.wiki:1: (Old hall redirects to Old Hall)
+      Owner::IT Desk
+        Atlas.wiki:3: Ask the [[Owner::IT DESK]].
+      Support::IT Desk
+        Atlas.wiki:4: Or ring the [[Support::IT desk]].
+        IT_desk.wiki:1: (IT desk redirects to IT Desk)
+
+    """
+  texts: List<(Text, Text)> = [
+    ("Old_hall.wiki", "#REDIRECT [[Old Hall]]\n"),
+    ("IT_Desk.wiki", "A team.\n"),
+    ("IT_desk.wiki", "#REDIRECT [[IT Desk]]\n"),
+    (
+      "Atlas.wiki",
+      "It is in [[In::Old Hall]].\nIt is by [[Near::Old Hall#Door]].\n"
+        + "Ask the [[Owner::IT DESK]].\nOr ring the [[Support::IT desk]].\n",
+    ),
+  ]
+  with_only(texts, () => {
+    expect run_command("why w Atlas") == CommandResult { stdout: expected }
+  })
+}
+
+test "warnings on one line keep their order, and an unclosed switch comes before a comment"
+    with scenarios {
+  expected = """
+    Warning: Moodle.wiki:1: a mark is ignored, since it isn't closed before the next link or the paragraph's end
+    Warning: Moodle.wiki:1: #set is ignored, since only marks in sentences are read
+    Warning: Moodle.wiki:1: a mark may be misread, since a backtick on its line may not be meant for code
+    Warning: Moodle.wiki:1: marks below may be misread, since a fence only opens at the start of a line
+    Warning: Moodle.wiki:1: AIx means no page, since it fits several: AIX, Aix
+    Warning: Moodle.wiki:3: the rest of the page is ignored, since [[SMW::off]] is never closed
+    Warning: Moodle.wiki:3: the rest of the page is ignored, since <!-- is never closed
+    Warning: Web01.wiki:1: the redirect is ignored, since it isn't #REDIRECT [[Name]] at the top of its page
+    2 facts (0 inferred), 0 contradictions, 8 warnings
+
+    """
+  texts: List<(Text, Text)> = [
+    ("AIX.wiki", "A system.\n"),
+    ("Aix.wiki", "A town.\n"),
+    (
+      "Moodle.wiki",
+      "It`s new, that`s all: [[Runs on::AIx#Top]] \{\{#set: Cores=8}} ``` [[Runs on::Zeus\n"
+        + "\n[[SMW::off]] <!--\n",
+    ),
+    ("Web01.wiki", " #REDIRECT Atlas\n"),
+  ]
+  with_pages(texts, () => {
+    expect run_command("check w") == CommandResult { stdout: expected }
+  })
+}
+
+test "one page may have a #tag block, a listed fence, nested code, templates and a table"
+    with scenarios {
+  expected = """
+    == Moodle ==
+      Runs on  Atlas  Moodle.wiki:7, Moodle.wiki:13
+
+    """
+  texts: List<(Text, Text)> = [
+    (
+      "Moodle.wiki",
+      "\{\{#tag:pre|[[Runs on::Hermes]]}}\n* ```\n  [[Runs on::Hermes]]\n  ```\n"
+        + "<code>a <code>b</code> [[Runs on::Hermes]]</code>\n\{\{Infobox\n"
+        + " | host = [[Runs on::Atlas]]\n}}\n \{\{Infobox\n | host = [[Runs on::Hermes]]\n }}\n"
+        + "\{|\n | [[Runs on::<code>Atlas</code>]]\n|}\n",
+    ),
+  ]
+  with_pages(texts, () => {
+    expect run_command("boxes w Moodle") == CommandResult { stdout: expected }
+  })
+}
+
+test "of declarations that disagree the first counts, and both are reported" with scenarios {
+  expected = """
+    Contradiction: Property:In has 2 values for Is nested
+      Is nested::false
+        Property/In.wiki:2: Places are [[Is nested::false|not nested]].
+      Is nested::true
+        Property/In.wiki:3: Places are [[Is nested::true|nested]].
+
+    Contradiction: Property:Near has 2 values for Is transitive
+      Is transitive::false
+        Property/Near.wiki:1: It [[Is transitive::no|stops]].
+      Is transitive::true
+        Property/Near.wiki:2: It [[Is transitive::yes|chains]].
+
+    9 facts (0 inferred), 2 contradictions, 0 warnings
+
+    """
+  texts: List<(Text, Text)> = [
+    (
+      "Property/In.wiki",
+      "It [[Is transitive::true|chains]].\nPlaces are [[Is nested::false|not nested]].\n"
+        + "Places are [[Is nested::true|nested]].\n",
+    ),
+    ("Property/Near.wiki", "It [[Is transitive::no|stops]].\nIt [[Is transitive::yes|chains]].\n"),
+    ("Atlas.wiki", "It is in [[In::Room 1]] and [[In::Room 2]], by [[Near::Zeus]].\n"),
+    ("Zeus.wiki", "It is by [[Near::Hera]].\n"),
+  ]
+  with_only(texts, () => {
+    expect run_command("check w") == CommandResult { exit_code: 1, stdout: expected }
+  })
+}
+
+test "a contradiction cites a property's redirect, and keeps a value that isn't of its type"
+    with scenarios {
+  expected = """
+    Contradiction: Atlas has 2 values for Cores
+      Cores::1000
+        Atlas.wiki:1: It has [[Cores::1,000]] cores.
+        Atlas.wiki:2: That is [[CPUs::1000.0]].
+        Property/Cores.wiki:1: A [[Has type::Number]].
+        Property/CPUs.wiki:1: (Property:CPUs redirects to Property:Cores)
+      Cores::many
+        Atlas.wiki:3: Some say [[Cores::many]].
+        Property/Cores.wiki:1: A [[Has type::Number]].
+      Only one is allowed
+        Property/CPUs.wiki:2: Just [[Is single-valued::true|one]].
+        Property/CPUs.wiki:1: (Property:CPUs redirects to Property:Cores)
+
+    Warning: Atlas.wiki:3: "many" isn't a number, so it's compared as it's written
+    4 facts (0 inferred), 1 contradiction, 1 warning
+
+    """
+  texts: List<(Text, Text)> = [
+    ("Property/Cores.wiki", "A [[Has type::Number]].\n"),
+    ("Property/CPUs.wiki", "#REDIRECT [[Property:Cores]]\nJust [[Is single-valued::true|one]].\n"),
+    (
+      "Atlas.wiki",
+      "It has [[Cores::1,000]] cores.\nThat is [[CPUs::1000.0]].\nSome say [[Cores::many]].\n",
+    ),
+  ]
+  with_only(texts, () => {
+    expect run_command("check w") == CommandResult { exit_code: 1, stdout: expected }
   })
 }
