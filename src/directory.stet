@@ -143,30 +143,27 @@ pub fn Directory.page_of(self, link: Str) -> Str {
   }
 
   if @pages.has(link) or @mended.has(link) { return link }
-  @title_of(link) else @without_section(link)
+  look_up_longest(link, name => @title_of(name)) else link
 }
 
-fn Directory.without_section(self, link: Str) -> Str {
-  if not link.has('#') { return link }
+// Looks up a whole link, and then what's before each # that could start a section, from the last
+// to the first. Returns the first answer.
+fn look_up_longest(link: Str, look_up: fn(Str) -> Str?) -> Str? {
+  if look_up(link) is some(found) { return found }
+  if not link.has('#') { return none }
   for size in reverse 0..min(link.size - 1, max_title_size + 1) {
-    if starts_section(link, size) and @title_of(link[..size]) is some(title) { return title }
+    if starts_section(link, size) and look_up(link[..size]) is some(found) { return found }
   }
 
-  link
+  none
 }
 
 fn starts_section(link: Str, at: Size) -> Bool { link[at] == '#' and link[at + 1] != ' ' }
 
-// The longest name in a link that fits any title, as it's written and without its section.
+// The longest name in a link that fits any title, as it's written and without its section. Unlike
+// `page_of`, this stops at a slip that fits different pages.
 fn Directory.name_in(self, link: Str) -> Str? {
-  if @alike.has(titles.case_key(link)) { return link }
-  for size in reverse 0..min(link.size - 1, max_title_size + 1) {
-    if starts_section(link, size) and @alike.has(titles.case_key(link[..size])) {
-      return link[..size]
-    }
-  }
-
-  none
+  look_up_longest(link, name => if @alike.has(titles.case_key(name)) { name } else { none })
 }
 
 // If a link has a slip that fits different pages, returns it with their titles, sorted.
