@@ -2,9 +2,9 @@
 import ./redirects { end_of }
 import ./titles
 
-// `alike` has the titles by their case key. A slip means the first of its group, unless its key is
-// `ambiguous`. `mended` has the names that are no slips though they have no page, since a redirect
-// gives each as the right capitals of its own title.
+// A name fits the titles that differ from it only in case, and `alike` groups those by their key.
+// A name that isn't exact is a slip, and means the first of its group, unless its key is
+// `ambiguous`. `mended` has the exact names that have no page.
 pub type Directory {
   pub readonly pages: Set<Text>,
   pub readonly alike: Map<Text, List<Text>>,
@@ -98,6 +98,10 @@ pub fn Directory.mend(edit self, title: Str, target: Str) -> Bool {
   not @pages.has(name) and titles.case_key(name) == titles.case_key(title) and @mended.add(target)
 }
 
+// Whether the wiki itself spells a name this way: as a page's title, or in a redirect that mends
+// its own capitals.
+pub fn Directory.is_exact(self, name: Str) -> Bool { @pages.has(name) or @mended.has(name) }
+
 // The title of the page that has this name, or else has it in other capitals.
 pub fn Directory.title_of(self, name: Str) -> Str? {
   claim if result is some(title) {
@@ -142,7 +146,7 @@ pub fn Directory.page_of(self, link: Str) -> Str {
     }
   }
 
-  if @pages.has(link) or @mended.has(link) { return link }
+  if @is_exact(link) { return link }
   look_up_longest(link, name => @title_of(name)) else link
 }
 

@@ -3,7 +3,6 @@ import io
 import system
 import ./folder { Refusal }
 import ./report
-import ./titles
 import ./wiki { Wiki }
 
 // Collects the facts that are marked in a folder of .wiki files, and infers what follows from them.
@@ -22,14 +21,8 @@ Check is cli.Cli
 
 fn load(location: cli.File) -> Wiki { Wiki.of(folder.read_pages(location.path())) }
 
-// Returns the page that a name on the command line stands for.
 fn find_page(wiki: Wiki, name: Str) -> Text {
-  if titles.parse(name) is some(title) {
-    page = wiki.names.resolve(title)
-    if wiki.has_box(page) or wiki.names.is_mended(page) { return page }
-  }
-
-  fail Refusal { message: "the wiki has no page called {name}" }
+  wiki.look_up(name) else fail Refusal { message: "the wiki has no page called {name}" }
 }
 
 fn print_boxes(wiki: Wiki, names: [Text]) {

@@ -191,8 +191,7 @@ pub fn Names.ambiguity_in(self, link: Str) -> Text? {
 
 pub fn Names.has_page(self, title: Str) -> Bool { @directory.pages.has(title) }
 
-// Whether this name has no page, but a redirect gives it as its own title's right capitals.
-pub fn Names.is_mended(self, name: Str) -> Bool { @directory.mended.has(name) }
+pub fn Names.is_exact(self, name: Str) -> Bool { @directory.is_exact(name) }
 
 pub fn Names.resolve(self, title: Str) -> Str {
   // A name that matches no page is only itself.

@@ -259,11 +259,19 @@ pub fn Wiki.facts_matching(self, title: Str, property: Str, value: Str?) -> List
   found.filter(at => @text(@facts[at].triple.value) == wanted)
 }
 
+fn Wiki.has_facts(self, title: Str) -> Bool {
+  @terms.texts.get(title) is some(term) and not @facts_by_subject[term].is_empty()
+}
+
+// The title that a written name stands for, unless the wiki knows nothing of it.
+pub fn Wiki.look_up(self, name: Str) -> Text? {
+  title: Text = @names.resolve(try titles.parse(name))
+  if @names.is_exact(title) or @has_facts(title) { title } else { none }
+}
+
 // Each page but a redirect has a fact box, and so does a name with no page, if it has facts.
-pub fn Wiki.has_box(self, title: Str) -> Bool {
-  term = @terms.texts.get(title) else return false
-  not @facts_by_subject[term].is_empty()
-    or (@names.has_page(title) and @names.resolve(title) == title)
+fn Wiki.has_box(self, title: Str) -> Bool {
+  @has_facts(title) or (@names.has_page(title) and @names.resolve(title) == title)
 }
 
 pub fn Wiki.box_titles(self) -> List<Text> {
