@@ -39,8 +39,8 @@ pub spec fn Directory.is_unambiguous(self, ends: Map<Text, Text>) -> Bool {
   }
 }
 
-// Whether a name differs from this title only in case, if it does from any.
-pub spec fn Directory.fits_no_other_key(self, name: Str, title: Str) -> Bool {
+// Whether a name fits this title, if it fits any.
+pub spec fn Directory.fits_title_if_any(self, name: Str, title: Str) -> Bool {
   every key, _ in @alike {
     if has_key(name, key) { has_key(title, key) }
   }
@@ -91,7 +91,7 @@ pub fn Directory.mend(edit self, title: Str, target: Str) -> Bool {
   claim identical(self, Directory { ..old self, mended: @mended })
   claim result or identical(self, old self)
   claim every name in @mended {
-    (old @mended).has(name) or (name == target and @fits_no_other_key(name, title))
+    (old @mended).has(name) or (name == target and @fits_title_if_any(name, title))
   }
 
   name = @name_in(target) else return false

@@ -43,7 +43,7 @@ spec fn are_titles_of(known: Set<Text>, all: [Page]) -> Bool {
 spec fn are_mended_by(known: Directory, all: [Page]) -> Bool {
   every name in known.mended {
     any page in all {
-      followed_target(page) == name and known.fits_no_other_key(name, page.title)
+      followed_target(page) == name and known.fits_title_if_any(name, page.title)
     }
   }
 }
@@ -60,10 +60,14 @@ pub spec fn Names.fits(self, all: [Page]) -> Bool {
 }
 
 // Of titles that differ only in case, a slip means a page before a redirect, so that no redirect is
-// cited without need. A redirect to the same name comes last, since it may be that very slip.
-fn preference(page: Page) -> Int {
-  redirect = page.redirect else return 0
-  if titles.case_key(redirect.target) == titles.case_key(page.title) { 2 } else { 1 }
+// cited without need. A redirect to its own name comes last, since its target may be that very
+// slip.
+type Preference = page | redirect | redirect_to_itself
+
+fn preference(page: Page) -> Preference {
+  redirect = page.redirect else return :page
+  is_to_itself = titles.case_key(redirect.target) == titles.case_key(page.title)
+  if is_to_itself { :redirect_to_itself } else { :redirect }
 }
 
 fn is_ignored(title: Str, redirect: Redirect) -> Bool {
@@ -121,7 +125,7 @@ fn mend_loops(all: [Page], ends: Map<Text, Text>, edit known: Directory) -> Bool
     (old known.mended).has(name) or any page in all {
       ends.has(page.title)
         and page.redirect?.target == name
-        and known.fits_no_other_key(name, page.title)
+        and known.fits_title_if_any(name, page.title)
     }
   }
 
@@ -136,11 +140,12 @@ fn mend_loops(all: [Page], ends: Map<Text, Text>, edit known: Directory) -> Bool
 }
 
 // A redirect's target may turn out to be no slip, or one that fits different pages. Then the
-// redirects have to be followed again.
+// redirects have to be followed again. That ends, since each further round takes a new mended name
+// or a new ambiguous key. Neither is ever taken back, and a page gives at most one of each.
 fn Names.settle(all: [Page]) -> Names {
   claim if have_own_titles(all) { result.fits(all) }
 
-  ranked = all.map(page => (preference(page), page.title[..])).sorted_by(pair => pair.0)
+  ranked = all.map(page => (preference(page), page.title[..])).sorted_by(pair => Int(pair.0))
   var known = Directory.of(ranked.map(pair => copy pair.1))
   loop {
     invariant are_titles_of(known.pages, all)
@@ -149,7 +154,11 @@ fn Names.settle(all: [Page]) -> Names {
     proof directory.titles_mean_themselves(known)
     followed = redirects_in(all, known)
     ends = redirects.follow_all(targets_of(followed))
-    if not mend_loops(all, ends, edit known) and not known.drop_ambiguous(ends) {
+
+    // Mending comes first, since it's a loop that shows a redirect to be mending its capitals.
+    // Dropping its target as an ambiguous slip would break that loop, and leave the name unmended.
+    if mend_loops(all, ends, edit known) { continue }
+    if not known.drop_ambiguous(ends) {
       return Names { directory: known, redirects: followed, ends }
     }
   }

@@ -97,6 +97,12 @@ test "two redirects that mend one name in different ways give two values, with w
   ]
 }
 
+test "a redirect mends its capitals even if its target also fits a different page" {
+  (names, _) = names_of([("ASH", "#REDIRECT [[ASh]]"), ("Ash", "#REDIRECT [[Ash]]")])
+  expect names.resolve("ASH") == "ASh" and names.is_exact("ASh")
+  expect names.ambiguity_in("ASh") is not none
+}
+
 expect names_of([("Property:P", "#REDIRECT [[HALL]]"), ("Hall", "")]).1
   == ["Property:P: the redirect is ignored, since Hall isn't a property"]
 
