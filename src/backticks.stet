@@ -1,5 +1,6 @@
 // People also type backticks as apostrophes and quotes. A pair of those hides a mark, and one that
 // pairs with an example's own backtick lets the example out.
+import ./layout { Layout }
 import ./letters
 import ./links
 import ./prose { Kind }
@@ -47,7 +48,7 @@ pub fn doubtful_lines(text: [u8], kinds: [Kind]) -> List<Size> {
 // Returns the stray fences that have a mark further on. What was meant to close one opens a fence
 // instead, so that mark counts even if it's hidden. A stray fence that's switched off only matters
 // if it may have hidden a switch.
-pub fn doubtful_fences(text: [u8], layout: prose.Layout) -> List<Size> {
+pub fn doubtful_fences(text: [u8], layout: Layout) -> List<Size> {
   if layout.stray_fences.is_empty() { return [] }
 
   written = links.find(text, List.filled(text.size, Kind.prose))

@@ -1,6 +1,6 @@
 import ./prose
 
-fn links_of(page: Str) -> Links { find(page, prose.lay_out(page).kinds) }
+fn links_of(page: Str) -> Links { find(page, prose.find(page).kinds) }
 
 fn marks_of(page: Str) -> List<Text> {
   links_of(page).marks

@@ -1,10 +1,10 @@
 // Reads one page: its redirect, and its marks with their sentences.
 import unicode
 import ./backticks
+import ./layout { Layout, lay_out }
 import ./links
 import ./prose { Kind }
 import ./sentences
-import ./switches
 import ./titles
 import ./unread
 
@@ -96,7 +96,7 @@ fn Sheet.unindented_kinds(self) -> List<Kind>? {
   var start: Size = 0
   while start < @text.size and (@text[start].is_space() or @kinds[start] is :comment) { start += 1 }
   if @text.get(start) != '#' or @kinds[start] is not :block { return none }
-  @kinds[..start] + lay_out(@text[start..]).0.kinds
+  @kinds[..start] + lay_out(@text[start..]).kinds
 }
 
 // Whether only comments and spaces come before `at` on its line.
@@ -182,7 +182,7 @@ fn Page.read_marks(edit self, sheet: Sheet, marks: [links.Mark], boundaries: [Si
 }
 
 // Warns where the writer may have meant a fact that isn't read.
-fn Page.note_doubts(edit self, sheet: Sheet, layout: prose.Layout) {
+fn Page.note_doubts(edit self, sheet: Sheet, layout: Layout) {
   for at in unread.indented_marks(sheet.text, layout) {
     @warn(sheet.place(at), "a mark is ignored, since its line is indented, which makes it code")
   }
@@ -204,40 +204,29 @@ fn Page.note_doubts(edit self, sheet: Sheet, layout: prose.Layout) {
       "marks below may be misread, since a fence only opens at the start of a line",
     )
   }
-}
 
-fn Page.note_unclosed(edit self, sheet: Sheet, unclosed: prose.Unclosed?) {
-  open = unclosed else return
-  @warn(
-    sheet.place(open.at),
-    "the rest of the page is ignored, since {open.opener} is never closed",
-  )
+  for open in layout.unclosed {
+    @warn(
+      sheet.place(open.at),
+      "the rest of the page is ignored, since {open.opener} is never closed",
+    )
+  }
 }
 
 fn without_byte_order_mark(contents: Str) -> [u8] { contents.trim_prefix("\u{feff}").bytes }
-
-// Also returns the switch that's left off.
-fn lay_out(text: [u8]) -> (prose.Layout, prose.Unclosed?) {
-  claim switches.are_followed(text, prose.lay_out(text).kinds, result.0.kinds)
-
-  var layout = prose.lay_out(text)
-  left_off = switches.follow(text, edit layout.kinds)
-  layout.doubtful_lines.retain(line => layout.kinds[line.at] is not :off)
-  (layout, left_off)
-}
 
 pub fn parse(title: Str, file: Str, contents: Str) -> Page {
   claim result.title == title
 
   // Only the marks in the prose are read, and there's a warning for each of them that isn't.
-  spec kinds = lay_out(without_byte_order_mark(contents)).0.kinds
+  spec kinds = lay_out(without_byte_order_mark(contents)).kinds
   spec in_prose = links.find(without_byte_order_mark(contents), kinds)
   spec meant = in_prose.marks.count(mark => is_meant(mark, kinds))
   claim result.annotations.size <= meant
   claim result.annotations.size + result.warnings.size >= meant + in_prose.unclosed.size
 
   text = without_byte_order_mark(contents)
-  (layout, left_off) = lay_out(text)
+  layout = lay_out(text)
   found = links.find(text, layout.kinds)
   var line_breaks = List<Size>()
   for at, byte in text {
@@ -267,7 +256,5 @@ pub fn parse(title: Str, file: Str, contents: Str) -> Page {
   }
 
   page.note_doubts(sheet, layout)
-  page.note_unclosed(sheet, left_off)
-  page.note_unclosed(sheet, layout.unclosed)
   page
 }

@@ -16,13 +16,13 @@ pub data Unclosed { at: Size, opener: Text }
 // A line that's code for its indent alone. `kinds` has what its bytes would otherwise be.
 pub data IndentedLine { at: Size, kinds: List<Kind>, is_enclosed: Bool }
 
-pub data Layout {
+// Where a page's prose is, before its switches are followed.
+pub data Prose {
   kinds: List<Kind>,  // One for each byte of the page.
   unclosed: Unclosed?,
-  // Those that may be no example: they're enclosed in a template or a table, or start with HTML.
-  doubtful_lines: List<IndentedLine> = [],
-  // Backticks that could be a fence, but open none and pair with none. A line has at most one.
-  stray_fences: List<Size> = [],
+  // The indented lines that may be no example: they're enclosed in a template or a table, or start
+  // with HTML.
+  suspect_indents: List<IndentedLine> = [],
 }
 
 // An element that `can_nest` has markup inside it. The others end at their first closing tag.
@@ -500,7 +500,7 @@ fn Region.edge(self) -> Kind {
   if @kind is :code { :delimiter } else { @kind }
 }
 
-fn Layout.add_code(edit self, text: [u8]) {
+fn Prose.add_code(edit self, text: [u8]) {
   proved require @kinds.size <= text.size
   claim @kinds.size == text.size and adds_no_prose(@kinds, old @kinds)
 
@@ -515,7 +515,7 @@ fn Layout.add_code(edit self, text: [u8]) {
   }
 }
 
-fn Layout.add(edit self, text: [u8], region: Region) {
+fn Prose.add(edit self, text: [u8], region: Region) {
   proved require fits(region, text, @kinds.size)
   claim @kinds.size == region.end and adds_no_prose(@kinds, old @kinds)
 
@@ -530,26 +530,26 @@ fn Layout.add(edit self, text: [u8], region: Region) {
 }
 
 // Classes all but the indented lines. Where two regions overlap, the one that opens first counts.
-fn find_regions(text: [u8]) -> Layout {
+fn find_regions(text: [u8]) -> Prose {
   claim result.kinds.size == text.size
   claim hides_examples(text, result.kinds) and keeps_prose(text, result.kinds)
 
-  var layout = Layout { kinds: [], unclosed: none }, is_indented = false
-  while layout.kinds.size < text.size {
-    invariant if is_indented and layout.kinds.size > 0 and text[layout.kinds.size - 1] != '\n' {
-      follows_indent(text, layout.kinds, layout.kinds.size)
+  var found = Prose { kinds: [], unclosed: none }, is_indented = false
+  while found.kinds.size < text.size {
+    invariant if is_indented and found.kinds.size > 0 and text[found.kinds.size - 1] != '\n' {
+      follows_indent(text, found.kinds, found.kinds.size)
     }
 
-    at = layout.kinds.size
+    at = found.kinds.size
     is_indented = is_indented_at(text, at, is_indented)
     if region_at(text, at, is_indented) is some(region) {
-      layout.add(text, region)
+      found.add(text, region)
     } else {
-      layout.kinds.push(:prose)
+      found.kinds.push(:prose)
     }
   }
 
-  layout
+  found
 }
 
 // The page with spaces for its comments and letters for its code, so only the prose has any markup.
@@ -626,7 +626,7 @@ fn class_as_block(edit kinds: [Kind]) {
 }
 
 // An indented line is a code block, unless it's part of the syntax of a template or a table. One
-// that opens on a line of code is only an example of that syntax. Returns `doubtful_lines`.
+// that opens on a line of code is only an example of that syntax. Returns `suspect_indents`.
 fn class_indented_lines(text: [u8], edit kinds: [Kind]) -> List<IndentedLine> {
   require kinds.size == text.size
   claim every at, kind in kinds { kind == (old kinds)[at] or kind is :block }
@@ -635,7 +635,7 @@ fn class_indented_lines(text: [u8], edit kinds: [Kind]) -> List<IndentedLine> {
 
   outline = outline_of(text, kinds)
   enclosures = (templates(outline) + tables(outline)).sorted()
-  var at: Size = 0, next: Size = 0, enclosed_until = -1, doubtful = List<IndentedLine>()
+  var at: Size = 0, next: Size = 0, enclosed_until = -1, suspects = List<IndentedLine>()
   while at < text.size {
     invariant at == 0 or at == text.size or outline[at - 1] == '\n'
     invariant hides_indented_lines(text, old kinds, kinds, at)
@@ -650,17 +650,17 @@ fn class_indented_lines(text: [u8], edit kinds: [Kind]) -> List<IndentedLine> {
 
     is_enclosed = at <= enclosed_until
     if is_code and (is_enclosed or starts_with_prose_tag(line)) {
-      doubtful.push(IndentedLine { at, kinds: copy kinds[at..end], is_enclosed })
+      suspects.push(IndentedLine { at, kinds: copy kinds[at..end], is_enclosed })
     }
 
     if is_code { class_as_block(edit kinds[at..end]) }
     at = end
   }
 
-  doubtful
+  suspects
 }
 
-fn stray_fences(text: [u8], kinds: [Kind]) -> List<Size> {
+pub fn stray_fences(text: [u8], kinds: [Kind]) -> List<Size> {
   var found = List<Size>(), at: Size = 0
   while text[at..].find_bytes("```") is some(distance) {
     at += distance
@@ -675,12 +675,12 @@ fn stray_fences(text: [u8], kinds: [Kind]) -> List<Size> {
   found
 }
 
-pub fn lay_out(text: [u8]) -> Layout {
+pub fn find(text: [u8]) -> Prose {
   claim result.kinds.size == text.size
   claim hides_examples(text, result.kinds) and keeps_prose(text, result.kinds)
   claim hides_indented_lines(text, find_regions(text).kinds, result.kinds, text.size)
 
-  var layout = find_regions(text)
+  var found = find_regions(text)
   prove every at in 1..text.size {
     if text[at - 1] == '\n' and text[at] is ' ' | '\t' {
       appears_at(text, "\n ", at - 1) or appears_at(text, "\n\t", at - 1)
@@ -688,9 +688,8 @@ pub fn lay_out(text: [u8]) -> Layout {
   }
 
   if text.first() is some(' ' | '\t') or text.contains("\n ") or text.contains("\n\t") {
-    layout.doubtful_lines = class_indented_lines(text, edit layout.kinds)
+    found.suspect_indents = class_indented_lines(text, edit found.kinds)
   }
 
-  layout.stray_fences = stray_fences(text, layout.kinds)
-  layout
+  found
 }

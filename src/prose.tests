@@ -1,7 +1,7 @@
 // The prose alone, with each run of whitespace as one space.
 fn prose_of(page: Str) -> Text {
   var kept = List<u8>()
-  for at, kind in lay_out(page).kinds {
+  for at, kind in find(page).kinds {
     if kind is :prose { kept.push(page[at]) }
   }
 
@@ -89,9 +89,9 @@ test "what's never closed hides the rest, and is noted" {
   opener = each("<!--", "<nowiki>", "<code>", "<pre lang=a>", "```", "\{\{")
   page = "a\n{opener}\n#ask: x"
   expect prose_of(page) == "a"
-  expect lay_out(page).unclosed == Unclosed { at: 2, opener }
+  expect find(page).unclosed == Unclosed { at: 2, opener }
 }
 
 test "every byte of any page gets one kind" (page: List<u8>) {
-  expect lay_out(page).kinds.size == page.size
+  expect find(page).kinds.size == page.size
 }

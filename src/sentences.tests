@@ -2,7 +2,7 @@ import ./links
 import ./prose
 
 fn split(page: Str) -> List<Text> {
-  kinds = prose.lay_out(page).kinds
+  kinds = prose.find(page).kinds
   ends = boundaries(page, kinds, links.find(page, kinds).spans)
   parts: List<Text> = List.filled_by(ends.size - 1, i => "{page[ends[i]..ends[i + 1]].trim()}")
   parts.filter(part => not part.is_empty())

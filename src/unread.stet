@@ -1,4 +1,5 @@
 // Finds what the wiki may take for a fact, though it isn't read here, so that the user can be told.
+import ./layout { Layout }
 import ./links
 import ./prose { IndentedLine, Kind }
 import ./switches
@@ -25,8 +26,8 @@ fn hidden_mark(text: [u8], line: IndentedLine) -> Size? {
 }
 
 // One mark for each indented line that has any, and may be no example.
-pub fn indented_marks(text: [u8], layout: prose.Layout) -> List<Size> {
-  layout.doubtful_lines.filter_map(line => hidden_mark(text, line))
+pub fn indented_marks(text: [u8], layout: Layout) -> List<Size> {
+  layout.suspect_indents.filter_map(line => hidden_mark(text, line))
 }
 
 // `kinds` covers the stretch of the text that starts at `from`.
@@ -48,7 +49,7 @@ fn calls_in(text: [u8], from: Size, kinds: [Kind]) -> List<(Size, Setter)> {
 }
 
 // Where a setter is called in the prose, or on an indented line that may be no example.
-pub fn setter_calls(text: [u8], layout: prose.Layout) -> List<(Size, Setter)> {
+pub fn setter_calls(text: [u8], layout: Layout) -> List<(Size, Setter)> {
   calls_in(text, 0, layout.kinds)
-    + layout.doubtful_lines.flat_map(line => calls_in(text, line.at, line.kinds))
+    + layout.suspect_indents.flat_map(line => calls_in(text, line.at, line.kinds))
 }

@@ -1,4 +1,4 @@
-// What the claims of `lay_out` mean, in terms of the page's bytes alone. Each `is_in_…` says that
+// What the claims of `find` mean, in terms of the page's bytes alone. Each `is_in_…` says that
 // an example opens at `open`, and that nothing before `at` could close it.
 part of prose
 
