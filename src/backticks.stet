@@ -1,10 +1,7 @@
 // People also type backticks as apostrophes and quotes. A pair of those hides a mark, and one that
 // pairs with an example's own backtick lets the example out.
-import ./layout { Layout }
 import ./letters
-import ./links
 import ./prose { Kind }
-import ./switches
 
 // Whether the prose has a letter or a digit just before or after `at`.
 fn touches_word(line: [u8], kinds: [Kind], at: Size) -> Bool {
@@ -15,7 +12,7 @@ fn touches_word(line: [u8], kinds: [Kind], at: Size) -> Bool {
 }
 
 // Whether a line has a pair of backticks that touches a word, or a pair and one left over.
-fn is_doubtful(line: [u8], kinds: [Kind]) -> Bool {
+fn may_be_mispaired(line: [u8], kinds: [Kind]) -> Bool {
   var has_pair = false, has_stray = false
   for at, byte in line {
     if byte != '`' { continue }
@@ -30,12 +27,12 @@ fn is_doubtful(line: [u8], kinds: [Kind]) -> Bool {
 }
 
 // Returns the start of each line that has a mark, and whose backticks may have been paired wrongly.
-pub fn doubtful_lines(text: [u8], kinds: [Kind]) -> List<Size> {
+pub fn mispaired_lines(text: [u8], kinds: [Kind]) -> List<Size> {
   var found = List<Size>(), at: Size = 0
   for line in text.split('\n') {
     if line.has('`')
         and prose.find_mark(line) is not none
-        and is_doubtful(line, kinds[at..at + line.size]) {
+        and may_be_mispaired(line, kinds[at..at + line.size]) {
       found.push(at)
     }
 
@@ -43,25 +40,4 @@ pub fn doubtful_lines(text: [u8], kinds: [Kind]) -> List<Size> {
   }
 
   found
-}
-
-// Returns the stray fences that have a mark further on. What was meant to close one opens a fence
-// instead, so that mark counts even if it's hidden. A stray fence that's switched off only matters
-// if it may have hidden a switch.
-pub fn doubtful_fences(text: [u8], layout: Layout) -> List<Size> {
-  if layout.stray_fences.is_empty() { return [] }
-
-  written = links.find(text, List.filled(text.size, Kind.prose))
-  var last_mark: Size = 0, last_hidden_switch: Size = 0
-  for open in written.marks.map(mark => mark.open) + written.unclosed {
-    if not switches.is_written_at(text, open) {
-      last_mark = max(last_mark, open)
-    } else if layout.kinds[open] is not :delimiter {
-      last_hidden_switch = max(last_hidden_switch, open)
-    }
-  }
-
-  layout.stray_fences.filter(
-    at => at < last_mark and (layout.kinds[at] is :prose or at < last_hidden_switch)
-  )
 }

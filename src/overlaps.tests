@@ -285,7 +285,7 @@ fn may_be_no_example(tokens: [Token], at: Int) -> Bool {
 
 // The lines where a mark may have been misread: those of code that may be no example, and those
 // with a pair of backticks, since all of these touch a word.
-fn doubtful_lines(tokens: [Token], left: [Token], switched_on: [Token]) -> List<Int> {
+fn misread_lines(tokens: [Token], left: [Token], switched_on: [Token]) -> List<Int> {
   var indented = Map<Int, Int>(), quoted = Set<Int>()
   for at, token in switched_on {
     start = line_start(left, at)
@@ -326,7 +326,7 @@ fn expect_as_modeled(written: [Token]) {
   page = pages.parse("A", "A", text)
   expect (text, page.annotations.map(annotation => annotation.value)) == (text, asserted)
 
-  var warned = doubtful_lines(tokens, left, switched_on)
+  var warned = misread_lines(tokens, left, switched_on)
   for at, token in switched_on {
     if written[at] is :set
         and token is :template

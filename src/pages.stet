@@ -5,6 +5,7 @@ import ./layout { Layout, lay_out }
 import ./links
 import ./prose { Kind }
 import ./sentences
+import ./stray_fences
 import ./titles
 import ./unread
 
@@ -191,14 +192,14 @@ fn Page.note_doubts(edit self, sheet: Sheet, layout: Layout) {
     @warn(sheet.place(at), "#{setter.name} is ignored, since only marks in sentences are read")
   }
 
-  for at in backticks.doubtful_lines(sheet.text, sheet.kinds) {
+  for at in backticks.mispaired_lines(sheet.text, sheet.kinds) {
     @warn(
       sheet.place(at),
       "a mark may be misread, since a backtick on its line may not be meant for code",
     )
   }
 
-  for at in backticks.doubtful_fences(sheet.text, layout) {
+  for at in stray_fences.above_marks(sheet.text, sheet.kinds, layout.stray_fences) {
     @warn(
       sheet.place(at),
       "marks below may be misread, since a fence only opens at the start of a line",

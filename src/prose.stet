@@ -660,21 +660,6 @@ fn class_indented_lines(text: [u8], edit kinds: [Kind]) -> List<IndentedLine> {
   suspects
 }
 
-pub fn stray_fences(text: [u8], kinds: [Kind]) -> List<Size> {
-  var found = List<Size>(), at: Size = 0
-  while text[at..].find_bytes("```") is some(distance) {
-    at += distance
-    if kinds[at] is :prose {
-      found.push(at)
-      at += line_at(text, at).size
-    } else {
-      at += 1
-    }
-  }
-
-  found
-}
-
 pub fn find(text: [u8]) -> Prose {
   claim result.kinds.size == text.size
   claim hides_examples(text, result.kinds) and keeps_prose(text, result.kinds)
