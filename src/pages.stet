@@ -1,4 +1,6 @@
 // Reads one page: its redirect, and its marks with their sentences.
+part pages/redirect
+
 import unicode
 import ./backticks
 import ./layout { Layout, lay_out }
@@ -81,63 +83,6 @@ fn Sheet.quote(self, from: Size, to: Size) -> Text {
 
 fn Page.warn(edit self, take place: Place, take message: Text) {
   @warnings.push(Warning { place, message })
-}
-
-// The link of a redirect, which has to come first on its page, apart from comments and blanks.
-fn Sheet.redirect_link(self, spans: [(Size, Size)]) -> (Size, Size)? {
-  (open, close) = try spans.first()
-  if not @excerpt(0, open, kind => kind is not :prose | :comment).is_blank() { return none }
-  keyword = @shown(0, open)
-  if not keyword.trim().trim_suffix(":").trim().equals_no_case_ascii("#redirect") { return none }
-  (open, close)
-}
-
-// If the page starts with a # on an indented line, returns what its bytes would be with no indent.
-fn Sheet.unindented_kinds(self) -> List<Kind>? {
-  var start: Size = 0
-  while start < @text.size and (@text[start].is_space() or @kinds[start] is :comment) { start += 1 }
-  if @text.get(start) != '#' or @kinds[start] is not :block { return none }
-  @kinds[..start] + lay_out(@text[start..]).kinds
-}
-
-// Whether only comments and spaces come before `at` on its line.
-fn Sheet.starts_line(self, at: Size) -> Bool {
-  for before in reverse 0..at {
-    if @kinds[before] is not :comment and @text[before] is not ' ' | '\t' {
-      return @text[before] == '\n'
-    }
-  }
-
-  true
-}
-
-// Reads the page's redirect, and warns of each other line that may be meant for one. It takes
-// capitals for that, since `#Redirect the traffic` is an item of a list.
-fn Page.read_redirect(edit self, sheet: Sheet, spans: [(Size, Size)]) {
-  var at: Size = 0
-  if sheet.redirect_link(spans) is some((open, close)) {
-    place = sheet.place(open)
-    link = sheet.shown(open + 2, close)
-    if titles.parse(link.cut('|').0) is some(target) {
-      @redirect = Redirect { target, place }
-    } else {
-      @warn(place, "the redirect is ignored, since \"{link}\" can't be a page's name")
-    }
-
-    at = close
-  }
-
-  while sheet.text[at..].find_bytes("#REDIRECT") is some(distance) {
-    at += distance
-    if sheet.kinds[at] is :prose and sheet.starts_line(at) {
-      @warn(
-        sheet.place(at),
-        "the redirect is ignored, since it isn't #REDIRECT [[Name]] at the top of its page",
-      )
-    }
-
-    at += 1
-  }
 }
 
 // A mark with code in its property's name is an example.
@@ -236,14 +181,7 @@ pub fn parse(title: Str, file: Str, contents: Str) -> Page {
 
   sheet = Sheet { file, text, kinds: layout.kinds, line_breaks }
   var page = Page { title, redirect: none, annotations: [], warnings: [] }
-
-  // An indent doesn't matter to a redirect, though it still makes its line code for the marks.
-  if sheet.unindented_kinds() is some(kinds) {
-    page.read_redirect(Sheet { ..sheet, kinds }, links.find(text, kinds).spans)
-  } else {
-    page.read_redirect(sheet, found.spans)
-  }
-
+  page.read_redirect(sheet, found.spans)
   page.read_marks(sheet, found.marks, sentences.boundaries(text, layout.kinds, found.spans))
   spec before = page
   for done, at in found.unclosed {
