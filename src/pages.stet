@@ -56,9 +56,9 @@ fn Sheet.excerpt(self, from: Size, to: Size, keep: fn(Kind) -> Bool) -> Text {
   kept.into_text() else panic("markup is ASCII, so it never cuts a character")
 }
 
-// What a reader would see. Templates and queries are left as they're written.
+// What a reader would see. Templates and hiding calls are left as they're written.
 fn Sheet.shown(self, from: Size, to: Size) -> Text {
-  @excerpt(from, to, kind => kind is :prose | :code | :query | :off)
+  @excerpt(from, to, kind => kind is :prose | :code | :hiding_call | :off)
 }
 
 // A mark closes at its first `]]`, but in `[[P::argv[0]]]` the first bracket is the value's own.
@@ -73,7 +73,7 @@ fn Sheet.value(self, mark: links.Mark) -> Text {
 
 // Braces in code are only text.
 fn Sheet.has_template(self, from: Size, to: Size) -> Bool {
-  @excerpt(from, to, kind => kind is :prose | :query | :off).contains("\{\{")
+  @excerpt(from, to, kind => kind is :prose | :hiding_call | :off).contains("\{\{")
 }
 
 // What an editor would see, on one line and without comments.

@@ -3,11 +3,11 @@ part proofs/prose
 
 pub type Kind =
   | prose
-  | code       // Shown as it's written, inside a sentence.
-  | delimiter  // The tags or backticks around that, or a switch.
-  | block      // Code that stands between sentences.
-  | query      // Stands for a text that only the wiki's server can work out.
-  | off        // Switched off: part of the sentences, but with no marks.
+  | code         // Shown as it's written, inside a sentence.
+  | delimiter    // The tags or backticks around that, or a switch.
+  | block        // Code that stands between sentences.
+  | hiding_call  // A query or a `#tag` block, whose text only the wiki's server can work out.
+  | off          // Switched off: part of the sentences, but with no marks.
   | comment
 
 // Something that's opened and never closed. It hides the rest of the page.
@@ -338,8 +338,9 @@ pub fn name_of_call(text: [u8], at: Size) -> Size {
   name
 }
 
-fn query_at(text: [u8], at: Size, is_indented: Bool) -> Region? {
-  claim if result is some(region) { fits(region, text, at) and opens_query(text, at) }
+// A query, or a `#tag` block that stands for one of the elements.
+fn hiding_call_at(text: [u8], at: Size, is_indented: Bool) -> Region? {
+  claim if result is some(region) { fits(region, text, at) and opens_hiding_call(text, at) }
   claim every inside: Size {
     if is_in_query(text, at, inside) { result is some(region) and inside < region.end }
   }
@@ -350,17 +351,17 @@ fn query_at(text: [u8], at: Size, is_indented: Bool) -> Region? {
   if not is_query and not calls_element(text[name..]) { return none }
 
   var braces = Braces { runs: [2] }
-  nested(text, :query, at, at + 2, is_indented, inner => braces.step(text, inner))
+  nested(text, :hiding_call, at, at + 2, is_indented, inner => braces.step(text, inner))
 }
 
-// A comment, a tag or a query. Unlike backticks, these mean something to the wiki itself.
+// A comment, a tag or a hiding call. Unlike backticks, these mean something to the wiki itself.
 fn markup_at(text: [u8], at: Size, is_indented: Bool = false) -> Region? {
   claim if result is some(region) { fits(region, text, at) and text[at] is '<' | '{' }
   claim if result is some(region) and region.unclosed is not none { opens_markup(text, at) }
 
   match text[at] {
     '<' => verbatim_at(text, at, in_code: is_indented) else element_at(text, at, is_indented)
-    '{' => query_at(text, at, is_indented)
+    '{' => hiding_call_at(text, at, is_indented)
     else => none
   }
 }
@@ -557,7 +558,7 @@ pub fn outline_of(text: [u8], kinds: [Kind]) -> List<u8> {
   List.filled_by(text.size, at => match kinds[at] {
     :prose => text[at]
     :comment => ' '
-    :code | :delimiter | :block | :query | :off => 'x'
+    :code | :delimiter | :block | :hiding_call | :off => 'x'
   })
 }
 

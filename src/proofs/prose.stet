@@ -94,7 +94,7 @@ spec fn is_element_call(call: [u8]) -> Bool {
   }
 }
 
-spec fn opens_query(text: [u8], at: Int) -> Bool {
+spec fn opens_hiding_call(text: [u8], at: Int) -> Bool {
   if not appears_at(text, "\{\{", at) { return false }
   name = text.skip(at + 2, blanks)
   is_query_name(text, name) or is_element_call(text[name..]) or appears_at(text, "<!--", name)
@@ -102,7 +102,7 @@ spec fn opens_query(text: [u8], at: Int) -> Bool {
 
 spec fn opens_markup(text: [u8], at: Int) -> Bool {
   opaque
-  appears_at(text, "<!--", at) or opens_element(text, at) or opens_query(text, at)
+  appears_at(text, "<!--", at) or opens_element(text, at) or opens_hiding_call(text, at)
 }
 
 // Here `at` is the closing backtick. Markup that opens part of the way along may take it.
