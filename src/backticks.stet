@@ -2,6 +2,7 @@
 // pairs with an example's own backtick lets the example out.
 import ./letters
 import ./prose { Kind }
+import ./unread
 
 // Whether the prose has a letter or a digit just before or after `at`.
 fn touches_word(line: [u8], kinds: [Kind], at: Size) -> Bool {
@@ -31,7 +32,7 @@ pub fn mispaired_lines(text: [u8], kinds: [Kind]) -> List<Size> {
   var found = List<Size>(), at: Size = 0
   for line in text.split('\n') {
     if line.has('`')
-        and prose.find_mark(line) is not none
+        and unread.guess_mark(line) is not none
         and may_be_mispaired(line, kinds[at..at + line.size]) {
       found.push(at)
     }

@@ -610,12 +610,6 @@ fn starts_with_prose_tag(line: [u8]) -> Bool {
   prose_tags.any(tag => name.equals_no_case_ascii(tag))
 }
 
-// Where a line has what looks like a mark.
-pub fn find_mark(line: [u8]) -> Size? {
-  open = try line.find_bytes("[[")
-  if line[open..].contains("::") { open } else { none }
-}
-
 fn class_as_block(edit kinds: [Kind]) {
   claim every at, kind in kinds {
     if (old kinds)[at] is :comment { kind is :comment } else { kind is :block }

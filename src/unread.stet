@@ -10,12 +10,18 @@ pub table Setter | prefix: Str {
   subobject      | "#subobject:"
 }
 
+// Where a line has what looks like a mark. It's a rough guess, which is only fit for a warning.
+pub fn guess_mark(line: [u8]) -> Size? {
+  open = try line.find_bytes("[[")
+  if line[open..].contains("::") { open } else { none }
+}
+
 // Where the first mark is that only this line's indent hides. In a template or a table, all that
 // looks like a mark counts.
 fn hidden_mark(text: [u8], line: IndentedLine) -> Size? {
   written = text[line.at..line.at + line.kinds.size]
   if line.is_enclosed {
-    return line.at + try prose.find_mark(prose.outline_of(written, line.kinds))
+    return line.at + try guess_mark(prose.outline_of(written, line.kinds))
   }
 
   var kinds = copy line.kinds
