@@ -180,13 +180,9 @@ pub fn find(text: [u8]) -> Prose {
   claim hides_indented_lines(text, find_regions(text).kinds, result.kinds, text.size)
 
   var found = find_regions(text)
-  prove every at in 1..text.size {
-    if text[at - 1] == '\n' and text[at] is ' ' | '\t' {
-      appears_at(text, "\n ", at - 1) or appears_at(text, "\n\t", at - 1)
-    }
-  }
 
-  if text.first() is some(' ' | '\t') or text.contains("\n ") or text.contains("\n\t") {
+  // This only saves time, since a page with no indent needs no search for templates and tables.
+  if has_indented_line(text) {
     found.suspect_indents = class_indented_lines(text, edit found.kinds)
   }
 

@@ -5,6 +5,20 @@ part of prose
 const prose_tags: List<Text> = ["table", "tr", "td", "th", "div", "p", "li"]
 const curly_brackets = ascii_set("\{}")
 
+fn has_indented_line(text: [u8]) -> Bool {
+  claim every at, byte in text {
+    if byte is ' ' | '\t' and (at == 0 or text[at - 1] == '\n') { result }
+  }
+
+  prove every at in 1..text.size {
+    if text[at - 1] == '\n' and text[at] is ' ' | '\t' {
+      appears_at(text, "\n ", at - 1) or appears_at(text, "\n\t", at - 1)
+    }
+  }
+
+  text.first() is some(' ' | '\t') or text.contains("\n ") or text.contains("\n\t")
+}
+
 // The page with spaces for its comments and letters for its code, so only the prose has any markup.
 pub fn outline_of(text: [u8], kinds: [Kind]) -> List<u8> {
   List.filled_by(text.size, at => match kinds[at] {
