@@ -1,6 +1,6 @@
 // Holds what could be found next, and gives it out shortest first.
 
-// How many stated facts a chain has.
+// How many stated facts a derivation has.
 pub type Length = Int
 
 // Chains that are made of chains can double in length with each declaration. Those that are too

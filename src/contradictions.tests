@@ -20,7 +20,7 @@ type SmallPage = Int where 0 <= it < 6
 // All that follows from these links, if property 9 is transitive.
 fn closure_of(links: [(SmallPage, SmallPage)]) -> List<Fact> {
   triples = links.map(((subject, value)) => Triple { subject, property: 9, value })
-  inference.derive(triples, Rules { inverses: Map(), transitive: Set.of([9]), mixed: [] })
+  inference.derive(triples, Rules { inverses: Map(), transitive: Set.of([9]), chains: [] })
 }
 
 // Each page that's reported, and its values that are at fault.

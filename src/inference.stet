@@ -8,18 +8,19 @@ pub type Term = Size
 
 pub data Triple { subject: Term, property: Term, value: Term }
 
-// If facts of these steps lead from A to B, then A has the value B for the property.
-pub data MixedChain { steps: List<Term>, property: Term } where not steps.is_empty()
+// What `Follows from` declares. If facts of these steps lead from A to B, then A has the value B
+// for the property.
+pub data Chain { steps: List<Term>, property: Term } where not steps.is_empty()
 
 pub data Rules {
   inverses: Map<Term, List<Term>>,  // Each pair has to be listed under both of its properties.
   transitive: Set<Term>,
-  mixed: List<MixedChain>,
+  chains: List<Chain>,
 }
 
-// The numbers are the positions of earlier facts. `mixed` has its rule's position, and then a fact
+// The numbers are the positions of earlier facts. `chain` has its rule's position, and then a fact
 // for each step, behind a pointer so that all other facts stay small.
-pub type Reason = stated | inverse(Size) | chain(Size, Size) | mixed(Size, Frozen<List<Size>>)
+pub type Reason = stated | inverse(Size) | transitive(Size, Size) | chain(Size, Frozen<List<Size>>)
 
 pub data Fact { triple: Triple, reason: Reason }
 
@@ -47,7 +48,7 @@ spec fn follows(fact: Fact, facts: [Fact], count: Int, stated: [Triple], rules: 
       and facts[source].triple.value == it.subject
       and rules.inverses.get(facts[source].triple.property) is some(inverses)
       and inverses.has(it.property)
-    :chain(first, second) => first < count <= facts.size
+    :transitive(first, second) => first < count <= facts.size
       and second < count
       and rules.transitive.has(it.property)
       and facts[first].triple.property == it.property
@@ -55,10 +56,10 @@ spec fn follows(fact: Fact, facts: [Fact], count: Int, stated: [Triple], rules: 
       and facts[first].triple.subject == it.subject
       and facts[first].triple.value == facts[second].triple.subject
       and facts[second].triple.value == it.value
-    :mixed(rule, path) => rule < rules.mixed.size
-      and rules.mixed[rule].property == it.property
+    :chain(rule, path) => rule < rules.chains.size
+      and rules.chains[rule].property == it.property
       and (every at in path.value { at < count })
-      and is_path(path.value, rules.mixed[rule].steps, it.subject, it.value, facts)
+      and is_path(path.value, rules.chains[rule].steps, it.subject, it.value, facts)
   }
 }
 
@@ -96,15 +97,15 @@ pub spec fn is_complete(facts: [Fact], rules: Rules) -> Bool {
   })
     and every first in facts {
       every second in facts {
-        if do_chain(rules, first.triple, second.triple) {
+        if can_join(rules, first.triple, second.triple) {
           has_triple(facts, Triple { ..first.triple, value: second.triple.value })
         }
       }
     }
-    and every chain in rules.mixed { has_all_along(facts, chain) }
+    and every chain in rules.chains { has_all_along(facts, chain) }
 }
 
-spec fn has_all_along(facts: [Fact], chain: MixedChain) -> Bool {
+spec fn has_all_along(facts: [Fact], chain: Chain) -> Bool {
   every path: List<Size> {
     every triple: Triple {
       if triple.property == chain.property
@@ -115,7 +116,7 @@ spec fn has_all_along(facts: [Fact], chain: MixedChain) -> Bool {
   }
 }
 
-pub spec fn do_chain(rules: Rules, first: Triple, second: Triple) -> Bool {
+pub spec fn can_join(rules: Rules, first: Triple, second: Triple) -> Bool {
   rules.transitive.has(first.property)
     and second.property == first.property
     and second.subject == first.value
@@ -179,7 +180,7 @@ pub fn derive(stated: [Triple], rules: Rules) -> List<Fact> {
   var found = Found { stated, rules, facts: [], known: Set() }
   for triple in stated { found.add(triple, :stated) }
 
-  // Each round takes in all the facts of one length, so each is first found by a shortest chain.
+  // Each round takes in the facts of one length, so each is first found by a shortest derivation.
   var links = Links {}, trails = Trails.of(rules), lengths = List<Length>(), length: Length = 1
   spec base = found
   loop {
@@ -226,13 +227,13 @@ spec fn has_premises(steps: [Size], reason: Reason) -> Bool {
   match reason {
     :stated => true
     :inverse(source) => steps.has(source)
-    :chain(first, second) => steps.has(first) and steps.has(second)
-    :mixed(_, path) => every at in path.value { steps.has(at) }
+    :transitive(first, second) => steps.has(first) and steps.has(second)
+    :chain(_, path) => every at in path.value { steps.has(at) }
   }
 }
 
 // Returns the positions of a fact and of all the facts that it rests on, from the start of its
-// chain to the end. Each is there once, since mixed chains can use one exponentially often.
+// derivation to the end. Each is there once, since chains can use one exponentially often.
 pub fn support(facts: [Fact], goal: Size) -> List<Size> {
   claim result.has(goal)
   claim every step in result {
@@ -250,11 +251,11 @@ pub fn support(facts: [Fact], goal: Size) -> List<Size> {
     match facts[at].reason {
       :stated => {}
       :inverse(source) => waiting.push(source)
-      :chain(first, second) => {
+      :transitive(first, second) => {
         waiting.push(second)
         waiting.push(first)
       }
-      :mixed(_, path) => waiting.append(path.value.reversed())
+      :chain(_, path) => waiting.append(path.value.reversed())
     }
   }
 

@@ -14,10 +14,10 @@ fn triple_of(subject: Term, property: Term, value: Term) -> Triple {
 fn rules_of(
   pairs: [(SmallProperty, SmallProperty)],
   transitive: [SmallProperty],
-  chains: SmallChains = [],
+  declared: SmallChains = [],
 ) -> Rules {
-  mixed = chains.map(((steps, property)) => MixedChain { steps: steps.map(it => it), property })
-  var rules = Rules { inverses: Map(), transitive: Set(), mixed }
+  chains = declared.map(((steps, property)) => Chain { steps: steps.map(it => it), property })
+  var rules = Rules { inverses: Map(), transitive: Set(), chains }
   for (a, b) in pairs {
     rules.inverses.get_or_insert(a, []).push(b)
     rules.inverses.get_or_insert(b, []).push(a)
@@ -86,7 +86,7 @@ fn slow_lengths(stated: [Triple], rules: Rules) -> Map<Triple, Int> {
       }
     }
 
-    for chain in rules.mixed {
+    for chain in rules.chains {
       var paths = pages.keys().map(page => (triple_of(page, chain.property, page), 0))
       for step in chain.steps {
         paths = paths.flat_map(
@@ -111,8 +111,8 @@ fn length_of(facts: [Fact], at: Size) -> Int {
   match facts[at].reason {
     :stated => 1
     :inverse(source) => length_of(facts, source)
-    :chain(first, second) => length_of(facts, first) + length_of(facts, second)
-    :mixed(_, path) => path.value.sum(step => length_of(facts, step))
+    :transitive(first, second) => length_of(facts, first) + length_of(facts, second)
+    :chain(_, path) => path.value.sum(step => length_of(facts, step))
   }
 }
 
@@ -153,9 +153,9 @@ test "each fact's reason leads back along as few stated facts as any could" (
   expect_shortest(stated, rules_of(pairs, transitive, chains))
 }
 
-// Among five pages, few chains are long enough to have a shorter rival.
-test "and so it does along a row of pages, where long chains compete" (seed: u64) {
-  var rng = random.new(seed), stated = List<Triple>(), mixed = List<MixedChain>()
+// Among five pages, few derivations are long enough to have a shorter rival.
+test "and so it does along a row of pages, where long derivations compete" (seed: u64) {
+  var rng = random.new(seed), stated = List<Triple>(), chains = List<Chain>()
   for page in 0..8 {
     stated.push(triple_of(page, rng.below(3), page + 1))
     stated.push(triple_of(page, rng.below(3), page + 1 + rng.below(3)))
@@ -163,20 +163,20 @@ test "and so it does along a row of pages, where long chains compete" (seed: u64
 
   for _ in 0..4 {
     steps: List<Term> = List.filled_by(1 + rng.below(3), _ => rng.below(3))
-    mixed.push(MixedChain { steps, property: rng.below(3) })
+    chains.push(Chain { steps, property: rng.below(3) })
   }
 
-  expect_shortest(stated, Rules { inverses: Map(), transitive: Set.of([rng.below(4)]), mixed })
+  expect_shortest(stated, Rules { inverses: Map(), transitive: Set.of([rng.below(4)]), chains })
 }
 
-test "a chain can be stated half one way and half the other" {
+test "a run of links can be stated half one way and half the other" {
   stated = [triple_of(0, 0, 1), triple_of(2, 1, 1)]
   facts = derive(stated, rules_of([(0, 1)], [0]))
   at = facts.find_where(fact => fact.triple == triple_of(2, 1, 0)) else panic("it's derived")
   expect stated_support(facts, at) == stated
 }
 
-test "a fact's support is its shortest chain" {
+test "a fact's support is its shortest derivation" {
   long_way = [triple_of(0, 0, 1), triple_of(1, 0, 2), triple_of(2, 0, 4)]
   short_way = [triple_of(0, 0, 3), triple_of(3, 0, 4)]
   facts = derive(long_way[..] + short_way[..], rules_of([], [0]))
@@ -189,7 +189,7 @@ test "a ring ends, with every page linked to every page" {
   expect derive(ring, rules_of([], [0])).size == 40 * 40
 }
 
-test "a chain with fewer stated facts wins, though it takes more rules" {
+test "a derivation with fewer stated facts wins, though it takes more rules" {
   long_way = [triple_of(0, 2, 1), triple_of(1, 2, 2), triple_of(2, 2, 4)]
   short_way = [triple_of(0, 0, 3), triple_of(3, 0, 4)]
   rules = rules_of([], [0], [([2, 2, 2], 2), ([0], 1), ([1], 2)])
@@ -206,7 +206,7 @@ test "a link that's found late is joined to the facts on both sides of it" {
 }
 
 test "chains that double a hundred times are followed and traced" {
-  mixed = List.filled_by(100, at => MixedChain { steps: [at, at], property: at + 1 })
-  facts = derive([triple_of(0, 0, 0)], Rules { inverses: Map(), transitive: Set.of([100]), mixed })
+  chains = List.filled_by(100, at => Chain { steps: [at, at], property: at + 1 })
+  facts = derive([triple_of(0, 0, 0)], Rules { inverses: Map(), transitive: Set.of([100]), chains })
   expect facts.size == 101 and support(facts, 100).size == 101
 }

@@ -526,7 +526,7 @@ test "C# 10 and C# 11 are two values, even if there's a page C" with scenarios {
   })
 }
 
-test "a mixed chain uses inferred facts and redirects, and feeds an inverse" with scenarios {
+test "a chain uses inferred facts and redirects, and feeds an inverse" with scenarios {
   expected = """
     == Moodle ==
       Housed in  Room 101  from Runs on > Located in
@@ -608,7 +608,7 @@ test "a chain may end in a value that isn't a page, and contradict a stated one"
   })
 }
 
-test "why follows the chain with the fewest stated facts" with scenarios {
+test "why follows the derivation with the fewest stated facts" with scenarios {
   expected = """
     == Moodle ==
       Depends on::Atlas (inferred)

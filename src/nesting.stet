@@ -11,7 +11,7 @@ fn links_in(facts: [Fact], nested: Set<Term>) -> Map<Slot, List<Term>> {
     invariant are_links_in(links, facts[..done], nested)
 
     Triple { subject, property, value } = fact.triple
-    if nested.has(property) and fact.reason is not :chain(_, _) and subject != value {
+    if nested.has(property) and fact.reason is not :transitive(_, _) and subject != value {
       links.get_or_insert(slot_of(fact), []).push(value)
     }
   }

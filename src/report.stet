@@ -27,8 +27,8 @@ fn origin(wiki: Wiki, at: Size) -> Text {
       .keys()
       .join(", ")
     :inverse(source) => "inverse of {property_of(wiki, source)}"
-    :chain(first, _) => "through {value_of(wiki, first)}"
-    :mixed(_, path) => "from {titles.steps_text(wiki.steps_of(path.value))}"
+    :transitive(first, _) => "through {value_of(wiki, first)}"
+    :chain(_, path) => "from {titles.steps_text(wiki.steps_of(path.value))}"
   }
 }
 

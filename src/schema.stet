@@ -77,7 +77,7 @@ pub type Schema {
   pub readonly transitive: Map<Text, Declaration> = Map(),
   pub readonly single_valued: Map<Text, Declaration> = Map(),
   pub readonly nested: Map<Text, Declaration> = Map(),
-  pub readonly mixed: Map<(Text, List<Text>), Declaration> = Map(),  // By property and steps.
+  pub readonly chains: Map<(Text, List<Text>), Declaration> = Map(),  // By property and steps.
 }
 
 // Whether the rules are just those that the declarations make.
@@ -112,7 +112,7 @@ spec fn Schema.types_fit(self, property: Str, steps: [Text]) -> Bool {
 }
 
 spec fn Schema.has_chains_of(self, declarations: [Declaration]) -> Bool {
-  (every (property, steps), declaration in @mixed {
+  (every (property, steps), declaration in @chains {
     declarations.has(declaration)
       and declaration.property == property
       and declaration.setting is :follows_from(declared)
@@ -121,7 +121,7 @@ spec fn Schema.has_chains_of(self, declarations: [Declaration]) -> Bool {
   })
     and every declaration in declarations {
       if declaration.setting is :follows_from(steps) and @types_fit(declaration.property, steps) {
-        @mixed.has((declaration.property, steps))
+        @chains.has((declaration.property, steps))
       }
     }
 }
@@ -162,7 +162,7 @@ pub fn Schema.type_of(self, property: Str) -> Type {
 }
 
 // Only a page can be the subject of a fact, so only links between pages can be turned round or
-// chained. Warns if one of these properties holds something else.
+// joined. Warns if one of these properties holds something else.
 fn Schema.links_pages(
   self,
   properties: [Text],
@@ -283,7 +283,7 @@ pub fn Schema.of(declarations: [Declaration], edit warnings: List<Warning>) -> S
         schema.single_valued[property] = declaration
       }
       :follows_from(steps) => if schema.fits_along(property, steps, source, edit warnings) {
-        _ = schema.mixed.get_or_insert((property, steps), declaration)
+        _ = schema.chains.get_or_insert((property, steps), declaration)
       }
     }
   }

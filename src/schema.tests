@@ -30,7 +30,7 @@ test "the first of two declarations counts" {
   expect schema.type_of("P") == :date and schema.type_of("Q") == :page
 }
 
-test "only links between pages have inverses and chains, wherever the type is declared" {
+test "only links between pages have inverses or are transitive, wherever the type is declared" {
   rule: (Str, Setting) = each(
     ("N", Setting.transitive(true)),
     ("N", Setting.inverse_of("P")),
@@ -57,7 +57,7 @@ test "a chain leads through pages to its property's type, wherever the types are
     ("T", :has_type(:text)),
   ])
   warning = "a declaration is ignored, since the types along {steps.join(" > ")} don't fit"
-  expect schema.mixed.has((property, steps)) == fits
+  expect schema.chains.has((property, steps)) == fits
   expect warnings == if fits { [] } else { [warning] }
 }
 

@@ -1,4 +1,4 @@
-// Follows mixed chains a step at a time. Paths that have come equally far between the same two
+// Follows chains a step at a time. Paths that have come equally far between the same two
 // pages are one trail, so the work doesn't grow with the number of paths.
 part of inference
 
@@ -23,7 +23,7 @@ fn Trails.of(rules: Rules) -> Trails {
   claim result.progress.last_steps.is_empty() and result.progress.later.offers.is_empty()
 
   var starts = Map<Term, List<Size>>()
-  for rule, chain in rules.mixed {
+  for rule, chain in rules.chains {
     for step in chain.steps { _ = starts.get_or_insert(step, []) }
     starts[chain.steps[0]].push(rule)
   }
@@ -33,7 +33,7 @@ fn Trails.of(rules: Rules) -> Trails {
 
 // The fact that a trail shows, if it has taken all its steps.
 fn Trail.conclusion(self, rules: Rules) -> Triple? {
-  chain = rules.mixed[@rule]
+  chain = rules.chains[@rule]
   if @done < chain.steps.size { return none }
   Triple { subject: @start, property: chain.property, value: @end }
 }
@@ -90,15 +90,15 @@ fn Trails.take_in(edit self, found: Found, lengths: [Length], at: Size) {
 // The facts along a trail, given the last of them.
 fn Progress.path(self, found: Found, trail: Trail, last: Size) -> List<Size> {
   proved require @is_sound(found) and @ends_with(found, trail, last)
-  proved require trail.done == found.rules.mixed[trail.rule].steps.size
-  claim is_path(result, found.rules.mixed[trail.rule].steps, trail.start, trail.end, found.facts)
+  proved require trail.done == found.rules.chains[trail.rule].steps.size
+  claim is_path(result, found.rules.chains[trail.rule].steps, trail.start, trail.end, found.facts)
 
   var path = List.filled(trail.done, last)
   for done in reverse 1..trail.done {
     invariant path.size == trail.done and path[trail.done - 1] == last
     invariant every step in done - 1..trail.done {
       path[step] < found.facts.size
-        and found.facts[path[step]].triple.property == found.rules.mixed[trail.rule].steps[step]
+        and found.facts[path[step]].triple.property == found.rules.chains[trail.rule].steps[step]
     }
 
     invariant every step in done..trail.done {
@@ -130,7 +130,7 @@ fn Trails.keep(
   proved require are_starts(@starts, found.rules) and @has_steps(found, lengths.size)
   proved require @has_waiting(found.rules) and @progress.is_sound(found)
   proved require @progress.ends_with(found, trail, last)
-  proved require trail.done < found.rules.mixed[trail.rule].steps.size
+  proved require trail.done < found.rules.chains[trail.rule].steps.size
   claim @has_waiting(found.rules) and @progress.is_sound(found)
   claim identical(@starts, old @starts) and identical(@onward, old @onward)
   claim every other: Trail {
@@ -140,7 +140,7 @@ fn Trails.keep(
   claim every other, _ in (old @progress).later.offers { @progress.later.offers.has(other) }
   claim every at in 0..lengths.size { @progress.has_tried(found, trail, found.facts[at].triple) }
 
-  next = (trail.end, found.rules.mixed[trail.rule].steps[trail.done])
+  next = (trail.end, found.rules.chains[trail.rule].steps[trail.done])
   @progress.last_steps[trail] = last
   @waiting.get_or_insert(next, []).push((trail, length))
   spec kept = @progress
@@ -165,7 +165,7 @@ fn Trails.follow_one(edit self, edit found: Found, lengths: [Length], length: Le
   (trail, last) = @progress.later.take_due(length) else return false
   prove @progress.is_sound(found) and @progress.ends_with(found, trail, last)
   if trail.conclusion(found.rules) is some(triple) {
-    found.add(triple, :mixed(trail.rule, Frozen.of(@progress.path(found, trail, last))))
+    found.add(triple, :chain(trail.rule, Frozen.of(@progress.path(found, trail, last))))
   } else {
     @keep(found, lengths, trail, last, length)
   }

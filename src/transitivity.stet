@@ -1,5 +1,5 @@
-// Joins the facts of transitive properties. A chain only ever grows by one link, which is a fact
-// that wasn't itself found this way. Joining two long chains would find nothing more, and would
+// Joins the facts of transitive properties. A fact is only ever joined to a link, which is a fact
+// that wasn't itself found this way. Joining two joined facts would find nothing more, and would
 // take cubic time.
 part of inference
 
@@ -11,7 +11,7 @@ type Links {
   extended: Size = 0,     // So many facts have been joined to the links that go on from them.
 
   // The first `indexed` facts, by their value. Only a link that's found late needs them, so a wiki
-  // without mixed chains never fills this in.
+  // without chains never fills this in.
   arrivals: Index = Map(),
   indexed: Size = 0,
 
@@ -20,7 +20,7 @@ type Links {
 
 fn offer_join(edit later: Joins, found: Found, lengths: [Length], first: Size, link: Size) {
   proved require first < found.facts.size and link < found.facts.size and are_sound(later, found)
-  proved require do_chain(found.rules, found.facts[first].triple, found.facts[link].triple)
+  proved require can_join(found.rules, found.facts[first].triple, found.facts[link].triple)
   claim are_sound(later, found)
   claim is_expected(later, found, join_of(found.facts[first], found.facts[link]))
   claim every triple, _ in (old later).offers { later.offers.has(triple) }
@@ -53,7 +53,7 @@ fn Links.take_in(edit self, found: Found, lengths: [Length], at: Size) {
   claim @covers(found, at + 1)
 
   Fact { triple, reason } = found.facts[at]
-  if reason is :chain(_, _) or not found.rules.transitive.has(triple.property) { return }
+  if reason is :transitive(_, _) or not found.rules.transitive.has(triple.property) { return }
   @onward.get_or_insert((triple.subject, triple.property), []).push(at)
   @index_arrivals(found)
   arrivals = @arrivals.get((triple.subject, triple.property)) else return
@@ -86,7 +86,7 @@ fn Links.extend(edit self, edit found: Found, lengths: [Length]) {
 
     // Nothing that's still to be found can be shorter than the next round's facts.
     if lengths[link] == 1 {
-      found.add(Triple { ..triple, value: found.facts[link].triple.value }, :chain(at, link))
+      found.add(Triple { ..triple, value: found.facts[link].triple.value }, :transitive(at, link))
     } else {
       offer_join(edit @later, found, lengths, at, link)
     }
@@ -109,6 +109,6 @@ fn Links.add_due(edit self, edit found: Found, lengths: [Length], length: Length
     invariant extends(found, old found) and are_sound(@later, found)
     invariant every offered, _ in (old @later).offers { is_expected(@later, found, offered) }
 
-    found.add(triple, :chain(first, link))
+    found.add(triple, :transitive(first, link))
   }
 }

@@ -2,7 +2,7 @@
 part proofs/wiki
 
 import ./contradictions { Disputes }
-import ./inference { Fact, MixedChain, Rules, Term, Triple }
+import ./inference { Chain, Fact, Rules, Term, Triple }
 import ./names { Names }
 import ./pages { Annotation, Page, Source, Warning }
 import ./schema { Declaration, Keyword, Schema }
@@ -48,7 +48,7 @@ fn Terms.of(all: [Page], stated: [Statement], declared: Schema) -> Terms {
   for page in all { texts.add(page.title) }
   for keyword in Keyword.all { texts.add(keyword.title) }
   for (property, _), _ in declared.inverses { texts.add(property) }
-  for (_, steps), _ in declared.mixed { texts.extend(steps) }
+  for (_, steps), _ in declared.chains { texts.extend(steps) }
   for statement in stated {
     texts.extend([statement.subject, statement.property, statement.value])
   }
@@ -81,10 +81,10 @@ fn Terms.of_properties(self, declared: Map<Text, Declaration>) -> Set<Term> {
   found
 }
 
-fn mixed_chains_of(declared: Schema, terms: Terms) -> List<MixedChain> {
+fn chains_of(declared: Schema, terms: Terms) -> List<Chain> {
   claim are_chains_of(result, declared, terms)
 
-  declared.mixed.keys().map(((property, steps)) => MixedChain {
+  declared.chains.keys().map(((property, steps)) => Chain {
     steps: steps.map(step => terms.number(step)),
     property: terms.number(property),
   })
@@ -117,7 +117,7 @@ fn rules_of(declared: Schema, terms: Terms) -> Rules {
   Rules {
     inverses,
     transitive: terms.of_properties(declared.transitive),
-    mixed: mixed_chains_of(declared, terms),
+    chains: chains_of(declared, terms),
   }
 }
 
@@ -311,7 +311,7 @@ pub fn Wiki.evidence_of_rule(self, declaration: Declaration) -> List<Source> {
   without_repeats([declaration.source] + @redirects_from(declaration.aliases))
 }
 
-// The properties of the facts along a mixed chain.
+// The properties of the facts along a chain.
 pub fn Wiki.steps_of(self, path: [Size]) -> List<Text> {
   path.map(at => @text(@facts[at].triple.property))
 }
@@ -322,8 +322,8 @@ fn Wiki.rule_behind(self, at: Size) -> read Declaration? {
   match @facts[at].reason {
     :stated => none
     :inverse(source) => @schema.inverses[(property, @text(@facts[source].triple.property))]
-    :chain(_, _) => @schema.transitive[property]
-    :mixed(_, path) => @schema.mixed[(property, @steps_of(path.value))]
+    :transitive(_, _) => @schema.transitive[property]
+    :chain(_, path) => @schema.chains[(property, @steps_of(path.value))]
   }
 }
 
@@ -334,7 +334,7 @@ fn Wiki.type_behind(self, at: Size) -> read Declaration? {
   @schema.types[property]
 }
 
-// What a fact rests on: the marked sentences along its chain, then the declarations that were
+// What a fact rests on: the marked sentences along its derivation, then the declarations that were
 // applied to them, and then the redirects that were followed in either.
 pub fn Wiki.evidence(self, goal: Size) -> List<Source> {
   var marked = List<Source>(), declared = List<Source>(), aliases = Set<Text>()

@@ -21,7 +21,7 @@ fn campus() -> Wiki {
 expect campus().box_titles() == ["Campus", "Hall", "Property:In", "Room"]
 expect campus().facts_of("Nowhere").is_empty()
 
-test "a fact is traced through a redirect, an inverse and a chain" {
+test "a fact is traced through a redirect, an inverse and transitivity" {
   wiki = campus()
   facts = wiki.facts_of("Room")
   expect facts.map(at => wiki.describe(at)) == ["Property:In=Campus", "Property:In=Hall"]
@@ -51,7 +51,7 @@ test "a trace has the redirects in its declarations, and the type that its value
     == ["[[Cores::1,024]]", "[[Has type::Number]]"]
 }
 
-test "a mixed chain is traced in its order, then by its declarations, types and redirects" {
+test "a chain is traced in its order, then by its declarations, types and redirects" {
   wiki = wiki_of([
     ("Property:Call", "[[Has type::Text]]\n\n[[Follows from::Owner > Tel]]"),
     ("Property:Tel", "#REDIRECT [[Property:Phone]]"),

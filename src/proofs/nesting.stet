@@ -49,7 +49,7 @@ pub spec fn has_just_bad_nestings(found: Disputes, facts: [Fact], nested: Set<Te
   }
 }
 
-// Whether the nested properties have all their chains, each made of two earlier facts.
+// Whether the nested properties have all that transitivity gives, each from two earlier facts.
 pub spec fn are_closed(facts: [Fact], nested: Set<Term>) -> Bool {
   (every first in facts {
     every second in facts {
@@ -61,7 +61,7 @@ pub spec fn are_closed(facts: [Fact], nested: Set<Term>) -> Bool {
     }
   })
     and every at, fact in facts {
-      if nested.has(fact.triple.property) and fact.reason is :chain(first, second) {
+      if nested.has(fact.triple.property) and fact.reason is :transitive(first, second) {
         first < at
           and second < at
           and facts[first].triple == Triple { ..fact.triple, value: facts[second].triple.subject }
@@ -83,7 +83,7 @@ pub proof fn derived_facts_are_closed(
 
 spec fn is_link(fact: Fact, nested: Set<Term>) -> Bool {
   nested.has(fact.triple.property)
-    and fact.reason is not :chain(_, _)
+    and fact.reason is not :transitive(_, _)
     and fact.triple.subject != fact.triple.value
 }
 
@@ -129,7 +129,7 @@ proof fn one_link_out_is_enough(
   claim outer.has(Triple { ..facts[at].triple, subject: page })
   decreases at
 
-  if facts[at].reason is :chain(first, second) {
+  if facts[at].reason is :transitive(first, second) {
     next = if facts[first].triple.value == facts[at].triple.value { first } else { second }
     one_link_out_is_enough(outer, facts, nested, page, next)
   }

@@ -5,10 +5,10 @@ part of inference
 spec fn are_starts(starts: Map<Term, List<Size>>, rules: Rules) -> Bool {
   (every property, listed in starts {
     every rule in listed {
-      rule < rules.mixed.size and rules.mixed[rule].steps[0] == property
+      rule < rules.chains.size and rules.chains[rule].steps[0] == property
     }
   })
-    and every rule, chain in rules.mixed {
+    and every rule, chain in rules.chains {
       (every step in chain.steps { starts.has(step) })
         and starts.get(chain.steps[0]) is some(listed)
         and listed.has(rule)
@@ -32,9 +32,9 @@ spec fn Trails.has_steps(self, found: Found, count: Int) -> Bool {
 }
 
 spec fn Trail.goes_on_by(self, triple: Triple, rules: Rules) -> Bool {
-  @rule < rules.mixed.size
-    and @done < rules.mixed[@rule].steps.size
-    and rules.mixed[@rule].steps[@done] == triple.property
+  @rule < rules.chains.size
+    and @done < rules.chains[@rule].steps.size
+    and rules.chains[@rule].steps[@done] == triple.property
     and @end == triple.subject
 }
 
@@ -53,19 +53,19 @@ spec fn Progress.ends_with(self, found: Found, trail: Trail, last: Size) -> Bool
 
 spec fn Progress.is_sound(self, found: Found) -> Bool {
   (every trail, last in @last_steps {
-    @ends_with(found, trail, last) and trail.done < found.rules.mixed[trail.rule].steps.size
+    @ends_with(found, trail, last) and trail.done < found.rules.chains[trail.rule].steps.size
   }) and every trail, (last, _) in @later.offers { @ends_with(found, trail, last) }
 }
 
 spec fn Progress.expects(self, found: Found, trail: Trail) -> Bool {
   @later.offers.has(trail)
-    or (trail.rule < found.rules.mixed.size
-      and if trail.done < found.rules.mixed[trail.rule].steps.size {
+    or (trail.rule < found.rules.chains.size
+      and if trail.done < found.rules.chains[trail.rule].steps.size {
         @last_steps.has(trail)
       } else {
         found.known.has(Triple {
           subject: trail.start,
-          property: found.rules.mixed[trail.rule].property,
+          property: found.rules.chains[trail.rule].property,
           value: trail.end,
         })
       })
@@ -100,9 +100,9 @@ spec fn Trails.has_waiting(self, rules: Rules) -> Bool {
     }
   })
     and every trail, _ in @progress.last_steps {
-      trail.rule < rules.mixed.size
-        and trail.done < rules.mixed[trail.rule].steps.size
-        and @waiting.get((trail.end, rules.mixed[trail.rule].steps[trail.done])) is some(entries)
+      trail.rule < rules.chains.size
+        and trail.done < rules.chains[trail.rule].steps.size
+        and @waiting.get((trail.end, rules.chains[trail.rule].steps[trail.done])) is some(entries)
         and any entry in entries { entry.0 == trail }
     }
 }
@@ -131,8 +131,8 @@ proof fn path_is_followed(
   done: Size,
 ) {
   require progress.has_tried_all(found, found.facts.size), progress.later.offers.is_empty()
-  require rule < found.rules.mixed.size, 1 <= done <= path.size
-  require is_path(path, found.rules.mixed[rule].steps, triple.subject, triple.value, found.facts)
+  require rule < found.rules.chains.size, 1 <= done <= path.size
+  require is_path(path, found.rules.chains[rule].steps, triple.subject, triple.value, found.facts)
   claim progress.expects(found, Trail {
     rule,
     done,
@@ -154,9 +154,9 @@ proof fn path_is_followed(
 
 proof fn every_path_is_followed(trails: Trails, found: Found) {
   require trails.covers(found, found.facts.size), trails.progress.later.offers.is_empty()
-  claim every chain in found.rules.mixed { has_all_along(found.facts, chain) }
+  claim every chain in found.rules.chains { has_all_along(found.facts, chain) }
 
-  prove every rule, chain in found.rules.mixed {
+  prove every rule, chain in found.rules.chains {
     every path: List<Size> {
       every triple: Triple {
         if triple.property == chain.property

@@ -1,9 +1,9 @@
-// Why `Links` misses no chain, though it only ever adds one link to the end of a fact. Each method
+// Why `Links` misses no join, though it only ever adds one link to the end of a fact. Each method
 // keeps `covers` true of the facts that have been taken in, which are the first `count`.
 part of inference
 
 spec fn is_link(fact: Fact, rules: Rules) -> Bool {
-  fact.reason is not :chain(_, _) and rules.transitive.has(fact.triple.property)
+  fact.reason is not :transitive(_, _) and rules.transitive.has(fact.triple.property)
 }
 
 spec fn lists(index: Index, page: Term, property: Term, at: Int) -> Bool {
@@ -51,7 +51,7 @@ spec fn are_sound(later: Joins, found: Found) -> Bool {
   every triple, ((first, link), _) in later.offers {
     first < found.facts.size
       and link < found.facts.size
-      and do_chain(found.rules, found.facts[first].triple, found.facts[link].triple)
+      and can_join(found.rules, found.facts[first].triple, found.facts[link].triple)
       and triple == join_of(found.facts[first], found.facts[link])
   }
 }
@@ -64,7 +64,7 @@ spec fn has_joins(later: Joins, found: Found, extended: Int, count: Int) -> Bool
   extended <= count <= found.facts.size and every first in 0..extended {
     every link in 0..count {
       if is_link(found.facts[link], found.rules)
-          and do_chain(found.rules, found.facts[first].triple, found.facts[link].triple) {
+          and can_join(found.rules, found.facts[first].triple, found.facts[link].triple) {
         is_expected(later, found, join_of(found.facts[first], found.facts[link]))
       }
     }
@@ -85,15 +85,15 @@ proof fn new_facts_leave_links_alone(links: Links, before: Found, after: Found, 
   claim links.covers(after, count)
 }
 
-// Joining a chain to a fact comes to the same as joining its two parts in turn.
+// To add a joined fact to another comes to the same as adding its two parts in turn.
 proof fn join_is_known(links: Links, found: Found, first: Triple, second: Int) {
   require links.covers(found, found.facts.size), links.extended == found.facts.size
   require links.later.offers.is_empty(), found.known.has(first)
-  require 0 <= second < found.facts.size, do_chain(found.rules, first, found.facts[second].triple)
+  require 0 <= second < found.facts.size, can_join(found.rules, first, found.facts[second].triple)
   claim found.known.has(Triple { ..first, value: found.facts[second].triple.value })
   decreases second
 
-  if found.facts[second].reason is :chain(near, far) {
+  if found.facts[second].reason is :transitive(near, far) {
     join_is_known(links, found, first, near)
     join_is_known(links, found, Triple { ..first, value: found.facts[near].triple.value }, far)
   }
@@ -104,7 +104,7 @@ proof fn one_link_at_a_time_is_enough(links: Links, found: Found) {
   require links.later.offers.is_empty()
   claim every first in found.facts {
     every at, second in found.facts {
-      if do_chain(found.rules, first.triple, second.triple) {
+      if can_join(found.rules, first.triple, second.triple) {
         found.known.has(Triple { ..first.triple, value: second.triple.value })
       }
     }

@@ -23,9 +23,9 @@ spec fn Terms.are_properties_of(self, found: Set<Term>, declared: Map<Text, Decl
 }
 
 // The chains are the schema's, in its order.
-spec fn are_chains_of(chains: [MixedChain], declared: Schema, terms: Terms) -> Bool {
-  chains.size == declared.mixed.size and every rule, chain in chains {
-    (property, steps) = declared.mixed.key_at(rule)
+spec fn are_chains_of(chains: [Chain], declared: Schema, terms: Terms) -> Bool {
+  chains.size == declared.chains.size and every rule, chain in chains {
+    (property, steps) = declared.chains.key_at(rule)
     terms.names(chain.property, property) and terms.names_all(chain.steps, steps)
   }
 }
@@ -36,7 +36,7 @@ spec fn Terms.names_all(self, terms: [Term], texts: [Text]) -> Bool {
 
 spec fn are_rules_of(rules: Rules, declared: Schema, terms: Terms) -> Bool {
   terms.are_properties_of(rules.transitive, declared.transitive)
-    and are_chains_of(rules.mixed, declared, terms)
+    and are_chains_of(rules.chains, declared, terms)
     and (every one, others in rules.inverses {
       every other in others {
         one < terms.texts.size
