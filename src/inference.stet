@@ -181,44 +181,44 @@ pub fn derive(stated: [Triple], rules: Rules) -> List<Fact> {
   for triple in stated { found.add(triple, :stated) }
 
   // Each round takes in the facts of one length, so each is first found by a shortest derivation.
-  var links = Links {}, trails = Trails.of(rules), lengths = List<Length>(), length: Length = 1
+  var joiner = Joiner {}, trails = Trails.of(rules), lengths = List<Length>(), length: Length = 1
   spec base = found
   loop {
     invariant extends(found, base) and found.has_turned(lengths.size)
-    invariant links.covers(found, lengths.size) and trails.covers(found, lengths.size)
+    invariant joiner.covers(found, lengths.size) and trails.covers(found, lengths.size)
 
     spec at_start = found
-    links.add_due(edit found, lengths, length)
+    joiner.add_due(edit found, lengths, length)
     proof new_facts_leave_trails_alone(trails, at_start, found, lengths.size)
     loop {
       invariant extends(found, base) and found.has_turned(lengths.size)
-      invariant links.covers(found, lengths.size) and trails.covers(found, lengths.size)
+      invariant joiner.covers(found, lengths.size) and trails.covers(found, lengths.size)
 
       spec before = found
       trails.follow_due(edit found, lengths, length)
       at = lengths.size
-      proof new_facts_leave_links_alone(links, before, found, at)
+      proof new_facts_leave_joiner_alone(joiner, before, found, at)
       if at == found.facts.size { break }
       lengths.push(length)
       spec unturned = found
       found.add_inverses(at)
-      proof new_facts_leave_links_alone(links, unturned, found, at)
+      proof new_facts_leave_joiner_alone(joiner, unturned, found, at)
       proof new_facts_leave_trails_alone(trails, unturned, found, at)
-      links.take_in(found, lengths, at)
+      joiner.take_in(found, lengths, at)
       trails.take_in(found, lengths, at)
     }
 
     spec at_end = found
-    links.extend_all(edit found, lengths)
+    joiner.extend_all(edit found, lengths)
     proof new_facts_leave_trails_alone(trails, at_end, found, lengths.size)
     if lengths.size < found.facts.size {
       length = agenda.joined(length, 1)
-    } else if links.later.offers.is_empty() and trails.progress.later.offers.is_empty() {
-      proof one_link_at_a_time_is_enough(links, found)
+    } else if joiner.later.offers.is_empty() and trails.progress.later.offers.is_empty() {
+      proof one_link_at_a_time_is_enough(joiner, found)
       proof every_path_is_followed(trails, found)
       return found.facts
     } else {
-      length = min(links.later.next_length(), trails.progress.later.next_length())
+      length = min(joiner.later.next_length(), trails.progress.later.next_length())
     }
   }
 }

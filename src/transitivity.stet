@@ -6,7 +6,7 @@ part of inference
 // The facts that two others would give, and the positions of those two.
 type Joins = Agenda<Triple, (Size, Size)>
 
-type Links {
+type Joiner {
   onward: Index = Map(),  // The links, by their subject.
   extended: Size = 0,     // So many facts have been joined to the links that go on from them.
 
@@ -30,9 +30,9 @@ fn offer_join(edit later: Joins, found: Found, lengths: [Length], first: Size, l
   later.offer(triple, (first, link), agenda.joined(lengths[first], lengths[link]))
 }
 
-fn Links.index_arrivals(edit self, found: Found) {
+fn Joiner.index_arrivals(edit self, found: Found) {
   proved require @indexed <= @extended and are_arrivals(@arrivals, found, @indexed)
-  claim identical(self, Links { ..old self, arrivals: @arrivals, indexed: @extended })
+  claim identical(self, Joiner { ..old self, arrivals: @arrivals, indexed: @extended })
   claim are_arrivals(@arrivals, found, @indexed)
 
   while @indexed < @extended {
@@ -48,7 +48,7 @@ fn Links.index_arrivals(edit self, found: Found) {
 }
 
 // If a new fact is a link, joins it to the facts that were extended before it was found.
-fn Links.take_in(edit self, found: Found, lengths: [Length], at: Size) {
+fn Joiner.take_in(edit self, found: Found, lengths: [Length], at: Size) {
   proved require at < found.facts.size and @covers(found, at)
   claim @covers(found, at + 1)
 
@@ -68,7 +68,7 @@ fn Links.take_in(edit self, found: Found, lengths: [Length], at: Size) {
 }
 
 // Joins the next fact to the links that go on from it.
-fn Links.extend(edit self, edit found: Found, lengths: [Length]) {
+fn Joiner.extend(edit self, edit found: Found, lengths: [Length]) {
   proved require @extended < lengths.size and @covers(found, lengths.size)
   claim extends(found, old found) and @covers(found, lengths.size)
   claim @extended == old @extended + 1
@@ -94,14 +94,14 @@ fn Links.extend(edit self, edit found: Found, lengths: [Length]) {
 }
 
 // Extends each fact of the round that has just ended.
-fn Links.extend_all(edit self, edit found: Found, lengths: [Length]) {
+fn Joiner.extend_all(edit self, edit found: Found, lengths: [Length]) {
   proved require @covers(found, lengths.size)
   claim extends(found, old found) and @covers(found, lengths.size) and @extended == lengths.size
 
   while @extended < lengths.size { @extend(edit found, lengths) }
 }
 
-fn Links.add_due(edit self, edit found: Found, lengths: [Length], length: Length) {
+fn Joiner.add_due(edit self, edit found: Found, lengths: [Length], length: Length) {
   proved require @covers(found, lengths.size)
   claim extends(found, old found) and @covers(found, lengths.size)
 

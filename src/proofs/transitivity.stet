@@ -1,4 +1,4 @@
-// Why `Links` misses no join, though it only ever adds one link to the end of a fact. Each method
+// Why `Joiner` misses no join, though it only ever adds one link to the end of a fact. Each method
 // keeps `covers` true of the facts that have been taken in, which are the first `count`.
 part of inference
 
@@ -71,7 +71,7 @@ spec fn has_joins(later: Joins, found: Found, extended: Int, count: Int) -> Bool
   }
 }
 
-spec fn Links.covers(self, found: Found, count: Int) -> Bool {
+spec fn Joiner.covers(self, found: Found, count: Int) -> Bool {
   opaque
   @indexed <= @extended
     and are_onward_links(@onward, found, count)
@@ -80,28 +80,28 @@ spec fn Links.covers(self, found: Found, count: Int) -> Bool {
     and has_joins(@later, found, @extended, count)
 }
 
-proof fn new_facts_leave_links_alone(links: Links, before: Found, after: Found, count: Int) {
-  require links.covers(before, count), extends(after, before)
-  claim links.covers(after, count)
+proof fn new_facts_leave_joiner_alone(joiner: Joiner, before: Found, after: Found, count: Int) {
+  require joiner.covers(before, count), extends(after, before)
+  claim joiner.covers(after, count)
 }
 
 // To add a joined fact to another comes to the same as adding its two parts in turn.
-proof fn join_is_known(links: Links, found: Found, first: Triple, second: Int) {
-  require links.covers(found, found.facts.size), links.extended == found.facts.size
-  require links.later.offers.is_empty(), found.known.has(first)
+proof fn join_is_known(joiner: Joiner, found: Found, first: Triple, second: Int) {
+  require joiner.covers(found, found.facts.size), joiner.extended == found.facts.size
+  require joiner.later.offers.is_empty(), found.known.has(first)
   require 0 <= second < found.facts.size, can_join(found.rules, first, found.facts[second].triple)
   claim found.known.has(Triple { ..first, value: found.facts[second].triple.value })
   decreases second
 
   if found.facts[second].reason is :transitive(near, far) {
-    join_is_known(links, found, first, near)
-    join_is_known(links, found, Triple { ..first, value: found.facts[near].triple.value }, far)
+    join_is_known(joiner, found, first, near)
+    join_is_known(joiner, found, Triple { ..first, value: found.facts[near].triple.value }, far)
   }
 }
 
-proof fn one_link_at_a_time_is_enough(links: Links, found: Found) {
-  require links.covers(found, found.facts.size), links.extended == found.facts.size
-  require links.later.offers.is_empty()
+proof fn one_link_at_a_time_is_enough(joiner: Joiner, found: Found) {
+  require joiner.covers(found, found.facts.size), joiner.extended == found.facts.size
+  require joiner.later.offers.is_empty()
   claim every first in found.facts {
     every at, second in found.facts {
       if can_join(found.rules, first.triple, second.triple) {
@@ -109,6 +109,6 @@ proof fn one_link_at_a_time_is_enough(links: Links, found: Found) {
       }
     }
   } by {
-    join_is_known(links, found, first.triple, at)
+    join_is_known(joiner, found, first.triple, at)
   }
 }
