@@ -205,25 +205,65 @@ fn Schema.fits_along(
   false
 }
 
+// What a setting decides for its property, unless a property may have several of its kind.
+fn Setting.decides(self) -> Keyword? {
+  match self {
+    :has_type(_) => :has_type
+    :transitive(_) => :transitive
+    :single_valued(_) => :single_valued
+    :nested(_) => :nested
+    :inverse_of(_) | :follows_from(_) => none
+  }
+}
+
+spec fn are_overruled(positions: Set<Size>, declarations: [Declaration]) -> Bool {
+  every at, declaration in declarations {
+    keyword = declaration.setting.keyword()
+    positions.has(at)
+      == (keyword is not :inverse_of | :follows_from
+        and first_of(declarations[..at], declaration.property, keyword) is not none)
+  }
+}
+
+// The positions of the declarations that don't count, since an earlier one has decided the same.
+fn overruled_in(declarations: [Declaration]) -> Set<Size> {
+  claim are_overruled(result, declarations)
+
+  var overruled = Set<Size>(), decided = Set<(Text, Keyword)>()
+  for at, declaration in declarations {
+    invariant are_overruled(overruled, declarations[..at]) and every done in overruled { done < at }
+    invariant every name: Text {
+      every keyword: Keyword {
+        decided.has((name, keyword))
+          == (keyword is not :inverse_of | :follows_from
+            and first_of(declarations[..at], name, keyword) is not none)
+      }
+    }
+
+    matter = declaration.setting.decides() else continue
+    if not decided.add((declaration.property, matter)) { overruled.add(at) }
+  }
+
+  overruled
+}
+
 // This has to come last, since it depends on what else is declared of a property.
 fn Schema.nested_in(
   self,
   declarations: [Declaration],
+  overruled: Set<Size>,
   edit warnings: List<Warning>,
 ) -> Map<Text, Declaration> {
+  proved require are_overruled(overruled, declarations)
   claim @are_nested(result, declarations)
   claim (old warnings).is_prefix_of(warnings)
 
-  var nested = Map<Text, Declaration>(), decided = Set<Text>()
+  var nested = Map<Text, Declaration>()
   for done, declaration in declarations {
     invariant @are_nested(nested, declarations[..done]) and (old warnings).is_prefix_of(warnings)
-    invariant every name: Text {
-      decided.has(name) == (first_of(declarations[..done], name, :nested) is not none)
-    }
 
     Declaration { property, setting, source, .. } = declaration
-    :nested(is_on) = setting else continue
-    if not decided.add(property) or not is_on { continue }
+    if setting is not :nested(true) or overruled.has(done) { continue }
     if @transitive.has(property) and not @single_valued.has(property) {
       nested[property] = declaration
     } else {
@@ -241,32 +281,26 @@ pub fn Schema.of(declarations: [Declaration], edit warnings: List<Warning>) -> S
   claim every property, _ in result.transitive { not is_built_in(property) }
   claim (old warnings).is_prefix_of(warnings)
 
+  overruled = overruled_in(declarations)
   var schema = Schema {}
   for done, declaration in declarations {
     invariant every property: Text {
       schema.types.get(property) == first_of(declarations[..done], property, :has_type)
     }
 
-    if declaration.setting is :has_type(_) {
-      _ = schema.types.get_or_insert(declaration.property, declaration)
+    if declaration.setting is :has_type(_) and not overruled.has(done) {
+      schema.types[declaration.property] = declaration
     }
   }
 
-  var decided = Set<(Text, Keyword)>()
   spec typed = schema
   for done, declaration in declarations {
     invariant identical(schema.types, typed.types) and (old warnings).is_prefix_of(warnings)
-    invariant every name: Text {
-      decided.has((name, :transitive))
-          == (first_of(declarations[..done], name, :transitive) is not none)
-        and decided.has((name, :single_valued))
-          == (first_of(declarations[..done], name, :single_valued) is not none)
-    }
-
     invariant schema.has_rules_of(declarations[..done])
     invariant schema.has_chains_of(declarations[..done])
     invariant every name, _ in schema.transitive { not is_built_in(name) }
 
+    if overruled.has(done) { continue }
     Declaration { property, setting, source, .. } = declaration
     match setting {
       :has_type(_) | :nested(_) => {}
@@ -274,20 +308,16 @@ pub fn Schema.of(declarations: [Declaration], edit warnings: List<Warning>) -> S
         _ = schema.inverses.get_or_insert((property, other), declaration)
         _ = schema.inverses.get_or_insert((other, property), declaration)
       }
-      :transitive(is_on) => if decided.add((property, :transitive))
-          and is_on
-          and schema.links_pages([property], source, edit warnings) {
+      :transitive(is_on) => if is_on and schema.links_pages([property], source, edit warnings) {
         schema.transitive[property] = declaration
       }
-      :single_valued(is_on) => if decided.add((property, :single_valued)) and is_on {
-        schema.single_valued[property] = declaration
-      }
+      :single_valued(is_on) => if is_on { schema.single_valued[property] = declaration }
       :follows_from(steps) => if schema.fits_along(property, steps, source, edit warnings) {
         _ = schema.chains.get_or_insert((property, steps), declaration)
       }
     }
   }
 
-  schema.nested = schema.nested_in(declarations, edit warnings)
+  schema.nested = schema.nested_in(declarations, overruled, edit warnings)
   schema
 }
