@@ -138,19 +138,23 @@ fn linked_properties(keyword: Keyword, mark: Annotation) -> List<Text> {
   []
 }
 
-fn declaration_of(page: Page, mark: Annotation, names: Names) -> Declaration? {
-  claim if result is some(declaration) { is_declared_by(declaration, page, mark, names) }
-  claim (result is none) == (setting_in(page, mark, names) is none)
+// What comes of a mark that names a built-in property.
+type Reading =
+  | declares(Declaration, linked: List<Text>)  // With the properties that its value names.
+  | misplaced
+  | unreadable
 
-  keyword = try Keyword.of(resolve_property(mark.property, names))
+fn read_declaration(page: Page, mark: Annotation, keyword: Keyword, names: Names) -> Reading {
+  proved require Keyword.of(resolve_property(mark.property, names)) == keyword
+  claim if result is :declares(declaration, _) { is_declared_by(declaration, page, mark, names) }
+  claim (result is :misplaced | :unreadable) == (setting_in(page, mark, names) is none)
+
   property = names.resolve(page.title)
-  if not titles.is_property(property) { return none }
-  Declaration {
-    property,
-    setting: try parse_setting(property, keyword, mark.value, names),
-    source: mark.source,
-    aliases: aliases_in(page, mark, linked_properties(keyword, mark), names),
-  }
+  if not titles.is_property(property) { return :misplaced }
+  setting = parse_setting(property, keyword, mark.value, names) else return :unreadable
+  linked = linked_properties(keyword, mark)
+  aliases = aliases_in(page, mark, linked, names)
+  :declares(Declaration { property, setting, source: mark.source, aliases }, linked)
 }
 
 // In the order of the pages, and then of their marks.
@@ -171,7 +175,10 @@ pub fn declarations_in(all: [Page], names: Names) -> List<Declaration> {
   var found = List<Declaration>()
   for page in all {
     for mark in page.annotations {
-      if declaration_of(page, mark, names) is some(declaration) { found.push(declaration) }
+      keyword = Keyword.of(resolve_property(mark.property, names)) else continue
+      if read_declaration(page, mark, keyword, names) is :declares(declaration, _) {
+        found.push(declaration)
+      }
     }
   }
 
@@ -198,26 +205,28 @@ fn Collector.add_declaration(edit self, page: Page, mark: Annotation, keyword: K
   claim @has_added(old self, page, mark)
 
   name = titles.property_name(keyword.title)
-  property = @names.resolve(page.title)
-  if not titles.is_property(property) {
-    return @warn(mark, "a declaration is ignored, since {name} belongs on a property's page")
+  match read_declaration(page, mark, keyword, @names) {
+    :misplaced => @warn(mark, "a declaration is ignored, since {name} belongs on a property's page")
+    :unreadable =>
+      @warn(mark, "a declaration is ignored, since {name} can't be \"{titles.tidy(mark.value)}\"")
+    :declares(declaration, linked) => {
+      if declaration.setting is :follows_from(steps) {
+        for step in steps { @note_use(step, mark) }
+      }
+
+      for title in Set.of(linked) {
+        if Keyword.of(title) is none { @note_ambiguity(title, mark) }
+      }
+
+      @statements.push(Statement {
+        subject: declaration.property,
+        property: keyword.title,
+        value: setting_text(declaration.setting),
+        source: declaration.source,
+        aliases: declaration.aliases,
+      })
+    }
   }
-
-  setting = parse_setting(property, keyword, mark.value, @names) else return @warn(
-    mark,
-    "a declaration is ignored, since {name} can't be \"{titles.tidy(mark.value)}\"",
-  )
-
-  if setting is :follows_from(steps) {
-    for step in steps { @note_use(step, mark) }
-  }
-
-  linked = linked_properties(keyword, mark)
-  for title in Set.of(linked) {
-    if Keyword.of(title) is none { @note_ambiguity(title, mark) }
-  }
-
-  @state(page, mark, setting_text(setting), linked)
 }
 
 fn visible_text(written: Str) -> Text? {
