@@ -61,6 +61,9 @@ pub fn explanation(wiki: Wiki, at: Size) -> Text {
   text
 }
 
+const only_one = "Only one is allowed"
+const must_nest = "Values must be nested"
+
 fn broken_rule(wiki: Wiki, rule: Str, declaration: Declaration) -> Text {
   var text = "  {rule}\n"
   for source in wiki.evidence_of_rule(declaration) { text.add("    {cite(source)}\n") }
@@ -68,23 +71,19 @@ fn broken_rule(wiki: Wiki, rule: Str, declaration: Declaration) -> Text {
 }
 
 pub fn contradiction(wiki: Wiki, slot: Slot) -> Text {
-  property = wiki.text(slot.1)
-  name = titles.property_name(property)
   sides = wiki.contradictions[slot].sorted_by(at => wiki.facts[at].triple.value)
-
-  // Any other contradiction has at least two sides.
-  fault = if sides.size == 1 { "is inside itself by" } else { "has {sides.size} values for" }
-  var text = safe("Contradiction: {wiki.text(slot.0)} {fault} {name}") + "\n"
-  for at in sides { text.add(explanation(wiki, at)) }
-
-  // A built-in property needs no sentence to make it single-valued.
-  if wiki.schema.single_valued.get(property) is some(declaration) {
-    text.add(broken_rule(wiki, "Only one is allowed", declaration))
-  } else if wiki.schema.nested.get(property) is some(declaration) {
-    text.add(broken_rule(wiki, "Values must be nested", declaration))
+  counted = "has {sides.size} values for"
+  (fault, rule): (Str, Text) = match wiki.fault_in(slot) {
+    :several_values(none) => (counted, "")
+    :several_values(some(declared)) => (counted, broken_rule(wiki, only_one, declared))
+    :values_not_nested(declared) => (counted, broken_rule(wiki, must_nest, declared))
+    :inside_itself(declared) => ("is inside itself by", broken_rule(wiki, must_nest, declared))
   }
 
-  text
+  name = titles.property_name(wiki.text(slot.1))
+  var text = safe("Contradiction: {wiki.text(slot.0)} {fault} {name}") + "\n"
+  for at in sides { text.add(explanation(wiki, at)) }
+  text + rule
 }
 
 pub fn warning(warning: Warning) -> Text {

@@ -1,7 +1,7 @@
 // Puts the steps together: from parsed pages to all their facts, and the sentences behind each.
 part proofs/wiki
 
-import ./contradictions { Disputes }
+import ./contradictions { Disputes, Slot }
 import ./inference { Chain, Fact, Rules, Term, Triple }
 import ./names { Names }
 import ./pages { Annotation, Page, Source, Warning }
@@ -287,6 +287,22 @@ pub fn Wiki.is_disputed(self, at: Size) -> Bool {
 
   sides = @contradictions.get(contradictions.slot_of(@facts[at])) else return false
   sides.get(sides.partition_point(side => side < at)) == at
+}
+
+// What's wrong in a contradiction, with the declaration that forbids it.
+pub type Fault =
+  | several_values(read Declaration?)  // A built-in property needs none to be single-valued.
+  | values_not_nested(read Declaration)
+  | inside_itself(read Declaration)
+
+// `slot` has to be one of the contradictions.
+pub fn Wiki.fault_in(self, slot: Slot) -> Fault {
+  property = @text(slot.1)
+  nesting =
+    @schema.nested.get(property) else return :several_values(@schema.single_valued.get(property))
+
+  is_ring = @contradictions[slot].any(at => @facts[at].triple.value == slot.0)
+  if is_ring { :inside_itself(nesting) } else { :values_not_nested(nesting) }
 }
 
 // The marks that state a fact. An inferred fact has none.
