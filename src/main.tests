@@ -1,43 +1,55 @@
 // These tests run the real main on a simulated machine.
 import server/scenarios { CommandResult, main_host, run_command, start_command, write_file }
 
-fn with_wiki(scene: fn()) {
-  scenarios.run(
-    main,
-    autostart: false,
-    files: [
-      (
-        "w/Property/Runs_on.wiki",
-        "One host each [[Is single-valued::true]]. See [[Inverse of::Hosts]].",
-      ),
-      ("w/Property:In.wiki", "It nests [[Is transitive::true]]."),
-      ("w/Moodle.wiki", "Our VLE. It runs on [[Runs on::web01]].\n<!-- [[Runs on::Zeus]] -->"),
-      ("w/Web01.wiki", "#REDIRECT [[Atlas]]"),
-      ("w/Atlas.wiki", "It's in [[In::Room 1]].\n\nIt has [[Hosts::Moodle]]."),
-      ("w/Room 1.wiki", "Part of [[In::Hall]]."),
-      ("w/.NET.wiki", "Nothing yet."),
-      ("w/._Atlas.wiki", "[[In::Litter]]"),
-      ("w/.git/Old.wiki", "[[In::History]]"),
-      ("w/notes.txt", "[[In::Notes]]"),
-    ],
-    scene,
-  )
-}
+// A file's name in the wiki, and its text.
+type File = (Text, Text)
 
-// A wiki of just these pages, and one that allows a single value for Runs on.
-fn with_pages(texts: [(Text, Text)], scene: fn()) {
-  with_only(texts, () => {
-    write_file("w/Property/Runs_on.wiki", "Just [[Is single-valued::true|one]].\n")
-    scene()
-  })
-}
-
-fn with_only(texts: [(Text, Text)], scene: fn()) {
+// Runs a scene in which the folder w holds just these files.
+fn with_wiki(files: [File], scene: fn()) {
   scenarios.run(main, autostart: false, () => {
-    for (file, text) in texts { write_file("w/{file}", text) }
+    for (file, text) in files { write_file("w/{file}", text) }
     scene()
   })
 }
+
+// A small wiki with no contradiction, among some files that are no pages.
+const campus: List<File> = [
+  ("Property/Runs_on.wiki", "One host each [[Is single-valued::true]]. See [[Inverse of::Hosts]]."),
+  ("Property:In.wiki", "It nests [[Is transitive::true]]."),
+  ("Moodle.wiki", "Our VLE. It runs on [[Runs on::web01]].\n<!-- [[Runs on::Zeus]] -->"),
+  ("Web01.wiki", "#REDIRECT [[Atlas]]"),
+  ("Atlas.wiki", "It's in [[In::Room 1]].\n\nIt has [[Hosts::Moodle]]."),
+  ("Room 1.wiki", "Part of [[In::Hall]]."),
+  (".NET.wiki", "Nothing yet."),
+  ("._Atlas.wiki", "[[In::Litter]]"),
+  (".git/Old.wiki", "[[In::History]]"),
+  ("notes.txt", "[[In::Notes]]"),
+]
+
+// The property pages that several tests share.
+const runs_on_one: File = ("Property/Runs_on.wiki", "Just [[Is single-valued::true|one]].\n")
+
+const runs_on_with_inverse: File =
+  ("Property/Runs_on.wiki", "A server [[Inverse of::Hosts|hosts]] it.\n")
+
+const runs_on_one_with_inverse: File = (
+  "Property/Runs_on.wiki",
+  "A server [[Inverse of::Hosts|hosts]] it.\n\nThere's just [[Is single-valued::true|one]].\n",
+)
+
+const located_in_one_with_inverse: File =
+  ("Property/Located_in.wiki", "Just [[Is single-valued::true|one]]. See [[Inverse of::Holds]].\n")
+
+const located_in_nested: File = (
+  "Property/Located_in.wiki",
+  "It [[Is transitive::true|chains]].\n\nPlaces are [[Is nested::true|nested]].\n",
+)
+
+const located_in_nested_with_chain: File = (
+  "Property/Located_in.wiki",
+  "It [[Is transitive::true|chains]].\n\nPlaces are [[Is nested::true|nested]].\n\n"
+    + "A service is [[Follows from::Runs on > Located in|where its server is]].\n",
+)
 
 fn refusal(message: Str) -> CommandResult {
   CommandResult { exit_code: 2, stderr: "wikifacts: {message}\n" }
@@ -68,7 +80,7 @@ test "each page gets a fact box" with scenarios {
       In  Hall  Room 1.wiki:1
 
     """
-  with_wiki(() => {
+  with_wiki(campus, () => {
     expect run_command("boxes w") == CommandResult { stdout: expected }
   })
 }
@@ -84,7 +96,7 @@ test "a box flags each side of a contradiction" with scenarios {
       Runs on  Zeus  inverse of Hosts
 
     """
-  with_wiki(() => {
+  with_wiki(campus, () => {
     write_file("w/Zeus.wiki", "It has [[Hosts::Moodle]] and [[Hosts::Mail]].")
     expect run_command("boxes w moodle Mail") == CommandResult { stdout: expected }
     expect run_command("boxes w web01") == run_command("boxes w Atlas")
@@ -93,7 +105,7 @@ test "a box flags each side of a contradiction" with scenarios {
 }
 
 test "two names for one page, and a value in a comment, contradict nothing" with scenarios {
-  with_wiki(() => {
+  with_wiki(campus, () => {
     expect run_command("check w --strict")
       == CommandResult { stdout: "8 facts (1 inferred), 0 contradictions, 0 warnings\n" }
   })
@@ -114,7 +126,7 @@ test "a contradiction comes with the sentences behind both sides" with scenarios
     10 facts (2 inferred), 1 contradiction, 0 warnings
 
     """
-  with_wiki(() => {
+  with_wiki(campus, () => {
     write_file("w/Zeus.wiki", "Old. It has [[Hosts::Moodle]].")
     expect run_command("check w") == CommandResult { exit_code: 1, stdout: expected }
   })
@@ -136,11 +148,13 @@ test "a contradiction shows how its rule came to apply" with scenarios {
     4 facts (0 inferred), 1 contradiction, 0 warnings
 
     """
-  with_wiki(() => {
-    write_file("t/Property/Cores.wiki", "[[Has type::Number]]")
-    write_file("t/Property/CPUs.wiki", "#REDIRECT [[Property:Cores]]\n[[Is single-valued::true]]")
-    write_file("t/A.wiki", "[[Cores::1,000]]\n\n[[Cores::8]]")
-    expect run_command("check t") == CommandResult { exit_code: 1, stdout: expected }
+  files: List<File> = [
+    ("Property/Cores.wiki", "[[Has type::Number]]"),
+    ("Property/CPUs.wiki", "#REDIRECT [[Property:Cores]]\n[[Is single-valued::true]]"),
+    ("A.wiki", "[[Cores::1,000]]\n\n[[Cores::8]]"),
+  ]
+  with_wiki(files, () => {
+    expect run_command("check w") == CommandResult { exit_code: 1, stdout: expected }
   })
 }
 
@@ -179,34 +193,43 @@ test "every contradiction, side, sentence and warning is printed" with scenarios
 
     """
   marks = ["On::X", "On::x", "On::X|it", "on::X", "On::Y", "On::Z", "Note::a", "On::"]
-  with_wiki(() => {
-    write_file("t/Property/On.wiki", "[[Is single-valued::true]]")
-    write_file("t/Property/Note.wiki", "* [[Has type::Text]]\n* [[Has type::Date]]")
-    write_file("t/A.wiki", marks.map(mark => "* [[{mark}]]\n").join("") + "<!--")
-    expect run_command("check t") == CommandResult { exit_code: 1, stdout: report }
-    expect run_command("boxes t A") == CommandResult { stdout: box }
+  files: List<File> = [
+    ("Property/On.wiki", "[[Is single-valued::true]]"),
+    ("Property/Note.wiki", "* [[Has type::Text]]\n* [[Has type::Date]]"),
+    ("A.wiki", marks.map(mark => "* [[{mark}]]\n").join("") + "<!--"),
+  ]
+  with_wiki(files, () => {
+    expect run_command("check w") == CommandResult { exit_code: 1, stdout: report }
+    expect run_command("boxes w A") == CommandResult { stdout: box }
   })
 }
 
 test "no command prints a control character from a value or a sentence" with scenarios {
-  with_wiki(() => {
-    write_file("t/Property/P.wiki", "[[Has type::Text]] \u{1b} [[Is single-valued::true]]")
-    write_file("t/A.wiki", "[[P::\u{1b}a]] [[P::\u{1b}b]]")
-    printed = run_command(each("check t", "boxes t", "why t A")).stdout
+  files: List<File> = [
+    ("Property/P.wiki", "[[Has type::Text]] \u{1b} [[Is single-valued::true]]"),
+    ("A.wiki", "[[P::\u{1b}a]] [[P::\u{1b}b]]"),
+  ]
+  with_wiki(files, () => {
+    printed = run_command(each("check w", "boxes w", "why w A")).stdout
     expect printed.contains("\u{fffd}a") and not printed.has('\u{1b}')
   })
 }
 
 test "pages are read at any depth, but not from a hidden folder" with scenarios {
-  with_wiki(() => {
-    for file in ["A/B/C/D", "A/.old/E", "A/.#F"] { write_file("t/{file}.wiki", "") }
-    expect run_command("boxes t") == CommandResult { stdout: "== A/B/C/D ==\n  (no facts)\n" }
+  with_wiki([("A/B/C/D.wiki", ""), ("A/.old/E.wiki", ""), ("A/.#F.wiki", "")], () => {
+    expect run_command("boxes w") == CommandResult { stdout: "== A/B/C/D ==\n  (no facts)\n" }
   })
 }
 
 test "a hidden folder's page may be spelled another way, and two endings are one page"
     with scenarios {
-  with_pages([(".NET Core.wiki", ""), (".NET_Core/A.wiki", ""), (".net Core/B.wiki", "")], () => {
+  files: List<File> = [
+    runs_on_one,
+    (".NET Core.wiki", ""),
+    (".NET_Core/A.wiki", ""),
+    (".net Core/B.wiki", ""),
+  ]
+  with_wiki(files, () => {
     expect run_command("boxes w .NET_Core/A").exit_code == 0
     expect run_command("boxes w .net_Core/B") == refusal("the wiki has no page called .net_Core/B")
     write_file("w/.NET_Core/A.WIKI", "")
@@ -221,7 +244,7 @@ test "a warning only fails a strict check, and can't control the terminal" with 
     8 facts (1 inferred), 0 contradictions, 1 warning
 
     """
-  with_wiki(() => {
+  with_wiki(campus, () => {
     write_file("w/A.wiki", "\n[[In::\u{1b}[2J]]")
     expect run_command("check w") == CommandResult { stdout: expected }
     expect run_command("check w --strict") == CommandResult { exit_code: 1, stdout: expected }
@@ -237,7 +260,7 @@ test "why traces a fact to its sentences" with scenarios {
         Property:In.wiki:1: It nests [[Is transitive::true]].
 
     """
-  with_wiki(() => {
+  with_wiki(campus, () => {
     expect run_command("why w web01 in hall") == CommandResult { stdout: expected }
     expect run_command("why w Atlas In").stdout
       == expected + "  In::Room 1\n    Atlas.wiki:1: It's in [[In::Room 1]].\n"
@@ -250,7 +273,7 @@ test "why traces a fact to its sentences" with scenarios {
 }
 
 test "a wiki that can't be read in full is refused" with scenarios {
-  with_wiki(() => {
+  with_wiki(campus, () => {
     write_file("empty/notes.txt", "")
     expect run_command("boxes empty") == refusal("the folder has no .wiki files")
     expect run_command("boxes x") == refusal("\"x\": no such file or folder")
@@ -266,7 +289,7 @@ test "a wiki that can't be read in full is refused" with scenarios {
 test "a page in UTF-16 with no byte-order mark stops the run" with scenarios {
   unit = each("?\u{0}", "\u{0}?")
   page = "[[Runs on::Hera]] [[Runs on::Zeus]]".char_list().map(char => unit.replace("?", "{char}"))
-  with_pages([("Moodle.wiki", page.join(""))], () => {
+  with_wiki([runs_on_one, ("Moodle.wiki", page.join(""))], () => {
     expect run_command(each("check w", "boxes w Moodle", "why w Moodle"))
       == refusal("Moodle.wiki holds a NUL byte, so it may be UTF-16 and not UTF-8")
   })
@@ -274,7 +297,7 @@ test "a page in UTF-16 with no byte-order mark stops the run" with scenarios {
 
 test "a page or a folder that's denied stops the run" with scenarios {
   path = each("w/Moodle.wiki", "w/Property")
-  with_wiki(() => {
+  with_wiki(campus, () => {
     main_host().edit_disk(disk => { disk.denied = [path] })
     expect run_command(each("check w", "boxes w Atlas", "why w Atlas"))
       == refusal("\"w\": access is denied")  // It's the listing that fails.
@@ -283,7 +306,7 @@ test "a page or a folder that's denied stops the run" with scenarios {
 
 test "whichever disk call fails, there's the whole verdict or none, and nothing changes"
     with scenarios {
-  with_wiki(() => {
+  with_wiki(campus, () => {
     write_file("w/Zeus.wiki", "It has [[Hosts::Moodle]].")
     (files, changes) = main_host().edit_disk(disk => (copy disk.files, disk.changes_tried))
     verdict = run_command("check w")
@@ -304,7 +327,7 @@ test "whichever disk call fails, there's the whole verdict or none, and nothing 
 }
 
 test "a reader that goes away ends the tool with 141" with scenarios {
-  with_wiki(() => {
+  with_wiki(campus, () => {
     process = start_command("boxes w")
     process.close_output()
     expect process.wait_for_exit(1m) == 141
@@ -326,7 +349,8 @@ test "a placeholder in a command hides no fact" with scenarios {
       (no facts)
 
     """
-  texts: List<(Text, Text)> = [
+  files: List<File> = [
+    runs_on_one,
     (
       "A.wiki",
       "Copy it with\n cp <source> <dest>\nIt runs on [[Runs on::Zeus]].\n\n"
@@ -343,7 +367,7 @@ test "a placeholder in a command hides no fact" with scenarios {
       "Type `echo $\{HOST} [[Runs on::Zeus]]` or `cat <file> [[Runs on::Atlas]]` to try.\n",
     ),
   ]
-  with_pages(texts, () => {
+  with_wiki(files, () => {
     expect run_command("boxes w A B C D") == CommandResult { stdout: expected }
     expect run_command("check w --strict").exit_code == 0
   })
@@ -363,13 +387,14 @@ test "a page's subpages are read even if its name starts with a dot, and so is .
     4 facts (0 inferred), 1 contradiction, 0 warnings
 
     """
-  texts: List<(Text, Text)> = [
+  files: List<File> = [
+    runs_on_one,
     (".NET.wiki", "A platform.\n"),
     (".NET/Hosting.wiki", "It runs on [[Runs on::Hera]].\n\nIt runs on [[Runs on::Zeus]].\n"),
     ("Atlas.WIKI", "It runs on [[Runs on::Hera]].\n"),
     (".trash/Old.wiki", "[[Runs on::Hera]] [[Runs on::Zeus]]\n"),
   ]
-  with_pages(texts, () => {
+  with_wiki(files, () => {
     expect run_command("check w") == CommandResult { exit_code: 1, stdout: expected }
   })
 }
@@ -409,7 +434,8 @@ test "a file is read just if it's a page, and so is the file beside each hidden 
     }
   }
 
-  with_pages(files.map((_, file) => (copy file, "[[Runs on::Zeus]]")), () => {
+  written: List<File> = files.map((_, file) => (copy file, "[[Runs on::Zeus]]"))
+  with_wiki(written + [runs_on_one], () => {
     cited = run_command("boxes w").stdout.words().filter(word => word.ends_with(":1"))
     expect cited.map(place => "{place}").sorted() == expected.sorted()
   })
@@ -445,7 +471,7 @@ test "an indented line of HTML, #set and #subobject get warnings, and examples d
     1 fact (0 inferred), 0 contradictions, 3 warnings
 
     """
-  with_pages([("A.wiki", page), ("B.wiki", calls)], () => {
+  with_wiki([runs_on_one, ("A.wiki", page), ("B.wiki", calls)], () => {
     expect run_command("check w --strict") == CommandResult { exit_code: 1, stdout: expected }
   })
 }
@@ -467,7 +493,8 @@ test "nothing is asserted while the wiki's marks are switched off" with scenario
     4 facts (0 inferred), 0 contradictions, 1 warning
 
     """
-  texts: List<(Text, Text)> = [
+  files: List<File> = [
+    runs_on_one,
     ("A.wiki", "[[SMW::off]] [[Runs on::Hermes]] [[SMW::on]]\n\nIt runs on [[Runs on::Zeus]].\n"),
     (
       "B.wiki",
@@ -480,7 +507,7 @@ test "nothing is asserted while the wiki's marks are switched off" with scenario
         + "It ran on [[Runs on::Hermes]].\n",
     ),
   ]
-  with_pages(texts, () => {
+  with_wiki(files, () => {
     expect run_command("boxes w A B C") == CommandResult { stdout: boxes }
     expect run_command("check w") == CommandResult { stdout: report }
   })
@@ -497,11 +524,12 @@ test "a user's page is one value however it's spelled, but not every colon ends 
     ! Runs on  Lab:north  B.wiki:1
 
     """
-  texts: List<(Text, Text)> = [
+  files: List<File> = [
+    runs_on_one,
     ("A.wiki", "It runs on [[Runs on::User:jsmith]].\nIt runs on [[Runs on::USER : Jsmith]].\n"),
     ("B.wiki", "It runs on [[Runs on::Lab:north]].\nIt runs on [[Runs on::Lab:North]].\n"),
   ]
-  with_pages(texts, () => {
+  with_wiki(files, () => {
     expect run_command("boxes w A B") == CommandResult { stdout: expected }
   })
 }
@@ -516,12 +544,13 @@ test "C# 10 and C# 11 are two values, even if there's a page C" with scenarios {
       Runs on  C  B.wiki:1, B.wiki:2
 
     """
-  texts: List<(Text, Text)> = [
+  files: List<File> = [
+    runs_on_one,
     ("C.wiki", "A language.\n"),
     ("A.wiki", "It runs on [[Runs on::C# 10]].\nIt runs on [[Runs on::C#_11]].\n"),
     ("B.wiki", "It runs on [[Runs on::C#Early history]].\nIt runs on [[Runs on::C]].\n"),
   ]
-  with_pages(texts, () => {
+  with_wiki(files, () => {
     expect run_command("boxes w A B") == CommandResult { stdout: expected }
   })
 }
@@ -548,8 +577,8 @@ test "a chain uses inferred facts and redirects, and feeds an inverse" with scen
       Inverse of    Houses                Property/Housed_in.wiki:1
 
     """
-  texts: List<(Text, Text)> = [
-    ("Property/Runs_on.wiki", "A server [[Inverse of::Hosts|hosts]] it.\n"),
+  files: List<File> = [
+    runs_on_with_inverse,
     ("Property/Located_in.wiki", "It [[Is transitive::true|chains]].\n"),
     ("Property/In.wiki", "#REDIRECT [[Property:Located in]]\n"),
     (
@@ -562,7 +591,7 @@ test "a chain uses inferred facts and redirects, and feeds an inverse" with scen
     ("Mail.wiki", "It runs on [[Runs on::web01]].\n"),
     ("Room_101.wiki", "It is in [[Located in::Turing]].\n"),
   ]
-  with_only(texts, () => {
+  with_wiki(files, () => {
     expect run_command("boxes w Moodle Mail Room_101 Property:Housed_in")
       == CommandResult { stdout: expected }
   })
@@ -582,8 +611,8 @@ test "a chain may end in a value that isn't a page, and contradict a stated one"
       Runs on     Atlas       Mail.wiki:1
 
     """
-  texts: List<(Text, Text)> = [
-    ("Property/Runs_on.wiki", "A server [[Inverse of::Hosts|hosts]] it.\n"),
+  files: List<File> = [
+    runs_on_with_inverse,
     ("Property/Owned_by.wiki", "A team.\n"),
     ("Property/Phone.wiki", "Some [[Has type::Text]].\n"),
     ("Property/Warranty_ends.wiki", "A [[Has type::Date]].\n"),
@@ -603,7 +632,7 @@ test "a chain may end in a value that isn't a page, and contradict a stated one"
     ("Moodle.wiki", "It runs on [[Runs on::Atlas]] until [[Cover ends::2028-01-09]].\n"),
     ("Mail.wiki", "It runs on [[Runs on::Atlas]] until [[Cover ends::January 9, 2027]].\n"),
   ]
-  with_only(texts, () => {
+  with_wiki(files, () => {
     expect run_command("boxes w Moodle Mail") == CommandResult { stdout: expected }
   })
 }
@@ -618,8 +647,8 @@ test "why follows the derivation with the fewest stated facts" with scenarios {
         Web01.wiki:1: (Web01 redirects to Atlas)
 
     """
-  texts: List<(Text, Text)> = [
-    ("Property/Runs_on.wiki", "A server [[Inverse of::Hosts|hosts]] it.\n"),
+  files: List<File> = [
+    runs_on_with_inverse,
     ("Property/Uses.wiki", "A service.\n"),
     (
       "Property/Depends_on.wiki",
@@ -631,7 +660,7 @@ test "why follows the derivation with the fewest stated facts" with scenarios {
     ("Atlas.wiki", "A server.\n"),
     ("Web01.wiki", "#REDIRECT [[Atlas]]\n"),
   ]
-  with_only(texts, () => {
+  with_wiki(files, () => {
     expect run_command("why w Moodle Depends_on Atlas") == CommandResult { stdout: expected }
   })
 }
@@ -649,7 +678,7 @@ test "a chain or a nesting that can't be used gets a warning" with scenarios {
     10 facts (0 inferred), 0 contradictions, 8 warnings
 
     """
-  texts: List<(Text, Text)> = [
+  files: List<File> = [
     ("Property/Runs_on.wiki", "A server.\n"),
     ("Property/Cores.wiki", "A [[Has type::Number]].\n"),
     ("Moodle.wiki", "It runs on [[Runs on::Atlas]], [[Follows from::Runs on]].\n"),
@@ -666,7 +695,7 @@ test "a chain or a nesting that can't be used gets a warning" with scenarios {
       "[[Is transitive::true]] [[Is single-valued::true]] [[Is nested::true]]\n",
     ),
   ]
-  with_only(texts, () => {
+  with_wiki(files, () => {
     expect run_command("check w --strict") == CommandResult { exit_code: 1, stdout: expected }
   })
 }
@@ -687,20 +716,16 @@ test "a service that isn't where its server is gets reported" with scenarios {
     17 facts (6 inferred), 1 contradiction, 0 warnings
 
     """
-  texts: List<(Text, Text)> = [
-    ("Property/Runs_on.wiki", "A server [[Inverse of::Hosts|hosts]] it.\n"),
-    (
-      "Property/Located_in.wiki",
-      "It [[Is transitive::true|chains]].\n\nPlaces are [[Is nested::true|nested]].\n\n"
-        + "A service is [[Follows from::Runs on > Located in|where its server is]].\n",
-    ),
+  files: List<File> = [
+    runs_on_with_inverse,
+    located_in_nested_with_chain,
     ("Atlas.wiki", "It hosts [[Hosts::Moodle]].\n\nIt stands in [[Located in::Room 101]].\n"),
     ("Moodle.wiki", "It is kept in [[Located in::Room 202]].\n"),
     ("Mail.wiki", "It runs on [[Runs on::Atlas]] in [[Located in::Turing]].\n"),
     ("Room_101.wiki", "It is in [[Located in::Turing]].\n"),
     ("Room_202.wiki", "It is in [[Located in::Turing]].\n"),
   ]
-  with_only(texts, () => {
+  with_wiki(files, () => {
     expect run_command("check w") == CommandResult { exit_code: 1, stdout: expected }
   })
 }
@@ -722,11 +747,8 @@ test "only a page's nearest values are flagged" with scenarios {
     ! Located in  Turing    Room_5.wiki:1
 
     """
-  texts: List<(Text, Text)> = [
-    (
-      "Property/Located_in.wiki",
-      "It [[Is transitive::true|chains]].\n\nPlaces are [[Is nested::true|nested]].\n",
-    ),
+  files: List<File> = [
+    located_in_nested,
     (
       "Atlas.wiki",
       "It is in [[Located in::Room 101]] of [[Located in::Turing]].\n\n"
@@ -736,7 +758,7 @@ test "only a page's nearest values are flagged" with scenarios {
     ("Zeus.wiki", "It is in [[Located in::Room 5]].\n"),
     ("Room_5.wiki", "It is in [[Located in::Turing]].\n\nIt is in [[Located in::Lovelace]].\n"),
   ]
-  with_only(texts, () => {
+  with_wiki(files, () => {
     expect run_command("boxes w Atlas Zeus Room_5") == CommandResult { stdout: expected }
   })
 }
@@ -762,16 +784,13 @@ test "a page that's inside itself is reported, but not what's in it" with scenar
     8 facts (3 inferred), 2 contradictions, 0 warnings
 
     """
-  texts: List<(Text, Text)> = [
-    (
-      "Property/Located_in.wiki",
-      "It [[Is transitive::true|chains]].\n\nPlaces are [[Is nested::true|nested]].\n",
-    ),
+  files: List<File> = [
+    located_in_nested,
     ("Campus.wiki", "It is in [[Located in::Hall]].\n"),
     ("Hall.wiki", "It is on [[Located in::Campus]].\n"),
     ("Room.wiki", "It is in [[Located in::Hall]].\n"),
   ]
-  with_only(texts, () => {
+  with_wiki(files, () => {
     expect run_command("check w") == CommandResult { exit_code: 1, stdout: expected }
   })
 }
@@ -781,20 +800,16 @@ test "places that lie one inside another contradict nothing" with scenarios {
     20 facts (9 inferred), 0 contradictions, 0 warnings
 
     """
-  texts: List<(Text, Text)> = [
-    ("Property/Runs_on.wiki", "A server [[Inverse of::Hosts|hosts]] it.\n"),
-    (
-      "Property/Located_in.wiki",
-      "It [[Is transitive::true|chains]].\n\nPlaces are [[Is nested::true|nested]].\n\n"
-        + "A service is [[Follows from::Runs on > Located in|where its server is]].\n",
-    ),
+  files: List<File> = [
+    runs_on_with_inverse,
+    located_in_nested_with_chain,
     ("Moodle.wiki", "It runs on [[Runs on::VM 7]] on [[Located in::North Campus]].\n"),
     ("VM_7.wiki", "It runs on [[Runs on::Atlas]].\n"),
     ("Atlas.wiki", "It is in [[Located in::Room 101]] of [[Located in::Turing]].\n"),
     ("Room_101.wiki", "It is in [[Located in::Turing]].\n"),
     ("Turing.wiki", "It is on [[Located in::North Campus]].\n"),
   ]
-  with_only(texts, () => {
+  with_wiki(files, () => {
     expect run_command("check w --strict") == CommandResult { stdout: expected }
   })
 }
@@ -804,16 +819,13 @@ test "a slip in a place's capitals makes up no contradiction" with scenarios {
     5 facts (0 inferred), 0 contradictions, 0 warnings
 
     """
-  texts: List<(Text, Text)> = [
-    (
-      "Property/Located_in.wiki",
-      "It [[Is transitive::true|chains]].\n\nPlaces are [[Is nested::true|nested]].\n",
-    ),
+  files: List<File> = [
+    located_in_nested,
     ("North_Campus.wiki", "A campus.\n"),
     ("Turing.wiki", "It is on [[Located in::North Campus]].\n"),
     ("Atlas.wiki", "It is in [[Located in::Turing]], on the [[Located in::north campus]].\n"),
   ]
-  with_only(texts, () => {
+  with_wiki(files, () => {
     expect run_command("check w --strict") == CommandResult { stdout: expected }
   })
 }
@@ -836,17 +848,14 @@ test "a slip in a property, a value, a section's page or a redirect costs no fac
       Is single-valued  true   Property/Runs_on.wiki:3
 
     """
-  texts: List<(Text, Text)> = [
-    (
-      "Property/Runs_on.wiki",
-      "A server [[Inverse of::Hosts|hosts]] it.\n\nThere's just [[Is single-valued::true|one]].\n",
-    ),
+  files: List<File> = [
+    runs_on_one_with_inverse,
     ("Atlas.wiki", "A server.\n"),
     ("Web01.wiki", "#REDIRECT [[ATLAS]]\n"),
     ("Moodle.wiki", "It runs on [[Runs on::ATLAS]].\n"),
     ("Mail.wiki", "It runs on [[RUNS ON::aTLAS#Disks]], that is, on [[Runs on::WEB01]].\n"),
   ]
-  with_only(texts, () => {
+  with_wiki(files, () => {
     expect run_command("boxes w") == CommandResult { stdout: expected }
   })
 }
@@ -866,17 +875,14 @@ test "a report shows each page's own title, and quotes a slip as it's written" w
     6 facts (2 inferred), 1 contradiction, 0 warnings
 
     """
-  texts: List<(Text, Text)> = [
-    (
-      "Property/Runs_on.wiki",
-      "A server [[Inverse of::Hosts|hosts]] it.\n\nThere's just [[Is single-valued::true|one]].\n",
-    ),
+  files: List<File> = [
+    runs_on_one_with_inverse,
     ("Atlas.wiki", "A server.\n"),
     ("Web01.wiki", "#REDIRECT [[ATLAS]]\n"),
     ("Zeus.wiki", "It hosts the [[Hosts::library Catalog]].\n"),
     ("Library_catalog.wiki", "It runs on [[Runs On::WEB01]].\n"),
   ]
-  with_only(texts, () => {
+  with_wiki(files, () => {
     expect run_command("check w") == CommandResult { exit_code: 1, stdout: expected }
   })
 }
@@ -890,11 +896,8 @@ test "why forgives a slip in its own names, and in a chain's steps" with scenari
         Property/Located_in.wiki:1: A service is [[Follows from::Runs On > LOCATED IN|where its server is]].
 
     """
-  texts: List<(Text, Text)> = [
-    (
-      "Property/Runs_on.wiki",
-      "A server [[Inverse of::Hosts|hosts]] it.\n\nThere's just [[Is single-valued::true|one]].\n",
-    ),
+  files: List<File> = [
+    runs_on_one_with_inverse,
     (
       "Property/Located_in.wiki",
       "A service is [[Follows from::Runs On > LOCATED IN|where its server is]].\n",
@@ -903,7 +906,7 @@ test "why forgives a slip in its own names, and in a chain's steps" with scenari
     ("Moodle.wiki", "It runs on [[Runs on::ATLAS]].\n"),
     ("Atlas.wiki", "It stands on the [[Located in::NORTH_CAMPUS]].\n"),
   ]
-  with_only(texts, () => {
+  with_wiki(files, () => {
     expect run_command("why w MOODLE 'located IN' 'north campus'")
       == CommandResult { stdout: expected }
   })
@@ -921,7 +924,7 @@ test "case is forgiven in any alphabet, but not in text or in a name with no pag
       Sign  ÉCOLE     Gate_A.wiki:5
 
     """
-  texts: List<(Text, Text)> = [
+  files: List<File> = [
     ("Property/Near.wiki", "A place.\n"),
     ("Property/Sign.wiki", "Some [[Has type::Text]].\n"),
     ("École.wiki", "A school.\n"),
@@ -932,7 +935,7 @@ test "case is forgiven in any alphabet, but not in text or in a name with no pag
       "See [[Near::ÉCOLE]], [[Near::Ecole]], [[Near::STRASSE]] and [[Near::МОСКВА]].\n\nPass [[Near::Old hall]] and [[Near::Old Hall]].\n\nIt says [[Sign::ÉCOLE]].\n",
     ),
   ]
-  with_only(texts, () => {
+  with_wiki(files, () => {
     expect run_command("boxes w 'GATE a'") == CommandResult { stdout: expected }
   })
 }
@@ -947,14 +950,14 @@ test "boxes forgives a slip in its own names, in an inverse and in a property's 
       Inverse of  Owned by  Property/Looks_after.wiki:1
 
     """
-  texts: List<(Text, Text)> = [
+  files: List<File> = [
     ("Property/Owned_by.wiki", "A team.\n"),
     ("Property/Looks_after.wiki", "See [[Inverse of::Owned By]].\n"),
     ("Property/Run_by.wiki", "#REDIRECT [[Property:OWNED BY]]\n"),
     ("IT_Desk.wiki", "A team.\n"),
     ("Moodle.wiki", "It is run by the [[Run By::it desk]].\n"),
   ]
-  with_only(texts, () => {
+  with_wiki(files, () => {
     expect run_command("boxes w 'it desk' 'property:LOOKS AFTER'")
       == CommandResult { stdout: expected }
   })
@@ -967,14 +970,14 @@ test "a slip keeps a property's type, but a property with no page keeps its case
     5 facts (0 inferred), 0 contradictions, 2 warnings
 
     """
-  texts: List<(Text, Text)> = [
+  files: List<File> = [
     ("Property/Went_live.wiki", "[[Is single-valued::true|One]] [[Has type::Date]].\n"),
     (
       "Moodle.wiki",
       "It opened on [[Went Live::9 Jan 2027]], or [[WENT LIVE::2027-01-09]].\n\nIt is [[Owned by::Ops]].\n\nIt is [[Owned By::Ops]].\n",
     ),
   ]
-  with_only(texts, () => {
+  with_wiki(files, () => {
     expect run_command("check w --strict") == CommandResult { exit_code: 1, stdout: expected }
   })
 }
@@ -985,7 +988,8 @@ test "a fence that opens in the middle of a line gets a warning" with scenarios 
     3 facts (0 inferred), 0 contradictions, 1 warning
 
     """
-  texts: List<(Text, Text)> = [
+  files: List<File> = [
+    runs_on_one,
     (
       "Moodle.wiki",
       "To restart it, run: ```\nsystemctl restart moodle\n```\n"
@@ -998,7 +1002,7 @@ test "a fence that opens in the middle of a line gets a warning" with scenarios 
         + "It runs on [[Runs on::Zeus]].\n\nA fence starts with ``` in Markdown.\n",
     ),
   ]
-  with_pages(texts, () => {
+  with_wiki(files, () => {
     expect run_command("check w --strict") == CommandResult { exit_code: 1, stdout: expected }
   })
 }
@@ -1010,7 +1014,8 @@ test "backticks in Ukrainian words get a warning, and those beside Chinese don't
     5 facts (0 inferred), 0 contradictions, 2 warnings
 
     """
-  texts: List<(Text, Text)> = [
+  files: List<File> = [
+    runs_on_one,
     (
       "A.wiki",
       "Сайт комп`ютерного класу працює на [[Runs on::Atlas]] і з`єднаний з мережею.\n"
@@ -1020,7 +1025,7 @@ test "backticks in Ukrainian words get a warning, and those beside Chinese don't
     ("C.wiki", "用`ls`查看[[Runs on::Atlas]]。\n"),
     ("D.wiki", "Введіть «`ls`» на [[Runs on::Atlas]].\n"),
   ]
-  with_pages(texts, () => {
+  with_wiki(files, () => {
     expect run_command("check w --strict") == CommandResult { exit_code: 1, stdout: expected }
   })
 }
@@ -1040,7 +1045,8 @@ test "a quote keeps its sentence's not" with scenarios {
         A.wiki:11: It is not, as Ö. Yilmaz says, on [[Runs on::Zeus]].
 
     """
-  texts: List<(Text, Text)> = [
+  files: List<File> = [
+    runs_on_one,
     (
       "A.wiki",
       "Это сервис. Неверно, что в 2020 г. он работал на [[Runs on::Ares]]. Его нет.\n\n"
@@ -1050,7 +1056,7 @@ test "a quote keeps its sentence's not" with scenarios {
         + "Never type <source inline>[[Runs on::Hermes]]</source> here.\n",
     ),
   ]
-  with_pages(texts, () => {
+  with_wiki(files, () => {
     expect run_command("why w A") == CommandResult { stdout: expected }
   })
 }
@@ -1060,7 +1066,8 @@ test "spaces or tabs before a redirect don't matter" with scenarios {
     2 facts (0 inferred), 0 contradictions, 0 warnings
 
     """
-  texts: List<(Text, Text)> = [
+  files: List<File> = [
+    runs_on_one,
     (
       "Moodle.wiki",
       "It runs on [[Runs on::Web01]]. That is [[Runs on::Web02]], or [[Runs on::Atlas]].\n",
@@ -1070,7 +1077,7 @@ test "spaces or tabs before a redirect don't matter" with scenarios {
     ("Web02.wiki", "\n\t#redirect [[Atlas]] [[Runs on::Zeus]]\n"),
     ("Guide.wiki", "To give a page another name, write:\n #REDIRECT [[Atlas]]\n"),
   ]
-  with_pages(texts, () => {
+  with_wiki(files, () => {
     expect run_command("check w --strict") == CommandResult { stdout: expected }
   })
 }
@@ -1084,7 +1091,8 @@ test "a mistyped redirect gets a warning" with scenarios {
     1 fact (0 inferred), 0 contradictions, 4 warnings
 
     """
-  texts: List<(Text, Text)> = [
+  files: List<File> = [
+    runs_on_one,
     ("Atlas.wiki", "A server.\n"),
     (
       "Guide.wiki",
@@ -1096,7 +1104,7 @@ test "a mistyped redirect gets a warning" with scenarios {
     ("Web03.wiki", "__NOTOC__\n#REDIRECT [[Atlas]]\n"),
     ("Web04.wiki", "#REDIRECT [[]]\n"),
   ]
-  with_pages(texts, () => {
+  with_wiki(files, () => {
     expect run_command("check w --strict") == CommandResult { exit_code: 1, stdout: expected }
   })
 }
@@ -1108,14 +1116,15 @@ test "a slip that fits different pages gets a warning, in a mark or a redirect" 
     3 facts (0 inferred), 0 contradictions, 2 warnings
 
     """
-  texts: List<(Text, Text)> = [
+  files: List<File> = [
+    runs_on_one,
     ("AIX.wiki", "A system.\n"),
     ("Aix.wiki", "A town.\n"),
     ("Moodle.wiki", "It runs on [[Runs on::AIX]].\n"),
     ("Portal.wiki", "A service.\nIt runs on [[Runs on::AIx]].\n"),
     ("Unix.wiki", "#REDIRECT [[AIx]]\n"),
   ]
-  with_pages(texts, () => {
+  with_wiki(files, () => {
     expect run_command("check w --strict") == CommandResult { exit_code: 1, stdout: expected }
   })
 }
@@ -1131,11 +1140,9 @@ test "a redirect that mends capitals gives one value, in its new spelling" with 
       Holds  Atlas  inverse of Located in
 
     """
-  texts: List<(Text, Text)> = [
-    (
-      "Property/Located_in.wiki",
-      "Just [[Is single-valued::true|one]]. See [[Inverse of::Holds]].\n",
-    ),
+  files: List<File> = [
+    runs_on_one,
+    located_in_one_with_inverse,
     ("Old_hall.wiki", "#REDIRECT [[Old Hall]]\n"),
     (
       "Atlas.wiki",
@@ -1143,7 +1150,7 @@ test "a redirect that mends capitals gives one value, in its new spelling" with 
         + "The door says [[Located in::OLD HALL]].\n",
     ),
   ]
-  with_pages(texts, () => {
+  with_wiki(files, () => {
     expect run_command("boxes w Atlas 'Old hall'") == CommandResult { stdout: expected }
   })
 }
@@ -1154,11 +1161,9 @@ test "a redirect that mends capitals is no loop, but one to its exact title is" 
     5 facts (1 inferred), 0 contradictions, 1 warning
 
     """
-  texts: List<(Text, Text)> = [
-    (
-      "Property/Located_in.wiki",
-      "Just [[Is single-valued::true|one]]. See [[Inverse of::Holds]].\n",
-    ),
+  files: List<File> = [
+    runs_on_one,
+    located_in_one_with_inverse,
     ("Old_hall.wiki", "#REDIRECT [[Old Hall]]\n"),
     (
       "Atlas.wiki",
@@ -1167,7 +1172,7 @@ test "a redirect that mends capitals is no loop, but one to its exact title is" 
     ),
     ("Zeus.wiki", "#REDIRECT [[Zeus]]\n"),
   ]
-  with_pages(texts, () => {
+  with_wiki(files, () => {
     expect run_command("check w --strict") == CommandResult { exit_code: 1, stdout: expected }
   })
 }
@@ -1180,7 +1185,7 @@ test "a mending redirect is cited for each name that needs it, but not for its t
         Atlas.wiki:1: It is in [[Runs on::@]].
 
     """
-  with_pages([("Old_hall.wiki", "#REDIRECT [[Old Hall]]\n")], () => {
+  with_wiki([runs_on_one, ("Old_hall.wiki", "#REDIRECT [[Old Hall]]\n")], () => {
     redirect = "    Old_hall.wiki:1: (Old hall redirects to Old Hall)\n"
     for name in ["Old Hall", "Old Hall#Door", "Old hall", "OLD HALL"] {
       write_file("w/Atlas.wiki", "It is in [[Runs on::{name}]].\n")
@@ -1198,11 +1203,11 @@ test "boxes and why accept either name of a mending redirect, even with no facts
       (no facts)
 
     """
-  texts: List<(Text, Text)> = [
+  files: List<File> = [
     ("Old_hall.wiki", "#REDIRECT [[Old Hall]]\n"),
     ("Web01.wiki", "#REDIRECT [[Atlas]]\n"),
   ]
-  with_only(texts, () => {
+  with_wiki(files, () => {
     for name in ["Old hall", "Old Hall", "OLD HALL"] {
       expect run_command("boxes w '{name}'") == CommandResult { stdout: expected }
       expect run_command("why w '{name}'")
@@ -1225,7 +1230,7 @@ test "a section is cut from the longest page, but not from a slip that fits seve
       Near  Rack #2  Atlas.wiki:3
 
     """
-  texts: List<(Text, Text)> = [
+  files: List<File> = [
     ("Property/Near.wiki", "A place.\n"),
     ("Rack.wiki", "A frame.\n"),
     ("Rack_#1.wiki", "The first.\n"),
@@ -1238,7 +1243,7 @@ test "a section is cut from the longest page, but not from a slip that fits seve
         + "It is by [[Near::Aix#Top]].\n",
     ),
   ]
-  with_only(texts, () => {
+  with_wiki(files, () => {
     expect run_command("boxes w Atlas") == CommandResult { stdout: expected }
   })
 }
@@ -1259,7 +1264,7 @@ test "a redirect to other capitals is cited just where it's needed, with or with
         IT_desk.wiki:1: (IT desk redirects to IT Desk)
 
     """
-  texts: List<(Text, Text)> = [
+  files: List<File> = [
     ("Old_hall.wiki", "#REDIRECT [[Old Hall]]\n"),
     ("IT_Desk.wiki", "A team.\n"),
     ("IT_desk.wiki", "#REDIRECT [[IT Desk]]\n"),
@@ -1269,7 +1274,7 @@ test "a redirect to other capitals is cited just where it's needed, with or with
         + "Ask the [[Owner::IT DESK]].\nOr ring the [[Support::IT desk]].\n",
     ),
   ]
-  with_only(texts, () => {
+  with_wiki(files, () => {
     expect run_command("why w Atlas") == CommandResult { stdout: expected }
   })
 }
@@ -1288,7 +1293,8 @@ test "warnings on one line keep their order, and an unclosed switch comes before
     2 facts (0 inferred), 0 contradictions, 8 warnings
 
     """
-  texts: List<(Text, Text)> = [
+  files: List<File> = [
+    runs_on_one,
     ("AIX.wiki", "A system.\n"),
     ("Aix.wiki", "A town.\n"),
     (
@@ -1298,7 +1304,7 @@ test "warnings on one line keep their order, and an unclosed switch comes before
     ),
     ("Web01.wiki", " #REDIRECT Atlas\n"),
   ]
-  with_pages(texts, () => {
+  with_wiki(files, () => {
     expect run_command("check w") == CommandResult { stdout: expected }
   })
 }
@@ -1310,7 +1316,8 @@ test "one page may have a #tag block, a listed fence, nested code, templates and
       Runs on  Atlas  Moodle.wiki:7, Moodle.wiki:13
 
     """
-  texts: List<(Text, Text)> = [
+  files: List<File> = [
+    runs_on_one,
     (
       "Moodle.wiki",
       "\{\{#tag:pre|[[Runs on::Hermes]]}}\n* ```\n  [[Runs on::Hermes]]\n  ```\n"
@@ -1319,7 +1326,7 @@ test "one page may have a #tag block, a listed fence, nested code, templates and
         + "\{|\n | [[Runs on::<code>Atlas</code>]]\n|}\n",
     ),
   ]
-  with_pages(texts, () => {
+  with_wiki(files, () => {
     expect run_command("boxes w Moodle") == CommandResult { stdout: expected }
   })
 }
@@ -1341,7 +1348,7 @@ test "of declarations that disagree the first counts, and both are reported" wit
     9 facts (0 inferred), 2 contradictions, 0 warnings
 
     """
-  texts: List<(Text, Text)> = [
+  files: List<File> = [
     (
       "Property/In.wiki",
       "It [[Is transitive::true|chains]].\nPlaces are [[Is nested::false|not nested]].\n"
@@ -1351,7 +1358,7 @@ test "of declarations that disagree the first counts, and both are reported" wit
     ("Atlas.wiki", "It is in [[In::Room 1]] and [[In::Room 2]], by [[Near::Zeus]].\n"),
     ("Zeus.wiki", "It is by [[Near::Hera]].\n"),
   ]
-  with_only(texts, () => {
+  with_wiki(files, () => {
     expect run_command("check w") == CommandResult { exit_code: 1, stdout: expected }
   })
 }
@@ -1376,7 +1383,7 @@ test "a contradiction cites a property's redirect, and keeps a value that isn't 
     4 facts (0 inferred), 1 contradiction, 1 warning
 
     """
-  texts: List<(Text, Text)> = [
+  files: List<File> = [
     ("Property/Cores.wiki", "A [[Has type::Number]].\n"),
     ("Property/CPUs.wiki", "#REDIRECT [[Property:Cores]]\nJust [[Is single-valued::true|one]].\n"),
     (
@@ -1384,7 +1391,7 @@ test "a contradiction cites a property's redirect, and keeps a value that isn't 
       "It has [[Cores::1,000]] cores.\nThat is [[CPUs::1000.0]].\nSome say [[Cores::many]].\n",
     ),
   ]
-  with_only(texts, () => {
+  with_wiki(files, () => {
     expect run_command("check w") == CommandResult { exit_code: 1, stdout: expected }
   })
 }
