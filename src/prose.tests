@@ -1,3 +1,5 @@
+import ./page_helpers { jumble, page_of, values_of, warnings_of }
+
 // The prose alone, with each run of whitespace as one space.
 fn prose_of(page: Str) -> Text {
   var kept = List<u8>()
@@ -94,4 +96,74 @@ test "what's never closed hides the rest, and is noted" {
 
 test "every byte of any page gets one kind" (page: List<u8>) {
   expect find(page).kinds.size == page.size
+}
+
+table Wrapper | open: Str  | close: Str {
+  comment     | "<!--"     | "-->"
+  nowiki      | "<nowiki>" | "</nowiki>"
+  pre         | "<pre>"    | "</pre>"
+  fence       | "\n````\n" | "\n````\n"
+}
+
+test "no example asserts anything, or hides what's around it" (
+  wrapper: Wrapper,
+  choices: List<u8>,
+) {
+  example = "[[P::v]]" + jumble(choices)
+  if example.contains(wrapper.close.trim()) { return }  // That would be the example's end.
+  page = page_of("[[Q::before]] {wrapper.open}{example}{wrapper.close}[[Q::after]]")
+  expect page.annotations.map(annotation => annotation.value) == ["before", "after"]
+  expect page.warnings.is_empty()
+}
+
+const attribute_pieces: List<Text> = ["a", " ", "<", "<Host", "</pre", "<!--", "=", "\n", "`", "|"]
+const list_pieces: List<Text> = ["*", "#", ":", "- ", "+ ", "> ", "1. ", "12) ", "* "]
+
+// The ends of a code block, written in one of the ways that a wiki allows.
+type Spelling = attribute | tag_function | list_item | every_line
+
+fn Spelling.ends(self, name: Str, choices: [u8]) -> (Text, Text) {
+  attribute = jumble(choices, attribute_pieces)
+  lead = jumble(choices, list_pieces)
+  match self {
+    :attribute => {
+      quote = each("\"", "'")
+      ("<{name} lang=a title={quote}{attribute}{quote}>", "</{name}>")
+    }
+    :tag_function => ("\{\{{each("#tag:", " #Tag: ")}{name}{each("|", "\n|")}", "|lang=a}}")
+    :list_item => ("\n{lead}```{name}\n", "\n  ```\n")
+    :every_line => ("\n{lead}```\n{lead}", "\n{lead}```\n")
+  }
+}
+
+test "however its block is written, an example asserts nothing and hides nothing else" (
+  spelling: Spelling,
+  choices: List<u8>,
+) {
+  name = each("pre", "nowiki", "code", "source", "SyntaxHighlight", "math")
+  (open, close) = spelling.ends(name, choices)
+  block = "{open}[[P::example]]{close}"
+  page = "[[Q::before]] {block}[[Q::between]] {block}[[Q::after]]"
+  expect values_of(page) == ["before", "between", "after"] and warnings_of(page) == []
+}
+
+expect warnings_of("Run <code>cp\n<math> here</code>.")
+  == ["2 the rest of the page is ignored, since <math> is never closed"]
+
+test "a placeholder is text in code, wherever that is" {
+  command = "cp {each("<source>", "<SOURCE >")} <dest>"
+  shown = each(
+    "\n\t{command}\n",
+    "<code>{command} <source/></code>",
+    "\{\{Box\n | {command}\n}}",
+    "<includeonly>\n {command}\n</includeonly>",
+    "\{\{#ask: a |intro=<code>{command}</code>}}",
+  )
+  page = "{shown}[[Q::v]] {each("", "<source>[[P::example]]</source>")}"
+  expect values_of(page) == ["v"] and warnings_of(page) == []
+}
+
+test "a source tag in prose, or with attributes, is no placeholder" {
+  tag = each("<source>", " <source lang=a>", "<code><source a></code>", "<code></code><source>")
+  expect values_of("{tag}\n[[P::example]]") == [] and warnings_of("{tag}\n").size == 1
 }

@@ -1,4 +1,5 @@
 import ./links
+import ./page_helpers { annotations_of, cased_letters, page_of }
 import ./prose
 
 fn split(page: Str) -> List<Text> {
@@ -55,5 +56,56 @@ test "a line that starts with a template runs on just if it closes it and goes o
 
   for line in ["\{\{A}}", "\{\{A}}.", "\{\{A|b", "\{\{A|`}}` b}}", "\{\{#ask: a}}", "\{| a"] {
     expect split("Not\n{line}\non it.").size == 3
+  }
+}
+
+// What may stand above a sentence, and is no part of it.
+table Above  | text: Str {
+  sentence   | "Это сервис. "
+  long_word  | "It is in the Hauptstraße. "
+  paragraph  | "Intro\n\n"
+  list_item  | "* Item\n"
+  template   | "\{\{Stub}}\n"
+  templates  | "\{\{Stub|a \{\{b}} c}} \{\{Old}} <!-- d -->\r\n"
+  arguments  | "\{\{Box|a\n|b=c}}\n"
+  code_line  | " # ls\n"
+  code_block | "<source lang=inline>ls</source> "
+}
+
+// What may be inside a sentence.
+table Clause  | text: Str {
+  wrap        | "\nreally"
+  initial     | " as O. Rao says"
+  umlaut      | " as Ö. Yilmaz says"
+  accent      | " as O\u{308}. Yilmaz says"
+  greek       | " as Γ. Παππάς says"
+  shortened   | " в 2020 гг. он"
+  code        | " <code>a. B</code>"
+  source      | " <source inline>a. B</source>"
+  highlighted | " <syntaxhighlight lang=\"sh\" inline>a\n\nb</syntaxhighlight>"
+  template    | " \{\{Em|now}}"
+  led_line    | "\n\{\{Em|now}} really"
+}
+
+test "a mark is quoted with its whole sentence, and nothing else" (
+  above: Above,
+  before: List<Clause>,
+  after: List<Clause>,
+) {
+  start = each("", "\{\{Warning}} ", "\{\{Note|\{\{a}}}}\{\{b}}")
+  sentence = "{start}It is not{before.map(clause => "{clause.text}").join("")} on [[P::v]]"
+    + "{after.map(clause => "{clause.text}").join("")} today."
+  page = page_of("{above.text}{sentence} Ещё одно.")
+  expect page.annotations.map(annotation => annotation.source.sentence.value)
+    == [sentence.words().list().join(" ")]
+}
+
+test "no initial or small letter cuts a quote short, in any alphabet that has capitals" {
+  for letter in cased_letters() {
+    var sentences: List<Text> = ["Not {letter}. Rao's [[P::v]]."]
+    if unicode.lower(letter) == letter { sentences.push("Not etc. {letter} [[P::v]].") }
+    for sentence in sentences {
+      expect annotations_of("Ask a{letter}. {sentence}") == ["1 Property:P=v | {sentence}"]
+    }
   }
 }
