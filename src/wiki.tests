@@ -343,8 +343,9 @@ fn Plan.texts(self) -> Map<Text, Text> {
   texts
 }
 
-fn wiki_of_texts(texts: Map<Text, Text>) -> Wiki {
-  Wiki.of(texts.map((title, text) => pages.parse(title, title, text)))
+fn Plan.wiki(self) -> Wiki {
+  texts = @texts()
+  wiki_of(texts.map((title, text) => (title[..], text[..])))
 }
 
 fn Wiki.link(self, at: Size) -> Link {
@@ -375,7 +376,7 @@ fn is_badly_nested(facts: Set<Link>, link: Link) -> Bool {
 }
 
 test "the boxes and the contradictions match the model" (plan: Plan) {
-  wiki = wiki_of_texts(plan.texts())
+  wiki = plan.wiki()
   expected = plan.model()
   shown =
     wiki.box_titles().flat_map(title => wiki.facts_of(title)).map(at => plan.respell(wiki.link(at)))
@@ -428,12 +429,12 @@ fn cut_down(texts: Map<Text, Text>, sources: [Source]) -> Wiki {
     not text.is_empty() or not texts[title].starts_with("#REDIRECT [[{title.upper_ascii()}]]")
   })
 
-  wiki_of_texts(cited)
+  wiki_of(cited.map((title, text) => (title[..], text[..])))
 }
 
 fn expect_traces_suffice(plan: Plan) {
   texts = plan.texts()
-  wiki = wiki_of_texts(texts)
+  wiki = plan.wiki()
   for goal in 0..wiki.facts.size {
     smaller = cut_down(texts, wiki.evidence(goal))
     expect List.filled_by(smaller.facts.size, at => smaller.link(at)).has(wiki.link(goal))
@@ -452,7 +453,7 @@ test "and so it does where a chain ends in a value of any type" (plan: Plan, val
 
 test "a wiki with only the lines that are cited for a contradiction still has it" (plan: Plan) {
   texts = plan.texts()
-  wiki = wiki_of_texts(texts)
+  wiki = plan.wiki()
   for slot, sides in wiki.contradictions {
     var sources = sides.flat_map(at => wiki.evidence(at))
     if wiki.schema.single_valued.get(wiki.text(slot.1)) is some(declaration) {
