@@ -1,11 +1,18 @@
 #!/bin/sh
-# Runs each command on a large wiki, a long chain, and pages that are meant to slow a parser down.
+# Runs each command on large wikis, and on pages that are meant to slow a parser down.
 set -eu
 
 new_wiki() {
   mkdir -p "$1/Property"
   echo '[[Is transitive::true]] [[Inverse of::Holds]]' > "$1/Property/In.wiki"
   echo '[[Is single-valued::true]]' > "$1/Property/On.wiki"
+}
+
+# Runs an awk script, in which page(name, text) writes a page of the wiki.
+write_pages() {
+  awk -v wiki="$1" '
+    function page(name, text) { file = wiki "/" name ".wiki"; print text > file; close(file) }
+    BEGIN {'"$2"'}'
 }
 
 expect_same() {
@@ -16,36 +23,30 @@ repeat() { awk -v text="$1" -v count="$2" 'BEGIN { while (count-- > 0) printf "%
 
 # Each of 20,000 pages is in one of 100 rooms, which are all in one building.
 new_wiki wide
-awk 'BEGIN {
+write_pages wide '
   for (i = 0; i < 20000; i++) {
-    file = "wide/S" i ".wiki"
-    print "It is in [[In::Room " i % 100 "]]. It runs on [[On::Host " i % 7 "]]." > file
-    if (i == 5) print "It also runs on [[On::Other]]." > file
-    close(file)
+    text = "It is in [[In::Room " i % 100 "]]. It runs on [[On::Host " i % 7 "]]."
+    page("S" i, text (i == 5 ? "\nIt also runs on [[On::Other]]." : ""))
   }
-  for (i = 0; i < 100; i++) { file = "wide/Room " i ".wiki"; print "[[In::Hall]]" > file; close(file) }
-}'
+  for (i = 0; i < 100; i++) page("Room " i, "[[In::Hall]]")
+'
 code=0
 "$PROGRAM" check wide > out || code=$?
 expect_same "$code" 1
 expect_same "$(tail -n 1 out)" '100,204 facts (60,100 inferred), 1 contradiction, 0 warnings'
 expect_same "$("$PROGRAM" boxes wide | grep -c '^== ')" 20103
 
-# A chain of 1,000 links, which ends at the start of 1,000 redirects.
+# A run of 1,000 links, which ends at the start of 1,000 redirects.
 new_wiki deep
-awk 'BEGIN {
-  for (i = 0; i < 2000; i++) {
-    file = "deep/S" i ".wiki"
-    print (i < 1000 ? "[[In::S" : "#REDIRECT [[S") (i + 1) "]]" > file
-    close(file)
-  }
-}'
+write_pages deep '
+  for (i = 0; i < 2000; i++) page("S" i, (i < 1000 ? "[[In::S" : "#REDIRECT [[S") (i + 1) "]]")
+'
 expect_same "$("$PROGRAM" check deep)" '1,001,003 facts (1,000,000 inferred), 0 contradictions, 0 warnings'
 "$PROGRAM" why deep S0 In S2000 > out
 expect_same "$(grep -c '\[\[In::' out)" 1000
 expect_same "$(grep -c 'redirects to' out)" 1000
 
-# The same chain, with its values nested and a service at its start.
+# The same run, with its values nested and a service at its start.
 echo '[[Is nested::true]] [[Follows from::On > In]]' >> deep/Property/In.wiki
 echo '[[Is transitive::true]] [[Follows from::In]]' > deep/Property/Needs.wiki
 echo '[[On::S0]]' > deep/Service.wiki
@@ -55,12 +56,11 @@ expect_same "$(cat out)" '1,504,508 facts (1,503,500 inferred), 0 contradictions
 # 80,000 services run on 18,000 servers, in 2,000 rooms of one building. One is in the wrong room.
 new_wiki campus
 echo '[[Is nested::true]] [[Follows from::On > In]]' >> campus/Property/In.wiki
-awk 'function page(name, text) { file = "campus/" name ".wiki"; print text > file; close(file) }
-BEGIN {
+write_pages campus '
   for (i = 0; i < 80000; i++) page("S" i, "[[On::H" i % 18000 "]]" (i == 5 ? " [[In::R6]]" : ""))
   for (i = 0; i < 18000; i++) page("H" i, "[[In::R" i % 2000 "]]")
   for (i = 0; i < 2000; i++) page("R" i, "[[In::Hall]]")
-}'
+'
 code=0
 timeout 30 "$PROGRAM" check campus > out || code=$?
 expect_same "$code" 1
@@ -71,15 +71,14 @@ expect_same "$(timeout 30 "$PROGRAM" boxes campus | grep -c '^!')" 2
 # The same wiki, with a slip in every name.
 new_wiki slips
 echo '[[Is nested::true]] [[Follows from::ON > IN]]' >> slips/Property/In.wiki
-awk 'function page(name, text) { file = "slips/" name ".wiki"; print text > file; close(file) }
-BEGIN {
+write_pages slips '
   for (i = 0; i < 80000; i++) {
     page("S" i, "[[ON::HOST " i % 18000 "]]" (i == 5 ? " [[IN::ROOM 6]]" : ""))
   }
   for (i = 0; i < 18000; i++) page("Host " i, "[[IN::ROOM " i % 2000 "#Racks]]")
   for (i = 0; i < 2000; i++) page("Room " i, "[[IN::ÉCOLE]]")
   page("École", "")
-}'
+'
 code=0
 timeout 30 "$PROGRAM" check slips > out || code=$?
 expect_same "$code" 1
@@ -89,13 +88,12 @@ expect_same "$(timeout 30 "$PROGRAM" why slips s7 IN éCOLE | sed -n 2p)" '  In:
 # 20,000 indented redirects mend their own capitals, and as many marks have an ambiguous slip.
 new_wiki mends
 touch mends/AIX.wiki mends/Aix.wiki
-awk 'function page(name, text) { file = "mends/" name ".wiki"; print text > file; close(file) }
-BEGIN {
+write_pages mends '
   for (i = 0; i < 20000; i++) {
     page("Old hall " i, " #REDIRECT [[Old Hall " i "]]")
     page("S" i, "[[On::Old hall " i "]] [[On::Old Hall " i "]] [[In::AIx]]")
   }
-}'
+'
 timeout 30 "$PROGRAM" check mends > out
 expect_same "$(tail -n 1 out)" '60,003 facts (20,000 inferred), 0 contradictions, 20,000 warnings'
 
