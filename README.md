@@ -1,38 +1,45 @@
 # wikifacts
 
-Collects the facts that are marked in a wiki's sentences, infers what follows from them, and finds
-pages that contradict one another. Build it with `stet build`, which writes tmp/main.
+wikifacts is a command for people who keep a wiki whose sentences mark facts, such as which server a service runs
+on. It collects those facts, infers what follows from them, and finds the pages that contradict one another. It can
+show the sentences behind every fact.
 
-    tmp/main boxes example            # a fact box for each page, with ! beside disputed values
-    tmp/main boxes example Moodle     # or just for the pages that you name
-    tmp/main check example            # contradictions and warnings
-    tmp/main why example web01 "Located in" "North Campus"    # the sentences behind a fact
+## Checking a wiki
+Run these commands in this folder. They build the program, write a wiki of three pages, and check it. Each
+`[[Property::Value]]` marks a fact about the page that it's on.
 
-`why` traces all of a page's facts if you leave out the property, and all of its values if you leave
-out the value. `check` prints this for the wiki in example/:
+    stet build
+    mkdir -p tmp/wiki/Property
+    echo 'Our learning platform runs on [[Runs on::Atlas]].' > tmp/wiki/Moodle.wiki
+    echo 'Since the summer it has hosted [[Hosts::Moodle]].' > tmp/wiki/Zeus.wiki
+    echo 'A service runs on [[Is single-valued::true|just one]] server.' > tmp/wiki/Property/Runs_on.wiki
+    echo 'That server [[Inverse of::Hosts|hosts]] it.' >> tmp/wiki/Property/Runs_on.wiki
+    tmp/main check tmp/wiki
 
-    Contradiction: Library catalog has 2 values for Runs on
-      Runs on::Atlas (inferred)
-        Atlas.wiki:2: It stands in [[Located in::Room 101]], and hosts [[Hosts::Moodle]] and the [[Hosts::library catalog]].
-        Property/Runs_on.wiki:2: The server's page can say so with [[Inverse of::Hosts]].
+Zeus hosts Moodle, so Moodle runs on Zeus. But its own page says Atlas, and so the last command prints this:
+
+    Contradiction: Moodle has 2 values for Runs on
+      Runs on::Atlas
+        Moodle.wiki:1: Our learning platform runs on [[Runs on::Atlas]].
       Runs on::Zeus (inferred)
-        Zeus.wiki:2: Since the summer it has hosted the [[Hosts::library catalog]].
-        Property/Runs_on.wiki:2: The server's page can say so with [[Inverse of::Hosts]].
+        Zeus.wiki:1: Since the summer it has hosted [[Hosts::Moodle]].
+        Property/Runs_on.wiki:2: That server [[Inverse of::Hosts|hosts]] it.
       Only one is allowed
         Property/Runs_on.wiki:1: A service runs on [[Is single-valued::true|just one]] server.
 
-    Contradiction: Moodle has 2 values for Located in
-      Located in::Room 101 (inferred)
-        Moodle.wiki:1: It runs on [[Runs on::web01]], and went live on [[Went live::4 September 2023]].
-        Atlas.wiki:1: It stands in [[Located in::Room 101]], and hosts [[Hosts::Moodle]] and the [[Hosts::library catalog]].
-        Property/Located_in.wiki:2: A service is [[Follows from::Runs on > Located in|where its server is]].
-        Web01.wiki:1: (Web01 redirects to Atlas)
-      Located in::Room 202
-        Moodle.wiki:2: It is kept in [[Located in::Room 202]].
-      Values must be nested
-        Property/Located_in.wiki:3: A thing's places lie [[Is nested::true|one inside another]].
+    6 facts (2 inferred), 1 contradiction, 0 warnings
 
-    30 facts (13 inferred), 2 contradictions, 0 warnings
+There are three commands, which you can try on the larger wiki in example/:
+
+    tmp/main check example
+    tmp/main boxes example Moodle
+    tmp/main why example web01 "Located in" "North Campus"
+
+- `check` reports the contradictions, and warns of what it couldn't use as it's written.
+- `boxes` prints a fact box for each page that you name, or for every page if you name none. A `!` stands beside
+  each disputed value.
+- `why` prints the sentences behind a fact. It traces all of a property's values if you leave out the value, and all
+  of the page's facts if you leave out the property too.
 
 The exit code is 1 if `check` finds a contradiction (or, with `--strict`, a warning), or if `why` finds
 no such fact. It's 2 for a wrong command line, an unknown page or a wiki that can't be read in full.
@@ -45,7 +52,7 @@ A wiki is a folder of UTF-8 files in MediaWiki's markup. `Room_101.wiki` is the 
 
 Mark a fact with `[[Runs on::Atlas]]` or `[[Runs on::Atlas|a label]]`. A page that starts with
 `#REDIRECT [[Atlas]]` is another name for Atlas, even if that's indented. Any other line of prose that starts with
-`#REDIRECT`, in capitals, gets a warning. A property's page can declare these:
+`#REDIRECT`, in capitals, gets a warning. A property's page can make these declarations:
 
 | Mark | Meaning |
 |-|-|
@@ -56,14 +63,17 @@ Mark a fact with `[[Runs on::Atlas]]` or `[[Runs on::Atlas|a label]]`. A page th
 | `[[Is single-valued::true]]` | Two different values on one page are a contradiction, whether stated or inferred. |
 | `[[Has type::Number]]` | The type is Page (the default), Text, Number, Date or Boolean. `1,000` equals `1000.0`, `9 Jan 2027` equals `2027-01-09`, and `yes` equals `true`. |
 
-`Follows from` lists one or more steps, which use stated and inferred facts alike. A property may have
-several such chains, and be a step in its own. Every step but the last must hold pages, and the last must
+Apart from `Inverse of` and `Follows from`, two declarations of one kind that disagree are a contradiction, and the
+first counts until that's mended.
+
+`Follows from` lists a chain of one or more steps, which use stated and inferred facts alike. A property may have
+several chains, and be a step in its own. Every step but the last must hold pages, and the last must
 have the declaring property's type. In a box, such a fact is shown as `from Runs on > Located in`.
 
 `Is nested` needs a property that's transitive and isn't single-valued. B is inside C when B has C as a value,
 and a page's nearest values are those that none of its other values is inside. Two or more are a
 contradiction, so a room in two buildings is reported, but its servers aren't. So is a page that's inside
-itself. The limit is that a room and its building clash until the wiki says that one is in the other.
+itself.
 
 Nothing is asserted in a `<!-- comment -->`, in `<nowiki>`, `<code>`, `<pre>`, `<syntaxhighlight>`,
 `<source>`, `<math>` or `<includeonly>`, on an indented line, between backticks, in a fenced block, in
@@ -73,14 +83,10 @@ NOTES.md has the finer rules.
 A fence only opens at the start of a line. If three backticks end a sentence, the ones that were meant to close
 them open a fence instead, and hide the prose below. So that sentence gets a warning if there's a mark further on.
 
-Backticks pair only within a line, so a mark counts if the code around it is wrapped onto a second line. They're
-also typed for apostrophes, so a line with a mark gets a warning if a pair on it touches a word. That means a digit
-from 0 to 9, or a letter of any alphabet that has capitals. The limit is that other scripts don't count, since
-Chinese puts no spaces around code. There, a pair that's typed by mistake can hide a mark with no warning.
+Backticks are also typed for apostrophes, so a line with a mark gets a warning if a pair on it touches a word. That
+means a digit from 0 to 9, or a letter of any alphabet that has capitals.
 
-Inside `<code>` or on an indented line, a `<source>` without attributes is just text, as in
-`cp <source> <dest>`. The limit is that if `</source>` follows before the next opening source tag, however
-far down the page, it's taken for a tag, and hides all up to there with no warning.
+Inside `<code>` or on an indented line, a `<source>` without attributes is just text, as in `cp <source> <dest>`.
 
 ## How names are matched
 Underscores, runs of spaces and the first letter's case never matter in a name. Beyond that, a name that
@@ -90,7 +96,7 @@ Located in, North Campus. That goes for a mark's property, a value that's a page
 give to `boxes` and `why`.
 
 - Letters are compared one for one, in any alphabet. `ÉCOLE` is École, but `Ecole` isn't, and `STRASSE` isn't
-  Straße. The pairs are Unicode's default ones, so I goes with i, and not with Turkish ı.
+  Straße.
 - The page may be a redirect, which is followed and cited as usual. Boxes and reports show the page's own
   title, and quote each sentence as it's written. The slip gets no warning and no line in a trace.
 - A name that matches no page keeps its case, so `Old hall` and `Old Hall` are two values until one has a
@@ -100,11 +106,80 @@ give to `boxes` and `why`.
 - An exact title wins, so AIX and Aix can be two pages. A slip that fits both, such as `AIx`, then matches no
   page, unless redirects make the two one value. Each mark or redirect that has such a slip gets a warning.
 
-## What's proved and what's tested
-The proofs are about every run that finishes. That no input makes it panic or hang is only tested.
-The terms that the claims use are defined beside them, or in src/proofs/.
+`Atlas#Disks` is a section, and means Atlas if that page exists. Otherwise, as in `Rack #1` or `C#`, the # is part of
+the name. With several, the longest page counts, even if it takes a slip, so `RACK #1#Power` means Rack #1. A # before
+a space or an underscore never starts a section, so `C# 10` isn't C.
 
-**Reading a page** (src/prose.stet, switches.stet, links.stet and pages.stet). Proved:
+## Limits
+### A mark can be lost with no warning
+- Three backticks at the end of an indented line can hide the prose below, since those that were meant to close them
+  open a fence.
+- So can a comment or a tag that opens on an indented line, as in ` grep '<!--' config.xml`. It runs on to the next
+  closer, however far down the page that is.
+- So can a mistyped closer. After `<nowiki>ls<nowiki>`, the marks are lost up to the page's next `</nowiki>`.
+- The `<source>` in `cp <source> <dest>` is taken for a tag if `</source>` follows before the next opening source
+  tag. It then hides all up to there.
+- Backticks may touch a script that has no capitals, since Chinese puts no spaces around code. There, a pair that's
+  typed by mistake can hide a mark.
+- A mark on a list item's indented second line is code.
+- `[[P:=V]]`, which is Semantic MediaWiki's older spelling, is no mark.
+
+### An example can assert a fact
+- Marks count in `<samp>`, `<tt>`, `<kbd>`, a `~~~` fence, and a fence that opens in the middle of a sentence.
+- Backticks pair only within a line, so a mark counts if the code around it is wrapped onto a second line.
+- A stray backtick can pair with one inside a later comment, tag or query on its line, if that markup comes directly
+  after it, or isn't closed before another of its kind opens. The marks in there can then count, not always with a
+  warning.
+- Templates aren't expanded. Both branches of an `#if` count, so they can contradict each other.
+
+### A name or a value may not be the one that you meant
+- A value ends at its first `|` or `]]` outside code, so `[[Command::ls | wc]]` has the value `ls`.
+- With a page Rack, `Rack#1` and `Rack#2` are its sections, and so they're one value.
+- Capitals are paired by Unicode's default, so I goes with i, and not with Turkish ı. `KADIKÖY` isn't Kadıköy, and
+  `BİLGİ` isn't Bilgi.
+- A file's name that isn't UTF-8 gives a garbled title.
+- A redirect from a built-in property, such as `Is single-valued`, declares nothing under the new name.
+
+### An answer may surprise you
+- Under `Is nested`, a room and its building clash until the wiki says that one is in the other.
+- An HTML table is quoted as one sentence.
+- A sentence that starts on the last line of a longer template is cut at that line's end.
+- `boxes` and `why` say that there's no such page if you name a redirect whose target has no page and no facts,
+  unless the redirect mends capitals.
+
+### Time and memory
+A wiki of 100,000 pages (170 MB) with 1.2 million facts takes about 2 seconds and 300 MB. All facts are
+kept in memory, and a run of n transitive links makes about n²/2 of them. With `Follows from` and
+`Is nested`, 100,000 short pages of services, servers and rooms, with 900,000 facts, take about the same.
+Each pair of pages that a chain's first steps join is kept too. Two steps that both run along the same n
+links, as `Located in > Located in` would, take about n³/6 steps, which is a second for 500 links.
+
+Two kinds of chain are slow where n services run on one server:
+- `Runs on > Hosts > Owner` keeps all n² pairs of services, however few facts it gives. 2,000 services take
+  2 seconds and 800 MB, and 4,000 take 10 to 15 seconds and 3 GB.
+- A property that follows from `Runs on > Hosts` and is also transitive takes about n³ steps. That's 3 seconds for
+  500 services, nearly a minute for 1,000 and nearly five for 1,500. Without `Is transitive`, 1,500 take 2 seconds.
+
+A slip in every name adds about a tenth to the time. Titles that differ only in case, and redirect by slips to
+the next such pair, take a pass over the wiki for each pair in the run, which is 0.3 seconds for 1,000 pairs.
+
+## What's proved and what's tested
+A proof shows that a rule holds for every wiki, while a test only tries some. In short, these things are proved:
+- Once the marks have been read, no fact is made up and none is missed. The facts are just those that the marks state,
+  and all that follows from them by the property pages' declarations.
+- If a page has several values for a single-valued property, they're all disputed. Two names that redirect to one page
+  are the same value.
+- A comment or a code block in your prose asserts nothing, if it's written in one of the usual ways that are listed
+  below.
+
+It's only tested that all your prose is read, that names and values are spelled as you meant them, that the right
+sentences are quoted, and that the results are printed correctly. The proofs are about the runs that finish, so it's
+also only tested that no wiki makes the program crash or hang.
+
+The rest of this part gives the details. The terms that the claims use are defined beside them, or in src/proofs/.
+
+### Reading a page
+These are proved, in src/prose.stet and its parts, switches.stet, layout.stet, links.stet and pages.stet:
 - Nothing in an example counts as prose, from its opening up to the first thing that could close it. That's
   for an example that opens at the top of a page or just after prose, and is one of these:
   - a comment
@@ -126,7 +201,7 @@ The terms that the claims use are defined beside them, or in src/proofs/.
   ones it drops is only tested. A mark with code in its property's name is an example, and needs no warning.
 
 It isn't proved that all your prose is read, since whether an example really opens, and where it ends, are only
-tested. So are:
+tested. These are only tested too:
 - examples that nest or directly follow one another, that a placeholder hides nothing, and the indented lines
   of templates and tables. Those are compared with a model, on generated pages where they all overlap.
 - the other ways to write an example, such as longer or indented fences, fences in lists, double backticks,
@@ -135,10 +210,11 @@ tested. So are:
 - the warnings for an example that's never closed, for a doubtful indent, backtick or fence, for a mistyped
   redirect, and for `#set` and `#subobject`
 
-**From the marks to the facts** (src/wiki.stet, and the modules that it joins). Proved:
-- A redirect is the same value as its target, even in a chain or a loop. Every other page is only itself,
-  so two such pages are never one value. A property's redirect to a page that's no property doesn't
-  count. Once the redirects have been gathered, following them never joins names that they don't link.
+### From the marks to the facts
+These are proved, in src/wiki.stet and the modules that it joins:
+- A redirect is the same value as its target, even through other redirects or in a loop. Every other page is only
+  itself, so two such pages are never one value. A property's redirect to a page that's no property doesn't count.
+  Once the redirects have been gathered, following them never joins names that they don't link.
 - A name that differs from just one page's title only in case is the same value as that page. If it fits
   several, it's never taken for one of them unless they're all one value. That it's forgiven when they are, and
   which letters differ only in case, are only tested. A name with no `#` that fits no page is only itself.
@@ -163,12 +239,12 @@ tested. So are:
   neither inside the other.
 - The facts that are gathered for a trace include all that the traced fact rests on.
 
-Only tested:
+These are only tested:
 - spelling titles and values, recognizing a declaration's name and reading its value, and looking up a
   property's type. The claims above use that same code, so they don't vouch for it.
 - which redirects mend their own capitals, that those are no loop, and which spelling is shown for them
 - the warning for a slip that fits different pages
-- that a trace follows a shortest chain, and that it cites the right sentences, declarations and redirects
+- that a trace uses as few stated facts as it can, and cites the right sentences, declarations and redirects
 - finding the page, property and value that you name to `boxes` or `why`
 - the value that's shown for a declaration, the remaining warnings, all that's printed, and the exit codes
 
@@ -176,23 +252,9 @@ Generated wikis, with slips in their capitals, are compared with a model. The li
 their facts and contradictions have to be enough to find it again. For values that aren't nested, that also takes
 the property's `Is transitive`, which a report only cites where a side needs it.
 
-**Reading the folder** (src/folder.stet). Proved: no two pages have one title, no text with a NUL byte is
-read as a page, and if a page's file can't be read, no pages are returned. Only tested: which files are
-pages, and that there's the whole verdict or none, whichever call to the disk fails.
+### Reading the folder
+It's proved, in src/folder.stet, that no two pages have one title, that no text with a NUL byte is read as a page, and
+that no pages are returned if a page's file can't be read. It's only tested which files are pages, and that there's the
+whole verdict or none, whichever call to the disk fails.
 
-Checked at run time: the program can only read the folder that it's given, and can write no file.
-
-A wiki of 100,000 pages (170 MB) with 1.2 million facts takes about 2 seconds and 300 MB. All facts are
-kept in memory, and a chain of n transitive links makes about n²/2 of them. With `Follows from` and
-`Is nested`, 100,000 short pages of services, servers and rooms, with 900,000 facts, take about the same.
-Each pair of pages that a chain's first steps join is kept too. Two steps that both run along the same n
-links, as `Located in > Located in` would, take about n³/6 steps, which is a second for 500 links.
-
-Two kinds of chain are slow where n services run on one server:
-- `Runs on > Hosts > Owner` keeps all n² pairs of services, however few facts it gives. 2,000 services take
-  2 seconds and 800 MB, and 4,000 take 10 to 15 seconds and 3 GB.
-- A property that follows from `Runs on > Hosts` and is also transitive takes about n³ steps. That's 3 seconds for
-  500 services, nearly a minute for 1,000 and nearly five for 1,500. Without `Is transitive`, 1,500 take 2 seconds.
-
-A slip in every name adds about a tenth to the time. Titles that differ only in case, and redirect by slips to
-the next such pair, take a pass over the wiki for each pair in the run, which is 0.3 seconds for 1,000 pairs.
+While the program runs, Stet checks that it reads only the folder that it's given, and writes no file.
