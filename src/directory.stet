@@ -116,14 +116,18 @@ pub fn Directory.title_of(self, name: Str) -> Str? {
 
 const max_title_size = 4096  // A title is a file's path, and no system has longer ones.
 
-// Whether a link is a page's name, of this size, and then a # and a section. No section starts
-// with a space, which is also how a title spells an underscore.
-spec fn Directory.has_section_at(self, link: Str, size: Int) -> Bool {
+// Whether a link could be a title of this size, and then a # and a section. No section starts with
+// a space, which is also how a title spells an underscore.
+spec fn may_cut_at(link: Str, size: Int) -> Bool {
   0 <= size < link.size - 1
     and size <= max_title_size
     and link[size] == '#'
     and link[size + 1] != ' '
-    and @title_of(link[..size]) is not none
+}
+
+// Whether that title is a page's.
+spec fn Directory.has_section_at(self, link: Str, size: Int) -> Bool {
+  may_cut_at(link, size) and @title_of(link[..size]) is not none
 }
 
 // A link to a section is a link to its page. Where there's no such page, the # is part of the name,
@@ -152,7 +156,22 @@ pub fn Directory.page_of(self, link: Str) -> Str {
 
 // Looks up a whole link, and then what's before each # that could start a section, from the last
 // to the first. Returns the first answer.
-fn look_up_longest(link: Str, look_up: fn(Str) -> Str?) -> Str? {
+fn look_up_longest(link: Str, look_up: pure fn(Str) -> Str?) -> Str? {
+  claim if look_up(link) is some(found) { result == found }
+  claim if look_up(link) is none {
+    if result is none {
+      every size in 0..link.size { not may_cut_at(link, size) or look_up(link[..size]) is none }
+    } else {
+      any size in 0..link.size {
+        may_cut_at(link, size)
+          and look_up(link[..size]) == result
+          and every longer in size + 1..link.size {
+            not may_cut_at(link, longer) or look_up(link[..longer]) is none
+          }
+      }
+    }
+  }
+
   if look_up(link) is some(found) { return found }
   if not link.has('#') { return none }
   for size in reverse 0..min(link.size - 1, max_title_size + 1) {
